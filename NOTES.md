@@ -1,0 +1,14 @@
+# Notes
+
+## Open questions
+- SPEC.md doesn't say how wide a key is. Keys are `u32`, and each carries a `u32` value, so that an entry is eight bytes. In milliseconds, that's a walk of 49 days.
+- SPEC.md doesn't say when a push "would exhaust the pool". Here a queue is made for a number of entries, and a push is refused exactly when it holds that many. The pool is sized for the worst way that they could lie in the buckets, so a refusal never depends on the keys.
+
+## Rules that must always hold
+1. Keys come out in order, smallest first.
+2. Every entry that was accepted comes out exactly once, however often the chunks are recycled.
+3. A push is refused only if its key is below the last one removed or the queue is full, and a refused push changes nothing.
+4. I can always remove an entry from a queue that has one, even a full queue.
+5. The queue never allocates after it's made.
+6. Travel times are exactly those that an ordinary binary heap gives, so no place that the walker could have reached in time is left off the map.
+7. A mountain range of twenty million cells is covered in seconds.
