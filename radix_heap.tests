@@ -1,0 +1,138 @@
+import random
+import ./chunk_pool { chunk_size }
+
+fn RadixHeap.pop_all(edit self) -> List<Entry> {
+  var entries = List<Entry>()
+  while @pop() is some(entry) { entries.push(entry) }
+  entries
+}
+
+test "keys come out in order, with their values" {
+  var queue = RadixHeap(4)
+  queue.push(70, 1)
+  queue.push(u32.max_value(), 2)
+  queue.push(0, 3)
+  queue.push(9, 4)
+  expect queue.pop_all().map(entry => entry.value) == [3, 4, 1, 2]
+  expect queue.pop() is none and queue.last_key == u32.max_value()
+}
+
+test "a key may equal the last one removed, but not be below it, even in an empty queue" {
+  var queue = RadixHeap(4)
+  queue.push(10, 1)
+  _ = queue.pop()
+  expect queue.push(9, 2) fails :below_last_key
+  queue.push(10, 3)
+  expect queue.pop_all() == [Entry { key: 10, value: 3 }]
+}
+
+test "a full queue refuses a push until an entry is removed" {
+  var queue = RadixHeap(1)
+  queue.push(5, 1)
+  expect queue.push(6, 2) fails :full
+  expect queue.pop() == Entry { key: 5, value: 1 }
+  queue.push(6, 3)
+  expect queue.pop_all() == [Entry { key: 6, value: 3 }]
+}
+
+test "a queue with no room refuses everything" {
+  var queue = RadixHeap(0)
+  expect queue.push(0, 0) fails :full
+  expect queue.pop() is none
+}
+
+test "a refusal says why" {
+  expect "{Refusal.full}" == "the queue is full"
+  expect "{Refusal.below_last_key}" == "the key is below the last one that was removed"
+}
+
+// The keys all start in the top bucket. The first removal spreads them over every other bucket,
+// and leaves each of those with a chunk that has just one entry.
+test "a full queue can be emptied when a removal scatters its entries" {
+  copies = each(1, chunk_size + 1)
+  top = u32(1) << 31
+  var keys = List.filled(copies, top)
+  for bit in 0..31 { keys.grow_by(copies, top + (u32(1) << bit)) }
+
+  var queue = RadixHeap(keys.size)
+  for key in keys { queue.push(key, 0) }
+  expect queue.push(top, 0) fails :full
+  expect queue.pop_all().map(entry => entry.key) == keys
+}
+
+test "a queue holds its capacity with an entry in every bucket" {
+  keys = List.filled_by(bucket_count, width => u32((1 << width) - 1))
+  var queue = RadixHeap(keys.size)
+  for key in reverse keys { queue.push(key, 0) }
+  expect queue.pop_all().map(entry => entry.key) == keys
+}
+
+// The plain version is a list that's searched for its smallest key.
+type Model { capacity: Size, last_key: u32 = 0, entries: List<Entry> = [], pushes: u32 = 0 }
+
+// Every entry gets a value of its own, so one that's lost or duplicated can't pass for another.
+fn push_both(edit queue: RadixHeap, edit model: Model, key: u32) {
+  model.pushes += 1
+  if key < model.last_key {
+    expect queue.push(key, model.pushes) fails :below_last_key
+  } else if model.entries.size == model.capacity {
+    expect queue.push(key, model.pushes) fails :full
+  } else {
+    expect queue.push(key, model.pushes) succeeds
+    model.entries.push(Entry { key, value: model.pushes })
+  }
+}
+
+fn pop_both(edit queue: RadixHeap, edit model: Model) {
+  popped = queue.pop()
+  expect popped?.key == model.entries.min_by(entry => entry.key)?.key
+  entry = popped else return
+  _ = model.entries.swap_remove(model.entries.find(entry) else panic("no such entry is queued"))
+  model.last_key = entry.key
+}
+
+type Width = Int where 0 <= it <= 32
+
+type Step =
+  | push(u32)
+  | push_near(i8)         // This key is just above or below the last one removed.
+  | push_many(u8, Width)  // These keys are above it by numbers of up to this many bits.
+  | pop(u8)
+
+type Steps = List<Step> where it.size <= 24
+
+test "the queue agrees with a plain list" (capacity: u8, steps: Steps, seed: u32) {
+  var queue = RadixHeap(capacity), model = Model { capacity }, rng = random.new(seed)
+  for step in steps {
+    match step {
+      :push(key) => push_both(edit queue, edit model, key)
+      :push_near(offset) => if u32.of(Int(model.last_key) + offset) is some(key) {
+        push_both(edit queue, edit model, key)
+      }
+      :push_many(count, width) => for _ in 0..count {
+        room = Int(u32.max_value() - model.last_key) + 1
+        push_both(edit queue, edit model, model.last_key + u32(rng.below(min(1 << width, room))))
+      }
+      :pop(count) => for _ in 0..count { pop_both(edit queue, edit model) }
+    }
+
+    expect queue.size == model.entries.size and queue.last_key == model.last_key
+  }
+
+  for _ in 0..=capacity { pop_both(edit queue, edit model) }
+}
+
+// The pool has room for about 2,300 entries, so a chunk that leaked would soon be missed.
+test "a queue that's kept full loses nothing as its chunks are recycled" {
+  capacity = 200
+  var queue = RadixHeap(capacity), model = Model { capacity }, rng = random.new(1)
+  for _ in 0..10_000 {
+    while queue.size < capacity {
+      push_both(edit queue, edit model, model.last_key + u32(rng.below(1 << rng.below(24))))
+    }
+
+    pop_both(edit queue, edit model)
+  }
+
+  expect queue.pop_all().sorted_by(entry => entry.value) == model.entries.sorted_by(e => e.value)
+}
