@@ -68,3 +68,13 @@ pub inline fn ChunkPool.pop(edit self, edit chain: Chain) -> Entry {
 
   @slots[slot]
 }
+
+// A chain's entries, oldest first. It's none if the chain leaves the pool or has more than
+// `max_chunks` chunks, as one that runs in a circle does.
+pub spec fn ChunkPool.entries(self, chain: Chain, max_chunks: Int) -> [Entry]? {
+  if chain.end == 0 { return [] }
+  chunk = (chain.end - 1) / chunk_size
+  if max_chunks <= 0 or chain.end > @slots.size or chunk >= @rests.size { return none }
+  older = try @entries(@rests[chunk], max_chunks - 1)
+  older + @slots[chunk * chunk_size..chain.end]
+}

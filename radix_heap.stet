@@ -39,6 +39,7 @@ pub type RadixHeap {
 // more for the chunks that are held back, since a removal can leave every bucket a partial chunk.
 pub fn RadixHeap.new(capacity: Size) -> RadixHeap {
   claim result.capacity == capacity and result.size == 0 and result.last_key == 0
+  tested claim result.is_sound()
 
   RadixHeap {
     capacity,
@@ -56,6 +57,10 @@ pub fn RadixHeap.push(edit self, key: u32, value: u32) fails Refusal {
   claim (fails :full) == (key >= old @last_key and old @size >= @capacity)
   claim if fails { identical(self, old self) } else { @size == old @size + 1 }
   claim @last_key == old @last_key and @capacity == old @capacity
+  tested claim if succeeds and (old self).is_sound() {
+    @is_sound() and is_permutation(@entries(), (old self).entries() + [Entry { key, value }])
+  }
+
   claim never allocates
 
   if key < @last_key { fail :below_last_key }
@@ -70,6 +75,12 @@ pub fn RadixHeap.pop(edit self) -> Entry? {
   claim (result is none) == (old @size == 0)
   claim if result is none { identical(self, old self) } else { @size == old @size - 1 }
   claim @capacity == old @capacity
+  tested claim if result is some(entry) and (old self).is_sound() {
+    @is_sound()
+      and is_permutation(@entries() + [entry], (old self).entries())
+      and old @last_key <= entry.key == @last_key
+  }
+
   claim never allocates
 
   if @size == 0 { return none }
@@ -99,6 +110,23 @@ inline fn RadixHeap.place(edit self, entry: Entry) {
 }
 
 fn bucket_for(key: u32, last_key: u32) -> Int { (key ^ last_key).bit_width() }
+
+spec fn RadixHeap.entries_in(self, bucket: Bucket) -> [Entry] {
+  @pool.entries(bucket.chain, @size) else []
+}
+
+spec fn RadixHeap.entries(self) -> [Entry] { @buckets.flat_map(bucket => @entries_in(bucket)) }
+
+// Every entry is counted and is in the right bucket, and no key is below the last one removed.
+// Bucket 0 is never spread, so its least key isn't kept up.
+spec fn RadixHeap.is_sound(self) -> Bool {
+  @entries().size == @size and every index, bucket in @buckets {
+    keys = @entries_in(bucket).map(entry => entry.key)
+    (every key in keys { key >= @last_key and bucket_for(key, @last_key) == index })
+      and ((@occupied >> index) & 1) == (if keys.is_empty() { 0 } else { 1 })
+      and (index == 0 or bucket.least_key == (keys.min() else u32.max_value()))
+  }
+}
 
 // The smallest key is in the lowest bucket that's occupied.
 pub proof fn lower_buckets_have_smaller_keys(last_key: u32, a: u32, b: u32) {
