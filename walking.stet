@@ -1,0 +1,35 @@
+// How long a step takes, by Tobler's hiking function. A walker is fastest, at 6 km/h, on a gentle
+// slope down, and makes about 5 km/h on the level.
+
+// Returns the milliseconds for a step that goes `run` decimeters across the map and `rise` up, or
+// none if it's steeper than 45 degrees, up or down, which is a cliff.
+pub fn step_ms(run: F64, rise: Int) -> Int? {
+  require run > 0.0
+
+  slope = F64(rise) / run
+  if slope.abs() > 1.0 { return none }
+
+  // At 6 km/h, a decimeter takes 60 ms.
+  ms = 60.0 * run * (3.5 * (slope + 0.05).abs()).exp()
+  ms.round().to_int() else panic("a step is no longer than a cell's diagonal")
+}
+
+// The times of all the steps of one length, so that a search needn't work any out.
+pub type StepTable { max_rise: Int, ms_by_rise: List<u32> }
+
+// This is later than any search's limit, so a search needs no separate test for a cliff.
+pub const impassable = u32.max_value()
+
+pub fn StepTable.new(run: F64) -> StepTable {
+  max_rise = run.floor().to_int() else panic("a step is no longer than a cell's diagonal")
+
+  // The last item is a cliff, and stands for all the others.
+  ms_by_rise =
+    List.filled_by(2 * max_rise + 2, i => u32(step_ms(run, i - max_rise) else impassable))
+  StepTable { max_rise, ms_by_rise }
+}
+
+pub inline fn StepTable.ms(self, rise: Int) -> u32 {
+  // A drop that's off the table wraps to a huge index, so one `min` catches both kinds of cliff.
+  @ms_by_rise[min(u64.wrap(rise + @max_rise), u64(@ms_by_rise.size - 1))]
+}

@@ -1,0 +1,21 @@
+// These were worked out from Tobler's formula, 6 exp(-3.5 |slope + 0.05|) km/h, for 10 meters.
+test step_ms {
+  100.0, -5   => 6000
+  100.0, 0    => 7147
+  100.0, -10  => 7147
+  100.0, 10   => 10143
+  100.0, 100  => 236692
+  100.0, -100 => 166794
+  100.0, 101  => none
+  100.0, -101 => none
+}
+
+test "a table gives the formula's time for every rise" {
+  run = each(10.0, 14.142, 300.0)
+  steps = StepTable(run)
+  for rise in -400..=400 {
+    expect steps.ms(rise) == (step_ms(run, rise) else impassable)
+  }
+
+  for rise in [-(1 << 32), 1 << 32] { expect steps.ms(rise) == impassable }
+}
