@@ -1,0 +1,25 @@
+type Side = Int where 0 <= it <= 5
+
+test "each cell keeps its height, and there's nothing off the map" (
+  columns: Side,
+  rows: Side,
+  heights: [[Height?; 5]; 5],
+) {
+  land = Terrain(columns, rows, 10, cell => heights[cell.row][cell.column])
+  for row in -3..8 {
+    for column in -3..8 {
+      is_on_map = 0 <= column < columns and 0 <= row < rows
+      expect land.has(Cell { column, row }) == is_on_map
+      expect land.height_at(Cell { column, row })
+        == if is_on_map { heights[row][column] } else { none }
+    }
+  }
+
+  expect land.height_at(Cell { column: Int.max_value(), row: Int.min_value() }) is none
+}
+
+test "a terrain that's too large is refused before any memory is taken" {
+  (columns, rows) = each((65_535, 65_534), (1 << 56, 1 << 56), (0, 1 << 31))
+  expect Terrain(columns, rows, 10, _ => 0) fails TooLarge {}
+  expect "{TooLarge {}}".contains("2^32 cells")
+}
