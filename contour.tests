@@ -1,0 +1,91 @@
+import random
+import ./terrain { CellSize, Height }
+import ./test/plain/plain_search
+
+fn at(column: Int, row: Int) -> Cell { Cell { column, row } }
+
+// A digit is a height in meters, ^ is a crag, and ~ is water. Cells are 10 meters across.
+fn drawn(rows: [Str]) -> Terrain {
+  Terrain(rows[0].size, rows.size, 10, cell => match rows[cell.row][cell.column] {
+    '~' => none
+    '^' => 500
+    digit => Height(10 * Int(digit - '0'))
+  })
+}
+
+fn expect_plain_times(land: Terrain, start: Cell, limit: Duration) {
+  times = search(land, start, limit)
+  plain_ms = plain_search.travel_ms(land, start)
+  expect plain_search.first_difference(land, plain_ms, limit, cell => times.time_to(cell)) is none
+}
+
+test "on the level, a walker makes about 5 km/h" {
+  times = search(drawn(["000", "000"]), at(0, 0))
+  expect times.time_to(at(0, 0)) == 0s
+  expect times.time_to(at(2, 0)) == 2 * 7147ms
+  expect times.time_to(at(2, 1)) == 7147ms + 10_108ms
+  expect times.time_to(each(at(3, 0), at(0, 2), at(-2, 1), at(0, -9))) is none
+}
+
+test "up is slower than down" {
+  land = drawn(["01"])
+  expect search(land, at(0, 0)).time_to(at(1, 0)) == 10_143ms
+  expect search(land, at(1, 0)).time_to(at(0, 0)) == 7147ms
+}
+
+test "a walker goes around a crag, a lake or a steep hill" {
+  times = search(drawn([each("0^0", "0~0", "090"), "000"]), at(0, 0))
+  expect times.time_to(at(2, 0)) == 2 * 10_108ms
+}
+
+test "nobody climbs a crag, jumps off one or crosses a diagonal river" {
+  expect search(drawn(["0^"]), at(0, 0)).time_to(at(1, 0)) is none
+  expect search(drawn(["^0"]), at(0, 0)).time_to(at(1, 0)) is none
+  expect search(drawn(["0~", "~0"]), at(0, 0)).time_to(at(1, 1)) is none
+}
+
+test "a cell that's reached exactly at the limit counts" {
+  land = drawn(["00"])
+  expect search(land, at(0, 0), 7147ms).time_to(at(1, 0)) == 7147ms
+  expect search(land, at(0, 0), 7147ms - 1us).time_to(at(1, 0)) is none
+  expect search(land, at(0, 0), 0s).time_to(at(0, 0)) == 0s
+}
+
+test "a search that can't be done says why" {
+  land = drawn(["00~", "000"])
+  expect search(land, at(3, 0)) fails :start_off_map
+  expect search(land, at(2, 0)) fails :start_in_water
+  expect search(land, at(0, 0), each(-1us, max_limit + 1us)) fails :limit_out_of_range
+  expect search(land, at(0, 0), queue_capacity: each(0, 2)) fails :queue_full
+  expect Set.of(Problem.all.map(problem => "{problem}")).size == 4
+}
+
+// Each step is the slowest that there is, over six hours, so the times would pass 2^32 ms.
+test "the longest walk stops at the limit, and its times don't wrap" {
+  land = Terrain(300, 1, 1000, cell => Height(10_000 * (cell.column % 2)))
+  expect_plain_times(land, at(0, 0), max_limit)
+  times = search(land, at(0, 0))
+  expect times.time_to(at(200, 0)) is not none and times.time_to(at(299, 0)) is none
+}
+
+type Side = Int where 1 <= it <= 20
+type Percent = Int where 0 <= it <= 100
+
+// At a roughness of 100, neighbors differ by up to two cells' widths, so many steps are cliffs.
+data Sketch { columns: Side, rows: Side, cell_size: CellSize, roughness: Percent, wet: Percent }
+
+test "times match a binary heap's" (sketch: Sketch, seed: u32, limit_in_steps: u8?) {
+  var rng = random.new(seed)
+  start = at(rng.below(sketch.columns), rng.below(sketch.rows))
+  relief = sketch.cell_size * sketch.roughness / 10
+  land = Terrain(sketch.columns, sketch.rows, sketch.cell_size, cell => {
+    if cell != start and rng.below(200) < sketch.wet { return none }
+    Height(rng.between(-relief, relief))
+  })
+
+  expect_plain_times(
+    land,
+    start,
+    limit_in_steps.map(n => n * sketch.cell_size * 600ms) else max_limit,
+  )
+}
