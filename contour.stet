@@ -32,7 +32,12 @@ Problem is Shown {
 }
 
 // `ms` is laid out as a Terrain's heights are, with the same border.
-pub type TravelTimes { pub readonly columns: Size, pub readonly rows: Size, ms: List<u32> }
+pub type TravelTimes {
+  pub readonly columns: Size,
+  pub readonly rows: Size,
+  pub readonly limit: Duration,
+  ms: List<u32>,
+}
 
 // Finds the quickest time from `start` to every cell that can be reached within `limit`. If the
 // queue fills up the search fails, since a map with places missing would mislead.
@@ -77,7 +82,7 @@ pub fn search(
     }
   }
 
-  TravelTimes { columns: land.columns, rows: land.rows, ms }
+  TravelTimes { columns: land.columns, rows: land.rows, limit, ms }
 }
 
 // Records a way to a cell and queues it, if it's within the limit and the quickest so far.
@@ -97,4 +102,33 @@ pub fn TravelTimes.time_to(self, cell: Cell) -> Duration? {
   if not (0 <= cell.column < @columns and 0 <= cell.row < @rows) { return none }
   ms = @ms[index_of(cell, @columns)]
   if ms == unreached { none } else { Duration.from_ms(ms) }
+}
+
+// Counts the cells that can be reached within `time`. The search knows nothing past its limit.
+pub fn TravelTimes.count_within(self, time: Duration) -> Size {
+  require 0s <= time <= @limit
+
+  latest = time.ms()
+  @ms.count(ms => ms <= latest)
+}
+
+// Returns the edge of the area that can be reached within `time`, row by row. That's each cell in
+// it that shares a side with one that isn't, so it also runs along shores, cliffs and the map's
+// edge.
+pub fn TravelTimes.contour(self, time: Duration) -> List<Cell> {
+  require 0s <= time <= @limit
+
+  latest = time.ms()
+  south = stride(@columns)
+  var edge = List<Cell>()
+  for row in 0..@rows {
+    for column in 0..@columns {
+      cell = Cell { column, row }
+      index = index_of(cell, @columns)
+      if @ms[index] > latest { continue }
+      if [-south, -1, 1, south].any(offset => @ms[index + offset] > latest) { edge.push(cell) }
+    }
+  }
+
+  edge
 }

@@ -89,3 +89,27 @@ test "times match a binary heap's" (sketch: Sketch, seed: u32, limit_in_steps: u
     limit_in_steps.map(n => n * sketch.cell_size * 600ms) else max_limit,
   )
 }
+
+fn picture(times: TravelTimes, cells: [Cell]) -> List<Text> {
+  List.filled_by(times.rows, row => {
+    List
+      .filled_by(times.columns, column => if cells.has(at(column, row)) { "#" } else { "." })
+      .join("")
+  })
+}
+
+test "a contour rings the area that's in reach" {
+  times = search(Terrain(7, 7, 10, _ => 0), at(3, 3))
+  expect times.count_within(0s) == 1 and times.contour(0s) == [at(3, 3)]
+  expect times.count_within(2 * 7147ms - 1ms) == 9 and times.count_within(2 * 7147ms) == 13
+  expect times.count_within(18s) == 21
+  expect picture(times, times.contour(18s))
+    == [".......", "..###..", ".#...#.", ".#...#.", ".#...#.", "..###..", "......."]
+}
+
+test "a contour follows the shore and the edge of the map" {
+  times = search(drawn(["0000000", "0000000", "00~0000", "0000000", "0000000"]), at(0, 0))
+  expect times.count_within(max_limit) == 34
+  expect picture(times, times.contour(max_limit))
+    == ["#######", "#.#...#", "##.#..#", "#.#...#", "#######"]
+}
