@@ -1,0 +1,39 @@
+// Covers a range of twenty million cells, compares every time with the plain search's, and prints
+// how long each search took.
+import ../contour { Cell }
+import ../mountains
+import ./plain/plain_search
+
+const side = 4500
+
+// This is generous, since other tests may be running on the same machine.
+const time_allowed = 20s
+
+fn main() -> u8 {
+  land = mountains.generate(side, side, cell_size: 10, seed: 1)
+  start = Cell { column: side / 2, row: side / 2 }
+
+  began = Clock.monotonic()
+  times = contour.search(land, start)
+  elapsed = Clock.monotonic() - began
+  reached = times.count_within(contour.max_limit)
+  Console.print("radix heap: {reached} of {side * side} cells in {elapsed}")
+
+  plain_began = Clock.monotonic()
+  plain_ms = plain_search.travel_ms(land, start)
+  Console.print("plain search on a binary heap: {Clock.monotonic() - plain_began}")
+
+  difference =
+    plain_search.first_difference(land, plain_ms, contour.max_limit, cell => times.time_to(cell))
+  if difference is some(cell) {
+    Log.line("the times differ at column {cell.column}, row {cell.row}")
+    return 1
+  }
+
+  if reached < 19_000_000 or elapsed > time_allowed {
+    Log.line("most of the range should be covered within {time_allowed}")
+    return 1
+  }
+
+  0
+}
