@@ -51,45 +51,66 @@ pub fn search(
   if land.height_at(start) is none { fail :start_in_water }
   if not 0s <= limit <= max_limit { fail :limit_out_of_range }
 
-  // A cell is queued at most once by each of its neighbors, so a small map needs only a small pool.
-  var queue = RadixHeap(min(queue_capacity, 8 * land.heights.size))
-  var ms = List.filled(land.heights.size, unreached)
   side = 10.0 * F64(land.cell_size)
   straight = StepTable(side)
   diagonal = StepTable(side * 2.0.sqrt())
+  var front = Front {
+    // A cell is queued at most once by each neighbor, so a small map needs only a small pool.
+    queue: RadixHeap(min(queue_capacity, 8 * land.heights.size)),
+    ms: List.filled(land.heights.size, unreached),
+    limit_ms: u32(limit.ms()),
+    tick_bits: TickBits(min(straight.quickest_ms(), diagonal.quickest_ms()).bit_width() - 1),
+  }
+
+  front.reach(index_of(start, land.columns), 0)
+  front.advance(land, straight, diagonal)
+  TravelTimes { columns: land.columns, rows: land.rows, limit, ms: take front.ms }
+}
+
+// A search in progress. The queue's keys are *ticks* of 2^tick_bits ms, and no step is shorter than
+// a tick. So no cell can be the way to another in the same tick, and they can come out in any order
+// without changing a time. With so few distinct keys, an entry seldom has to change buckets.
+type Front { queue: RadixHeap, ms: List<u32>, limit_ms: u32, tick_bits: TickBits }
+type TickBits = Int where 0 <= it < 32
+
+// Steps out from each cell in turn, until there are none left within the limit.
+fn Front.advance(edit self, land: Terrain, straight: StepTable, diagonal: StepTable) {
+  claim never allocates
+
+  heights = land.heights[..]
   south = stride(land.columns)
-  limit_ms = limit.ms()
-
-  reach(edit queue, edit ms, index_of(start, land.columns), 0, limit_ms)
-  while queue.pop() is some(entry) {
+  while @queue.pop() is some(entry) {
     here = Int(entry.value)
-    now = Int(entry.key)
-    if now > ms[here] { continue }  // A quicker way was found after this entry was queued.
+    now = Int(@ms[here])
+    if (now >> @tick_bits) < entry.key { continue }  // It was queued again, for an earlier tick.
 
-    height = Int(land.heights[here])
+    height = Int(heights[here])
     for offset in [-south, -1, 1, south] {
       next = here + offset
-      reach(edit queue, edit ms, next, now + straight.ms(land.heights[next] - height), limit_ms)
+      @reach(next, now + straight.ms(heights[next] - height))
     }
 
     for down in [-south, south] {
       for across in [-1, 1] {
         // Otherwise a walker could slip through a river that runs diagonally.
-        if land.heights[here + down] == water and land.heights[here + across] == water { continue }
+        if heights[here + down] == water and heights[here + across] == water { continue }
         next = here + down + across
-        reach(edit queue, edit ms, next, now + diagonal.ms(land.heights[next] - height), limit_ms)
+        @reach(next, now + diagonal.ms(heights[next] - height))
       }
     }
   }
-
-  TravelTimes { columns: land.columns, rows: land.rows, limit, ms }
 }
 
-// Records a way to a cell and queues it, if it's within the limit and the quickest so far.
-inline fn reach(edit queue: RadixHeap, edit ms: [u32], index: Int, time: Int, limit_ms: Int) {
-  if time >= ms[index] or time > limit_ms { return }
-  ms[index] = u32(time)
-  queue.push(u32(time), u32(index)) catch refusal {
+// Records a way to a cell, if it's within the limit and the quickest so far.
+inline fn Front.reach(edit self, index: Int, time: Int) {
+  known = @ms[index]
+  if time >= known or time > @limit_ms { return }
+  @ms[index] = u32(time)
+
+  tick = u32(time) >> @tick_bits
+  is_queued = known != unreached and tick == (known >> @tick_bits)
+  if is_queued { return }
+  @queue.push(tick, u32(index)) catch refusal {
     match refusal {
       :full => fail Problem.queue_full
       :below_last_key => panic("a step never goes back in time")

@@ -33,3 +33,5 @@ pub inline fn StepTable.ms(self, rise: Int) -> u32 {
   // A drop that's off the table wraps to a huge index, so one `min` catches both kinds of cliff.
   @ms_by_rise[min(u64.wrap(rise + @max_rise), u64(@ms_by_rise.size - 1))]
 }
+
+pub fn StepTable.quickest_ms(self) -> u32 { @ms_by_rise.min() else panic("a table is never empty") }

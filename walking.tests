@@ -19,3 +19,8 @@ test "a table gives the formula's time for every rise" {
 
   for rise in [-(1 << 32), 1 << 32] { expect steps.ms(rise) == impassable }
 }
+
+test "the quickest step is at 6 km/h, if the table has a slope of one in twenty" {
+  expect StepTable(100.0).quickest_ms() == 6000
+  expect StepTable(10.0).quickest_ms() == 715
+}
