@@ -47,6 +47,11 @@ pub fn search(
   limit: Duration = max_limit,
   queue_capacity: Size = default_queue_capacity,
 ) -> TravelTimes fails Problem {
+  claim (fails :start_off_map) == not land.has(start)
+  claim (fails :start_in_water) == (land.has(start) and land.height_at(start) is none)
+  claim (fails :limit_out_of_range)
+    == (land.height_at(start) is not none and not 0s <= limit <= max_limit)
+
   if not land.has(start) { fail :start_off_map }
   if land.height_at(start) is none { fail :start_in_water }
   if not 0s <= limit <= max_limit { fail :limit_out_of_range }

@@ -90,6 +90,24 @@ test "times match a binary heap's" (sketch: Sketch, seed: u32, limit_in_steps: u
   )
 }
 
+test "a queue that's too small fails the search, and never leaves a place off the map" {
+  land = drawn(["01234", "1~^45", "20~16", "31027"])
+  plain_ms = plain_search.travel_ms(land, at(1, 2))
+  var outcomes = List<Bool>()
+  for capacity in 0..20 {
+    times = search(land, at(1, 2), queue_capacity: capacity) catch :queue_full {
+      outcomes.push(false)
+      continue
+    }
+
+    outcomes.push(true)
+    expect plain_search.first_difference(land, plain_ms, max_limit, cell => times.time_to(cell))
+      is none
+  }
+
+  expect outcomes.is_sorted() and outcomes.has(false) and outcomes.has(true)
+}
+
 fn picture(times: TravelTimes, cells: [Cell]) -> List<Text> {
   List.filled_by(times.rows, row => {
     List
