@@ -3,6 +3,7 @@
 ## Open questions
 - SPEC.md doesn't say how wide a key is. Keys are `u32`, and each carries a `u32` value, so that an entry is eight bytes. In milliseconds, that's a walk of 49 days.
 - SPEC.md doesn't say when a push "would exhaust the pool". Here a queue is made for a number of entries, and a push is refused exactly when it holds that many. The pool is sized for the worst way that they could lie in the buckets, so a refusal never depends on the keys.
+- SPEC.md leaves the walking model to the builder. Its eight directions can make a time up to 8% too long, which draws a contour too small. The search adds no margin of its own, and README.md tells the planner to.
 
 ## Rules that must always hold
 1. Keys come out in order, smallest first.
@@ -12,3 +13,11 @@
 5. The queue never allocates after it's made.
 6. Travel times are exactly those that an ordinary binary heap gives, so no place that the walker could have reached in time is left off the map.
 7. A mountain range of twenty million cells is covered in seconds.
+
+## Other rules
+- Entries with equal keys come out in no particular order.
+- A key may equal the last one removed. That floor starts at 0, and stays when the queue empties.
+- A push that's both too low and into a full queue is refused as too low.
+- A cell that's reached exactly at the limit, or at a contour's time, is inside it.
+- A contour also runs along shores, around unreachable crags and along the edge of the map.
+- A search whose queue fills up fails, and gives no partial map.
