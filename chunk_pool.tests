@@ -2,7 +2,7 @@
 fn ChunkPool.chunks_of(self, chain: Chain) -> List<Int> {
   var chunks = List<Int>(), rest = chain
   while not rest.is_empty() {
-    chunk = (rest.end - 1) / chunk_size
+    chunk = rest.chunk()
     chunks.push(chunk)
     rest = @rests[chunk]
   }
@@ -11,11 +11,12 @@ fn ChunkPool.chunks_of(self, chain: Chain) -> List<Int> {
 }
 
 type Which = Int where 0 <= it < 3
-type Step = push(Which, u8) | pop(Which, u8)
+type Bit = Int where 0 <= it < 12
+type Step = push(Which, u8) | pop(Which, u8) | split(Which, Bit)
 
 // A step moves up to 255 entries, so that it often crosses from one chunk to the next.
 test "chains act as separate stacks, and each chunk is in exactly one" (steps: List<Step>) {
-  capacity = 300
+  capacity = 4 * chunk_size
   chunk_count = chunks_needed(capacity, 3)
   var pool = ChunkPool(chunk_count), chains = [empty_chain; 3]
   var model = List.filled(3, List<Entry>()), serial: u32 = 0
@@ -27,8 +28,23 @@ test "chains act as separate stacks, and each chunk is in exactly one" (steps: L
         pool.push(edit chains[which], entry)
         model[which].push(entry)
       }
-      :pop(which, count) => for _ in 0..min(Int(count), model[which].size) {
-        expect pool.pop(edit chains[which]) == model[which].pop()
+      :pop(which, count) => if model[which].size > 0 {
+        most = 1 + count % chunk_size
+        in_newest_chunk = 1 + (model[which].size - 1) % chunk_size
+        expected = model[which].split_off(model[which].size - min(Int(most), in_newest_chunk))
+        pool.pop_many(edit chains[which], most, (keys, values, n) => {
+          expect List.filled_by(n, i => Entry { key: keys[i], value: values[i] }) == expected
+        })
+      }
+      :split(which, bit) => if model[(which + 1) % 3].is_empty() {
+        (other, mask) = ((which + 1) % 3, u32(1) << bit)
+        (low, high) = pool.split(chains[which], mask)
+
+        // A split goes through the chunks from the newest.
+        entries = model[which].chunks(chunk_size).list().reversed().flat_map(chunk => chunk.list())
+        (chains[which], chains[other]) = (low, high)
+        model[which] = entries.filter(entry => entry.key & mask == 0)
+        model[other] = entries.filter(entry => entry.key & mask != 0)
       }
     }
 
@@ -42,12 +58,36 @@ test "chains act as separate stacks, and each chunk is in exactly one" (steps: L
   }
 }
 
-test "the worst sharing of entries takes every chunk that was asked for" {
+test "the worst sharing of entries takes every chunk but those that a split needs" {
   sizes = [1, chunk_size + 1, 2 * chunk_size + 1]
   var pool = ChunkPool(chunks_needed(sizes.sum(), 3)), chains = [empty_chain; 3]
   for which, size in sizes {
     for _ in 0..size { pool.push(edit chains[which], Entry { key: 0, value: 0 }) }
   }
 
-  expect pool.free.is_empty()
+  expect pool.chunks_of(pool.free).size == chunks_for_a_split
+}
+
+test "a long chain can be split in a pool with no more than that to spare" {
+  (size, bit) = (chunk_size * each(1, 3), each(u32(1), 256, 1 << 31))
+  var pool = ChunkPool(size / chunk_size + chunks_for_a_split), chain = empty_chain
+  entries = List.filled_by(size, i => Entry { key: u32(i), value: ~u32(i) })
+  for entry in entries { pool.push(edit chain, entry) }
+  expect pool.varying_bits(chain) == (1 << (size - 1).bit_width()) - 1
+
+  var (low, high) = pool.split(chain, bit)
+  expect pool.pop_all(edit low) == entries.filter(entry => entry.key & bit == 0)
+  expect pool.pop_all(edit high) == entries.filter(entry => entry.key & bit != 0)
+}
+
+// Returns the entries in order of their keys.
+fn ChunkPool.pop_all(edit self, edit chain: Chain) -> List<Entry> {
+  var entries = List<Entry>()
+  while not chain.is_empty() {
+    @pop_many(edit chain, chunk_size, (keys, values, n) => {
+      for i in 0..n { entries.push(Entry { key: keys[i], value: values[i] }) }
+    })
+  }
+
+  entries.sorted_by(entry => entry.key)
 }

@@ -2,11 +2,14 @@
 // Dijkstra's algorithm. All of its memory is allocated when it's made.
 //
 // An entry waits in the bucket for the highest bit in which its key differs from the last key
-// removed. It only ever moves to a lower bucket, so it's moved at most 32 times.
+// removed. It only ever moves to a lower bucket, so it's moved at most 32 times. Buckets are chains
+// of chunks, but once a spread has left only a few entries in the lowest ones, those are kept
+// together in one sorted run, where they never have to be spread again.
 
 pub module
 
 import ./chunk_pool { Chain, ChunkPool, chunks_needed, empty_chain }
+import ./sorted_run { SortedRun }
 
 // One bucket for each bit of a key, and bucket 0 for keys that equal the last one removed.
 const bucket_count = 33
@@ -23,20 +26,19 @@ Refusal is Shown {
   }
 }
 
-// Keeping the least key saves a pass over the bucket when it's time to spread it.
-type Bucket { chain: Chain = empty_chain, least_key: u32 = u32.max_value() }
-
 pub type RadixHeap {
   pub readonly capacity: Size,
   pub readonly size: Size,
   pub readonly last_key: u32,  // This is 0 until an entry has been removed.
-  occupied: u64,               // Bit i is set if bucket i has an entry.
-  buckets: [Bucket; bucket_count],
+  occupied: u64,  // Bit i is set if chain i has an entry.
+  sorted_buckets: Size,  // This many of the lowest buckets are in `sorted`, and not in chains.
+  sorted: SortedRun,  // If `sorted_buckets` is 0, it can still hold part of bucket 0.
+  chains: [Chain; bucket_count],
   pool: ChunkPool,
 }
 
-// Makes a queue with room for `capacity` entries. It takes about eight bytes for each, and 17 KB
-// more for the chunks that are held back, since a removal can leave every bucket a partial chunk.
+// Makes a queue with room for `capacity` entries. It takes about eight bytes for each, and up to
+// 74 KB for the chunks that are held back, since a removal can leave every bucket a partial chunk.
 pub fn RadixHeap.new(capacity: Size) -> RadixHeap {
   claim result.capacity == capacity and result.size == 0 and result.last_key == 0
   tested claim result.is_sound()
@@ -46,13 +48,15 @@ pub fn RadixHeap.new(capacity: Size) -> RadixHeap {
     size: 0,
     last_key: 0,
     occupied: 0,
-    buckets: [Bucket {}; bucket_count],
+    sorted_buckets: 0,
+    sorted: SortedRun(),
+    chains: [empty_chain; bucket_count],
     pool: ChunkPool(chunks_needed(capacity, bucket_count)),
   }
 }
 
 // Adds an entry. If both reasons for a refusal apply, it fails with `below_last_key`.
-pub fn RadixHeap.push(edit self, key: u32, value: u32) fails Refusal {
+pub inline fn RadixHeap.push(edit self, key: u32, value: u32) fails Refusal {
   claim (fails :below_last_key) == (key < old @last_key)
   claim (fails :full) == (key >= old @last_key and old @size >= @capacity)
   claim if fails { identical(self, old self) } else { @size == old @size + 1 }
@@ -65,13 +69,14 @@ pub fn RadixHeap.push(edit self, key: u32, value: u32) fails Refusal {
 
   if key < @last_key { fail :below_last_key }
   if @size >= @capacity { fail :full }
-  @place(Entry { key, value })
+  entry = Entry { key, value }
+  if bucket_for(key, @last_key) < @sorted_buckets { @insert(entry) } else { @add_to_chain(entry) }
   @size += 1
 }
 
 // Removes an entry with the smallest key, or returns none if the queue is empty. Entries with equal
 // keys come out in no particular order.
-pub fn RadixHeap.pop(edit self) -> Entry? {
+pub inline fn RadixHeap.pop(edit self) -> Entry? {
   claim (result is none) == (old @size == 0)
   claim if result is none { identical(self, old self) } else { @size == old @size - 1 }
   claim @capacity == old @capacity
@@ -84,48 +89,91 @@ pub fn RadixHeap.pop(edit self) -> Entry? {
   claim never allocates
 
   if @size == 0 { return none }
-  if @buckets[0].chain.is_empty() { @spread_lowest_bucket() }
-  entry = @pool.pop(edit @buckets[0].chain)
-  if @buckets[0].chain.is_empty() { @occupied &= ~u64(1) }
+  if @sorted.count == 0 { @spread_lowest_bucket() }
+  entry = @sorted.pop()
+  @last_key = entry.key
   @size -= 1
   entry
 }
 
-// Moves `last_key` up to the smallest key in the queue, and spreads that key's bucket among those
-// below it. The higher buckets stay as they are, since the new `last_key` has the same higher bits.
-fn RadixHeap.spread_lowest_bucket(edit self) {
-  lowest = @occupied.trailing_zeros()
-  @occupied &= @occupied - 1
-  var bucket = replace(edit @buckets[lowest], Bucket {})
-  @last_key = bucket.least_key
-  while not bucket.chain.is_empty() { @place(@pool.pop(edit bucket.chain)) }
+inline fn RadixHeap.add_to_chain(edit self, entry: Entry) {
+  bucket = bucket_for(entry.key, @last_key)
+  @pool.push(edit @chains[bucket], entry)
+  @occupied |= u64(1) << bucket
 }
 
-inline fn RadixHeap.place(edit self, entry: Entry) {
-  index = bucket_for(entry.key, @last_key)
-  edit bucket = @buckets[index]
-  @pool.push(edit bucket.chain, entry)
-  bucket.least_key = min(bucket.least_key, entry.key)
-  @occupied |= u64(1) << index
+// If the run has no room, its buckets go back to being chains.
+fn RadixHeap.insert(edit self, entry: Entry) {
+  if @sorted.has_room() { return @sorted.insert(entry) }
+  while @sorted.count > 0 { @add_to_chain(@sorted.pop()) }
+  @add_to_chain(entry)
+  @sorted_buckets = 0
+}
+
+// Spreads the lowest bucket that's occupied among those below it, as they'll be once its smallest
+// key is `last_key`. The higher buckets stay as they are, since that key has the same higher bits.
+fn RadixHeap.spread_lowest_bucket(edit self) {
+  // A push into the run is slow, so it mustn't cover much of a small queue.
+  var (chain, width) = @take_lowest(few: min(24 + @size / 8, sorted_run.max_count))
+  edit sorted = @sorted
+  @pool.pop_many(
+    edit chain,
+    sorted_run.max_count,
+    (keys, values, n) => sorted.fill(keys, values, n),
+  )
+  @sorted_buckets = if width == 0 { 0 } else { width + 1 }
+  if not chain.is_empty() { @put_chain(0, chain) }
+}
+
+// Removes a chain of the smallest keys, and returns it with the number of low bits in which they
+// may differ. Either that's 0, or they're `few` and can be sorted. The spread goes a bit at a time,
+// from the top: the keys that have the bit set fill one bucket, and the rest are split again.
+inline fn RadixHeap.take_lowest(edit self, few: Size) -> (Chain, Int) {
+  lowest = @occupied.trailing_zeros()
+  @occupied &= @occupied - 1
+  var chain = replace(edit @chains[lowest], empty_chain), width = max(0, lowest - 1)
+  while width > 0 and (width > sorted_run.max_width or not @pool.holds_at_most(chain, few)) {
+    (low, high) = @pool.split(chain, u32(1) << (width - 1))
+    if low.is_empty() or high.is_empty() {
+      // The keys are bunched together, so skip all the bits that they share.
+      chain = if low.is_empty() { high } else { low }
+      width = @pool.varying_bits(chain).bit_width()
+    } else {
+      @put_chain(width, high)
+      (chain, width) = (low, width - 1)
+    }
+  }
+
+  (chain, width)
+}
+
+inline fn RadixHeap.put_chain(edit self, bucket: Int, chain: Chain) {
+  @chains[bucket] = chain
+  @occupied |= u64(1) << bucket
 }
 
 fn bucket_for(key: u32, last_key: u32) -> Int { (key ^ last_key).bit_width() }
 
-spec fn RadixHeap.entries_in(self, bucket: Bucket) -> [Entry] {
-  @pool.entries(bucket.chain, @size) else []
+spec fn RadixHeap.entries_in(self, chain: Chain) -> [Entry] { @pool.entries(chain, @size) else [] }
+
+spec fn RadixHeap.entries(self) -> [Entry] {
+  @sorted.entries() + @chains.flat_map(chain => @entries_in(chain))
 }
 
-spec fn RadixHeap.entries(self) -> [Entry] { @buckets.flat_map(bucket => @entries_in(bucket)) }
-
 // Every entry is counted and is in the right bucket, and no key is below the last one removed.
-// Bucket 0 is never spread, so its least key isn't kept up.
 spec fn RadixHeap.is_sound(self) -> Bool {
-  @entries().size == @size and every index, bucket in @buckets {
-    keys = @entries_in(bucket).map(entry => entry.key)
-    (every key in keys { key >= @last_key and bucket_for(key, @last_key) == index })
-      and ((@occupied >> index) & 1) == (if keys.is_empty() { 0 } else { 1 })
-      and (index == 0 or bucket.least_key == (keys.min() else u32.max_value()))
-  }
+  sorted_keys = @sorted.entries().map(entry => entry.key)
+  @entries().size == @size
+    and sorted_keys.is_sorted()
+    and (every key in sorted_keys {
+      key >= @last_key and bucket_for(key, @last_key) < max(1, @sorted_buckets)
+    })
+    and every index, chain in @chains {
+      keys = @entries_in(chain).map(entry => entry.key)
+      (every key in keys { key >= @last_key and bucket_for(key, @last_key) == index })
+        and ((@occupied >> index) & 1) == (if keys.is_empty() { 0 } else { 1 })
+        and (index >= @sorted_buckets or keys.is_empty())
+    }
 }
 
 // The smallest key is in the lowest bucket that's occupied.

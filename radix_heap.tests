@@ -122,7 +122,34 @@ test "the queue agrees with a plain list" (capacity: u8, steps: Steps, seed: u32
   for _ in 0..=capacity { pop_both(edit queue, edit model) }
 }
 
-// The pool has room for about 2,300 entries, so a chunk that leaked would soon be missed.
+// These keys all land in the sorted run that the first removal leaves, until it overflows.
+test "many pushes just above the last key removed come out in order" {
+  var queue = RadixHeap(1000), model = Model { capacity: 1000 }
+  for key in [u32(1) << 20, 3 << 19] { push_both(edit queue, edit model, key) }
+  pop_both(edit queue, edit model)
+  for i in 0..300 {
+    push_both(edit queue, edit model, u32((1 << 20) + i * 7919 % 1000))
+  }
+
+  for _ in 0..=301 { pop_both(edit queue, edit model) }
+}
+
+// A width of 0 makes every key the same.
+test "buckets of several chunks are spread, however closely their keys are bunched" {
+  (width, capacity) = (each(0, 1, 4, 12, 27), 4 * chunk_size)
+  var queue = RadixHeap(capacity), model = Model { capacity }, rng = random.new(1)
+  for _ in 0..3 {
+    while queue.size < capacity {
+      push_both(edit queue, edit model, max(model.last_key, 5 << 28) + u32(rng.below(1 << width)))
+    }
+
+    for _ in 0..capacity / 2 { pop_both(edit queue, edit model) }
+  }
+
+  for _ in 0..=capacity / 2 { pop_both(edit queue, edit model) }
+}
+
+// The pool has only 36 chunks, so a chunk that leaked would soon be missed.
 test "a queue that's kept full loses nothing as its chunks are recycled" {
   capacity = 200
   var queue = RadixHeap(capacity), model = Model { capacity }, rng = random.new(1)
