@@ -2,7 +2,7 @@
 
 pub module
 
-import ./terrain { Cell, CellSize, Height, Terrain, TooLarge }
+import ./terrain { Cell, CellSize, Height, Terrain, TooLarge, water }
 
 // All of these are in meters.
 const ridge_spacing = 7000.0
@@ -15,51 +15,137 @@ const layer_count = 7
 // The same seed gives the same range, and a larger or finer grid shows more of it.
 pub fn generate(columns: Size, rows: Size, cell_size: CellSize, seed: u32) -> Terrain
     fails TooLarge {
-  Terrain(columns, rows, cell_size, cell => {
-    meters = elevation(F64(cell.column * cell_size), F64(cell.row * cell_size), seed)
-    if meters < lake_level { return none }
-    Height((10.0 * meters).to_int() else panic("an elevation is finite"))
+  terrain.from_rows(columns, rows, cell_size, (first, edit heights) => {
+    fill_row(first, cell_size, seed, edit heights)
   })
+}
+
+// Cells are worked out this many at a time, side by side.
+const lanes = 16
+type Row = [F64; lanes]
+
+simd fn fill_row(first: Cell, cell_size: CellSize, seed: u32, edit heights: [i32]) {
+  var squares = [square_at(0.0, 0.0, 0); layer_count]
+  for layer in 0..layer_count { squares[layer] = square_at(0.0, 0.0, salt_for(seed, layer)) }
+  south = F64(first.row * cell_size)
+  for at in 0..heights.size by lanes {
+    var east = [0.0; lanes], found = [i32(0); lanes]
+    for k in 0..lanes { east[k] = (F64(first.column + at) + F64(k)) * F64(cell_size) }
+    meters = elevations(east, south, seed, edit squares)
+
+    // Testing the range apart from the conversion lets both be done a vector at a time.
+    var too_high: u32 = 0
+    for k in 0..lanes {
+      too_high |= if meters[k] <= 12_000.0 { 0 } else { u32(1) << k }
+    }
+
+    if too_high != 0 { panic("no mountain is higher than a Height can say") }
+    for k in 0..lanes {
+      height = Height((10.0 * meters[k]).to_int_clamped(0, 120_000))
+      found[k] = if meters[k] < lake_level { water } else { height }
+    }
+
+    count = min(lanes, heights.size - at)
+    heights[at..at + count].copy_from(found[..count])
+  }
 }
 
 // Folding noise at zero makes a sharp ridge. Each layer is weighted by those before it, so that
 // the tops are rugged and the valleys smooth.
-fn elevation(east: F64, south: F64, seed: u32) -> F64 {
-  var x = east / ridge_spacing, y = south / ridge_spacing
-  var total = 0.0, amplitude = relief / 2.0, weight = 1.0
+inline fn elevations(east: Row, south: F64, seed: u32, edit squares: [Square; layer_count]) -> Row {
+  var x = [0.0; lanes], y = [south / ridge_spacing; lanes]
+  var total = [0.0; lanes], weight = [1.0; lanes], amplitude = relief / 2.0
+  for k in 0..lanes { x[k] = east[k] / ridge_spacing }
   for layer in 0..layer_count {
-    ridge = 1.0 - noise(x, y, (u64(seed) << 8) | u64(layer)).abs()
-    total += amplitude * weight * ridge * ridge * ridge
-    weight *= ridge
-    amplitude *= 0.55
+    noises = noise_row(x, y, salt_for(seed, layer), edit squares[layer])
+    for k in 0..lanes {
+      ridge = 1.0 - noises[k].abs()
+      total[k] += amplitude * weight[k] * ridge * ridge * ridge
+      weight[k] *= ridge
 
-    // Turning each layer keeps the ridges from lining up with the grid.
-    (x, y) = (1.6 * x - 1.2 * y + 0.37, 1.2 * x + 1.6 * y + 0.61)
+      // Turning each layer keeps the ridges from lining up with the grid.
+      (x[k], y[k]) = (1.6 * x[k] - 1.2 * y[k] + 0.37, 1.2 * x[k] + 1.6 * y[k] + 0.61)
+    }
+
+    amplitude *= 0.55
   }
 
   total
 }
 
-// Perlin's gradient noise, which varies smoothly between about -1 and 1.
-inline fn noise(x: F64, y: F64, salt: u64) -> F64 {
-  column = x.floor().to_int() else panic("a position is finite")
-  row = y.floor().to_int() else panic("a position is finite")
-  (dx, dy) = (x - F64(column), y - F64(row))
-  upper = blend(slope(column, row, salt, dx, dy), slope(column + 1, row, salt, dx - 1.0, dy), dx)
-  lower = blend(
-    slope(column, row + 1, salt, dx, dy - 1.0),
-    slope(column + 1, row + 1, salt, dx - 1.0, dy - 1.0),
-    dx,
-  )
-  1.5 * blend(upper, lower, dy)
+inline fn salt_for(seed: u32, layer: Int) -> u64 {
+  ((u64(seed) << 8) | u64(layer)) *% 0x1656_67b1_9e37_79f9
 }
 
-// The height, at an offset from a lattice point, of a plane through it that's tilted at random.
-inline fn slope(column: Int, row: Int, salt: u64, dx: F64, dy: F64) -> F64 {
-  var hash = (u64.wrap(column) *% 0x9e37_79b9_7f4a_7c15) +% (u64.wrap(row) *% 0xc2b2_ae3d_27d4_eb4f)
-  hash +%= salt *% 0x1656_67b1_9e37_79f9
-  hash = (hash ^ (hash >> 32)) *% 0xd6e8_feb8_6659_fd93
-  (F64(i16.wrap(hash >> 48)) * dx + F64(i16.wrap(hash >> 32)) * dy) / 32_768.0
+// Perlin's gradient noise, which varies smoothly between about -1 and 1. In the coarser layers, a
+// whole row usually lies in the square where the last one ended, and then needs no hashing.
+inline fn noise_row(x: Row, y: Row, salt: u64, edit last: Square) -> Row {
+  var columns = [0.0; lanes], rows = [0.0; lanes], noises = [0.0; lanes], outside: u32 = 0
+  for k in 0..lanes { (columns[k], rows[k]) = (x[k].floor(), y[k].floor()) }
+  for k in 0..lanes {
+    outside |= if (columns[k] != last.column) | (rows[k] != last.row) { u32(1) << k } else { 0 }
+  }
+
+  if outside == 0 {
+    for k in 0..lanes { noises[k] = last.noise(x[k], y[k]) }
+  } else {
+    for k in 0..lanes {
+      noises[k] = square_at(columns[k], rows[k], salt).noise(x[k], y[k])
+    }
+
+    last = square_at(columns[lanes - 1], rows[lanes - 1], salt)
+  }
+
+  noises
 }
+
+// A square of the noise's lattice. Each corner has a plane through it that's tilted at random.
+type Square {
+  column: F64,
+  row: F64,
+  north_west: Tilt,
+  north_east: Tilt,
+  south_west: Tilt,
+  south_east: Tilt,
+}
+
+// These slopes are in 32,768ths.
+type Tilt { east: F64, south: F64 }
+
+const hash_per_column: u64 = 0x9e37_79b9_7f4a_7c15
+const hash_per_row: u64 = 0xc2b2_ae3d_27d4_eb4f
+
+inline fn square_at(column: F64, row: F64, salt: u64) -> Square {
+  corner = (as_integer(column) *% hash_per_column) +% (as_integer(row) *% hash_per_row) +% salt
+  Square {
+    column,
+    row,
+    north_west: tilt_for(corner),
+    north_east: tilt_for(corner +% hash_per_column),
+    south_west: tilt_for(corner +% hash_per_row),
+    south_east: tilt_for(corner +% hash_per_row +% hash_per_column),
+  }
+}
+
+// Adding 1.5 * 2^52 leaves a whole number in a float's low bits, and unlike a conversion it has a
+// vector instruction on every processor. It's exact below 2^51, and no position reaches 2^37.
+inline fn as_integer(whole: F64) -> u64 {
+  shifter = F64(3 << 51)
+  (whole + shifter).bits() -% shifter.bits()
+}
+
+inline fn tilt_for(corner: u64) -> Tilt {
+  hash = i32.wrap(((corner ^ (corner >> 32)) *% 0xd6e8_feb8_6659_fd93) >> 32)
+  Tilt { east: F64(hash >> 16), south: F64((hash <<% 16) >> 16) }
+}
+
+inline fn Square.noise(self, x: F64, y: F64) -> F64 {
+  (dx, dy) = (x - @column, y - @row)
+  upper = blend(@north_west.height(dx, dy), @north_east.height(dx - 1.0, dy), dx)
+  lower = blend(@south_west.height(dx, dy - 1.0), @south_east.height(dx - 1.0, dy - 1.0), dx)
+  1.5 / 32_768.0 * blend(upper, lower, dy)
+}
+
+inline fn Tilt.height(self, dx: F64, dy: F64) -> F64 { @east * dx + @south * dy }
 
 inline fn blend(a: F64, b: F64, t: F64) -> F64 { a + (b - a) * t * t * (3.0 - 2.0 * t) }

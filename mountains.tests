@@ -1,3 +1,5 @@
+import ./test/plain/plain_mountains
+
 fn heights(land: Terrain) -> List<Height?> {
   List.filled_by(land.columns * land.rows, i => {
     land.height_at(Cell { column: i % land.columns, row: i / land.columns })
@@ -22,4 +24,31 @@ test "a range has high tops and a few lakes" {
   cells = heights(generate(45, 45, 1000, 1))
   expect cells.any(height => height is some(h) and h > 20_000)
   expect 0 < cells.count(height => height is none) < cells.size / 10
+}
+
+type Side = Int where 0 <= it <= 40
+
+test "a range has the plain version's heights" (
+  columns: Side,
+  rows: Side,
+  size: CellSize,
+  seed: u32,
+) {
+  plain = Terrain(columns, rows, size, cell => plain_mountains.height_at(cell, size, seed))
+  expect heights(generate(columns, rows, size, seed)) == heights(plain)
+}
+
+test "so does the far edge of the largest range" {
+  (first, size) =
+    (each(Cell { column: 1 << 31, row: 0 }, Cell { column: 0, row: 1 << 31 }), each(1, 1000))
+  var found = List.filled(50, i32(0))
+  fill_row(first, size, u32.max_value(), edit found)
+  for i, height in found {
+    cell = Cell { ..first, column: first.column + i }
+    expect Height.of(height) == plain_mountains.height_at(cell, size, u32.max_value())
+  }
+}
+
+test "a range that's too large is refused" {
+  expect generate(65_535, 65_534, 10, 1) fails TooLarge {}
 }

@@ -2,6 +2,8 @@
 
 pub module
 
+import parallel
+
 // Columns count from the west and rows from the north, both from 0.
 pub data Cell { column: Int, row: Int }
 
@@ -49,6 +51,27 @@ pub fn Terrain.new(
       if height_of(cell) is some(height) { heights[index_of(cell, columns)] = height }
     }
   }
+
+  Terrain { columns, rows, cell_size, heights }
+}
+
+// Makes a terrain on all cores. `fill` is given a cell, and writes the heights from there eastward.
+internal fn from_rows(
+  columns: Size,
+  rows: Size,
+  cell_size: CellSize,
+  fill: pure fn(Cell, edit [i32]),
+) -> Terrain fails TooLarge {
+  if i128(columns + 2) * i128(rows + 2) > 1 << 32 { fail TooLarge {} }
+  var heights = List.filled((columns + 2) * (rows + 2), i32(0))
+  width = stride(columns)
+  parallel.each_index(rows + 2, y => {
+    edit line = heights.chunk(y, width)
+    line.fill(water)
+    if 1 <= y <= rows {
+      fill(Cell { column: 0, row: y - 1 }, edit line[1..columns + 1])
+    }
+  })
 
   Terrain { columns, rows, cell_size, heights }
 }

@@ -1,10 +1,10 @@
 // Times inputs that are tiny or unlike main.stet's, so that tuning for those doesn't slow these.
 // Answers go to standard output, and times to standard error.
 import contour { Cell, Terrain }
+import random
 import contour/mountains
 import contour/radix_heap { RadixHeap }
 import contour/terrain { Height }
-import random
 
 fn main() {
   timed("1 waiting", () => churn(waiting: 1, spread: 100))
@@ -38,7 +38,9 @@ fn churn(waiting: Size, spread: Int, entry_count: Size = 3_000_000) -> Int {
   var queue = RadixHeap(waiting), rng = random.new(1), keys = 0
   for value in 0..entry_count + waiting {
     if value >= waiting and queue.pop() is some(entry) { keys = keys *% 31 +% Int(entry.key) }
-    if value < entry_count { queue.push(queue.last_key + u32(rng.below(spread)), u32(value)) }
+    if value < entry_count {
+      queue.push(queue.last_key + u32(rng.below(spread)), u32(value))
+    }
   }
 
   keys

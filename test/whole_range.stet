@@ -1,7 +1,8 @@
-// Covers a range of twenty million cells, compares every time with the plain search's, and prints
-// how long each search took.
+// Covers a range of twenty million cells, compares every height and time with the plain versions',
+// and prints how long each search took.
 import ../contour { Cell }
 import ../mountains
+import ./plain/plain_mountains
 import ./plain/plain_search
 
 const side = 4500
@@ -11,6 +12,16 @@ const time_allowed = 20s
 
 fn main() -> u8 {
   land = mountains.generate(side, side, cell_size: 10, seed: 1)
+  for row in 0..side {
+    for column in 0..side {
+      cell = Cell { column, row }
+      if land.height_at(cell) != plain_mountains.height_at(cell, cell_size: 10, seed: 1) {
+        Log.line("the heights differ at column {column}, row {row}")
+        return 1
+      }
+    }
+  }
+
   start = Cell { column: side / 2, row: side / 2 }
 
   began = Clock.monotonic()
