@@ -104,12 +104,27 @@ pub inline fn ChunkPool.pop_many(
   if start == chain.start() { chain = @free_chunk(chain) } else { chain.end = start }
 }
 
+// Frees a whole chain, and returns how many entries it had. It lends `use` each chunk's keys and
+// values first.
+pub inline fn ChunkPool.empty(edit self, chain: Chain, use: fn([u32], [u32])) -> Int {
+  var rest = chain, count = 0
+  while not rest.is_empty() {
+    use(@slots[rest.start()..rest.end], @slots[rest.start() + run..rest.end + run])
+    count += rest.end - rest.start()
+    rest = @free_chunk(rest)
+  }
+
+  count
+}
+
+pub inline fn ChunkPool.newest_key(self, chain: Chain) -> u32 { @slots[chain.end - 1] }
+
 // Returns the bits in which any two of a chain's keys differ.
 pub simd fn ChunkPool.varying_bits(self, chain: Chain) -> u32 {
   require not chain.is_empty()
 
   var source = chain, varying: u32 = 0
-  sample = @slots[chain.end - 1]
+  sample = @newest_key(chain)
   while not source.is_empty() {
     for key in @slots[source.start()..source.end] { varying |= key ^ sample }
     source = @rests[source.chunk()]

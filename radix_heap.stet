@@ -15,6 +15,7 @@ import ./sorted_run { SortedRun }
 const bucket_count = 33
 
 pub type Entry = chunk_pool.Entry
+internal type LowBits = Int where 0 <= it < 32
 pub type Refusal = below_last_key | full
 
 Refusal is Shown {
@@ -96,6 +97,44 @@ pub inline fn RadixHeap.pop(edit self) -> Entry? {
   entry
 }
 
+// The next three calls move many entries at once, for the search. They go straight to the chains,
+// so they're only for a queue whose `pop` is never called.
+
+// Adds each entry that `entry_at` returns for the numbers below `count`.
+internal inline fn RadixHeap.push_each(edit self, count: Size, entry_at: fn(Int) -> Entry?) {
+  require @sorted_buckets == 0, @size + count <= @capacity
+
+  var skipped = 0
+  for i in 0..count {
+    if entry_at(i) is some(entry) {
+      if entry.key < @last_key { panic("a step never goes back in time") }
+      @add_to_chain(entry)
+    } else {
+      skipped += 1
+    }
+  }
+
+  @size += count - skipped
+}
+
+// Removes entries whose keys equal the smallest but for their low `bits`, and lends `use` their
+// keys and values, a chunk at a time. `last_key` becomes the smallest key with those bits cleared.
+internal inline fn RadixHeap.pop_near_least(edit self, bits: LowBits, use: fn([u32], [u32])) {
+  require @sorted.count == 0, @size > 0
+
+  (chain, _) = @take_lowest(few: 1, close_enough: bits)
+  @last_key = (@pool.newest_key(chain) >> bits) << bits
+  @size -= @pool.empty(chain, use)
+}
+
+// Lends `use` all the entries in the same way, and leaves the queue as if it were new.
+internal inline fn RadixHeap.pop_every(edit self, use: fn([u32], [u32])) {
+  require @sorted.count == 0
+
+  while @occupied != 0 { @size -= @pool.empty(@take_chain().0, use) }
+  @last_key = 0
+}
+
 inline fn RadixHeap.add_to_chain(edit self, entry: Entry) {
   bucket = bucket_for(entry.key, @last_key)
   @pool.push(edit @chains[bucket], entry)
@@ -114,7 +153,7 @@ fn RadixHeap.insert(edit self, entry: Entry) {
 // key is `last_key`. The higher buckets stay as they are, since that key has the same higher bits.
 fn RadixHeap.spread_lowest_bucket(edit self) {
   // A push into the run is slow, so it mustn't cover much of a small queue.
-  var (chain, width) = @take_lowest(few: min(24 + @size / 8, sorted_run.max_count))
+  var (chain, width) = @take_lowest(few: min(24 + @size / 8, sorted_run.max_count), close_enough: 0)
   edit sorted = @sorted
   @pool.pop_many(
     edit chain,
@@ -126,13 +165,12 @@ fn RadixHeap.spread_lowest_bucket(edit self) {
 }
 
 // Removes a chain of the smallest keys, and returns it with the number of low bits in which they
-// may differ. Either that's 0, or they're `few` and can be sorted. The spread goes a bit at a time,
-// from the top: the keys that have the bit set fill one bucket, and the rest are split again.
-inline fn RadixHeap.take_lowest(edit self, few: Size) -> (Chain, Int) {
-  lowest = @occupied.trailing_zeros()
-  @occupied &= @occupied - 1
-  var chain = replace(edit @chains[lowest], empty_chain), width = max(0, lowest - 1)
-  while width > 0 and (width > sorted_run.max_width or not @pool.holds_at_most(chain, few)) {
+// may differ. Either that's `close_enough`, or they're `few` and can be sorted. The spread goes a
+// bit at a time, from the top: the keys that have the bit set fill one bucket, and the rest go on.
+inline fn RadixHeap.take_lowest(edit self, few: Size, close_enough: LowBits) -> (Chain, Int) {
+  var (chain, width) = @take_chain()
+  while width > close_enough
+      and (width > sorted_run.max_width or not @pool.holds_at_most(chain, few)) {
     (low, high) = @pool.split(chain, u32(1) << (width - 1))
     if low.is_empty() or high.is_empty() {
       // The keys are bunched together, so skip all the bits that they share.
@@ -145,6 +183,14 @@ inline fn RadixHeap.take_lowest(edit self, few: Size) -> (Chain, Int) {
   }
 
   (chain, width)
+}
+
+// Removes the lowest chain, and returns it with the number of low bits in which its keys may
+// differ.
+inline fn RadixHeap.take_chain(edit self) -> (Chain, Int) {
+  lowest = @occupied.trailing_zeros()
+  @occupied &= @occupied - 1
+  (replace(edit @chains[lowest], empty_chain), max(0, lowest - 1))
 }
 
 inline fn RadixHeap.put_chain(edit self, bucket: Int, chain: Chain) {

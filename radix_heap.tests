@@ -163,3 +163,41 @@ test "a queue that's kept full loses nothing as its chunks are recycled" {
 
   expect queue.pop_all().sorted_by(entry => entry.value) == model.entries.sorted_by(e => e.value)
 }
+
+fn add_entries(edit entries: List<Entry>, keys: [u32], values: [u32]) {
+  for i, key in keys { entries.push(Entry { key, value: values[i] }) }
+}
+
+test "entries that are moved in bulk come out once each, and in order but for their low bits" (
+  counts: [u8; 6],
+  spread: Width,
+  bits: LowBits,
+  seed: u32,
+) {
+  var queue = RadixHeap(3000), rng = random.new(seed)
+  var pushed = List<Entry>(), popped = List<Entry>()
+  for round, count in counts {
+    room = min(1 << spread, Int(u32.max_value() - queue.last_key) + 1)
+    offered = List.filled_by(2 * Int(count), i => {
+      Entry { key: queue.last_key + u32(rng.below(room)), value: u32(1000 * round + i) }
+    })
+
+    queue.push_each(offered.size, i => if i % 10 == 0 { none } else { offered[i] })
+    for i, entry in offered {
+      if i % 10 != 0 { pushed.push(entry) }
+    }
+
+    if queue.size == 0 { continue }
+    var near = List<Entry>()
+    least = pushed.filter(entry => not popped.has(entry)).min_by(entry => entry.key)?.key
+    queue.pop_near_least(bits, (keys, values) => add_entries(edit near, keys, values))
+    expect near.size > 0 and queue.last_key == least.map(key => (key >> bits) << bits)
+    expect near.all(entry => entry.key >> bits == queue.last_key >> bits)
+    popped.append(near)
+    expect queue.size == pushed.size - popped.size
+  }
+
+  queue.pop_every((keys, values) => add_entries(edit popped, keys, values))
+  expect queue.size == 0 and queue.last_key == 0
+  expect popped.sorted_by(entry => entry.value) == pushed.sorted_by(entry => entry.value)
+}

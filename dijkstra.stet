@@ -1,0 +1,129 @@
+// Dijkstra's algorithm on a radix heap, whose keys are times and whose values are cells' indexes.
+//
+// Cells are taken from the queue a *tick* at a time, in any order, so that each stage of the work
+// is a tight loop over many of them. Whenever a cell gets a better time it's queued again, so the
+// final times don't depend on that order. An entry whose key is no longer its cell's time
+// is *stale*.
+
+import ./offers { Offers, Steps, max_batch, max_offers }
+import ./radix_heap { Entry, LowBits, RadixHeap }
+
+pub data QueueFull {}
+
+// A tick is 2^tick_bits ms. No step is shorter, so no cell is the way to another in the same tick.
+// Every cell starts with the time `unreached`, so that no step past the limit is ever better.
+pub data Rules { steps: Steps, tick_bits: LowBits, unreached: u32, queue_capacity: Size }
+
+pub fn Rules.new(cell_size: Int, limit: Duration, queue_capacity: Size) -> Rules {
+  steps = Steps(cell_size)
+  tick_bits = LowBits(steps.quickest_ms().bit_width() - 1)
+  Rules { steps, tick_bits, unreached: u32(limit.ms() + 1), queue_capacity }
+}
+
+// A search in progress.
+pub data Front {
+  ms: List<u32>,
+  waiting: List<Entry> = [],   // Cells that have yet to be stepped from.
+  arrivals: List<Entry> = [],  // Times that have yet to be compared with `ms`.
+}
+
+// The queue and the other scratch space for a search.
+pub type Searcher { queue: RadixHeap, tick: List<u32> = [], offers: Offers = Offers {} }
+
+pub fn Searcher.new() -> Searcher { Searcher { queue: RadixHeap(0) } }
+
+// Steps out from each cell in turn, until there are none left within the limit.
+pub fn Searcher.advance(edit self, edit front: Front, heights: [i32], stride: Int, rules: Rules)
+    fails QueueFull {
+  while not front.arrivals.is_empty() {
+    @load(edit front, rules)
+    while @queue.size > 0 and front.arrivals.is_empty() {
+      count = @take_tick(front.ms, rules.tick_bits)
+      for at in 0..count by max_batch {
+        @offers.gather(
+          @tick[at..min(at + max_batch, count)],
+          heights,
+          front.ms,
+          stride,
+          rules.steps,
+        )
+        @accept(edit front)
+      }
+    }
+
+    @unload(edit front)
+  }
+}
+
+// Queues the cells that are waiting, and the arrivals that are improvements. A queue never grows,
+// so one that's too small for them is replaced.
+fn Searcher.load(edit self, edit front: Front, rules: Rules) fails QueueFull {
+  for way in front.arrivals {
+    if way.key < front.ms[way.value] {
+      front.ms[way.value] = way.key
+      front.waiting.push(way)
+    }
+  }
+
+  front.arrivals.clear()
+  front.waiting.retain(way => front.ms[way.value] == way.key)
+  if front.waiting.size > rules.queue_capacity { fail QueueFull {} }
+
+  wanted = 3 * front.waiting.size + min(max_offers, front.ms.size)
+  if @queue.capacity < min(wanted, rules.queue_capacity) {
+    @queue = RadixHeap(min(2 * wanted, rules.queue_capacity))
+    @tick = List.filled(@queue.capacity, u32(0))
+  }
+
+  @queue.push_each(front.waiting.size, i => front.waiting[i])
+  front.waiting.clear()
+}
+
+// Empties the queue, and leaves its cells waiting.
+fn Searcher.unload(edit self, edit front: Front) {
+  @queue.pop_every((times, cells) => {
+    for i, cell in cells {
+      if front.ms[cell] == times[i] { front.waiting.push(Entry { key: times[i], value: cell }) }
+    }
+  })
+}
+
+// Moves the earliest tick's cells from the queue to `tick`, unless they're stale, and counts them.
+simd fn Searcher.take_tick(edit self, ms: [u32], tick_bits: LowBits) -> Size {
+  claim never allocates
+
+  var count: Size = 0
+  edit tick = @tick[..]
+  @queue.pop_near_least(tick_bits, (times, cells) => {
+    for i, cell in cells {
+      tick[count] = cell
+      count += Int(ms[cell] == times[i])
+    }
+  })
+
+  count
+}
+
+// Takes up the offers, or if the queue has no room for them, leaves them for the next `load`.
+fn Searcher.accept(edit self, edit front: Front) {
+  if @queue.size + @offers.count <= @queue.capacity {
+    return queue_offers(edit @queue, @offers, edit front.ms)
+  }
+
+  for i in 0..@offers.count {
+    front.arrivals.push(Entry { key: @offers.times[i], value: @offers.cells[i] })
+  }
+}
+
+// An offer may have been beaten by another from the same batch. It's then queued already stale,
+// which is quicker than a branch that can't be predicted. Only a tie would look like a live entry.
+simd fn queue_offers(edit queue: RadixHeap, offers: Offers, edit ms: [u32]) {
+  claim never allocates
+
+  queue.push_each(offers.count, i => {
+    (cell, time) = (offers.cells[i], offers.times[i])
+    known = ms[cell]
+    ms[cell] = min(known, time)
+    if time == known { none } else { Entry { key: time, value: cell } }
+  })
+}
