@@ -3,9 +3,12 @@
 
 pub module
 
-import ./dijkstra { Front, QueueFull, Rules, Searcher }
-import ./radix_heap { Entry }
-import ./terrain { index_of, stride }
+import parallel
+import ./dijkstra { QueueFull, Rules }
+import ./rounds
+import ./terrain
+import ./tile_times { TileTimes }
+import ./tiling { Tile, Tiling }
 
 pub type Cell = terrain.Cell
 pub type Terrain = terrain.Terrain
@@ -29,13 +32,12 @@ Problem is Shown {
   }
 }
 
-// `ms` is laid out as a Terrain's heights are, with the same border. A cell that wasn't reached has
-// a time past the limit.
 pub type TravelTimes {
   pub readonly columns: Size,
   pub readonly rows: Size,
   pub readonly limit: Duration,
-  ms: List<u32>,
+  tiles: Tiling,
+  times: List<TileTimes>,
 }
 
 // Finds the quickest time from `start` to every cell that can be reached within `limit`. If the
@@ -56,28 +58,43 @@ pub fn search(
   if not 0s <= limit <= max_limit { fail :limit_out_of_range }
 
   rules = Rules(land.cell_size, limit, queue_capacity)
-  var searcher = Searcher(), front = Front { ms: List.filled(land.heights.size, rules.unreached) }
-  front.arrivals.push(Entry { key: 0, value: u32(index_of(start, land.columns)) })
-  searcher.advance(edit front, land.heights, stride(land.columns), rules) catch QueueFull(_) {
-    fail Problem.queue_full
-  }
-
-  TravelTimes { columns: land.columns, rows: land.rows, limit, ms: take front.ms }
+  times = rounds.search(land, start, rules) catch QueueFull(_) { fail Problem.queue_full }
+  TravelTimes { columns: land.columns, rows: land.rows, limit, tiles: land.tiles, times }
 }
 
 // Returns none if the cell can't be reached within the search's limit, or is off the map.
 pub fn TravelTimes.time_to(self, cell: Cell) -> Duration? {
-  if not (0 <= cell.column < @columns and 0 <= cell.row < @rows) { return none }
-  ms = @ms[index_of(cell, @columns)]
+  ms = @ms_to(cell)
   if ms > @limit.ms() { none } else { Duration.from_ms(ms) }
+}
+
+// This is past the limit for a cell that wasn't reached, or is off the map.
+inline fn TravelTimes.ms_to(self, cell: Cell) -> u32 {
+  if not (0 <= cell.column < @columns and 0 <= cell.row < @rows) { return u32.max_value() }
+  tile = @tiles.owner_of(cell)
+  @times[tile.number].at(tile.index_of(cell))
+}
+
+fn TravelTimes.tiles_reached(self, latest: u32) -> List<Tile> {
+  var reached = List<Tile>()
+  for number, times in @times {
+    if times.earliest <= latest { reached.push(@tiles.tile(number)) }
+  }
+
+  reached
 }
 
 // Counts the cells that can be reached within `time`. The search knows nothing past its limit.
 pub fn TravelTimes.count_within(self, time: Duration) -> Size {
   require 0s <= time <= @limit
 
-  latest = time.ms()
-  @ms.count(ms => ms <= latest)
+  latest = u32(time.ms())
+  counts = parallel.map(@tiles_reached(latest), tile => {
+    (columns, rows) = @tiles.owned_by(tile)
+    @times[tile.number].count_within(tile, columns, rows, latest)
+  })
+
+  counts.sum()
 }
 
 // Returns the edge of the area that can be reached within `time`, row by row. That's each cell in
@@ -86,17 +103,47 @@ pub fn TravelTimes.count_within(self, time: Duration) -> Size {
 pub fn TravelTimes.contour(self, time: Duration) -> List<Cell> {
   require 0s <= time <= @limit
 
-  latest = time.ms()
-  south = stride(@columns)
-  var edge = List<Cell>()
-  for row in 0..@rows {
-    for column in 0..@columns {
-      cell = Cell { column, row }
-      index = index_of(cell, @columns)
-      if @ms[index] > latest { continue }
-      if [-south, -1, 1, south].any(offset => @ms[index + offset] > latest) { edge.push(cell) }
+  latest = u32(time.ms())
+  reached = @tiles_reached(latest)
+  pieces = parallel.map(reached, tile => @contour_in(tile, latest))
+
+  // Each tile's piece is in order, so a row of tiles is merged by taking one row from each in turn.
+  var edge = List<Cell>(), taken = List.filled(pieces.size, 0), first = 0
+  edge.reserve_exact(pieces.sum(piece => piece.size))
+  for band in reached.chunks_by(tile => tile.first.row) {
+    for row in band[0].first.row..band[0].first.row + band[0].rows {
+      for i in first..first + band.size {
+        while pieces[i].get(taken[i]) is some(cell) and cell.row == row {
+          edge.push(cell)
+          taken[i] += 1
+        }
+      }
     }
+
+    first += band.size
   }
 
   edge
+}
+
+// The part of a contour that a tile owns.
+fn TravelTimes.contour_in(self, tile: Tile, latest: u32) -> List<Cell> {
+  (columns, rows) = @tiles.owned_by(tile)
+  @times[tile.number].edge(tile, latest).filter_map(index => {
+    cell = tile.cell_at(index)
+    (x, y) = (cell.column - tile.first.column, cell.row - tile.first.row)
+
+    // The tile can't see past its first row and column, so those cells need a second look.
+    if x < columns and y < rows and ((x > 0 and y > 0) or @is_beside_unreached(cell, latest)) {
+      cell
+    } else {
+      none
+    }
+  })
+}
+
+fn TravelTimes.is_beside_unreached(self, cell: Cell, latest: u32) -> Bool {
+  [(0, -1), (-1, 0), (1, 0), (0, 1)].any(((east, south)) => {
+    @ms_to(Cell { column: cell.column + east, row: cell.row + south }) > latest
+  })
 }

@@ -1,6 +1,7 @@
 import random
 import ./terrain { CellSize, Height }
 import ./test/plain/plain_search
+import ./tiling { pitch }
 
 fn at(column: Int, row: Int) -> Cell { Cell { column, row } }
 
@@ -17,6 +18,10 @@ fn expect_plain_times(land: Terrain, start: Cell, limit: Duration) {
   times = search(land, start, limit)
   plain_ms = plain_search.travel_ms(land, start)
   expect plain_search.first_difference(land, plain_ms, limit, cell => times.time_to(cell)) is none
+  for time in [limit, limit / 3] {
+    expect times.count_within(time) == plain_search.count_within(plain_ms, time)
+    expect times.contour(time) == plain_search.contour(land, plain_ms, time)
+  }
 }
 
 test "on the level, a walker makes about 5 km/h" {
@@ -88,6 +93,57 @@ test "times match a binary heap's" (sketch: Sketch, seed: u32, limit_in_steps: u
     start,
     limit_in_steps.map(n => n * sketch.cell_size * 600ms) else max_limit,
   )
+}
+
+// Each strip crosses two lines between tiles.
+test "times match a binary heap's from tile to tile" (sketch: Sketch, seed: u32, is_tall: Bool) {
+  var rng = random.new(seed)
+  (length, breadth) = (2 * pitch + sketch.columns, 1 + sketch.rows % 4)
+  (columns, rows) = if is_tall { (breadth, length) } else { (length, breadth) }
+  start = at(rng.below(columns), rng.below(rows))
+  relief = sketch.cell_size * sketch.roughness / 18
+  land = Terrain(columns, rows, sketch.cell_size, cell => {
+    if cell != start and rng.below(2000) < sketch.wet { return none }
+    Height(rng.between(-relief, relief))
+  })
+
+  expect_plain_times(land, start, sketch.cell_size * 10m)
+}
+
+// On rough ground, the quickest ways wind back and forth across the lines, and each crossing has
+// to be corrected in a later round.
+test "times match a binary heap's where four tiles meet" {
+  set_time_limit(120s)
+  var rng = random.new(1)
+  land = Terrain(pitch + 20, pitch + 20, 10, cell => {
+    if min(cell.column, cell.row) < pitch - 20 { return none }
+    if cell.column != cell.row and rng.below(10) == 0 { none } else { Height(rng.below(130)) }
+  })
+
+  corner = each(pitch - 20, pitch, pitch + 19)
+  expect_plain_times(land, at(corner, corner), 90m)
+}
+
+test "a diagonal step can be the only way into the next tile" {
+  land = Terrain(pitch + 2, pitch + 2, 10, cell => {
+    if min(cell.column, cell.row) < pitch - 1 {
+      none
+    } else if cell.column == cell.row {
+      0
+    } else {
+      500
+    }
+  })
+
+  times = search(land, at(pitch - 1, pitch - 1))
+  expect times.time_to(at(pitch + 1, pitch + 1)) == 2 * 10_108ms
+  expect times.count_within(max_limit) == 3
+}
+
+test "a front that's too large in all fails the search, though each tile's part would fit" {
+  land = Terrain(4 * pitch, 8, 10, _ => 0)
+  expect search(land, at(2 * pitch, 0), queue_capacity: 14) fails :queue_full
+  expect search(land, at(2 * pitch, 0), queue_capacity: 40).count_within(max_limit) == 32 * pitch
 }
 
 test "a queue that's too small fails the search, and never leaves a place off the map" {

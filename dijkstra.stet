@@ -1,4 +1,4 @@
-// Dijkstra's algorithm on a radix heap, whose keys are times and whose values are cells' indexes.
+// Dijkstra's algorithm in one tile, on a radix heap of times and cells' indexes.
 //
 // Cells are taken from the queue a *tick* at a time, in any order, so that each stage of the work
 // is a tight loop over many of them. Whenever a cell gets a better time it's queued again, so the
@@ -7,6 +7,9 @@
 
 import ./offers { Offers, Steps, max_batch, max_offers }
 import ./radix_heap { Entry, LowBits, RadixHeap }
+import ./terrain { Terrain }
+import ./tile_times { TileTimes }
+import ./tiling { Direction, Tile, Tiling }
 
 pub data QueueFull {}
 
@@ -20,38 +23,58 @@ pub fn Rules.new(cell_size: Int, limit: Duration, queue_capacity: Size) -> Rules
   Rules { steps, tick_bits, unreached: u32(limit.ms() + 1), queue_capacity }
 }
 
-// A search in progress.
+// A time for a cell in another tile, with its index there.
+pub data Crossing { tile: u32, way: Entry }
+
+// A tile's part of a search in progress.
 pub data Front {
-  ms: List<u32>,
-  waiting: List<Entry> = [],   // Cells that have yet to be stepped from.
-  arrivals: List<Entry> = [],  // Times that have yet to be compared with `ms`.
+  tile: Tile,
+  times: TileTimes,
+  waiting: List<Entry> = [],       // Cells that have yet to be stepped from.
+  arrivals: List<Entry> = [],      // Times that have yet to be compared with `times`.
+  soonest: u32 = u32.max_value(),  // The earliest time in those two lists.
+  departures: List<Crossing> = [],
 }
 
-// The queue and the other scratch space for a search.
+// A queue and other scratch space, which serve one tile after another.
 pub type Searcher { queue: RadixHeap, tick: List<u32> = [], offers: Offers = Offers {} }
 
 pub fn Searcher.new() -> Searcher { Searcher { queue: RadixHeap(0) } }
 
-// Steps out from each cell in turn, until there are none left within the limit.
-pub fn Searcher.advance(edit self, edit front: Front, heights: [i32], stride: Int, rules: Rules)
+// Steps out from each cell in turn, until it has taken a tick that's past `horizon`.
+pub fn Searcher.advance(edit self, edit front: Front, land: Terrain, rules: Rules, horizon: Int)
     fails QueueFull {
-  while not front.arrivals.is_empty() {
+  if front.times.ms.is_empty() {
+    front.times.ms = List.filled(front.tile.size(), rules.unreached)
+  }
+
+  front.times.earliest = min(front.times.earliest, front.soonest)
+  heights = land.heights[front.tile.number]
+  loop {
     @load(edit front, rules)
-    while @queue.size > 0 and front.arrivals.is_empty() {
-      count = @take_tick(front.ms, rules.tick_bits)
+    while @queue.size > 0 and @queue.last_key < horizon and front.arrivals.is_empty() {
+      count = @take_tick(front.times.ms, rules.tick_bits)
       for at in 0..count by max_batch {
-        @offers.gather(
-          @tick[at..min(at + max_batch, count)],
-          heights,
-          front.ms,
-          stride,
-          rules.steps,
-        )
+        cells = @tick[at..min(at + max_batch, count)]
+        @offers.gather(cells, heights, front.times.ms, front.tile.stride(), rules.steps)
+        for index in @offers.shores[..@offers.shore_count] { front.share(index, land.tiles) }
         @accept(edit front)
       }
     }
 
     @unload(edit front)
+    if front.arrivals.is_empty() { return }
+  }
+}
+
+// Sends a cell's time to any neighbors that have the cell too. One that only touches this tile at
+// a corner hears of it through one of those.
+simd fn Front.share(edit self, index: u32, tiles: Tiling) {
+  cell = @tile.cell_at(index)
+  for side in [Direction.north, Direction.west, Direction.east, Direction.south] {
+    other = tiles.sharing(@tile, cell, side) else continue
+    way = Entry { key: @times.ms[index], value: u32(other.index_of(cell)) }
+    @departures.push(Crossing { tile: u32(other.number), way })
   }
 }
 
@@ -59,17 +82,17 @@ pub fn Searcher.advance(edit self, edit front: Front, heights: [i32], stride: In
 // so one that's too small for them is replaced.
 fn Searcher.load(edit self, edit front: Front, rules: Rules) fails QueueFull {
   for way in front.arrivals {
-    if way.key < front.ms[way.value] {
-      front.ms[way.value] = way.key
+    if way.key < front.times.ms[way.value] {
+      front.times.ms[way.value] = way.key
       front.waiting.push(way)
     }
   }
 
   front.arrivals.clear()
-  front.waiting.retain(way => front.ms[way.value] == way.key)
+  front.waiting.retain(way => front.times.ms[way.value] == way.key)
   if front.waiting.size > rules.queue_capacity { fail QueueFull {} }
 
-  wanted = 3 * front.waiting.size + min(max_offers, front.ms.size)
+  wanted = 3 * front.waiting.size + min(max_offers, front.times.ms.size)
   if @queue.capacity < min(wanted, rules.queue_capacity) {
     @queue = RadixHeap(min(2 * wanted, rules.queue_capacity))
     @tick = List.filled(@queue.capacity, u32(0))
@@ -83,9 +106,13 @@ fn Searcher.load(edit self, edit front: Front, rules: Rules) fails QueueFull {
 fn Searcher.unload(edit self, edit front: Front) {
   @queue.pop_every((times, cells) => {
     for i, cell in cells {
-      if front.ms[cell] == times[i] { front.waiting.push(Entry { key: times[i], value: cell }) }
+      if front.times.ms[cell] == times[i] {
+        front.waiting.push(Entry { key: times[i], value: cell })
+      }
     }
   })
+
+  front.soonest = front.waiting.min_by(way => way.key)?.key else u32.max_value()
 }
 
 // Moves the earliest tick's cells from the queue to `tick`, unless they're stale, and counts them.
@@ -107,7 +134,7 @@ simd fn Searcher.take_tick(edit self, ms: [u32], tick_bits: LowBits) -> Size {
 // Takes up the offers, or if the queue has no room for them, leaves them for the next `load`.
 fn Searcher.accept(edit self, edit front: Front) {
   if @queue.size + @offers.count <= @queue.capacity {
-    return queue_offers(edit @queue, @offers, edit front.ms)
+    return queue_offers(edit @queue, @offers, edit front.times.ms)
   }
 
   for i in 0..@offers.count {

@@ -2,7 +2,8 @@
 
 pub module
 
-import ./terrain { Cell, CellSize, Height, Terrain, TooLarge, water }
+import ./terrain { Cell, CellSize, Height, Terrain, TooLarge }
+import ./tile_heights { water }
 
 // All of these are in meters.
 const ridge_spacing = 7000.0

@@ -3,9 +3,11 @@
 pub module
 
 import parallel
+import ./tile_heights { TileHeights, water }
+import ./tiling { Tiling }
 
 // Columns count from the west and rows from the north, both from 0.
-pub data Cell { column: Int, row: Int }
+pub type Cell = tiling.Cell
 
 // Decimeters above the sea. 12 km either way covers all the land on Earth.
 pub type Height = i32 where -120_000 <= it <= 120_000
@@ -13,19 +15,14 @@ pub type Height = i32 where -120_000 <= it <= 120_000
 // The side of a cell, in meters. On a coarser grid, slopes would say nothing about a walker's pace.
 pub type CellSize = Int where 1 <= it <= 1000
 
-// This is so far below any land that a step into water is a step off a cliff.
-internal const water = i32.min_value()
-
-// `heights` goes row by row, and has a border of water one cell wide, so that a search never has to
-// look for the edge. A position in it is a cell's *index*.
 pub type Terrain {
   pub readonly columns: Size,
   pub readonly rows: Size,
   pub readonly cell_size: CellSize,
-  internal readonly heights: List<i32>,
+  internal readonly tiles: Tiling,
+  internal readonly heights: List<TileHeights>,
 }
 
-// A queue's entry has 32 bits for a cell's index.
 pub data TooLarge {}
 
 TooLarge is Shown {
@@ -43,16 +40,27 @@ pub fn Terrain.new(
 ) -> Terrain fails TooLarge {
   claim fails == ((columns + 2) * (rows + 2) > 1 << 32)
 
-  if i128(columns + 2) * i128(rows + 2) > 1 << 32 { fail TooLarge {} }
-  var heights = List.filled((columns + 2) * (rows + 2), water)
+  if is_too_large(columns, rows) { fail TooLarge {} }
+  tiles = Tiling(columns, rows)
+  var heights = List<TileHeights>(), band = List<i32>()
+  band.reserve_exact(columns * min(rows, tiling.max_side))
   for row in 0..rows {
-    for column in 0..columns {
-      cell = Cell { column, row }
-      if height_of(cell) is some(height) { heights[index_of(cell, columns)] = height }
+    for column in 0..columns { band.push(height_of(Cell { column, row }) else water) }
+    ends_band = (row > 0 and row % tiling.pitch == 0) or row == rows - 1
+    if not ends_band { continue }
+    for _ in 0..tiles.across {
+      tile = tiles.tile(heights.size)
+      heights.push(tile_heights.from_grid(tile, band[tile.first.column..], columns))
     }
+
+    band.remove_range(0, band.size - columns)  // The last row is the next band's first.
   }
 
-  Terrain { columns, rows, cell_size, heights }
+  Terrain { columns, rows, cell_size, tiles, heights }
+}
+
+inline fn is_too_large(columns: Size, rows: Size) -> Bool {
+  i128(columns + 2) * i128(rows + 2) > 1 << 32
 }
 
 // Makes a terrain on all cores. `fill` is given a cell, and writes the heights from there eastward.
@@ -62,18 +70,19 @@ internal fn from_rows(
   cell_size: CellSize,
   fill: pure fn(Cell, edit [i32]),
 ) -> Terrain fails TooLarge {
-  if i128(columns + 2) * i128(rows + 2) > 1 << 32 { fail TooLarge {} }
-  var heights = List.filled((columns + 2) * (rows + 2), i32(0))
-  width = stride(columns)
-  parallel.each_index(rows + 2, y => {
-    edit line = heights.chunk(y, width)
-    line.fill(water)
-    if 1 <= y <= rows {
-      fill(Cell { column: 0, row: y - 1 }, edit line[1..columns + 1])
+  if is_too_large(columns, rows) { fail TooLarge {} }
+  tiles = Tiling(columns, rows)
+  heights = parallel.filled_by(tiles.count(), number => {
+    tile = tiles.tile(number)
+    var grid = List.filled(tile.columns * tile.rows, i32(0))
+    for y in 0..tile.rows {
+      fill(Cell { ..tile.first, row: tile.first.row + y }, edit grid.chunk(y, tile.columns))
     }
+
+    tile_heights.from_grid(tile, grid, tile.columns)
   })
 
-  Terrain { columns, rows, cell_size, heights }
+  Terrain { columns, rows, cell_size, tiles, heights }
 }
 
 pub fn Terrain.has(self, cell: Cell) -> Bool {
@@ -83,12 +92,6 @@ pub fn Terrain.has(self, cell: Cell) -> Bool {
 // Returns none for water, or for a cell that's off the map.
 pub fn Terrain.height_at(self, cell: Cell) -> Height? {
   if not @has(cell) { return none }
-  Height.of(@heights[index_of(cell, @columns)])
-}
-
-// The distance from a cell's index to that of the cell south of it.
-internal fn stride(columns: Size) -> Int { columns + 2 }
-
-internal fn index_of(cell: Cell, columns: Size) -> Int {
-  (cell.row + 1) * stride(columns) + cell.column + 1
+  tile = @tiles.owner_of(cell)
+  Height.of(@heights[tile.number][tile.index_of(cell)])
 }

@@ -23,3 +23,16 @@ test "a terrain that's too large is refused before any memory is taken" {
   expect Terrain(columns, rows, 10, _ => 0) fails TooLarge {}
   expect "{TooLarge {}}".contains("2^32 cells")
 }
+
+test "cells are asked for once each, row by row, and keep their heights from tile to tile" {
+  (columns, rows) = each((2 * tiling.pitch + 2, 2), (1, 2 * tiling.pitch + 1), (258, 258))
+  var asked = 0
+  land = Terrain(columns, rows, 10, _ => {
+    asked += 1
+    Height(asked)
+  })
+
+  for i in 0..columns * rows {
+    expect land.height_at(Cell { column: i % columns, row: i / columns }) == Height(i + 1)
+  }
+}

@@ -41,6 +41,14 @@ fn main() -> u8 {
     return 1
   }
 
+  for time in [1h, 3h, 10h, contour.max_limit] {
+    if times.count_within(time) != plain_search.count_within(plain_ms, time)
+        or times.contour(time) != plain_search.contour(land, plain_ms, time) {
+      Log.line("the counts or contours differ at {time}")
+      return 1
+    }
+  }
+
   if reached < 19_000_000 or elapsed > time_allowed {
     Log.line("most of the range should be covered within {time_allowed}")
     return 1

@@ -60,3 +60,28 @@ pub fn first_difference(
 
   none
 }
+
+pub fn count_within(plain_ms: [Int?], time: Duration) -> Int {
+  plain_ms.count(ms => ms is some(n) and n <= time.ms())
+}
+
+pub fn contour(land: Terrain, plain_ms: [Int?], time: Duration) -> List<Cell> {
+  var edge = List<Cell>()
+  for row in 0..land.rows {
+    for column in 0..land.columns {
+      if not is_inside(land, plain_ms, time, column, row) { continue }
+      sides = [(column - 1, row), (column + 1, row), (column, row - 1), (column, row + 1)]
+      if sides.any(((x, y)) => not is_inside(land, plain_ms, time, x, y)) {
+        edge.push(Cell { column, row })
+      }
+    }
+  }
+
+  edge
+}
+
+fn is_inside(land: Terrain, plain_ms: [Int?], time: Duration, column: Int, row: Int) -> Bool {
+  land.has(Cell { column, row })
+    and plain_ms[row * land.columns + column] is some(ms)
+    and ms <= time.ms()
+}

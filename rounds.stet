@@ -1,0 +1,107 @@
+// Searches a whole terrain, by running Dijkstra's algorithm in all the tiles on the front at once.
+//
+// In each *round*, every such tile is searched up to the same time, the *horizon*. Then each tells
+// its neighbors the times of the cells that they share. One that's better than the neighbor knew
+// puts that cell back in its queue, so whatever it got wrong without it is corrected in the next
+// round. The search ends when no cell is waiting and no time is on its way, and then every step in
+// the terrain has been tried from its cell's final time.
+
+import parallel
+import ./dijkstra { Crossing, Front, QueueFull, Rules, Searcher }
+import ./radix_heap { Entry }
+import ./terrain { Cell, Terrain }
+import ./tile_times { TileTimes }
+
+// The horizon moves this far in a round. More makes for fewer rounds, and more to correct.
+const ticks_per_round = 256
+
+// A correction can need a round for each line that it crosses, so the horizon waits for one that
+// has fallen this many rounds behind.
+const max_lag = 4
+
+// Tiles are dealt out to this many searchers at most, however many cores there are.
+const max_searchers = 32
+
+// With fewer cells than this on the front, a round isn't worth sharing among cores.
+const min_parallel_cells = 64
+
+// A tile that's `active` keeps its times there, and `places` says where.
+type Search { times: List<TileTimes>, places: List<u32?>, active: List<Front> = [] }
+
+// Returns the times for each tile.
+pub fn search(land: Terrain, start: Cell, rules: Rules) -> List<TileTimes> fails QueueFull {
+  count = land.tiles.count()
+  var state = Search { times: List.filled(count, TileTimes {}), places: List.filled(count, none) }
+  first = land.tiles.owner_of(start)
+  state.deliver(land, Crossing {
+    tile: u32(first.number),
+    way: Entry { key: 0, value: u32(first.index_of(start)) },
+  })
+
+  var searchers = List<Searcher>(), crossings = List<Crossing>(), horizon = 0
+  round_ms = ticks_per_round << rules.tick_bits
+  while state.active.min_by(front => front.soonest)?.soonest is some(soonest) {
+    horizon = min(max(horizon, Int(soonest)) + round_ms, soonest + max_lag * round_ms)
+    run_round(edit state.active, edit searchers, land, rules, horizon)
+    if state.active.sum(front => front.waiting.size) > rules.queue_capacity { fail QueueFull {} }
+
+    for edit front in state.active {
+      crossings.extend(front.departures)
+      front.departures.clear()
+    }
+
+    for crossing in crossings { state.deliver(land, crossing) }
+    crossings.clear()
+    state.retire_idle_tiles()
+  }
+
+  take state.times
+}
+
+fn run_round(
+  edit active: [Front],
+  edit searchers: List<Searcher>,
+  land: Terrain,
+  rules: Rules,
+  horizon: Int,
+) fails QueueFull {
+  is_small = active.sum(front => front.waiting.size + front.arrivals.size) < min_parallel_cells
+  share = if is_small { active.size } else { active.size.ceil_div(max_searchers) }
+  count = active.size.ceil_div(share)
+  while searchers.size < count { searchers.push(Searcher()) }
+  parallel.each_index(count, k => {
+    for edit front in active.chunk_up_to(k, share) {
+      if front.soonest < horizon { searchers[k].advance(edit front, land, rules, horizon) }
+    }
+  })
+}
+
+// Gives a tile a time for one of its cells, unless it already has one as good.
+inline fn Search.deliver(edit self, land: Terrain, crossing: Crossing) {
+  (number, way) = (Int(crossing.tile), crossing.way)
+  if @places[number] is none {
+    if not @times[number].is_beaten_by(way) { return }
+    @places[number] = u32(@active.size)
+    @active.push(Front {
+      tile: land.tiles.tile(number),
+      times: replace(edit @times[number], TileTimes {}),
+    })
+  }
+
+  edit front = @active[@places[number] else panic("the tile is active")]
+  if front.times.is_beaten_by(way) {
+    front.arrivals.push(way)
+    front.soonest = min(front.soonest, way.key)
+  }
+}
+
+fn Search.retire_idle_tiles(edit self) {
+  for at in reverse 0..@active.size {
+    if not (@active[at].waiting.is_empty() and @active[at].arrivals.is_empty()) { continue }
+    idle = @active.swap_remove(at)
+    if @active.get(at) is some(moved) { @places[moved.tile.number] = u32(at) }
+    number = idle.tile.number
+    @places[number] = none
+    @times[number] = take idle.times
+  }
+}

@@ -1,0 +1,85 @@
+// Divides a map into square tiles, each small enough to stay in one core's cache. Neighbors share
+// the line of cells between them, so that every step lies wholly inside some tile.
+
+// Columns count from the west and rows from the north, both from 0.
+pub data Cell { column: Int, row: Int }
+
+pub const max_side = 256
+
+// The distance from a tile's first cell to the next tile's.
+pub const pitch = max_side - 1
+
+pub type Side = Int where 1 <= it <= max_side
+
+// Tiles are numbered row by row, and there are `across` in each row.
+pub data Tiling { columns: Size, rows: Size, across: Size, down: Size }
+
+pub fn Tiling.new(columns: Size, rows: Size) -> Tiling {
+  Tiling { columns, rows, across: tiles_along(columns), down: tiles_along(rows) }
+}
+
+fn tiles_along(cells: Size) -> Size {
+  if cells <= 1 { cells } else { (cells - 1).ceil_div(pitch) }
+}
+
+pub fn Tiling.count(self) -> Size { @across * @down }
+
+// What's kept for a tile goes row by row, and has a border one cell wide, so that a search never
+// has to look for the edge. A position in that is a cell's *index*.
+pub data Tile { number: Size, first: Cell, columns: Side, rows: Side }
+
+pub fn Tiling.tile(self, number: Size) -> Tile { @tile_at(number % @across, number / @across) }
+
+inline fn Tiling.tile_at(self, x: Int, y: Int) -> Tile {
+  Tile {
+    number: y * @across + x,
+    first: Cell { column: x * pitch, row: y * pitch },
+    columns: min(max_side, @columns - x * pitch),
+    rows: min(max_side, @rows - y * pitch),
+  }
+}
+
+// A shared cell is *owned* by the tile that's furthest to the south and east.
+pub inline fn Tiling.owner_of(self, cell: Cell) -> Tile {
+  require 0 <= cell.column < @columns, 0 <= cell.row < @rows
+
+  @tile_at(min(cell.column / pitch, @across - 1), min(cell.row / pitch, @down - 1))
+}
+
+// Returns how many of a tile's columns and rows it owns.
+pub fn Tiling.owned_by(self, tile: Tile) -> (Side, Side) {
+  (
+    if tile.first.column + tile.columns < @columns { pitch } else { tile.columns },
+    if tile.first.row + tile.rows < @rows { pitch } else { tile.rows },
+  )
+}
+
+// The distance from a cell's index to that of the cell south of it.
+pub fn Tile.stride(self) -> Int { @columns + 2 }
+
+pub fn Tile.size(self) -> Size { (@rows + 2) * @stride() }
+
+pub inline fn Tile.index_of(self, cell: Cell) -> Int {
+  (cell.row - @first.row + 1) * @stride() + cell.column - @first.column + 1
+}
+
+// The index of the first cell in one of the tile's rows.
+pub fn Tile.row_start(self, y: Int) -> Int { (y + 1) * @stride() + 1 }
+
+pub inline fn Tile.cell_at(self, index: Int) -> Cell {
+  Cell { column: @first.column + index % @stride() - 1, row: @first.row + index / @stride() - 1 }
+}
+
+pub type Direction = north | west | east | south
+
+// Returns the tile on one side of this one, if there is one and it shares the cell.
+pub inline fn Tiling.sharing(self, tile: Tile, cell: Cell, side: Direction) -> Tile? {
+  (x, y) = (tile.first.column / pitch, tile.first.row / pitch)
+  match side {
+    :north if cell.row == y * pitch and y > 0 => @tile_at(x, y - 1)
+    :west if cell.column == x * pitch and x > 0 => @tile_at(x - 1, y)
+    :east if cell.column == (x + 1) * pitch and x + 1 < @across => @tile_at(x + 1, y)
+    :south if cell.row == (y + 1) * pitch and y + 1 < @down => @tile_at(x, y + 1)
+    else => none
+  }
+}

@@ -1,0 +1,26 @@
+test "each cell has one owner, and is shared with the tiles on the other side of a line" {
+  length = each(1, 2, pitch, pitch + 1, pitch + 2, 2 * pitch + 1, 2 * pitch + 2)
+  (columns, rows) = each((length, 2), (2, length))
+  tiles = Tiling(columns, rows)
+  all = List.filled_by(tiles.count(), number => tiles.tile(number))
+  for row in 0..rows {
+    for column in 0..columns {
+      cell = Cell { column, row }
+      owner = tiles.owner_of(cell)
+      expect all.filter(tile => has(tile, cell, tiles.owned_by(tile))) == [owner]
+
+      holders = all.filter(tile => has(tile, cell, (tile.columns, tile.rows)))
+      for tile in holders {
+        expect tile.cell_at(tile.index_of(cell)) == cell
+        expect Direction.all.filter_map(side => tiles.sharing(tile, cell, side))
+          == holders.filter(other => other != tile)
+      }
+    }
+  }
+}
+
+fn has(tile: Tile, cell: Cell, size: (Side, Side)) -> Bool {
+  0 <= cell.column - tile.first.column < size.0 and 0 <= cell.row - tile.first.row < size.1
+}
+
+expect Tiling(0, 1000).count() == 0
