@@ -5,7 +5,8 @@
 // can be handled a vector at a time. Each run starts with a vector of spare slots. A vector that's
 // stored near the end of a run spills into those of the next, and harms no entry.
 
-const lanes = 8
+import ./vectors { Row, chosen, lanes }
+
 const run = 256
 const slots_per_chunk = 2 * run
 
@@ -168,8 +169,6 @@ pub simd fn ChunkPool.split(edit self, chain: Chain, bit: u32) -> (Chain, Chain)
   (@finish(low), @finish(high))
 }
 
-type Row = [u32; lanes]
-
 // Moves the entries in the lanes that are `used` to the ends of the two chains.
 inline fn split_row(
   edit slots: [u32],
@@ -189,26 +188,8 @@ inline fn split_row(
   append(edit slots, edit high, keys, values, used & ~u8.wrap(is_low))
 }
 
-// For each mask, the lanes whose bits are set in it, in order.
-const chosen_lanes: [[u8; lanes]; 256] = list_chosen_lanes()
-
-fn list_chosen_lanes() -> [[u8; lanes]; 256] {
-  var table = [[u8(0); lanes]; 256]
-  for mask in 0..256 {
-    for k in 0..lanes {
-      if (mask >> k) & 1 == 1 { table[mask][(mask & ((1 << k) - 1)).count_ones()] = u8(k) }
-    }
-  }
-
-  table
-}
-
 inline fn append(edit slots: [u32], edit end: Size, keys: Row, values: Row, mask: u8) {
-  var order = [u32(0); lanes], chosen_keys = [u32(0); lanes], chosen_values = [u32(0); lanes]
-  for k in 0..lanes { order[k] = chosen_lanes[mask][k] }
-  for k in 0..lanes { chosen_keys[k] = keys[order[k] % lanes] }
-  for k in 0..lanes { chosen_values[k] = values[order[k] % lanes] }
-  store(edit slots, end, chosen_keys, chosen_values)
+  store(edit slots, end, chosen(keys, mask), chosen(values, mask))
   end += mask.count_ones()
 }
 

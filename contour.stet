@@ -57,7 +57,7 @@ pub fn search(
   if land.height_at(start) is none { fail :start_in_water }
   if not 0s <= limit <= max_limit { fail :limit_out_of_range }
 
-  rules = Rules(land.cell_size, limit, queue_capacity)
+  rules = Rules(land, limit, queue_capacity)
   times = rounds.search(land, start, rules) catch QueueFull(_) { fail Problem.queue_full }
   TravelTimes { columns: land.columns, rows: land.rows, limit, tiles: land.tiles, times }
 }

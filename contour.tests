@@ -49,6 +49,13 @@ test "nobody climbs a crag, jumps off one or crosses a diagonal river" {
   expect search(drawn(["0~", "~0"]), at(0, 0)).time_to(at(1, 1)) is none
 }
 
+// A level has 16 bits, so this crag would look like flat ground if its tile kept levels.
+test "a crag of any height is a cliff" {
+  (columns, height) = (each(3, 2 * pitch), each(32_767, 32_768, 65_535, 65_536))
+  land = Terrain(columns, 1, 1000, cell => if cell.column == 2 { Height(height) } else { 0 })
+  expect search(land, at(0, 0)).count_within(max_limit) == 2
+}
+
 test "a cell that's reached exactly at the limit counts" {
   land = drawn(["00"])
   expect search(land, at(0, 0), 7147ms).time_to(at(1, 0)) == 7147ms

@@ -17,8 +17,8 @@ pub data QueueFull {}
 // Every cell starts with the time `unreached`, so that no step past the limit is ever better.
 pub data Rules { steps: Steps, tick_bits: LowBits, unreached: u32, queue_capacity: Size }
 
-pub fn Rules.new(cell_size: Int, limit: Duration, queue_capacity: Size) -> Rules {
-  steps = Steps(cell_size)
+pub fn Rules.new(land: Terrain, limit: Duration, queue_capacity: Size) -> Rules {
+  steps = Steps(land.cell_size, is_large_map: land.tiles.count() > 1)
   tick_bits = LowBits(steps.quickest_ms().bit_width() - 1)
   Rules { steps, tick_bits, unreached: u32(limit.ms() + 1), queue_capacity }
 }

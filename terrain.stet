@@ -50,7 +50,7 @@ pub fn Terrain.new(
     if not ends_band { continue }
     for _ in 0..tiles.across {
       tile = tiles.tile(heights.size)
-      heights.push(tile_heights.from_grid(tile, band[tile.first.column..], columns))
+      heights.push(TileHeights(tile, band[tile.first.column..], columns))
     }
 
     band.remove_range(0, band.size - columns)  // The last row is the next band's first.
@@ -79,7 +79,7 @@ internal fn from_rows(
       fill(Cell { ..tile.first, row: tile.first.row + y }, edit grid.chunk(y, tile.columns))
     }
 
-    tile_heights.from_grid(tile, grid, tile.columns)
+    TileHeights(tile, grid, tile.columns)
   })
 
   Terrain { columns, rows, cell_size, tiles, heights }
@@ -93,5 +93,5 @@ pub fn Terrain.has(self, cell: Cell) -> Bool {
 pub fn Terrain.height_at(self, cell: Cell) -> Height? {
   if not @has(cell) { return none }
   tile = @tiles.owner_of(cell)
-  Height.of(@heights[tile.number][tile.index_of(cell)])
+  Height.of(@heights[tile.number].at(tile.index_of(cell)))
 }

@@ -25,7 +25,8 @@ test "a terrain that's too large is refused before any memory is taken" {
 }
 
 test "cells are asked for once each, row by row, and keep their heights from tile to tile" {
-  (columns, rows) = each((2 * tiling.pitch + 2, 2), (1, 2 * tiling.pitch + 1), (258, 258))
+  (columns, rows) =
+    each((2 * tiling.pitch + 2, 2), (1, 2 * tiling.pitch + 1), (tiling.pitch + 3, tiling.pitch + 3))
   var asked = 0
   land = Terrain(columns, rows, 10, _ => {
     asked += 1
@@ -35,4 +36,11 @@ test "cells are asked for once each, row by row, and keep their heights from til
   for i in 0..columns * rows {
     expect land.height_at(Cell { column: i % columns, row: i / columns }) == Height(i + 1)
   }
+}
+
+test "heights are kept exactly, whether or not their span fits in levels" {
+  span = each(0, tile_heights.max_land_level, tile_heights.max_land_level + 1, 65_535, 240_000)
+  heights: [Height?; 3] = [-120_000, none, Height(span - 120_000)]
+  land = Terrain(3, 1, 10, cell => heights[cell.column])
+  for column, height in heights { expect land.height_at(Cell { column, row: 0 }) == height }
 }

@@ -4,12 +4,17 @@
 // Columns count from the west and rows from the north, both from 0.
 pub data Cell { column: Int, row: Int }
 
-pub const max_side = 256
+// With its border, a tile's times then just fit in 256 KB. Larger tiles leave cores idle in a short
+// search, and smaller ones have too few cells in a tick.
+pub const max_side = 252
 
 // The distance from a tile's first cell to the next tile's.
 pub const pitch = max_side - 1
 
 pub type Side = Int where 1 <= it <= max_side
+
+pub const max_stride = max_side + 2
+pub type Stride = Int where 3 <= it <= max_stride
 
 // Tiles are numbered row by row, and there are `across` in each row.
 pub data Tiling { columns: Size, rows: Size, across: Size, down: Size }
@@ -55,9 +60,10 @@ pub fn Tiling.owned_by(self, tile: Tile) -> (Side, Side) {
 }
 
 // The distance from a cell's index to that of the cell south of it.
-pub fn Tile.stride(self) -> Int { @columns + 2 }
+pub fn Tile.stride(self) -> Stride { @columns + 2 }
 
-pub fn Tile.size(self) -> Size { (@rows + 2) * @stride() }
+// This has one to spare, so that four cells can be read from any that has a line of three.
+pub fn Tile.size(self) -> Size { (@rows + 2) * @stride() + 1 }
 
 pub inline fn Tile.index_of(self, cell: Cell) -> Int {
   (cell.row - @first.row + 1) * @stride() + cell.column - @first.column + 1

@@ -15,7 +15,7 @@ pub fn step_ms(run: F64, rise: Int) -> Int? {
 }
 
 // The times of all the steps of one length, so that a search needn't work any out.
-pub type StepTable { max_rise: Int, ms_by_rise: List<u32> }
+pub type StepTable { pub readonly max_rise: Int, ms_by_rise: List<u32> }
 
 // This is later than any search's limit, so a search needs no separate test for a cliff.
 pub const impassable = u32.max_value()
