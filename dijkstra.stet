@@ -13,13 +13,14 @@ import ./tiling { Direction, Tile, Tiling }
 
 pub data QueueFull {}
 
-// A tick is 2^tick_bits ms. No step is shorter, so no cell is the way to another in the same tick.
+// A tick is 2^tick_bits ms, which is under two of the quickest steps. So a cell is seldom the way
+// to another in the same tick, and one that is can't be the way to a third.
 // Every cell starts with the time `unreached`, so that no step past the limit is ever better.
 pub data Rules { steps: Steps, tick_bits: LowBits, unreached: u32, queue_capacity: Size }
 
 pub fn Rules.new(land: Terrain, limit: Duration, queue_capacity: Size) -> Rules {
   steps = Steps(land.cell_size, is_large_map: land.tiles.count() > 1)
-  tick_bits = LowBits(steps.quickest_ms().bit_width() - 1)
+  tick_bits = LowBits(steps.quickest_ms().bit_width())
   Rules { steps, tick_bits, unreached: u32(limit.ms() + 1), queue_capacity }
 }
 
@@ -33,11 +34,17 @@ pub data Front {
   waiting: List<Entry> = [],       // Cells that have yet to be stepped from.
   arrivals: List<Entry> = [],      // Times that have yet to be compared with `times`.
   soonest: u32 = u32.max_value(),  // The earliest time in those two lists.
-  departures: List<Crossing> = [],
 }
 
+pub fn Front.cell_count(self) -> Int { @waiting.size + @arrivals.size }
+
 // A queue and other scratch space, which serve one tile after another.
-pub type Searcher { queue: RadixHeap, tick: List<u32> = [], offers: Offers = Offers {} }
+pub type Searcher {
+  queue: RadixHeap,
+  pub departures: List<Crossing> = [],  // It's for the caller to deliver these.
+  tick: List<u32> = [],
+  offers: Offers = Offers {},
+}
 
 pub fn Searcher.new() -> Searcher { Searcher { queue: RadixHeap(0) } }
 
@@ -57,7 +64,7 @@ pub fn Searcher.advance(edit self, edit front: Front, land: Terrain, rules: Rule
       for at in 0..count by max_batch {
         cells = @tick[at..min(at + max_batch, count)]
         @offers.gather(cells, heights, front.times.ms, front.tile.stride(), rules.steps)
-        for index in @offers.shores[..@offers.shore_count] { front.share(index, land.tiles) }
+        if @offers.shore_count > 0 { @share_shores(front, land.tiles) }
         @accept(edit front)
       }
     }
@@ -67,14 +74,16 @@ pub fn Searcher.advance(edit self, edit front: Front, land: Terrain, rules: Rule
   }
 }
 
-// Sends a cell's time to any neighbors that have the cell too. One that only touches this tile at
-// a corner hears of it through one of those.
-simd fn Front.share(edit self, index: u32, tiles: Tiling) {
-  cell = @tile.cell_at(index)
-  for side in [Direction.north, Direction.west, Direction.east, Direction.south] {
-    other = tiles.sharing(@tile, cell, side) else continue
-    way = Entry { key: @times.ms[index], value: u32(other.index_of(cell)) }
-    @departures.push(Crossing { tile: u32(other.number), way })
+// Sends each shore cell's time to any neighbors that have the cell too. One that only touches this
+// tile at a corner hears of it through one of those.
+simd fn Searcher.share_shores(edit self, front: Front, tiles: Tiling) {
+  for index in @offers.shores[..@offers.shore_count] {
+    cell = front.tile.cell_at(index)
+    for side in [Direction.north, Direction.west, Direction.east, Direction.south] {
+      other = tiles.sharing(front.tile, cell, side) else continue
+      way = Entry { key: front.times.ms[index], value: u32(other.index_of(cell)) }
+      @departures.push(Crossing { tile: u32(other.number), way })
+    }
   }
 }
 
@@ -92,9 +101,9 @@ fn Searcher.load(edit self, edit front: Front, rules: Rules) fails QueueFull {
   front.waiting.retain(way => front.times.ms[way.value] == way.key)
   if front.waiting.size > rules.queue_capacity { fail QueueFull {} }
 
-  wanted = 3 * front.waiting.size + min(max_offers, front.times.ms.size)
+  wanted = 2 * front.waiting.size + min(max_offers, front.times.ms.size)
   if @queue.capacity < min(wanted, rules.queue_capacity) {
-    @queue = RadixHeap(min(2 * wanted, rules.queue_capacity))
+    @queue = RadixHeap(min(wanted + wanted / 2, rules.queue_capacity))
     @tick = List.filled(@queue.capacity, u32(0))
   }
 

@@ -13,7 +13,7 @@ import ./terrain { Cell, Terrain }
 import ./tile_times { TileTimes }
 
 // The horizon moves this far in a round. More makes for fewer rounds, and more to correct.
-const ticks_per_round = 256
+const ticks_per_round = 128
 
 // A correction can need a round for each line that it crosses, so the horizon waits for one that
 // has fallen this many rounds behind.
@@ -38,21 +38,19 @@ pub fn search(land: Terrain, start: Cell, rules: Rules) -> List<TileTimes> fails
     way: Entry { key: 0, value: u32(first.index_of(start)) },
   })
 
-  var searchers = List<Searcher>(), crossings = List<Crossing>(), horizon = 0
+  var searchers = List<Searcher>(), horizon = 0
   round_ms = ticks_per_round << rules.tick_bits
   while state.active.min_by(front => front.soonest)?.soonest is some(soonest) {
     horizon = min(max(horizon, Int(soonest)) + round_ms, soonest + max_lag * round_ms)
     run_round(edit state.active, edit searchers, land, rules, horizon)
     if state.active.sum(front => front.waiting.size) > rules.queue_capacity { fail QueueFull {} }
 
-    for edit front in state.active {
-      crossings.extend(front.departures)
-      front.departures.clear()
+    for edit searcher in searchers {
+      for crossing in searcher.departures { state.deliver(land, crossing) }
+      searcher.departures.clear()
     }
 
-    for crossing in crossings { state.deliver(land, crossing) }
-    crossings.clear()
-    state.retire_idle_tiles()
+    state.line_up()
   }
 
   take state.times
@@ -65,7 +63,7 @@ fn run_round(
   rules: Rules,
   horizon: Int,
 ) fails QueueFull {
-  is_small = active.sum(front => front.waiting.size + front.arrivals.size) < min_parallel_cells
+  is_small = active.sum(front => front.cell_count()) < min_parallel_cells
   share = if is_small { active.size } else { active.size.ceil_div(max_searchers) }
   count = active.size.ceil_div(share)
   while searchers.size < count { searchers.push(Searcher()) }
@@ -95,13 +93,15 @@ inline fn Search.deliver(edit self, land: Terrain, crossing: Crossing) {
   }
 }
 
-fn Search.retire_idle_tiles(edit self) {
-  for at in reverse 0..@active.size {
-    if not (@active[at].waiting.is_empty() and @active[at].arrivals.is_empty()) { continue }
-    idle = @active.swap_remove(at)
-    if @active.get(at) is some(moved) { @places[moved.tile.number] = u32(at) }
+// Puts the busiest tiles first, so that no core starts on one as the round is ending, and retires
+// those with nothing to do.
+fn Search.line_up(edit self) {
+  @active.sort_by(front => -front.cell_count())
+  while @active.last()?.cell_count() == 0 and @active.pop() is some(idle) {
     number = idle.tile.number
     @places[number] = none
     @times[number] = take idle.times
   }
+
+  for place, front in @active { @places[front.tile.number] = u32(place) }
 }
