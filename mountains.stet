@@ -2,8 +2,9 @@
 
 pub module
 
-import ./terrain { Cell, CellSize, Height, Terrain, TooLarge }
-import ./tile_heights { water }
+import ./terrain { CellSize, Height, Terrain, TooLarge }
+import ./tile_heights { TileHeights, water }
+import ./tiling { Tile }
 
 // All of these are in meters.
 const ridge_spacing = 7000.0
@@ -16,47 +17,62 @@ const layer_count = 7
 // The same seed gives the same range, and a larger or finer grid shows more of it.
 pub fn generate(columns: Size, rows: Size, cell_size: CellSize, seed: u32) -> Terrain
     fails TooLarge {
-  terrain.from_rows(columns, rows, cell_size, (first, edit heights) => {
-    fill_row(first, cell_size, seed, edit heights)
-  })
+  terrain.from_tiles(columns, rows, cell_size, tile => tile_heights_of(tile, cell_size, seed))
 }
 
-// Cells are worked out this many at a time, side by side.
-const lanes = 16
+// The cells of a square *patch* are worked out side by side, each in its own lane.
+const patch_side = 4
+const lanes = patch_side * patch_side
 type Row = [F64; lanes]
 
-simd fn fill_row(first: Cell, cell_size: CellSize, seed: u32, edit heights: [i32]) {
+simd fn tile_heights_of(tile: Tile, cell_size: CellSize, seed: u32) -> TileHeights {
   var squares = [square_at(0.0, 0.0, 0); layer_count]
   for layer in 0..layer_count { squares[layer] = square_at(0.0, 0.0, salt_for(seed, layer)) }
-  south = F64(first.row * cell_size)
-  for at in 0..heights.size by lanes {
-    var east = [0.0; lanes], found = [i32(0); lanes]
-    for k in 0..lanes { east[k] = (F64(first.column + at) + F64(k)) * F64(cell_size) }
-    meters = elevations(east, south, seed, edit squares)
 
-    // Testing the range apart from the conversion lets both be done a vector at a time.
-    var too_high: u32 = 0
-    for k in 0..lanes {
-      too_high |= if meters[k] <= 12_000.0 { 0 } else { u32(1) << k }
+  stride = tile.columns.round_up(patch_side)
+  var grid = List.filled(stride * tile.rows.round_up(patch_side), i32(0))
+  for y in 0..tile.rows by patch_side {
+    for x in 0..tile.columns by patch_side {
+      var east = [0.0; lanes], south = [0.0; lanes]
+      (column, row) = (F64(tile.first.column + x), F64(tile.first.row + y))
+      for k in 0..lanes { east[k] = (column + F64(k % patch_side)) * F64(cell_size) }
+      for k in 0..lanes { south[k] = (row + F64(k / patch_side)) * F64(cell_size) }
+      heights = as_heights(elevations(east, south, seed, edit squares))
+      for line in 0..patch_side {
+        edit to = grid[(y + line) * stride + x..][..patch_side]
+        for k in 0..patch_side { to[k] = heights[line * patch_side + k] }
+      }
     }
-
-    if too_high != 0 { panic("no mountain is higher than a Height can say") }
-    for k in 0..lanes {
-      height = Height((10.0 * meters[k]).to_int_clamped(0, 120_000))
-      found[k] = if meters[k] < lake_level { water } else { height }
-    }
-
-    count = min(lanes, heights.size - at)
-    heights[at..at + count].copy_from(found[..count])
   }
+
+  TileHeights(tile, grid, stride)
+}
+
+// Testing the range apart from the conversion lets both be done a vector at a time.
+inline fn as_heights(meters: Row) -> [i32; lanes] {
+  var heights = [i32(0); lanes], too_high: u32 = 0
+  for k in 0..lanes {
+    too_high |= if meters[k] <= 12_000.0 { 0 } else { u32(1) << k }
+  }
+
+  if too_high != 0 { panic("no mountain is higher than a Height can say") }
+  for k in 0..lanes {
+    height = Height((10.0 * meters[k]).to_int_clamped(0, 120_000))
+    heights[k] = if meters[k] < lake_level { water } else { height }
+  }
+
+  heights
 }
 
 // Folding noise at zero makes a sharp ridge. Each layer is weighted by those before it, so that
 // the tops are rugged and the valleys smooth.
-inline fn elevations(east: Row, south: F64, seed: u32, edit squares: [Square; layer_count]) -> Row {
-  var x = [0.0; lanes], y = [south / ridge_spacing; lanes]
+inline fn elevations(east: Row, south: Row, seed: u32, edit squares: [Square; layer_count]) -> Row {
+  var x = [0.0; lanes], y = [0.0; lanes]
   var total = [0.0; lanes], weight = [1.0; lanes], amplitude = relief / 2.0
-  for k in 0..lanes { x[k] = east[k] / ridge_spacing }
+  for k in 0..lanes {
+    (x[k], y[k]) = (east[k] / ridge_spacing, south[k] / ridge_spacing)
+  }
+
   for layer in 0..layer_count {
     noises = noise_row(x, y, salt_for(seed, layer), edit squares[layer])
     for k in 0..lanes {
@@ -79,7 +95,7 @@ inline fn salt_for(seed: u32, layer: Int) -> u64 {
 }
 
 // Perlin's gradient noise, which varies smoothly between about -1 and 1. In the coarser layers, a
-// whole row usually lies in the square where the last one ended, and then needs no hashing.
+// whole patch usually lies in the square where the last one ended, and then needs no hashing.
 inline fn noise_row(x: Row, y: Row, salt: u64, edit last: Square) -> Row {
   var columns = [0.0; lanes], rows = [0.0; lanes], noises = [0.0; lanes], outside: u32 = 0
   for k in 0..lanes { (columns[k], rows[k]) = (x[k].floor(), y[k].floor()) }

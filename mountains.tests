@@ -1,3 +1,4 @@
+import ./terrain { Cell }
 import ./test/plain/plain_mountains
 
 fn heights(land: Terrain) -> List<Height?> {
@@ -41,11 +42,12 @@ test "a range has the plain version's heights" (
 test "so does the far edge of the largest range" {
   (first, size) =
     (each(Cell { column: 1 << 31, row: 0 }, Cell { column: 0, row: 1 << 31 }), each(1, 1000))
-  var found = List.filled(50, i32(0))
-  fill_row(first, size, u32.max_value(), edit found)
-  for i, height in found {
-    cell = Cell { ..first, column: first.column + i }
-    expect Height.of(height) == plain_mountains.height_at(cell, size, u32.max_value())
+  tile = Tile { number: 0, first, columns: 50, rows: 2 }
+  found = tile_heights_of(tile, size, u32.max_value())
+  for i in 0..100 {
+    cell = Cell { column: first.column + i % 50, row: first.row + i / 50 }
+    expect Height.of(found.at(tile.index_of(cell)))
+      == plain_mountains.height_at(cell, size, u32.max_value())
   }
 }
 

@@ -4,7 +4,7 @@ pub module
 
 import parallel
 import ./tile_heights { TileHeights, water }
-import ./tiling { Tiling }
+import ./tiling { Tile, Tiling }
 
 // Columns count from the west and rows from the north, both from 0.
 pub type Cell = tiling.Cell
@@ -63,25 +63,16 @@ inline fn is_too_large(columns: Size, rows: Size) -> Bool {
   i128(columns + 2) * i128(rows + 2) > 1 << 32
 }
 
-// Makes a terrain on all cores. `fill` is given a cell, and writes the heights from there eastward.
-internal fn from_rows(
+// Makes a terrain a tile at a time, on all cores. Tiles have to agree on the cells that they share.
+internal fn from_tiles(
   columns: Size,
   rows: Size,
   cell_size: CellSize,
-  fill: pure fn(Cell, edit [i32]),
+  heights_of: pure fn(Tile) -> TileHeights,
 ) -> Terrain fails TooLarge {
   if is_too_large(columns, rows) { fail TooLarge {} }
   tiles = Tiling(columns, rows)
-  heights = parallel.filled_by(tiles.count(), number => {
-    tile = tiles.tile(number)
-    var grid = List.filled(tile.columns * tile.rows, i32(0))
-    for y in 0..tile.rows {
-      fill(Cell { ..tile.first, row: tile.first.row + y }, edit grid.chunk(y, tile.columns))
-    }
-
-    TileHeights(tile, grid, tile.columns)
-  })
-
+  heights = parallel.filled_by(tiles.count(), number => heights_of(tiles.tile(number)))
   Terrain { columns, rows, cell_size, tiles, heights }
 }
 
