@@ -142,7 +142,7 @@ inline fn RadixHeap.add_to_chain(edit self, entry: Entry) {
 }
 
 // If the run has no room, its buckets go back to being chains.
-fn RadixHeap.insert(edit self, entry: Entry) {
+inline fn RadixHeap.insert(edit self, entry: Entry) {
   if @sorted.has_room() { return @sorted.insert(entry) }
   while @sorted.count > 0 { @add_to_chain(@sorted.pop()) }
   @add_to_chain(entry)

@@ -36,12 +36,36 @@ pub inline fn SortedRun.pop(edit self) -> Entry {
 
 pub fn SortedRun.has_room(self) -> Bool { @slots_used < max_count }
 
-pub inline fn SortedRun.insert(edit self, entry: Entry) {
+pub simd fn SortedRun.insert(edit self, entry: Entry) {
   require @has_room()
 
   @keys[@slots_used] = entry.key
   @values[@slots_used] = entry.value
   tag = tag_for(entry.key, @slots_used)
+  if @count < short { @insert_in_short_run(tag) } else { @insert_in_long_run(tag) }
+  @count += 1
+  @slots_used += 1
+}
+
+const short = 2 * lanes
+
+// Each place gets the middle one of its own tag, the one before it and the new one.
+inline fn SortedRun.insert_in_short_run(edit self, tag: u32) {
+  var own = [u32(0); short], before = [u32(0); short]
+  count = u32(@count)
+  for k in 0..short { own[k] = @tags[k] }
+  for k in 0..short {
+    own[k] = if u32(k) < count { own[k] } else { 0 }
+  }
+
+  for k in 0..short {
+    before[k] = if k == 0 { u32.max_value() } else { own[(k + short - 1) % short] }
+  }
+
+  for k in 0..short { @tags[k] = max(own[k], min(before[k], tag)) }
+}
+
+inline fn SortedRun.insert_in_long_run(edit self, tag: u32) {
   var at = @count
   while at > 0 and @tags[at - 1] < tag {
     @tags[at] = @tags[at - 1]
@@ -49,8 +73,6 @@ pub inline fn SortedRun.insert(edit self, entry: Entry) {
   }
 
   @tags[at] = tag
-  @count += 1
-  @slots_used += 1
 }
 
 // Replaces the entries by the first `count` of these.
