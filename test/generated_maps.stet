@@ -1,0 +1,55 @@
+// Searches generated maps of up to nine tiles, on real threads, and compares every time, count and
+// contour with the plain search's.
+import random
+import ../contour { Cell, Terrain }
+import ../terrain { Height }
+import ../tiling { pitch }
+import ./plain/plain_search
+
+const map_count = 60
+
+fn one_of(choices: [Int], edit rng: random.Rng) -> Int { choices[rng.below(choices.size)] }
+
+// With the largest cells, a tilted map has tiles that are too tall for levels.
+fn matches_plain_search(seed: Int) -> Bool {
+  var rng = random.new(seed)
+  (columns, rows) = (any_length(edit rng), any_length(edit rng))
+  cell_size = one_of([1, 10, 30, 1000], edit rng)
+  relief = cell_size * one_of([0, 1, 5, 9], edit rng)
+  tilt = one_of([0, min(cell_size, 140)], edit rng)
+  percent_wet = one_of([0, 5, 35], edit rng)
+  start = Cell { column: rng.below(columns), row: rng.below(rows) }
+  land = Terrain(columns, rows, cell_size, cell => {
+    if cell != start and rng.below(100) < percent_wet { return none }
+    Height(tilt * cell.column + rng.between(-relief, relief))
+  })
+
+  limit = if rng.below(2) == 0 { contour.max_limit } else { rng.below(900) * cell_size * 1s }
+  times = contour.search(land, start, limit)
+  plain_ms = plain_search.travel_ms(land, start)
+  plain_search.first_difference(land, plain_ms, limit, cell => times.time_to(cell)) is none
+    and [limit, limit / 2, cell_size * 1m].filter(time => time <= limit).all(time => {
+      times.count_within(time) == plain_search.count_within(plain_ms, time)
+        and times.contour(time) == plain_search.contour(land, plain_ms, time)
+    })
+}
+
+// Half of these end on a line between tiles, or just to either side of one.
+fn any_length(edit rng: random.Rng) -> Size {
+  if rng.below(2) == 0 {
+    1 + rng.below(3 * pitch)
+  } else {
+    pitch * (1 + rng.below(2)) + rng.below(3)
+  }
+}
+
+fn main() -> u8 {
+  for seed in 0..map_count {
+    if not matches_plain_search(seed) {
+      Log.line("map {seed} differs from the plain search's")
+      return 1
+    }
+  }
+
+  0
+}
