@@ -87,14 +87,18 @@ fn TravelTimes.tiles_reached(self, latest: u32) -> List<Tile> {
 // Counts the cells that can be reached within `time`. The search knows nothing past its limit.
 pub fn TravelTimes.count_within(self, time: Duration) -> Size {
   require 0s <= time <= @limit
+  claim never allocates
 
   latest = u32(time.ms())
-  counts = parallel.map(@tiles_reached(latest), tile => {
+  var count = 0
+  for number, times in @times {
+    if times.earliest > latest { continue }
+    tile = @tiles.tile(number)
     (columns, rows) = @tiles.owned_by(tile)
-    @times[tile.number].count_within(tile, columns, rows, latest)
-  })
+    count += times.count_within(tile, columns, rows, latest)
+  }
 
-  counts.sum()
+  count
 }
 
 // Returns the edge of the area that can be reached within `time`, row by row. That's each cell in

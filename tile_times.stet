@@ -22,9 +22,16 @@ pub simd fn TileTimes.count_within(
   rows: Side,
   latest: u32,
 ) -> Int {
-  var count = 0
-  for y in 0..rows {
-    count += @ms[tile.row_start(y)..][..columns].count(ms => ms <= latest)
+  // Whole rows are one run, which is quicker. The border in it never counts.
+  var count: u32 = 0
+  for ms in @ms[..tile.row_start(rows)] {
+    count += if ms <= latest { 1 } else { 0 }
+  }
+
+  for x in columns..tile.columns {
+    for y in 0..rows {
+      count -= if @ms[tile.row_start(y) + x] <= latest { 1 } else { 0 }
+    }
   }
 
   count
