@@ -34,7 +34,7 @@ fn main() {
 | `times.count_within(time)` | Counts the cells in reach. It panics if `time` is negative or past the search's limit, and so does `contour`. |
 | `times.contour(time)` | Lists the cells at the edge of the area in reach, row by row. |
 
-A terrain takes four bytes a cell, and so do its times. The queue has room for about a million entries by default, and the demo's whole range needs under 131,072.
+A terrain takes about two bytes a cell, or four where a tile's land spans more than 3,276 meters of height. Times take four bytes a cell, in just the tiles that the search reaches. `queue_capacity` limits the cells that can be waiting on the search's front. It's about a million by default, and the demo's whole range needs under 32,768.
 
 **The walker** steps to any of the eight cells around, at the speed of Tobler's hiking function: 6 exp(-3.5 |slope + 0.05|) km/h, with each step rounded to a millisecond. A step can't be steeper than 45 degrees, enter water, or pass diagonally between two cells of water. The walker never rests, and paths, snow and darkness aren't modeled. With only eight directions, a time on level ground can be up to 8% longer than a straight line would take, **so add a margin to the time that you plan for.**
 
@@ -54,31 +54,36 @@ fn main() {
 ```
 Keys and values are `u32`s. `push` fails with `:below_last_key`, or with `:full` if the queue already holds `capacity` entries. `pop` returns none only if it's empty. You can read `size`, `capacity` and `last_key`.
 
-A chunk holds 64 entries. The pool has enough for `capacity` entries, and about 32 more are held back, since a removal can leave a partial chunk in every bucket.
+A chunk holds 248 entries. The pool has enough for `capacity` entries, and up to 36 more are held back, since a removal can leave a partial chunk in every bucket and needs three while it spreads one. Once a spread has left at most 128 entries in the lowest buckets, it sorts those instead of spreading them further.
 
 ## Speed
-These are from the programs in test/, on one core of a 2.1 GHz Xeon.
+These are medians from bench/main.stet, on an AMD EPYC with AVX-512. The whole program peaks at 134 MB.
 
-| Job | This package | On std's binary heap |
+| Job | Four cores | One core |
 |-|-:|-:|
-| Covering a range of 4,500 by 4,500 cells | 2 s | 11 s |
-| 10 million entries, with 1,000,000 queued at a time | 0.8 s | 1.7 s |
-| The same, with 10,000 queued | 0.5 s | 0.5 s |
-| The same, with 100 queued | 0.4 s | 0.3 s |
+| Making a range of 4,500 by 4,500 cells | 41 ms | 150 ms |
+| Covering it twice, with counts and contours | 220 ms | 660 ms |
+| Twenty searches of three hours, likewise | 130 ms | 290 ms |
+| 10 million entries, with 100 queued at a time | 67 ms | 62 ms |
+| The same, with 10,000 queued | 58 ms | 54 ms |
+| The same, with 1,000,000 queued | 81 ms | 77 ms |
 
-The first row's gain isn't all the queue's, since the plain search also works out each step's time as it goes.
+On std's binary heap, test/plain takes 7 s to cover the range once, and test/busy_queue.stet takes 0.3 to 0.9 s for each of the last three rows. Without AVX-512, making the range takes twice as long and little else changes. bench/unusual.stet times tiny and odd inputs. The slowest for each cell is a path one cell wide, at about 40 ns.
+
+The map is kept in tiles of 252 by 252 cells. Each tile on the search's front runs Dijkstra's algorithm on a core of its own, and tiles correct each other along the lines that they share (rounds.stet). The answers are the same on any number of cores, and `STET_CORES` limits how many are used.
 
 ## What's proved, and what's tested
 **Proved,** for calls that don't panic:
 - A push is refused exactly when its key is below `last_key` or the queue is full, and a refused push changes nothing.
 - `size` goes up by one for each accepted push and down by one for each removal, and `pop` returns none exactly when it's 0.
-- The arithmetic behind the design: a key in a lower bucket is smaller, spreading a bucket moves its keys down and no others, and the pool has enough chunks for any sharing of its entries among the buckets, if each has at most one partial chunk. That the code keeps its entries that way is only tested.
+- The arithmetic behind the design: a key in a lower bucket is smaller, spreading a bucket moves its keys down and no others, and the pool has enough chunks for any sharing of its entries among the buckets, if each has at most one partial chunk, with three to spare. That the code keeps its entries that way, and that a spread needs no more than those three, is only tested.
 
-**Checked by the compiler:** `push`, `pop` and the search's main loop never allocate.
+**Checked by the compiler:** `push`, `pop` and `count_within` never allocate, and nor do the search's inner loops, which take cells from the queue, work out their steps and queue the better ones. Between those, a search allocates as it reaches new tiles, and replaces a queue that its front has outgrown.
 
 **Only tested:**
 - Keys come out in order, no entry is lost or duplicated, and a removal always finds the chunks that it needs. The queue is compared with a plain list on generated steps, with its buckets checked along the way, and with a binary heap on ten million entries.
-- Travel times equal those of a plain search on a binary heap (test/plain), on generated terrains and at every cell of the twenty-million-cell range, which has to be covered within 20 seconds.
-- Walking speeds, contours and the made-up mountains.
+- Travel times, counts and contours equal those of a plain search on a binary heap (test/plain), on generated terrains of up to nine tiles and at every cell of the twenty-million-cell range, which has to be covered within 20 seconds.
+- The made-up mountains have the heights that a plain version gives, one cell at a time.
+- Walking speeds, and when a search's queue is too small.
 
 **Checked at run time:** the indexes and sums that the compiler couldn't prove safe. A bug there would panic.

@@ -16,7 +16,8 @@ pub type Terrain = terrain.Terrain
 // Times are kept as 32 bits of milliseconds.
 pub const max_limit: Duration = 49 * 24h
 
-// The queue only holds the search's front, which is far smaller than this on natural terrain.
+// This limits the search's front, which is far smaller on natural terrain. A search's queues are
+// only made as large as they need to be.
 pub const default_queue_capacity = 1 << 20
 
 pub type Problem = start_off_map | start_in_water | limit_out_of_range | queue_full

@@ -2,9 +2,9 @@
 // Dijkstra's algorithm. All of its memory is allocated when it's made.
 //
 // An entry waits in the bucket for the highest bit in which its key differs from the last key
-// removed. It only ever moves to a lower bucket, so it's moved at most 32 times. Buckets are chains
-// of chunks, but once a spread has left only a few entries in the lowest ones, those are kept
-// together in one sorted run, where they never have to be spread again.
+// removed. A spread moves it once for each bit at most, so 32 times in all. Buckets are chains of
+// chunks, but once a spread has left only a few entries in the lowest ones, those are kept together
+// in one sorted run, and aren't spread again unless pushes overflow it.
 
 pub module
 
