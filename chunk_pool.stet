@@ -237,3 +237,18 @@ pub spec fn ChunkPool.entries(self, chain: Chain, max_chunks: Int) -> [Entry]? {
     Entry { key: @slots[chain.start() + i], value: @slots[chain.start() + i + run] }
   })
 }
+
+// Every chunk is either free or in one of these chains, and is there just once.
+pub spec fn ChunkPool.is_shared_among(self, chains: [Chain]) -> Bool {
+  count = @rests.size
+  linked = @chunks_in(@free, count + 1) + chains.flat_map(chain => @chunks_in(chain, count + 1))
+  @slots.size == count * slots_per_chunk + lanes
+    and linked.sorted() == List.filled_by(count, chunk => chunk)
+}
+
+// It stops after `max_chunks`, or at a chunk that's outside the pool.
+spec fn ChunkPool.chunks_in(self, chain: Chain, max_chunks: Int) -> [Int] {
+  if chain.is_empty() or max_chunks <= 0 { return [] }
+  if chain.chunk() >= @rests.size { return [chain.chunk()] }
+  [chain.chunk()] + @chunks_in(@rests[chain.chunk()], max_chunks - 1)
+}

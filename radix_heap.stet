@@ -206,10 +206,14 @@ spec fn RadixHeap.entries(self) -> [Entry] {
   @sorted.entries() + @chains.flat_map(chain => @entries_in(chain))
 }
 
-// Every entry is counted and is in the right bucket, and no key is below the last one removed.
+// Every entry is counted and is in the right bucket, no key is below the last one removed, and
+// no chunk is lost or shared.
 spec fn RadixHeap.is_sound(self) -> Bool {
   sorted_keys = @sorted.entries().map(entry => entry.key)
   @entries().size == @size
+    and @pool.is_shared_among(@chains)
+    and @sorted.is_sound()
+    and @sorted_buckets <= sorted_run.max_width + 1
     and sorted_keys.is_sorted()
     and (every key in sorted_keys {
       key >= @last_key and bucket_for(key, @last_key) < max(1, @sorted_buckets)

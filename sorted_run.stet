@@ -150,3 +150,13 @@ pub spec fn SortedRun.entries(self) -> [Entry] {
     Entry { key: @keys[slot], value: @values[slot] }
   })
 }
+
+// The tags are in order, and each belongs to the key in a slot that's been used.
+pub spec fn SortedRun.is_sound(self) -> Bool {
+  @count <= @slots_used and every i in 0..@count {
+    slot = Int(@tags[i] % max_count)
+    slot < @slots_used
+      and @tags[i] == tag_for(@keys[slot], slot)
+      and (i == 0 or @tags[i - 1] > @tags[i])
+  }
+}
