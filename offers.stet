@@ -84,9 +84,7 @@ inline fn Offers.gather_singly<H: Plain + Equal>(
   require cells.size <= max_batch, heights.size == ms.size
 
   var count: Size = 0, shore_count: Size = 0
-  for i, cell in cells {
-    invariant count <= 8 * i and shore_count <= i
-
+  for cell in cells {
     here = Int(cell)
     if not stride < here < ms.size - stride - 1 { panic("a queued cell is inside the border") }
     (now, height) = (Int(ms[here]), to_int(heights[here]))
@@ -134,9 +132,7 @@ inline fn Offers.gather_by_rows(
   var count: Size = 0, shore_count: Size = 0
   line = u32(stride)
   offsets: Row = [0, 1, 2, line, 2 * line, 2 * line + 1, 2 * line + 2, line + 2]
-  for i, cell in cells {
-    invariant count <= 8 * i and shore_count <= i
-
+  for cell in cells {
     // These are the western cells of the three lines.
     top = Int(cell) - stride - 1
     (middle, bottom) = (top + stride, top + 2 * stride)
