@@ -194,3 +194,14 @@ test "a contour follows the shore and the edge of the map" {
   expect picture(times, times.contour(max_limit))
     == ["#######", "#.#...#", "##.#..#", "#.#...#", "#######"]
 }
+
+// The second tile's earliest time is that of the line which it shares with the first, and owns.
+test "a tile that's first reached exactly at a contour's time is inside it" {
+  is_tall = each(false, true)
+  (columns, rows) = if is_tall { (1, pitch + 5) } else { (pitch + 5, 1) }
+  line = if is_tall { at(0, pitch) } else { at(pitch, 0) }
+  times = search(Terrain(columns, rows, 10, _ => 0), at(0, 0))
+  expect times.contour(pitch * 7147ms) == times.contour(pitch * 7147ms - 1ms) + [line]
+  expect times.count_within(pitch * 7147ms) == pitch + 1
+  expect times.count_within(pitch * 7147ms - 1ms) == pitch
+}

@@ -67,6 +67,17 @@ test "a queue holds its capacity with an entry in every bucket" {
   expect queue.pop_all().map(entry => entry.key) == keys
 }
 
+// Every higher bucket has just one entry, and both halves of the lowest spill as it's split.
+test "a full queue can be emptied when its chunks are as empty as they can be" {
+  var keys = List<u32>()
+  for i in 0..2 * chunk_size { keys.push(u32(2 + i % 2)) }
+  for bit in 2..32 { keys.push(u32(1) << bit) }
+
+  var queue = RadixHeap(keys.size)
+  for key in keys { queue.push(key, 0) }
+  expect queue.pop_all().map(entry => entry.key) == keys.sorted()
+}
+
 // The plain version is a list that's searched for its smallest key.
 type Model { capacity: Size, last_key: u32 = 0, entries: List<Entry> = [], pushes: u32 = 0 }
 
