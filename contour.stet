@@ -37,6 +37,7 @@ pub type TravelTimes {
   pub readonly columns: Size,
   pub readonly rows: Size,
   pub readonly limit: Duration,
+  internal readonly visits: Int,  // How many times the search stepped out from a cell.
   tiles: Tiling,
   times: List<TileTimes>,
 }
@@ -59,8 +60,8 @@ pub fn search(
   if not 0s <= limit <= max_limit { fail :limit_out_of_range }
 
   rules = Rules(land, limit, queue_capacity)
-  times = rounds.search(land, start, rules) catch QueueFull(_) { fail Problem.queue_full }
-  TravelTimes { columns: land.columns, rows: land.rows, limit, tiles: land.tiles, times }
+  (times, visits) = rounds.search(land, start, rules) catch QueueFull(_) { fail Problem.queue_full }
+  TravelTimes { columns: land.columns, rows: land.rows, limit, visits, tiles: land.tiles, times }
 }
 
 // Returns none if the cell can't be reached within the search's limit, or is off the map.

@@ -42,6 +42,7 @@ pub fn Front.cell_count(self) -> Int { @waiting.size + @arrivals.size }
 pub type Searcher {
   queue: RadixHeap,
   pub departures: List<Crossing> = [],  // It's for the caller to deliver these.
+  pub readonly visits: Int = 0,         // How many times it has stepped out from a cell.
   tick: List<u32> = [],
   offers: Offers = Offers {},
 }
@@ -61,6 +62,7 @@ pub fn Searcher.advance(edit self, edit front: Front, land: Terrain, rules: Rule
     @load(edit front, rules)
     while @queue.size > 0 and @queue.last_key < horizon and front.arrivals.is_empty() {
       count = @take_tick(front.times.ms, rules.tick_bits)
+      @visits += count
       for at in 0..count by max_batch {
         cells = @tick[at..min(at + max_batch, count)]
         @offers.gather(cells, heights, front.times.ms, front.tile.stride(), rules.steps)

@@ -8,16 +8,10 @@
 
 import parallel
 import ./dijkstra { Crossing, Front, QueueFull, Rules, Searcher }
+import ./pace { Pace }
 import ./radix_heap { Entry }
 import ./terrain { Cell, Terrain }
 import ./tile_times { TileTimes }
-
-// The horizon moves this far in a round. More makes for fewer rounds, and more to correct.
-const ticks_per_round = 128
-
-// A correction can need a round for each line that it crosses, so the horizon waits for one that
-// has fallen this many rounds behind.
-const max_lag = 4
 
 // Tiles are dealt out to this many searchers at most, however many cores there are.
 const max_searchers = 32
@@ -28,8 +22,8 @@ const min_parallel_cells = 64
 // A tile that's `active` keeps its times there, and `places` says where.
 type Search { times: List<TileTimes>, places: List<u32?>, active: List<Front> = [] }
 
-// Returns the times for each tile.
-pub fn search(land: Terrain, start: Cell, rules: Rules) -> List<TileTimes> fails QueueFull {
+// Returns the times for each tile, and how many times it stepped out from a cell.
+pub fn search(land: Terrain, start: Cell, rules: Rules) -> (List<TileTimes>, Int) fails QueueFull {
   count = land.tiles.count()
   var state = Search { times: List.filled(count, TileTimes {}), places: List.filled(count, none) }
   first = land.tiles.owner_of(start)
@@ -38,10 +32,9 @@ pub fn search(land: Terrain, start: Cell, rules: Rules) -> List<TileTimes> fails
     way: Entry { key: 0, value: u32(first.index_of(start)) },
   })
 
-  var searchers = List<Searcher>(), horizon = 0
-  round_ms = ticks_per_round << rules.tick_bits
+  var searchers = List<Searcher>(), pace = Pace(rules.tick_bits)
   while state.active.min_by(front => front.soonest)?.soonest is some(soonest) {
-    horizon = min(max(horizon, Int(soonest)) + round_ms, soonest + max_lag * round_ms)
+    horizon = pace.next_horizon(soonest)
     run_round(edit state.active, edit searchers, land, rules, horizon)
     if state.active.sum(front => front.waiting.size) > rules.queue_capacity { fail QueueFull {} }
 
@@ -53,7 +46,7 @@ pub fn search(land: Terrain, start: Cell, rules: Rules) -> List<TileTimes> fails
     state.line_up()
   }
 
-  take state.times
+  (take state.times, searchers.sum(searcher => searcher.visits))
 }
 
 fn run_round(
