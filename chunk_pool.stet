@@ -15,6 +15,9 @@ pub const chunk_size = run - lanes
 
 pub data Entry { key: u32, value: u32 }
 
+// Entries that have just been removed. They can be read from the pool until it next changes.
+pub type Batch { start: Size, pub readonly count: Size }
+
 // `end` is the slot after the chain's newest key, or 0 if it has none. So a chain needs another
 // chunk exactly when `end` is a multiple of a run, whether it's empty or its chunk is full.
 pub type Chain { end: Size }
@@ -90,33 +93,20 @@ pub inline fn ChunkPool.holds_at_most(self, chain: Chain, count: Size) -> Bool {
   (chain.end - chain.start() <= count) & @rests[chain.chunk()].is_empty()
 }
 
-// Removes up to `most` of a chain's newest entries, all from one chunk, and lends `use` their keys,
-// their values and their number. Each slice has `most` items, and those past that number are junk.
-pub inline fn ChunkPool.pop_many(
-  edit self,
-  edit chain: Chain,
-  most: Size,
-  use: fn([u32], [u32], Size),
-) {
+// Removes up to `most` of a chain's newest entries, all from one chunk.
+pub inline fn ChunkPool.pop_many(edit self, edit chain: Chain, most: Size) -> Batch {
   require not chain.is_empty(), 0 < most <= chunk_size
 
   start = max(chain.start(), chain.end - most)
-  use(@slots[start..start + most], @slots[start + run..start + run + most], chain.end - start)
+  count = chain.end - start
   if start == chain.start() { chain = @free_chunk(chain) } else { chain.end = start }
+  Batch { start, count }
 }
 
-// Frees a whole chain, and returns how many entries it had. It lends `use` each chunk's keys and
-// values first.
-pub inline fn ChunkPool.empty(edit self, chain: Chain, use: fn([u32], [u32])) -> Int {
-  var rest = chain, count = 0
-  while not rest.is_empty() {
-    use(@slots[rest.start()..rest.end], @slots[rest.start() + run..rest.end + run])
-    count += rest.end - rest.start()
-    rest = @free_chunk(rest)
-  }
+// These two have at least as many items as were asked for, and those past the count are junk.
+pub inline fn ChunkPool.keys_in(self, batch: Batch) -> [u32] { @slots[batch.start..] }
 
-  count
-}
+pub inline fn ChunkPool.values_in(self, batch: Batch) -> [u32] { @slots[batch.start + run..] }
 
 pub inline fn ChunkPool.newest_key(self, chain: Chain) -> u32 { @slots[chain.end - 1] }
 

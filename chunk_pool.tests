@@ -32,9 +32,8 @@ test "chains act as separate stacks, and each chunk is in exactly one" (steps: L
         most = 1 + count % chunk_size
         in_newest_chunk = 1 + (model[which].size - 1) % chunk_size
         expected = model[which].split_off(model[which].size - min(Int(most), in_newest_chunk))
-        pool.pop_many(edit chains[which], most, (keys, values, n) => {
-          expect List.filled_by(n, i => Entry { key: keys[i], value: values[i] }) == expected
-        })
+        batch = pool.pop_many(edit chains[which], most)
+        expect pool.list(batch) == expected
       }
       :split(which, bit) => if model[(which + 1) % 3].is_empty() {
         (other, mask) = ((which + 1) % 3, u32(1) << bit)
@@ -84,10 +83,13 @@ test "a long chain can be split in a pool with no more than that to spare" {
 fn ChunkPool.pop_all(edit self, edit chain: Chain) -> List<Entry> {
   var entries = List<Entry>()
   while not chain.is_empty() {
-    @pop_many(edit chain, chunk_size, (keys, values, n) => {
-      for i in 0..n { entries.push(Entry { key: keys[i], value: values[i] }) }
-    })
+    batch = @pop_many(edit chain, chunk_size)
+    entries.append(@list(batch))
   }
 
   entries.sorted_by(entry => entry.key)
+}
+
+fn ChunkPool.list(self, batch: Batch) -> List<Entry> {
+  List.filled_by(batch.count, i => Entry { key: @keys_in(batch)[i], value: @values_in(batch)[i] })
 }

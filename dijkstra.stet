@@ -8,8 +8,9 @@
 import ./offers { Offers, Steps, max_batch, max_offers }
 import ./radix_heap { Entry, LowBits, RadixHeap }
 import ./terrain { Terrain }
+import ./tile_heights { TileHeights }
 import ./tile_times { TileTimes }
-import ./tiling { Direction, Tile, Tiling }
+import ./tiling { Direction, Stride, Tile, Tiling }
 
 pub data QueueFull {}
 
@@ -43,37 +44,67 @@ pub type Searcher {
   queue: RadixHeap,
   pub departures: List<Crossing> = [],  // It's for the caller to deliver these.
   pub readonly visits: Int = 0,         // How many times it has stepped out from a cell.
-  tick: List<u32> = [],
+  cells: [u32; max_batch] = [0; max_batch],
   offers: Offers = Offers {},
 }
 
 pub fn Searcher.new() -> Searcher { Searcher { queue: RadixHeap(0) } }
 
-// Steps out from each cell in turn, until it has taken a tick that's past `horizon`.
+// Steps out from each cell in turn, until it has taken a batch that's past `horizon`.
 pub fn Searcher.advance(edit self, edit front: Front, land: Terrain, rules: Rules, horizon: Int)
     fails QueueFull {
+  claim @queue.capacity <= max(old @queue.capacity, rules.queue_capacity)
+  claim before RadixHeap.new(capacity) { capacity <= rules.queue_capacity }
+
   if front.times.ms.is_empty() {
     front.times.ms = List.filled(front.tile.size(), rules.unreached)
   }
 
   front.times.earliest = min(front.times.earliest, front.soonest)
   heights = land.heights[front.tile.number]
+  @load(edit front, rules)
   loop {
-    @load(edit front, rules)
-    while @queue.size > 0 and @queue.last_key < horizon and front.arrivals.is_empty() {
-      count = @take_tick(front.times.ms, rules.tick_bits)
-      @visits += count
-      for at in 0..count by max_batch {
-        cells = @tick[at..min(at + max_batch, count)]
-        @offers.gather(cells, heights, front.times.ms, front.tile.stride(), rules.steps)
-        if @offers.shore_count > 0 { @share_shores(front, land.tiles) }
-        @accept(edit front)
+    pause = @step_out(edit front.times.ms, heights, front.tile.stride(), rules, horizon)
+    @share_shores(front, land.tiles)
+    match pause {
+      :many_shores => {}
+      :at_horizon => return @unload(edit front)
+      :queue_outgrown => {
+        for i in 0..@offers.count {
+          front.arrivals.push(Entry { key: @offers.times[i], value: @offers.cells[i] })
+        }
+
+        @unload(edit front)
+        @load(edit front, rules)
       }
     }
-
-    @unload(edit front)
-    if front.arrivals.is_empty() { return }
   }
+}
+
+// Why the main loop stopped. If the queue is outgrown, the last offers have yet to be taken up.
+type Pause = at_horizon | many_shores | queue_outgrown
+
+// This is the search's main loop.
+fn Searcher.step_out(
+  edit self,
+  edit ms: [u32],
+  heights: TileHeights,
+  stride: Stride,
+  rules: Rules,
+  horizon: Int,
+) -> Pause {
+  claim never allocates
+
+  while @queue.size > 0 and @queue.last_key < horizon {
+    if not @offers.has_room_for_shores() { return :many_shores }
+    count = @take_batch(ms, rules.tick_bits)
+    @visits += count
+    @offers.gather(@cells[..count], heights, ms, stride, rules.steps)
+    if @queue.size + @offers.count > @queue.capacity { return :queue_outgrown }
+    queue_offers(edit @queue, @offers, edit ms)
+  }
+
+  :at_horizon
 }
 
 // Sends each shore cell's time to any neighbors that have the cell too. One that only touches this
@@ -87,6 +118,8 @@ simd fn Searcher.share_shores(edit self, front: Front, tiles: Tiling) {
       @departures.push(Crossing { tile: u32(other.number), way })
     }
   }
+
+  @offers.shore_count = 0
 }
 
 // Queues the cells that are waiting, and the arrivals that are improvements. A queue never grows,
@@ -106,51 +139,40 @@ fn Searcher.load(edit self, edit front: Front, rules: Rules) fails QueueFull {
   wanted = 2 * front.waiting.size + min(max_offers, front.times.ms.size)
   if @queue.capacity < min(wanted, rules.queue_capacity) {
     @queue = RadixHeap(min(wanted + wanted / 2, rules.queue_capacity))
-    @tick = List.filled(@queue.capacity, u32(0))
   }
 
-  @queue.push_each(front.waiting.size, i => front.waiting[i])
+  for way in front.waiting { enqueue(edit @queue, way) }
   front.waiting.clear()
 }
 
 // Empties the queue, and leaves its cells waiting.
 fn Searcher.unload(edit self, edit front: Front) {
-  @queue.pop_every((times, cells) => {
-    for i, cell in cells {
+  while @queue.size > 0 {
+    batch = @queue.pop_any()
+    times = @queue.keys_in(batch)
+    for i, cell in @queue.values_in(batch) {
       if front.times.ms[cell] == times[i] {
         front.waiting.push(Entry { key: times[i], value: cell })
       }
     }
-  })
+  }
 
+  @queue.rewind()
   front.soonest = front.waiting.min_by(way => way.key)?.key else u32.max_value()
 }
 
-// Moves the earliest tick's cells from the queue to `tick`, unless they're stale, and counts them.
-simd fn Searcher.take_tick(edit self, ms: [u32], tick_bits: LowBits) -> Size {
-  claim never allocates
-
+// Moves some of the earliest tick's cells from the queue to `cells`, unless they're stale, and
+// counts them.
+simd fn Searcher.take_batch(edit self, ms: [u32], tick_bits: LowBits) -> Size {
+  batch = @queue.pop_near_least(tick_bits, max_batch)
+  times = @queue.keys_in(batch)
   var count: Size = 0
-  edit tick = @tick[..]
-  @queue.pop_near_least(tick_bits, (times, cells) => {
-    for i, cell in cells {
-      tick[count] = cell
-      count += Int(ms[cell] == times[i])
-    }
-  })
+  for i, cell in @queue.values_in(batch) {
+    @cells[count] = cell
+    count += Int(ms[cell] == times[i])
+  }
 
   count
-}
-
-// Takes up the offers, or if the queue has no room for them, leaves them for the next `load`.
-fn Searcher.accept(edit self, edit front: Front) {
-  if @queue.size + @offers.count <= @queue.capacity {
-    return queue_offers(edit @queue, @offers, edit front.times.ms)
-  }
-
-  for i in 0..@offers.count {
-    front.arrivals.push(Entry { key: @offers.times[i], value: @offers.cells[i] })
-  }
 }
 
 // An offer may have been beaten by another from the same batch. It's then queued already stale,
@@ -158,10 +180,14 @@ fn Searcher.accept(edit self, edit front: Front) {
 simd fn queue_offers(edit queue: RadixHeap, offers: Offers, edit ms: [u32]) {
   claim never allocates
 
-  queue.push_each(offers.count, i => {
+  for i in 0..offers.count {
     (cell, time) = (offers.cells[i], offers.times[i])
     known = ms[cell]
     ms[cell] = min(known, time)
-    if time == known { none } else { Entry { key: time, value: cell } }
-  })
+    if time != known { enqueue(edit queue, Entry { key: time, value: cell }) }
+  }
+}
+
+inline fn enqueue(edit queue: RadixHeap, way: Entry) {
+  queue.push(way.key, way.value) catch _ { panic("there's room, and no step goes back in time") }
 }

@@ -8,6 +8,7 @@ import ./walking { StepTable, impassable }
 
 pub const max_batch = 128
 pub const max_offers = 8 * max_batch
+const max_shores = 2 * max_batch
 
 // `by_level` has the steps of both tables again, with room for every difference of two levels, so
 // that a lookup needs no test for a cliff. Their bits are inverted, which makes a cliff 0. It's
@@ -35,15 +36,17 @@ pub fn Steps.new(cell_size: Int, is_large_map: Bool) -> Steps {
 
 pub fn Steps.quickest_ms(self) -> u32 { min(@straight.quickest_ms(), @diagonal.quickest_ms()) }
 
-// `shores` has those of the batch's cells that have water on a side. That includes all that are on
-// the edge of their tile.
+// `shores` collects those of each batch's cells that have water on a side. That includes all that
+// are on the edge of their tile.
 pub data Offers {
   count: Int where 0 <= it <= max_offers = 0,
   cells: [u32; max_offers] = [0; max_offers],
   times: [u32; max_offers] = [0; max_offers],
-  shore_count: Int where 0 <= it <= max_batch = 0,
-  shores: [u32; max_batch] = [0; max_batch],
+  shore_count: Int where 0 <= it <= max_shores = 0,
+  shores: [u32; max_shores] = [0; max_shores],
 }
+
+pub fn Offers.has_room_for_shores(self) -> Bool { @shore_count + max_batch <= max_shores }
 
 // Replaces the offers by those from these cells. `heights` and `ms` have rows of `stride` cells.
 pub simd fn Offers.gather(
@@ -54,7 +57,7 @@ pub simd fn Offers.gather(
   stride: Stride,
   steps: Steps,
 ) {
-  require cells.size <= max_batch
+  require cells.size <= max_batch, @has_room_for_shores()
   claim never allocates
 
   match heights {
@@ -83,7 +86,7 @@ inline fn Offers.gather_singly<H: Plain + Equal>(
 ) {
   require cells.size <= max_batch, heights.size == ms.size
 
-  var count: Size = 0, shore_count: Size = 0
+  var count: Size = 0, shore_count: Size = @shore_count
   for cell in cells {
     here = Int(cell)
     if not stride < here < ms.size - stride - 1 { panic("a queued cell is inside the border") }
@@ -129,7 +132,7 @@ inline fn Offers.gather_by_rows(
 ) {
   require cells.size <= max_batch, levels.size == ms.size, by_level.size == 2 * to_diagonal
 
-  var count: Size = 0, shore_count: Size = 0
+  var count: Size = 0, shore_count: Size = @shore_count
   line = u32(stride)
   offsets: Row = [0, 1, 2, line, 2 * line, 2 * line + 1, 2 * line + 2, line + 2]
   for cell in cells {

@@ -8,8 +8,8 @@
 
 pub module
 
-import ./chunk_pool { Chain, ChunkPool, chunks_needed, empty_chain }
-import ./sorted_run { SortedRun }
+import ./chunk_pool { Batch, Chain, ChunkPool, chunks_needed, empty_chain }
+import ./sorted_run { SortedRun, max_count }
 
 // One bucket for each bit of a key, and bucket 0 for keys that equal the last one removed.
 const bucket_count = 33
@@ -97,42 +97,52 @@ pub inline fn RadixHeap.pop(edit self) -> Entry? {
   entry
 }
 
-// The next three calls move many entries at once, for the search. They go straight to the chains,
+// The next two calls remove many entries at once, for the search. They go straight to the chains,
 // so they're only for a queue whose `pop` is never called.
 
-// Adds each entry that `entry_at` returns for the numbers below `count`.
-internal inline fn RadixHeap.push_each(edit self, count: Size, entry_at: fn(Int) -> Entry?) {
-  require @sorted_buckets == 0, @size + count <= @capacity
-
-  var skipped = 0
-  for i in 0..count {
-    if entry_at(i) is some(entry) {
-      if entry.key < @last_key { panic("a step never goes back in time") }
-      @add_to_chain(entry)
-    } else {
-      skipped += 1
-    }
-  }
-
-  @size += count - skipped
-}
-
-// Removes entries whose keys equal the smallest but for their low `bits`, and lends `use` their
-// keys and values, a chunk at a time. `last_key` becomes the smallest key with those bits cleared.
-internal inline fn RadixHeap.pop_near_least(edit self, bits: LowBits, use: fn([u32], [u32])) {
+// Removes up to `most` entries whose keys equal the smallest but for their low `bits`. `last_key`
+// becomes the smallest key with those bits cleared.
+internal inline fn RadixHeap.pop_near_least(edit self, bits: LowBits, most: Size) -> Batch {
   require @sorted.count == 0, @size > 0
 
-  (chain, _) = @take_lowest(few: 1, close_enough: bits)
-  @last_key = (@pool.newest_key(chain) >> bits) << bits
-  @size -= @pool.empty(chain, use)
+  var bucket = @occupied.trailing_zeros()
+  if bucket > bits {
+    (chain, _) = @take_lowest(few: 1, close_enough: bits)
+    @last_key = (@pool.newest_key(chain) >> bits) << bits
+    @put_chain(0, chain)
+    bucket = 0
+  }
+
+  @pop_from(bucket, most)
 }
 
-// Lends `use` all the entries in the same way, and leaves the queue as if it were new.
-internal inline fn RadixHeap.pop_every(edit self, use: fn([u32], [u32])) {
-  require @sorted.count == 0
+// Removes some entries, whatever their keys.
+internal inline fn RadixHeap.pop_any(edit self) -> Batch {
+  require @sorted.count == 0, @size > 0
 
-  while @occupied != 0 { @size -= @pool.empty(@take_chain().0, use) }
+  @pop_from(@occupied.trailing_zeros(), chunk_pool.chunk_size)
+}
+
+internal inline fn RadixHeap.keys_in(self, batch: Batch) -> [u32] {
+  @pool.keys_in(batch)[..batch.count]
+}
+
+internal inline fn RadixHeap.values_in(self, batch: Batch) -> [u32] {
+  @pool.values_in(batch)[..batch.count]
+}
+
+// Lets an empty queue take any key again.
+internal fn RadixHeap.rewind(edit self) {
+  require @size == 0
+
   @last_key = 0
+}
+
+inline fn RadixHeap.pop_from(edit self, bucket: Int, most: Size) -> Batch {
+  batch = @pool.pop_many(edit @chains[bucket], most)
+  if @chains[bucket].is_empty() { @occupied &= ~(u64(1) << bucket) }
+  @size -= batch.count
+  batch
 }
 
 inline fn RadixHeap.add_to_chain(edit self, entry: Entry) {
@@ -154,12 +164,8 @@ inline fn RadixHeap.insert(edit self, entry: Entry) {
 fn RadixHeap.spread_lowest_bucket(edit self) {
   // A push into the run is slow, so it mustn't cover much of a small queue.
   var (chain, width) = @take_lowest(few: min(24 + @size / 8, sorted_run.max_count), close_enough: 0)
-  edit sorted = @sorted
-  @pool.pop_many(
-    edit chain,
-    sorted_run.max_count,
-    (keys, values, n) => sorted.fill(keys, values, n),
-  )
+  batch = @pool.pop_many(edit chain, sorted_run.max_count)
+  @sorted.fill(@pool.keys_in(batch)[..max_count], @pool.values_in(batch)[..max_count], batch.count)
   @sorted_buckets = if width == 0 { 0 } else { width + 1 }
   if not chain.is_empty() { @put_chain(0, chain) }
 }

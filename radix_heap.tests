@@ -175,8 +175,8 @@ test "a queue that's kept full loses nothing as its chunks are recycled" {
   expect queue.pop_all().sorted_by(entry => entry.value) == model.entries.sorted_by(e => e.value)
 }
 
-fn add_entries(edit entries: List<Entry>, keys: [u32], values: [u32]) {
-  for i, key in keys { entries.push(Entry { key, value: values[i] }) }
+fn RadixHeap.list(self, batch: Batch) -> List<Entry> {
+  List.filled_by(batch.count, i => Entry { key: @keys_in(batch)[i], value: @values_in(batch)[i] })
 }
 
 test "entries that are moved in bulk come out once each, and in order but for their low bits" (
@@ -185,7 +185,7 @@ test "entries that are moved in bulk come out once each, and in order but for th
   bits: LowBits,
   seed: u32,
 ) {
-  var queue = RadixHeap(3000), rng = random.new(seed)
+  var queue = RadixHeap(3060), rng = random.new(seed)
   var pushed = List<Entry>(), popped = List<Entry>()
   for round, count in counts {
     room = min(1 << spread, Int(u32.max_value() - queue.last_key) + 1)
@@ -193,22 +193,24 @@ test "entries that are moved in bulk come out once each, and in order but for th
       Entry { key: queue.last_key + u32(rng.below(room)), value: u32(1000 * round + i) }
     })
 
-    queue.push_each(offered.size, i => if i % 10 == 0 { none } else { offered[i] })
-    for i, entry in offered {
-      if i % 10 != 0 { pushed.push(entry) }
-    }
-
+    for entry in offered { queue.push(entry.key, entry.value) }
+    pushed.append(offered)
     if queue.size == 0 { continue }
-    var near = List<Entry>()
     least = pushed.filter(entry => not popped.has(entry)).min_by(entry => entry.key)?.key
-    queue.pop_near_least(bits, (keys, values) => add_entries(edit near, keys, values))
+    batch = queue.pop_near_least(bits, most: 1 + rng.below(chunk_size))
+    near = queue.list(batch)
     expect near.size > 0 and queue.last_key == least.map(key => (key >> bits) << bits)
     expect near.all(entry => entry.key >> bits == queue.last_key >> bits)
     popped.append(near)
     expect queue.size == pushed.size - popped.size
   }
 
-  queue.pop_every((keys, values) => add_entries(edit popped, keys, values))
+  while queue.size > 0 {
+    batch = queue.pop_any()
+    popped.append(queue.list(batch))
+  }
+
+  queue.rewind()
   expect queue.size == 0 and queue.last_key == 0
   expect popped.sorted_by(entry => entry.value) == pushed.sorted_by(entry => entry.value)
 }
