@@ -1,244 +1,329 @@
 // Stacks of entries, each kept as a chain of chunks from one pool. A chain gives a chunk back the
 // moment that it's empty, so only the chain's newest chunk can be partly filled.
-//
-// A chunk is two runs of slots, the first for keys and the second for their values, so that they
-// can be handled a vector at a time. Each run starts with a vector of spare slots. A vector that's
-// stored near the end of a run spills into those of the next, and harms no entry.
 
-import ./vectors { Row, chosen, lanes }
+import ./chunk_links {
+  Chain, ChunkLinks, being_split, chain_count, empty_chain, full_end, run, slots_per_chunk, unused,
+}
+import ./chunk_slots {
+  Entry, chunk_of, differ_only_in, entry_at, load, side, span, split_span, store,
+}
+import ./vectors { lanes }
 
-const run = 256
-const slots_per_chunk = 2 * run
+part proofs/chunk_pool
 
 // This is how many entries a chunk holds.
 pub const chunk_size = run - lanes
 
-pub data Entry { key: u32, value: u32 }
+pub type ChainId = Int where 0 <= it < chain_count
 
 // Entries that have just been removed. They can be read from the pool until it next changes.
 pub type Batch { start: Size, pub readonly count: Size }
 
-// `end` is the slot after the chain's newest key, or 0 if it has none. So a chain needs another
-// chunk exactly when `end` is a multiple of a run, whether it's empty or its chunk is full.
-pub type Chain { end: Size }
-
-pub const empty_chain = Chain { end: 0 }
-
-pub fn Chain.is_empty(self) -> Bool { @end == 0 }
-
-// These two are about the newest chunk.
-fn Chain.chunk(self) -> Int { @end / slots_per_chunk }
-fn Chain.start(self) -> Int { @chunk() * slots_per_chunk + lanes }
-
 pub type ChunkPool {
   slots: List<u32>,
-  rests: List<Chain>,  // For each chunk, the part of its chain that comes after it.
-  free: Chain,         // The unused chunks, linked as if they were full.
+  links: ChunkLinks,
+  chains: [Chain; chain_count],
+  pub readonly capacity: Size,
+  pub readonly entries: ProofOnly<List<List<Entry>>>,  // Each chain's, oldest first.
+}
+  // The pool has the chunks that its capacity needs, and is within that capacity.
+  claim @links.count() == chunks_needed(@capacity)
+  claim @slots.size == @links.count() * slots_per_chunk + lanes
+  claim @entries.size == chain_count and @entries.sum(chain => chain.size) <= @capacity
+  // Each chain's chunks hold its entries, and all but the newest are full.
+  claim every id in 0..chain_count {
+    is_chain(@links.chunks[id], @chains[id].end)
+      and @entries[id] == stored(@slots, @links.chunks[id], @chains[id].end)
+  }
+  claim @links.chunks[being_split].size == 0
+
+pub spec fn ChunkPool.size(self) -> Int { @entries.sum(chain => chain.size) }
+
+pub spec fn ChunkPool.count_of(self, entry: Entry) -> Int {
+  @entries.sum(chain => chain.count_of(entry))
 }
 
-pub fn ChunkPool.new(chunk_count: Size) -> ChunkPool {
+pub spec fn ChunkPool.entries_in(self, batch: Batch) -> [Entry] {
+  span(@slots, batch.start, batch.start + batch.count)
+}
+
+pub fn ChunkPool.new(capacity: Size) -> ChunkPool {
+  claim result.capacity == capacity and every chain in result.entries { chain.size == 0 }
+
+  count = chunks_needed(capacity)
   ChunkPool {
-    slots: List.filled(chunk_count * slots_per_chunk + lanes, u32(0)),
-    rests: List.filled_by(chunk_count, chunk => full_chunk(chunk - 1)),
-    free: full_chunk(chunk_count - 1),
+    slots: List.filled(count * slots_per_chunk + lanes, u32(0)),
+    links: ChunkLinks(count),
+    chains: [empty_chain; chain_count],
+    capacity,
+    entries: proof_only(range_list(0, chain_count).map(_ => span([], 0, 0))),
   }
 }
-
-fn full_chunk(chunk: Int) -> Chain { Chain { end: max(0, chunk * slots_per_chunk + run) } }
 
 // A split reads one chunk while it fills two others.
 const chunks_for_a_split = 3
 
 // Returns a number of chunks that's enough for this many entries, however they're shared among the
 // chains, and for a split. Each chain can leave all but one slot of a chunk unused.
-pub fn chunks_needed(entry_count: Size, chain_count: u8) -> Size {
-  min(entry_count, (entry_count + Int(chain_count) * (chunk_size - 1)) / chunk_size)
-    + chunks_for_a_split
+fn chunks_needed(entry_count: Size) -> Size {
+  min(entry_count, (entry_count + chain_count * (chunk_size - 1)) / chunk_size) + chunks_for_a_split
 }
 
-// Chains of any sizes fit, as long as they hold no more entries than the pool was sized for.
-pub proof fn chains_fit(sizes: [Size], entry_count: Size, chain_count: u8) {
-  require sizes.size == chain_count, sizes.sum() <= entry_count
-  claim sizes.sum(size => size.ceil_div(chunk_size)) + chunks_for_a_split
-    <= chunks_needed(entry_count, chain_count)
+pub inline fn ChunkPool.is_empty(self, id: ChainId) -> Bool {
+  claim result == (@entries[id].size == 0)
+
+  @chains[id].is_empty()
 }
 
-// Links an unused chunk in front of `rest`, and returns its first slot.
-inline fn ChunkPool.take_chunk(edit self, rest: Chain) -> Size {
-  if @free.is_empty() { panic("the pool was sized for every entry that it's given") }
-  taken = @free
-  @free = replace(edit @rests[taken.chunk()], rest)
-  taken.start()
+pub inline fn ChunkPool.holds_at_most(self, id: ChainId, count: Size) -> Bool {
+  proved require @entries[id].size > 0, count <= chunk_size
+  claim result == (@entries[id].size <= count)
+
+  chain = @chains[id]
+  (chain.end - chain.start() <= count) & @links.rest_of(chain).is_empty()
 }
 
-// Frees a chain's newest chunk, and returns the rest of the chain.
-inline fn ChunkPool.free_chunk(edit self, chain: Chain) -> Chain {
-  rest = replace(edit @rests[chain.chunk()], @free)
-  @free = full_chunk(chain.chunk())
-  rest
+pub inline fn ChunkPool.newest_key(self, id: ChainId) -> u32 {
+  proved require @entries[id].size > 0
+  claim result == @entries[id][@entries[id].size - 1].key
+
+  @slots[@chains[id].end - 1]
 }
 
-// Adds an entry to a chain. The caller has to have sized the pool by `chunks_needed`.
-pub inline fn ChunkPool.push(edit self, edit chain: Chain, entry: Entry) {
-  var slot = chain.end
-  if slot % run == 0 { slot = @take_chunk(chain) }
+pub inline fn ChunkPool.push(edit self, id: ChainId, entry: Entry) {
+  proved require @size() < @capacity
+  claim @entries[id] == (old @entries)[id] + [entry]
+  claim identical(@entries, (old @entries).with_item_at(id, @entries[id]))
+
+  proof has_chunks_to_spare(self)
+  var slot = @chains[id].end
+  if slot % run == 0 { slot = @links.take_chunk(id, @chains[id]) }
+  prove stored(@slots, @links.chunks[id], slot) == @entries[id]
   @slots[slot + run] = entry.value
   @slots[slot] = entry.key
-  chain.end = slot + 1
-}
-
-pub inline fn ChunkPool.holds_at_most(self, chain: Chain, count: Size) -> Bool {
-  require not chain.is_empty(), count <= chunk_size
-
-  (chain.end - chain.start() <= count) & @rests[chain.chunk()].is_empty()
+  @chains[id].end = slot + 1
+  proof others_are_kept(@links, old @slots, @slots, id, id)
+  spec start = newest_start(@links.chunks[id])
+  prove span(@slots, start, slot + 1) == span(old @slots, start, slot) + [entry]
+  @entries = proof_only(@entries.with_item_at(id, @entries[id] + [entry]))
 }
 
 // Removes up to `most` of a chain's newest entries, all from one chunk.
-pub inline fn ChunkPool.pop_many(edit self, edit chain: Chain, most: Size) -> Batch {
-  require not chain.is_empty(), 0 < most <= chunk_size
+pub inline fn ChunkPool.pop_many(edit self, id: ChainId, most: Size) -> Batch {
+  proved require @entries[id].size > 0, 0 < most <= chunk_size
+  claim 0 < result.count <= most
+  claim if (old @entries)[id].size <= most { @entries[id].size == 0 }
+  claim (old @entries)[id] == @entries[id] + @entries_in(result)
+  claim identical(@entries, (old @entries).with_item_at(id, @entries[id]))
 
+  chain = @chains[id]
   start = max(chain.start(), chain.end - most)
-  count = chain.end - start
-  if start == chain.start() { chain = @free_chunk(chain) } else { chain.end = start }
-  Batch { start, count }
+  prove span(@slots, chain.start(), chain.end)
+    == span(@slots, chain.start(), start) + span(@slots, start, chain.end)
+  @chains[id] = if start == chain.start() {
+    @links.free_chunk(id, chain)
+  } else {
+    Chain { end: start }
+  }
+
+  @entries =
+    proof_only(@entries.with_item_at(id, stored(@slots, @links.chunks[id], @chains[id].end)))
+  Batch { start, count: chain.end - start }
 }
 
 // These two have at least as many items as were asked for, and those past the count are junk.
-pub inline fn ChunkPool.keys_in(self, batch: Batch) -> [u32] { @slots[batch.start..] }
+pub inline fn ChunkPool.keys_in(self, batch: Batch) -> [u32] {
+  @slots[batch.start..@slots.size - run]
+}
 
 pub inline fn ChunkPool.values_in(self, batch: Batch) -> [u32] { @slots[batch.start + run..] }
 
-pub inline fn ChunkPool.newest_key(self, chain: Chain) -> u32 { @slots[chain.end - 1] }
+pub inline fn ChunkPool.swap(edit self, a: ChainId, b: ChainId) {
+  claim identical(@entries, (old @entries).swapped(a, b))
+
+  @chains.swap(a, b)
+  @links.swap(a, b)
+  @entries = proof_only(@entries.swapped(a, b))
+}
 
 // Returns the bits in which any two of a chain's keys differ.
-pub simd fn ChunkPool.varying_bits(self, chain: Chain) -> u32 {
-  require not chain.is_empty()
+pub simd fn ChunkPool.varying_bits(self, id: ChainId) -> u32 {
+  spec all = @entries[id]
+  proved require all.size > 0
+  claim every entry in all { entry.key ^ all[all.size - 1].key <= result }
 
-  var source = chain, varying: u32 = 0
-  sample = @newest_key(chain)
+  var source = @chains[id], varying: u32 = 0
+  sample = @newest_key(id)
+  spec var chunks = @links.chunks[id]
   while not source.is_empty() {
-    for key in @slots[source.start()..source.end] { varying |= key ^ sample }
-    source = @rests[source.chunk()]
+    spec rest = stored(@slots, chunks, source.end)
+
+    invariant chunks.is_prefix_of(@links.chunks[id]) and is_chain(chunks, source.end)
+    invariant rest.is_prefix_of(all)
+    invariant every i in rest.size..all.size { all[i].key ^ sample <= varying }
+    decreases chunks.size
+
+    varying = with_differences(varying, @slots[source.start()..source.end], sample)
+    spec start = newest_start(chunks)
+    prove every i in start..source.end { @slots[i] ^ sample <= varying }
+    spec older = (chunks.size - 1) * chunk_size
+    prove every i in older..rest.size { all[i].key == @slots[start + i - older] }
+    source = @links.rest_of(source)
+    spec chunks = chunks[..chunks.size - 1]
   }
 
   varying
 }
 
-// Shares a chain's entries between two new chains. The first gets those whose keys have `bit`
-// clear. While it works, each of the two always has a free slot, even if that takes an empty chunk.
-pub simd fn ChunkPool.split(edit self, chain: Chain, bit: u32) -> (Chain, Chain) {
-  var source = chain, low = @take_chunk(empty_chain), high = @take_chunk(empty_chain)
-  while not source.is_empty() {
-    var at: Size = source.start()
-    while at < source.end {
-      edit slots = @slots[..]
-      (rows_end, low_last, high_last) = (source.end - lanes + 1, low | (run - 1), high | (run - 1))
+inline fn with_differences(bits: u32, keys: [u32], sample: u32) -> u32 {
+  claim result >= bits and every key in keys { key ^ sample <= result }
 
-      // Testing this here leaves the inner loop with no guards.
-      if max(source.end, max(low_last, high_last)) + run + lanes > slots.size {
-        panic("every chunk is inside the pool")
-      }
-
-      while at < rows_end and low <= low_last and high <= high_last {
-        split_row(edit slots, at, bit, 255, edit low, edit high)
-        at += lanes
-      }
-
-      if at < source.end and low <= low_last and high <= high_last {
-        split_row(edit slots, at, bit, u8((1 << (source.end - at)) - 1), edit low, edit high)
-        at = source.end
-      }
-
-      if low > low_last { low = @carry_over(low) }
-      if high > high_last { high = @carry_over(high) }
-    }
-
-    source = @free_chunk(source)
-  }
-
-  (@finish(low), @finish(high))
+  var varying = bits
+  for key in keys { varying |= key ^ sample }
+  varying
 }
 
-// Moves the entries in the lanes that are `used` to the ends of the two chains.
-inline fn split_row(
+// Moves those of a chain's entries whose keys have `bit` set to another chain, which was empty.
+// While it works, each of the two always has a free slot, even if that takes an empty chunk.
+pub simd fn ChunkPool.split(edit self, id: ChainId, bit: u32, to: ChainId) {
+  spec all = (old @entries)[id]
+  proved require id != to, @entries[to].size == 0
+  claim is_split(all, bit, @entries[id], @entries[to], [])
+  claim identical(
+    @entries,
+    (old @entries).with_item_at(id, @entries[id]).with_item_at(to, @entries[to]),
+  )
+
+  proof has_chunks_to_spare(self)
+  @links.swap(id, being_split)
+  var source = @chains[id]
+  var low = @links.take_chunk(id, empty_chain)
+  var high = @links.take_chunk(to, empty_chain)
+  var at: Size = source.start()
+  while not source.is_empty() {
+    spec chunks = @links.chunks
+    spec left = unread(@slots, chunks[being_split], at, source.end)
+
+    invariant @links.count() == (old @links).count() and @slots.size == old @slots.size
+    invariant is_chain(chunks[being_split], source.end)
+    invariant source.is_empty() or source.start() <= at < source.end
+    invariant has_free_slot(chunks[id], low) and has_free_slot(chunks[to], high)
+    invariant is_split(
+      all,
+      bit,
+      stored(@slots, chunks[id], low),
+      stored(@slots, chunks[to], high),
+      left,
+    )
+    invariant chunks[unused].size + chunks[being_split].size + chunks[id].size + chunks[to].size
+      >= all.size / chunk_size + chunks_for_a_split
+    invariant every other in 0..chain_count {
+      other == id
+        or other == to
+        or (identical(chunks[other], (old @links).chunks[other])
+          and @entries[other] == stored(@slots, chunks[other], @chains[other].end))
+    }
+
+    decreases left.size
+
+    spec (from, was, lows, highs) =
+      (at, @slots, stored(@slots, chunks[id], low), stored(@slots, chunks[to], high))
+    split_some(edit @slots, @links, id, to, edit at, source.end, bit, edit low, edit high)
+    proof stays_split(all, bit, lows, highs, was, @links.chunks[being_split], from, at, source.end)
+    if low % slots_per_chunk >= run { low = carry_over(edit @slots, edit @links, id, low) }
+    if high % slots_per_chunk >= run { high = carry_over(edit @slots, edit @links, to, high) }
+    prove is_split(
+      all,
+      bit,
+      stored(@slots, @links.chunks[id], low),
+      stored(@slots, @links.chunks[to], high),
+      unread(@slots, @links.chunks[being_split], at, source.end),
+    )
+    if at == source.end {
+      source = @links.free_chunk(being_split, source)
+      at = source.start()
+    }
+  }
+
+  @chains[id] = finish(@slots, edit @links, id, low)
+  @chains[to] = finish(@slots, edit @links, to, high)
+  @entries =
+    proof_only(@entries.with_item_at(id, stored(@slots, @links.chunks[id], @chains[id].end)))
+  @entries =
+    proof_only(@entries.with_item_at(to, stored(@slots, @links.chunks[to], @chains[to].end)))
+}
+
+// Each of `all` is on its side, or has yet to be read.
+pub spec fn is_split(all: [Entry], bit: u32, low: [Entry], high: [Entry], left: [Entry]) -> Bool {
+  low.size + high.size + left.size == all.size
+    and (every entry in low { entry.key & bit == 0 })
+    and (every entry in high { entry.key & bit != 0 })
+    and every entry: Entry {
+      low.count_of(entry) + high.count_of(entry) + left.count_of(entry) == all.count_of(entry)
+    }
+}
+
+// This is `split_span`, with claims about whole chains.
+inline fn split_some(
   edit slots: [u32],
-  at: Size,
+  _links: ChunkLinks,
+  _id: ChainId,
+  _to: ChainId,
+  edit at: Size,
+  end: Size,
   bit: u32,
-  used: u8,
   edit low: Size,
   edit high: Size,
 ) {
-  (keys, values) = load(slots, at)
-  var is_low: u32 = 0
-  for k in 0..lanes {
-    is_low |= if keys[k] & bit == 0 { u32(1) << k } else { 0 }
-  }
+  spec chunks = _links.chunks
+  proved require _id != _to, slots.size == _links.count() * slots_per_chunk + lanes
+  proved require has_free_slot(chunks[_id], low), has_free_slot(chunks[_to], high)
+  proved require is_chain(chunks[being_split], end), newest_start(chunks[being_split]) <= at < end
+  claim old at < at <= end
+  claim old low <= low < newest_start(chunks[_id]) + run
+    and old high <= high < newest_start(chunks[_to]) + run
+  claim stored(slots, chunks[_id], low)
+    == stored(old slots, chunks[_id], old low) + side(span(old slots, old at, at), bit, false)
+  claim stored(slots, chunks[_to], high)
+    == stored(old slots, chunks[_to], old high) + side(span(old slots, old at, at), bit, true)
+  claim keeps_chains_but(_links, old slots, slots, _id, _to)
 
-  append(edit slots, edit low, keys, values, used & u8.wrap(is_low))
-  append(edit slots, edit high, keys, values, used & ~u8.wrap(is_low))
-}
-
-inline fn append(edit slots: [u32], edit end: Size, keys: Row, values: Row, mask: u8) {
-  store(edit slots, end, chosen(keys, mask), chosen(values, mask))
-  end += mask.count_ones()
+  split_span(edit slots, edit at, end, bit, edit low, edit high)
+  proof others_are_kept(_links, old slots, slots, _id, _to)
 }
 
 // Moves what spilled past the end of a full chunk into a new one, and returns the chain's new end.
-inline fn ChunkPool.carry_over(edit self, end: Size) -> Size {
+inline fn carry_over(edit slots: [u32], edit links: ChunkLinks, id: ChainId, end: Size) -> Size {
+  spec before = (old links).chunks
+  proved require slots.size == links.count() * slots_per_chunk + lanes
+  proved require before[unused].size > 0, before[id].size > 0
+  proved require chunk_size <= end - newest_start(before[id]) < run
+  claim has_free_slot(links.chunks[id], result) and links.count() == (old links).count()
+  claim stored(slots, links.chunks[id], result) == stored(old slots, before[id], end)
+  claim links.chunks[id].size == before[id].size + 1
+    and links.chunks[unused].size == before[unused].size - 1
+  claim every other in 0..unused { other == id or identical(links.chunks[other], before[other]) }
+  claim keeps_chains_but(links, old slots, slots, id, id)
+
   spilled = end % run
-  (keys, values) = load(@slots, end - spilled)
-  start = @take_chunk(Chain { end: end - spilled })
-  store(edit @slots, start, keys, values)
+  (keys, values) = load(slots, end - spilled)
+  start = links.take_chunk(id, Chain { end: end - spilled })
+  store(edit slots, start, keys, values)
+  proof others_are_kept(links, old slots, slots, id, id)
+  spec first = newest_start(before[id])
+  prove span(old slots, first, end)
+    == span(old slots, first, end - spilled) + span(slots, start, start + spilled)
   start + spilled
 }
 
-inline fn load(slots: [u32], at: Size) -> (Row, Row) {
-  require at + run + lanes <= slots.size
+// Gives back a chain's newest chunk if it's empty.
+inline fn finish(_slots: [u32], edit links: ChunkLinks, id: ChainId, end: Size) -> Chain {
+  spec before = (old links).chunks
+  proved require has_free_slot(before[id], end)
+  claim is_chain(links.chunks[id], result.end) and links.count() == (old links).count()
+  claim stored(_slots, links.chunks[id], result.end) == stored(_slots, before[id], end)
+  claim every other in 0..unused { other == id or identical(links.chunks[other], before[other]) }
 
-  var keys = [u32(0); lanes], values = [u32(0); lanes]
-  for k in 0..lanes { keys[k] = slots[at + k] }
-  for k in 0..lanes { values[k] = slots[at + run + k] }
-  (keys, values)
-}
-
-inline fn store(edit slots: [u32], at: Size, keys: Row, values: Row) {
-  require at + run + lanes <= slots.size
-
-  for k in 0..lanes { slots[at + k] = keys[k] }
-  for k in 0..lanes { slots[at + run + k] = values[k] }
-}
-
-inline fn ChunkPool.finish(edit self, end: Size) -> Chain {
   chain = Chain { end }
-  if end == chain.start() { @free_chunk(chain) } else { chain }
-}
-
-// A chain's entries, oldest first. It's none if the chain leaves the pool or has more than
-// `max_chunks` chunks, as one that runs in a circle does.
-pub spec fn ChunkPool.entries(self, chain: Chain, max_chunks: Int) -> [Entry]? {
-  if chain.end == 0 { return [] }
-  if max_chunks <= 0 or chain.end + run > @slots.size or chain.chunk() >= @rests.size {
-    return none
-  }
-
-  if not 0 < chain.end - chain.start() <= chunk_size { return none }
-  older = try @entries(@rests[chain.chunk()], max_chunks - 1)
-  older + List.filled_by(chain.end - chain.start(), i => {
-    Entry { key: @slots[chain.start() + i], value: @slots[chain.start() + i + run] }
-  })
-}
-
-// Every chunk is either free or in one of these chains, and is there just once.
-pub spec fn ChunkPool.is_shared_among(self, chains: [Chain]) -> Bool {
-  count = @rests.size
-  linked = @chunks_in(@free, count + 1) + chains.flat_map(chain => @chunks_in(chain, count + 1))
-  @slots.size == count * slots_per_chunk + lanes
-    and linked.sorted() == List.filled_by(count, chunk => chunk)
-}
-
-// It stops after `max_chunks`, or at a chunk that's outside the pool.
-spec fn ChunkPool.chunks_in(self, chain: Chain, max_chunks: Int) -> [Int] {
-  if chain.is_empty() or max_chunks <= 0 { return [] }
-  if chain.chunk() >= @rests.size { return [chain.chunk()] }
-  [chain.chunk()] + @chunks_in(@rests[chain.chunk()], max_chunks - 1)
+  if end == chain.start() { links.free_chunk(id, chain) } else { chain }
 }

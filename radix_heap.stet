@@ -8,13 +8,14 @@
 
 pub module
 
-import ./chunk_pool { Batch, Chain, ChunkPool, chunks_needed, empty_chain }
+import ./chunk_pool { Batch, ChunkPool }
+import ./chunk_slots
 import ./sorted_run { SortedRun, max_count }
 
 // One bucket for each bit of a key, and bucket 0 for keys that equal the last one removed.
 const bucket_count = 33
 
-pub type Entry = chunk_pool.Entry
+pub type Entry = chunk_slots.Entry
 internal type LowBits = Int where 0 <= it < 32
 pub type Refusal = below_last_key | full
 
@@ -34,7 +35,6 @@ pub type RadixHeap {
   occupied: u64,  // Bit i is set if chain i has an entry.
   sorted_buckets: Size,  // This many of the lowest buckets are in `sorted`, and not in chains.
   sorted: SortedRun,  // If `sorted_buckets` is 0, it can still hold part of bucket 0.
-  chains: [Chain; bucket_count],
   pool: ChunkPool,
 }
 
@@ -51,8 +51,7 @@ pub fn RadixHeap.new(capacity: Size) -> RadixHeap {
     occupied: 0,
     sorted_buckets: 0,
     sorted: SortedRun(),
-    chains: [empty_chain; bucket_count],
-    pool: ChunkPool(chunks_needed(capacity, bucket_count)),
+    pool: ChunkPool(capacity),
   }
 }
 
@@ -107,20 +106,23 @@ internal inline fn RadixHeap.pop_near_least(edit self, bits: LowBits, most: Size
 
   var bucket = @occupied.trailing_zeros()
   if bucket > bits {
-    (chain, _) = @take_lowest(few: 1, close_enough: bits)
-    @last_key = (@pool.newest_key(chain) >> bits) << bits
-    @put_chain(0, chain)
+    _ = @gather_lowest(few: 1, close_enough: bits)
+    @last_key = (@pool.newest_key(0) >> bits) << bits
     bucket = 0
   }
 
-  @pop_from(bucket, most)
+  batch = @pop_from(bucket, most)
+  @size -= batch.count
+  batch
 }
 
 // Removes some entries, whatever their keys.
 internal inline fn RadixHeap.pop_any(edit self) -> Batch {
   require @sorted.count == 0, @size > 0
 
-  @pop_from(@occupied.trailing_zeros(), chunk_pool.chunk_size)
+  batch = @pop_from(@occupied.trailing_zeros(), chunk_pool.chunk_size)
+  @size -= batch.count
+  batch
 }
 
 internal inline fn RadixHeap.keys_in(self, batch: Batch) -> [u32] {
@@ -139,15 +141,14 @@ internal fn RadixHeap.rewind(edit self) {
 }
 
 inline fn RadixHeap.pop_from(edit self, bucket: Int, most: Size) -> Batch {
-  batch = @pool.pop_many(edit @chains[bucket], most)
-  if @chains[bucket].is_empty() { @occupied &= ~(u64(1) << bucket) }
-  @size -= batch.count
+  batch = @pool.pop_many(bucket, most)
+  if @pool.is_empty(bucket) { @occupied &= ~(u64(1) << bucket) }
   batch
 }
 
 inline fn RadixHeap.add_to_chain(edit self, entry: Entry) {
   bucket = bucket_for(entry.key, @last_key)
-  @pool.push(edit @chains[bucket], entry)
+  @pool.push(bucket, entry)
   @occupied |= u64(1) << bucket
 }
 
@@ -163,69 +164,55 @@ inline fn RadixHeap.insert(edit self, entry: Entry) {
 // key is `last_key`. The higher buckets stay as they are, since that key has the same higher bits.
 fn RadixHeap.spread_lowest_bucket(edit self) {
   // A push into the run is slow, so it mustn't cover much of a small queue.
-  var (chain, width) = @take_lowest(few: min(24 + @size / 8, sorted_run.max_count), close_enough: 0)
-  batch = @pool.pop_many(edit chain, sorted_run.max_count)
+  width = @gather_lowest(few: min(24 + @size / 8, sorted_run.max_count), close_enough: 0)
+  batch = @pop_from(0, sorted_run.max_count)
   @sorted.fill(@pool.keys_in(batch)[..max_count], @pool.values_in(batch)[..max_count], batch.count)
   @sorted_buckets = if width == 0 { 0 } else { width + 1 }
-  if not chain.is_empty() { @put_chain(0, chain) }
 }
 
-// Removes a chain of the smallest keys, and returns it with the number of low bits in which they
-// may differ. Either that's `close_enough`, or they're `few` and can be sorted. The spread goes a
-// bit at a time, from the top: the keys that have the bit set fill one bucket, and the rest go on.
-inline fn RadixHeap.take_lowest(edit self, few: Size, close_enough: LowBits) -> (Chain, Int) {
-  var (chain, width) = @take_chain()
-  while width > close_enough
-      and (width > sorted_run.max_width or not @pool.holds_at_most(chain, few)) {
-    (low, high) = @pool.split(chain, u32(1) << (width - 1))
-    if low.is_empty() or high.is_empty() {
+// Moves the smallest keys to chain 0, and returns the number of low bits in which they may differ.
+// Either that's `close_enough`, or they're `few` and can be sorted. The spread goes a bit at a
+// time, from the top: the keys that have the bit set fill one bucket, and the rest go on.
+inline fn RadixHeap.gather_lowest(edit self, few: Size, close_enough: LowBits) -> Int {
+  lowest = @occupied.trailing_zeros()
+  @pool.swap(0, lowest)
+  @occupied = (@occupied & (@occupied - 1)) | 1
+  var width = max(0, lowest - 1)
+  while width > close_enough and (width > sorted_run.max_width or not @pool.holds_at_most(0, few)) {
+    @pool.split(0, u32(1) << (width - 1), to: width)
+    if @pool.is_empty(0) or @pool.is_empty(width) {
       // The keys are bunched together, so skip all the bits that they share.
-      chain = if low.is_empty() { high } else { low }
-      width = @pool.varying_bits(chain).bit_width()
+      if @pool.is_empty(0) { @pool.swap(0, width) }
+      width = @pool.varying_bits(0).bit_width()
     } else {
-      @put_chain(width, high)
-      (chain, width) = (low, width - 1)
+      @occupied |= u64(1) << width
+      width -= 1
     }
   }
 
-  (chain, width)
-}
-
-// Removes the lowest chain, and returns it with the number of low bits in which its keys may
-// differ.
-inline fn RadixHeap.take_chain(edit self) -> (Chain, Int) {
-  lowest = @occupied.trailing_zeros()
-  @occupied &= @occupied - 1
-  (replace(edit @chains[lowest], empty_chain), max(0, lowest - 1))
-}
-
-inline fn RadixHeap.put_chain(edit self, bucket: Int, chain: Chain) {
-  @chains[bucket] = chain
-  @occupied |= u64(1) << bucket
+  width
 }
 
 fn bucket_for(key: u32, last_key: u32) -> Int { (key ^ last_key).bit_width() }
 
-spec fn RadixHeap.entries_in(self, chain: Chain) -> [Entry] { @pool.entries(chain, @size) else [] }
-
 spec fn RadixHeap.entries(self) -> [Entry] {
-  @sorted.entries() + @chains.flat_map(chain => @entries_in(chain))
+  @sorted.entries() + @pool.entries.flat_map(chain => chain)
 }
 
 // Every entry is counted and is in the right bucket, no key is below the last one removed, and
-// no chunk is lost or shared.
+// the pool is large enough.
 spec fn RadixHeap.is_sound(self) -> Bool {
   sorted_keys = @sorted.entries().map(entry => entry.key)
   @entries().size == @size
-    and @pool.is_shared_among(@chains)
+    and @pool.capacity == @capacity
     and @sorted.is_sound()
     and @sorted_buckets <= sorted_run.max_width + 1
     and sorted_keys.is_sorted()
     and (every key in sorted_keys {
       key >= @last_key and bucket_for(key, @last_key) < max(1, @sorted_buckets)
     })
-    and every index, chain in @chains {
-      keys = @entries_in(chain).map(entry => entry.key)
+    and every index, chain in @pool.entries {
+      keys = chain.map(entry => entry.key)
       (every key in keys { key >= @last_key and bucket_for(key, @last_key) == index })
         and ((@occupied >> index) & 1) == (if keys.is_empty() { 0 } else { 1 })
         and (index >= @sorted_buckets or keys.is_empty())

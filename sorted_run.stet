@@ -3,7 +3,7 @@
 // Each entry stays in one slot, and only its *tag* is moved. That's the low bits of its key and
 // then its slot's number, so that tags are in the same order as keys and a vector holds sixteen.
 
-import ./chunk_pool { Entry }
+import ./chunk_slots { Entry }
 
 const slot_bits = 7
 const lanes = 16

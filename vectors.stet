@@ -4,8 +4,25 @@ pub const lanes = 8
 
 pub type Row = [u32; lanes]
 
+pub spec fn has_lane(mask: u8, lane: Int) -> Bool { 0 <= lane < lanes and (mask >> lane) & 1 == 1 }
+
+// Counts the mask's lanes that come before this one.
+pub spec fn lanes_before(mask: u8, lane: Int) -> Int {
+  claim 0 <= result <= max(lane, 0)
+
+  if lane <= 0 { 0 } else { lanes_before(mask, lane - 1) + Int(has_lane(mask, lane - 1)) }
+}
+
+pub proof fn counts_lanes(mask: u8) {
+  claim mask.count_ones() == lanes_before(mask, lanes) by { unfold lanes_before(mask, lanes) 9 }
+}
+
 // Returns a row that starts with the lanes whose bits are set in `mask`, in order.
 pub inline fn chosen(row: Row, mask: u8) -> Row {
+  claim every k in 0..lanes {
+    if has_lane(mask, k) { result.get(lanes_before(mask, k)) == row[k] }
+  }
+
   var order = [u32(0); lanes], packed = [u32(0); lanes]
   for k in 0..lanes { order[k] = chosen_lanes[mask][k] }
   for k in 0..lanes { packed[k] = row[order[k] % lanes] }
