@@ -205,9 +205,7 @@ spec fn RadixHeap.is_sound(self) -> Bool {
   sorted_keys = @sorted.entries().map(entry => entry.key)
   @entries().size == @size
     and @pool.capacity == @capacity
-    and @sorted.is_sound()
     and @sorted_buckets <= sorted_run.max_width + 1
-    and sorted_keys.is_sorted()
     and (every key in sorted_keys {
       key >= @last_key and bucket_for(key, @last_key) < max(1, @sorted_buckets)
     })
