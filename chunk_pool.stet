@@ -5,7 +5,7 @@ import ./chunk_links {
   Chain, ChunkLinks, being_split, chain_count, empty_chain, full_end, run, slots_per_chunk, unused,
 }
 import ./chunk_slots {
-  Entry, chunk_of, differ_only_in, entry_at, load, side, span, split_span, store,
+  Entry, chunk_of, differ_only_in, entry_at, load, side, span, split_span, store, zipped,
 }
 import ./vectors { lanes }
 
@@ -46,6 +46,9 @@ pub spec fn ChunkPool.count_of(self, entry: Entry) -> Int {
 pub spec fn ChunkPool.entries_in(self, batch: Batch) -> [Entry] {
   span(@slots, batch.start, batch.start + batch.count)
 }
+
+// This many slots can be read from the start of a batch.
+pub spec fn ChunkPool.room_at(self, batch: Batch) -> Int { @slots.size - run - batch.start }
 
 pub fn ChunkPool.new(capacity: Size) -> ChunkPool {
   claim result.capacity == capacity and every chain in result.entries { chain.size == 0 }
@@ -111,7 +114,7 @@ pub inline fn ChunkPool.push(edit self, id: ChainId, entry: Entry) {
 // Removes up to `most` of a chain's newest entries, all from one chunk.
 pub inline fn ChunkPool.pop_many(edit self, id: ChainId, most: Size) -> Batch {
   proved require @entries[id].size > 0, 0 < most <= chunk_size
-  claim 0 < result.count <= most
+  claim 0 < result.count <= most <= @room_at(result)
   claim if (old @entries)[id].size <= most { @entries[id].size == 0 }
   claim (old @entries)[id] == @entries[id] + @entries_in(result)
   claim identical(@entries, (old @entries).with_item_at(id, @entries[id]))
@@ -131,12 +134,14 @@ pub inline fn ChunkPool.pop_many(edit self, id: ChainId, most: Size) -> Batch {
   Batch { start, count: chain.end - start }
 }
 
-// These two have at least as many items as were asked for, and those past the count are junk.
-pub inline fn ChunkPool.keys_in(self, batch: Batch) -> [u32] {
-  @slots[batch.start..@slots.size - run]
-}
+// Returns a batch's keys and its values. Any that are past its count are junk.
+pub inline fn ChunkPool.read(self, batch: Batch, count: Size) -> ([u32], [u32]) {
+  proved require batch.count <= count <= @room_at(batch)
+  claim result.0.size == count and result.1.size == count
+  claim zipped(result.0, result.1, batch.count) == @entries_in(batch)
 
-pub inline fn ChunkPool.values_in(self, batch: Batch) -> [u32] { @slots[batch.start + run..] }
+  (@slots[batch.start..][..count], @slots[batch.start + run..][..count])
+}
 
 pub inline fn ChunkPool.swap(edit self, a: ChainId, b: ChainId) {
   claim identical(@entries, (old @entries).swapped(a, b))

@@ -92,5 +92,6 @@ fn ChunkPool.pop_all(edit self, id: ChainId) -> List<Entry> {
 }
 
 fn ChunkPool.list(self, batch: Batch) -> List<Entry> {
-  List.filled_by(batch.count, i => Entry { key: @keys_in(batch)[i], value: @values_in(batch)[i] })
+  (keys, values) = @read(batch, batch.count)
+  List.filled_by(batch.count, i => Entry { key: keys[i], value: values[i] })
 }

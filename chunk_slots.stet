@@ -9,6 +9,11 @@ import ./vectors { Row, chosen, counts_lanes, has_lane, lanes, lanes_before }
 
 pub data Entry { key: u32, value: u32 }
 
+// The first `count` entries that have these keys and values.
+pub spec fn zipped(keys: [u32], values: [u32], count: Int) -> [Entry] {
+  range_list(0, count).map(i => Entry { key: keys.get(i) else 0, value: values.get(i) else 0 })
+}
+
 pub spec fn entry_at(slots: [u32], at: Int) -> Entry {
   if 0 <= at < slots.size - run {
     Entry { key: slots[at], value: slots[at + run] }

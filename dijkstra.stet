@@ -5,8 +5,9 @@
 // final times don't depend on that order. An entry whose key is no longer its cell's time
 // is *stale*.
 
+import ./buckets { LowBits }
 import ./offers { Offers, Steps, max_batch, max_offers }
-import ./radix_heap { Entry, LowBits, RadixHeap }
+import ./radix_heap { Entry, RadixHeap }
 import ./terrain { Terrain }
 import ./tile_heights { TileHeights }
 import ./tile_times { TileTimes }

@@ -5,7 +5,7 @@
 // is only earned as the soonest time moves on. That keeps a search that has to inch along from
 // covering the same ground in every round.
 
-import ./radix_heap { LowBits }
+import ./buckets { LowBits }
 
 // The horizon moves this far in a round at most. More makes for fewer rounds, and more to correct.
 const ticks_per_round = 128

@@ -1,4 +1,5 @@
 import random
+import ./chunk_links { chain_count }
 import ./chunk_pool { chunk_size }
 
 fn RadixHeap.pop_all(edit self) -> List<Entry> {
@@ -61,7 +62,7 @@ test "a full queue can be emptied when a removal scatters its entries" {
 }
 
 test "a queue holds its capacity with an entry in every bucket" {
-  keys = List.filled_by(bucket_count, width => u32((1 << width) - 1))
+  keys = List.filled_by(chain_count, width => u32((1 << width) - 1))
   var queue = RadixHeap(keys.size)
   for key in reverse keys { queue.push(key, 0) }
   expect queue.pop_all().map(entry => entry.key) == keys

@@ -3,7 +3,7 @@
 // Each entry stays in one slot, and only its *tag* is moved. That's the low bits of its key and
 // then its slot's number, so that tags are in the same order as keys and a vector holds sixteen.
 
-import ./chunk_slots { Entry }
+import ./chunk_slots { Entry, zipped }
 import ./sorting_network { descends, flat, lanes }
 
 part proofs/sorted_run
@@ -138,10 +138,6 @@ pub simd fn SortedRun.fill(edit self, keys: [u32], values: [u32], count: Count) 
     33..=64 => @fill_rows<4>(keys, values, count)
     else => @fill_rows<8>(keys, values, count)
   }
-}
-
-pub spec fn zipped(keys: [u32], values: [u32], count: Int) -> [Entry] {
-  range_list(0, count).map(i => Entry { key: keys.get(i) else 0, value: values.get(i) else 0 })
 }
 
 inline fn SortedRun.fill_rows<rows>(edit self, keys: [u32], values: [u32], count: Count) {
