@@ -20,7 +20,11 @@ pub type Buckets {
   claim marks(@occupied, @pool.entries)
 
 // Bucket 0 is for keys that equal the base.
-pub fn bucket_for(key: u32, base: u32) -> ChainId { (key ^ base).bit_width() }
+pub inline fn bucket_for(key: u32, base: u32) -> ChainId {
+  claim (result == 0) == (key == base)
+
+  (key ^ base).bit_width()
+}
 
 // These keys equal `base` but for their low `width` bits.
 pub spec fn are_near(entries: [Entry], base: u32, width: Int) -> Bool {
@@ -96,10 +100,12 @@ pub inline fn Buckets.spread(edit self, few: Size, close_enough: LowBits, base: 
   proved require are_near(@pool.entries[0], base, 0), are_placed(@pool.entries, base, 0)
   claim is_spread(@pool.entries, result) and has_same_entries(@pool, old @pool)
   claim result <= close_enough or (result <= max_width and @pool.entries[0].size <= few)
+  claim fills_none_up_to(close_enough, old @pool.entries, @pool.entries)
 
   var width = @bring_down_lowest(base)
   while width > close_enough and (width > max_width or not @pool.holds_at_most(0, few)) {
     invariant is_spread(@pool.entries, width) and has_same_entries(@pool, old @pool)
+    invariant fills_none_up_to(close_enough, old @pool.entries, @pool.entries)
     decreases width
 
     width = @spread_top_bit(width)
@@ -116,6 +122,12 @@ pub spec fn is_spread(chains: [List<Entry>], width: Int) -> Bool {
     and are_placed(chains, newest.key, width)
 }
 
+// Those of chains 1 to `last` that were empty still are.
+pub spec fn fills_none_up_to(last: Int, before: [List<Entry>], chains: [List<Entry>]) -> Bool {
+  last < before.size == chains.size
+    and every bucket in 1..last + 1 { before[bucket].size > 0 or chains[bucket].size == 0 }
+}
+
 pub spec fn has_same_entries(pool: ChunkPool, other: ChunkPool) -> Bool {
   pool.capacity == other.capacity
     and pool.size() == other.size()
@@ -126,6 +138,7 @@ inline fn Buckets.bring_down_lowest(edit self, _base: u32) -> LowBits {
   proved require @pool.size() > 0
   proved require are_near(@pool.entries[0], _base, 0), are_placed(@pool.entries, _base, 0)
   claim is_spread(@pool.entries, result) and has_same_entries(@pool, old @pool)
+  claim fills_none_up_to(chain_count - 1, old @pool.entries, @pool.entries)
 
   lowest = @lowest()
   proof lowest_bucket_is_near(@pool.entries, _base, lowest)
@@ -138,6 +151,7 @@ inline fn Buckets.bring_down_lowest(edit self, _base: u32) -> LowBits {
 inline fn Buckets.spread_top_bit(edit self, width: LowBits) -> LowBits {
   proved require width > 0, is_spread(@pool.entries, width)
   claim result < width
+  claim fills_none_up_to(width - 1, old @pool.entries, @pool.entries)
   claim is_spread(@pool.entries, result) and has_same_entries(@pool, old @pool)
 
   spec before = @pool.entries

@@ -48,7 +48,7 @@ pub spec fn ChunkPool.entries_in(self, batch: Batch) -> [Entry] {
 }
 
 // This many slots can be read from the start of a batch.
-pub spec fn ChunkPool.room_at(self, batch: Batch) -> Int { @slots.size - run - batch.start }
+pub inline fn ChunkPool.room_at(self, batch: Batch) -> Int { @slots.size - run - batch.start }
 
 pub fn ChunkPool.new(capacity: Size) -> ChunkPool {
   claim result.capacity == capacity and every chain in result.entries { chain.size == 0 }
@@ -136,7 +136,7 @@ pub inline fn ChunkPool.pop_many(edit self, id: ChainId, most: Size) -> Batch {
 
 // Returns a batch's keys and its values. Any that are past its count are junk.
 pub inline fn ChunkPool.read(self, batch: Batch, count: Size) -> ([u32], [u32]) {
-  proved require batch.count <= count <= @room_at(batch)
+  require batch.count <= count <= @room_at(batch)
   claim result.0.size == count and result.1.size == count
   claim zipped(result.0, result.1, batch.count) == @entries_in(batch)
 

@@ -5,9 +5,10 @@
 // final times don't depend on that order. An entry whose key is no longer its cell's time
 // is *stale*.
 
+import ./batch_queue { BatchQueue }
 import ./buckets { LowBits }
 import ./offers { Offers, Steps, max_batch, max_offers }
-import ./radix_heap { Entry, RadixHeap }
+import ./radix_heap { Entry }
 import ./terrain { Terrain }
 import ./tile_heights { TileHeights }
 import ./tile_times { TileTimes }
@@ -42,20 +43,20 @@ pub fn Front.cell_count(self) -> Int { @waiting.size + @arrivals.size }
 
 // A queue and other scratch space, which serve one tile after another.
 pub type Searcher {
-  queue: RadixHeap,
+  queue: BatchQueue,
   pub departures: List<Crossing> = [],  // It's for the caller to deliver these.
   pub readonly visits: Int = 0,         // How many times it has stepped out from a cell.
   cells: [u32; max_batch] = [0; max_batch],
   offers: Offers = Offers {},
 }
 
-pub fn Searcher.new() -> Searcher { Searcher { queue: RadixHeap(0) } }
+pub fn Searcher.new(rules: Rules) -> Searcher { Searcher { queue: BatchQueue(0, rules.tick_bits) } }
 
 // Steps out from each cell in turn, until it has taken a batch that's past `horizon`.
 pub fn Searcher.advance(edit self, edit front: Front, land: Terrain, rules: Rules, horizon: Int)
     fails QueueFull {
   claim @queue.capacity <= max(old @queue.capacity, rules.queue_capacity)
-  claim before RadixHeap.new(capacity) { capacity <= rules.queue_capacity }
+  claim before BatchQueue.new(capacity, _) { capacity <= rules.queue_capacity }
 
   if front.times.ms.is_empty() {
     front.times.ms = List.filled(front.tile.size(), rules.unreached)
@@ -96,9 +97,9 @@ fn Searcher.step_out(
 ) -> Pause {
   claim never allocates
 
-  while @queue.size > 0 and @queue.last_key < horizon {
+  while @queue.size > 0 and @queue.floor < horizon {
     if not @offers.has_room_for_shores() { return :many_shores }
-    count = @take_batch(ms, rules.tick_bits)
+    count = @take_batch(ms)
     @visits += count
     @offers.gather(@cells[..count], heights, ms, stride, rules.steps)
     if @queue.size + @offers.count > @queue.capacity { return :queue_outgrown }
@@ -139,10 +140,10 @@ fn Searcher.load(edit self, edit front: Front, rules: Rules) fails QueueFull {
 
   wanted = 2 * front.waiting.size + min(max_offers, front.times.ms.size)
   if @queue.capacity < min(wanted, rules.queue_capacity) {
-    @queue = RadixHeap(min(wanted + wanted / 2, rules.queue_capacity))
+    @queue = BatchQueue(min(wanted + wanted / 2, rules.queue_capacity), rules.tick_bits)
   }
 
-  for way in front.waiting { enqueue(edit @queue, way) }
+  for way in front.waiting { @queue.push(way) }
   front.waiting.clear()
 }
 
@@ -150,8 +151,8 @@ fn Searcher.load(edit self, edit front: Front, rules: Rules) fails QueueFull {
 fn Searcher.unload(edit self, edit front: Front) {
   while @queue.size > 0 {
     batch = @queue.pop_any()
-    times = @queue.keys_in(batch)
-    for i, cell in @queue.values_in(batch) {
+    (times, cells) = @queue.read(batch)
+    for i, cell in cells {
       if front.times.ms[cell] == times[i] {
         front.waiting.push(Entry { key: times[i], value: cell })
       }
@@ -164,11 +165,11 @@ fn Searcher.unload(edit self, edit front: Front) {
 
 // Moves some of the earliest tick's cells from the queue to `cells`, unless they're stale, and
 // counts them.
-simd fn Searcher.take_batch(edit self, ms: [u32], tick_bits: LowBits) -> Size {
-  batch = @queue.pop_near_least(tick_bits, max_batch)
-  times = @queue.keys_in(batch)
+simd fn Searcher.take_batch(edit self, ms: [u32]) -> Size {
+  batch = @queue.pop_near_least(max_batch)
+  (times, cells) = @queue.read(batch)
   var count: Size = 0
-  for i, cell in @queue.values_in(batch) {
+  for i, cell in cells {
     @cells[count] = cell
     count += Int(ms[cell] == times[i])
   }
@@ -178,17 +179,13 @@ simd fn Searcher.take_batch(edit self, ms: [u32], tick_bits: LowBits) -> Size {
 
 // An offer may have been beaten by another from the same batch. It's then queued already stale,
 // which is quicker than a branch that can't be predicted. Only a tie would look like a live entry.
-simd fn queue_offers(edit queue: RadixHeap, offers: Offers, edit ms: [u32]) {
+simd fn queue_offers(edit queue: BatchQueue, offers: Offers, edit ms: [u32]) {
   claim never allocates
 
   for i in 0..offers.count {
     (cell, time) = (offers.cells[i], offers.times[i])
     known = ms[cell]
     ms[cell] = min(known, time)
-    if time != known { enqueue(edit queue, Entry { key: time, value: cell }) }
+    if time != known { queue.push(Entry { key: time, value: cell }) }
   }
-}
-
-inline fn enqueue(edit queue: RadixHeap, way: Entry) {
-  queue.push(way.key, way.value) catch _ { panic("there's room, and no step goes back in time") }
 }

@@ -8,8 +8,7 @@
 
 pub module
 
-import ./buckets { Buckets, LowBits, bucket_for }
-import ./chunk_pool { Batch }
+import ./buckets { Buckets, bucket_for }
 import ./chunk_slots
 import ./sorted_run { SortedRun, max_count }
 
@@ -94,50 +93,6 @@ pub inline fn RadixHeap.pop(edit self) -> Entry? {
   @last_key = entry.key
   @size -= 1
   entry
-}
-
-// The next two calls remove many entries at once, for the search. They go straight to the chains,
-// so they're only for a queue whose `pop` is never called.
-
-// Removes up to `most` entries whose keys equal the smallest but for their low `bits`. `last_key`
-// becomes the smallest key with those bits cleared.
-internal inline fn RadixHeap.pop_near_least(edit self, bits: LowBits, most: Size) -> Batch {
-  require @sorted.count == 0, @size > 0
-
-  var bucket = @buckets.lowest()
-  if bucket > bits {
-    _ = @buckets.spread(few: 1, close_enough: bits, base: @last_key)
-    @last_key = (@buckets.pool.newest_key(0) >> bits) << bits
-    bucket = 0
-  }
-
-  batch = @buckets.pop_from(bucket, most)
-  @size -= batch.count
-  batch
-}
-
-// Removes some entries, whatever their keys.
-internal inline fn RadixHeap.pop_any(edit self) -> Batch {
-  require @sorted.count == 0, @size > 0
-
-  batch = @buckets.pop_from(@buckets.lowest(), chunk_pool.chunk_size)
-  @size -= batch.count
-  batch
-}
-
-internal inline fn RadixHeap.keys_in(self, batch: Batch) -> [u32] {
-  @buckets.pool.read(batch, batch.count).0
-}
-
-internal inline fn RadixHeap.values_in(self, batch: Batch) -> [u32] {
-  @buckets.pool.read(batch, batch.count).1
-}
-
-// Lets an empty queue take any key again.
-internal fn RadixHeap.rewind(edit self) {
-  require @size == 0
-
-  @last_key = 0
 }
 
 // If the run has no room, its buckets go back to being chains.

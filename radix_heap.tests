@@ -175,43 +175,3 @@ test "a queue that's kept full loses nothing as its chunks are recycled" {
 
   expect queue.pop_all().sorted_by(entry => entry.value) == model.entries.sorted_by(e => e.value)
 }
-
-fn RadixHeap.list(self, batch: Batch) -> List<Entry> {
-  List.filled_by(batch.count, i => Entry { key: @keys_in(batch)[i], value: @values_in(batch)[i] })
-}
-
-test "entries that are moved in bulk come out once each, and in order but for their low bits" (
-  counts: [u8; 6],
-  spread: Width,
-  bits: LowBits,
-  seed: u32,
-) {
-  var queue = RadixHeap(3060), rng = random.new(seed)
-  var pushed = List<Entry>(), popped = List<Entry>()
-  for round, count in counts {
-    room = min(1 << spread, Int(u32.max_value() - queue.last_key) + 1)
-    offered = List.filled_by(2 * Int(count), i => {
-      Entry { key: queue.last_key + u32(rng.below(room)), value: u32(1000 * round + i) }
-    })
-
-    for entry in offered { queue.push(entry.key, entry.value) }
-    pushed.append(offered)
-    if queue.size == 0 { continue }
-    least = pushed.filter(entry => not popped.has(entry)).min_by(entry => entry.key)?.key
-    batch = queue.pop_near_least(bits, most: 1 + rng.below(chunk_size))
-    near = queue.list(batch)
-    expect near.size > 0 and queue.last_key == least.map(key => (key >> bits) << bits)
-    expect near.all(entry => entry.key >> bits == queue.last_key >> bits)
-    popped.append(near)
-    expect queue.size == pushed.size - popped.size
-  }
-
-  while queue.size > 0 {
-    batch = queue.pop_any()
-    popped.append(queue.list(batch))
-  }
-
-  queue.rewind()
-  expect queue.size == 0 and queue.last_key == 0
-  expect popped.sorted_by(entry => entry.value) == pushed.sorted_by(entry => entry.value)
-}

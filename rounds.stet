@@ -59,7 +59,7 @@ fn run_round(
   is_small = active.sum(front => front.cell_count()) < min_parallel_cells
   share = if is_small { active.size } else { active.size.ceil_div(max_searchers) }
   count = active.size.ceil_div(share)
-  while searchers.size < count { searchers.push(Searcher()) }
+  while searchers.size < count { searchers.push(Searcher(rules)) }
   parallel.each_index(count, k => {
     for edit front in active.chunk_up_to(k, share) {
       if front.soonest < horizon { searchers[k].advance(edit front, land, rules, horizon) }
