@@ -8,9 +8,12 @@
 
 pub module
 
-import ./buckets { Buckets, bucket_for }
+import ./buckets {
+  Buckets, are_near, are_placed, bucket_for, none_is_below, stay_near, stay_placed,
+}
+import ./chunk_pool { ChunkPool }
 import ./chunk_slots
-import ./sorted_run { SortedRun, max_count }
+import ./sorted_run { SortedRun, low_bits, max_count, max_width }
 
 pub type Entry = chunk_slots.Entry
 pub type Refusal = below_last_key | full
@@ -32,12 +35,26 @@ pub type RadixHeap {
   sorted: SortedRun,  // If `sorted_buckets` is 0, it can still hold part of bucket 0.
   buckets: Buckets,
 }
+  // Every entry is counted, and the pool is large enough.
+  claim @size == @sorted.count + @buckets.pool.size()
+    and @size <= @capacity == @buckets.pool.capacity
+  // Each entry is in its right bucket, and no key is below the last one removed.
+  claim @sorted_buckets <= max_width + 1
+  claim are_placed(@buckets.pool.entries, @last_key, max(@sorted_buckets - 1, 0))
+  claim every entry in @buckets.pool.entries[0] { @sorted_buckets == 0 and entry.key == @last_key }
+  claim are_near(@sorted.entries(), @last_key, max(@sorted_buckets - 1, 0))
+  claim every entry in @sorted.entries() { entry.key >= @last_key }
+
+// How many times the queue holds this entry.
+pub spec fn RadixHeap.count_of(self, entry: Entry) -> Int {
+  @sorted.entries().count_of(entry) + @buckets.pool.count_of(entry)
+}
 
 // Makes a queue with room for `capacity` entries. It takes about eight bytes for each, and up to
 // 74 KB for the chunks that are held back, since a removal can leave every bucket a partial chunk.
 pub fn RadixHeap.new(capacity: Size) -> RadixHeap {
   claim result.capacity == capacity and result.size == 0 and result.last_key == 0
-  tested claim result.is_sound()
+  claim every entry: Entry { result.count_of(entry) == 0 }
 
   RadixHeap {
     capacity,
@@ -55,8 +72,12 @@ pub inline fn RadixHeap.push(edit self, key: u32, value: u32) fails Refusal {
   claim (fails :full) == (key >= old @last_key and old @size >= @capacity)
   claim if fails { identical(self, old self) } else { @size == old @size + 1 }
   claim @last_key == old @last_key and @capacity == old @capacity
-  tested claim if succeeds and (old self).is_sound() {
-    @is_sound() and is_permutation(@entries(), (old self).entries() + [Entry { key, value }])
+
+  // It adds that entry once, and keeps the others.
+  claim if succeeds {
+    every entry: Entry {
+      @count_of(entry) == (old self).count_of(entry) + Int(entry == Entry { key, value })
+    }
   }
 
   claim never allocates
@@ -65,11 +86,11 @@ pub inline fn RadixHeap.push(edit self, key: u32, value: u32) fails Refusal {
   if @size >= @capacity { fail :full }
   entry = Entry { key, value }
   if bucket_for(key, @last_key) < @sorted_buckets {
-    @insert(entry)
-  } else {
-    @buckets.add(entry, @last_key)
+    if @sorted.has_room() { return @insert(entry) }
+    @give_up_run()
   }
 
+  @buckets.add(entry, @last_key)
   @size += 1
 }
 
@@ -79,62 +100,138 @@ pub inline fn RadixHeap.pop(edit self) -> Entry? {
   claim (result is none) == (old @size == 0)
   claim if result is none { identical(self, old self) } else { @size == old @size - 1 }
   claim @capacity == old @capacity
-  tested claim if result is some(entry) and (old self).is_sound() {
-    @is_sound()
-      and is_permutation(@entries() + [entry], (old self).entries())
-      and old @last_key <= entry.key == @last_key
+
+  // It removes that entry once and keeps the others, none of which has a smaller key.
+  claim if result is some(removed) {
+    every entry: Entry {
+      @count_of(entry) + Int(entry == removed) == (old self).count_of(entry)
+    }
   }
 
+  claim if result is some(removed) {
+    every entry: Entry {
+      if entry.key < removed.key { @count_of(entry) == 0 }
+    }
+  }
+
+  // Keys come out in order.
+  claim if result is some(removed) { old @last_key <= removed.key == @last_key }
   claim never allocates
 
   if @size == 0 { return none }
-  if @sorted.count == 0 { @spread_lowest_bucket() }
+  if @sorted.count == 0 {
+    @sorted_buckets = sort_lowest(edit @buckets, edit @sorted, @last_key, @size)
+  }
+
+  spec (run, width) = (@sorted.entries(), max(@sorted_buckets - 1, 0))
+  spec near = if old @sorted.count == 0 { run[0].key } else { @last_key }
+  prove are_near(run, near, width) and are_placed(@buckets.pool.entries, near, width)
   entry = @sorted.pop()
+  proof becomes_last_key(@buckets.pool, @sorted.entries(), entry, near, width)
   @last_key = entry.key
   @size -= 1
   entry
 }
 
-// If the run has no room, its buckets go back to being chains.
 inline fn RadixHeap.insert(edit self, entry: Entry) {
-  if @sorted.has_room() { return @sorted.insert(entry) }
-  while @sorted.count > 0 { @buckets.add(@sorted.pop(), @last_key) }
-  @buckets.add(entry, @last_key)
+  proved require @size < @capacity, @sorted.has_room()
+  proved require entry.key >= @last_key, bucket_for(entry.key, @last_key) < @sorted_buckets
+  claim every other: Entry {
+    @count_of(other) == (old self).count_of(other) + Int(other == entry)
+  }
+
+  claim @size == old @size + 1
+
+  @sorted.insert(entry)
+  @size += 1
+}
+
+// The run's buckets go back to being chains.
+fn RadixHeap.give_up_run(edit self) {
+  claim @sorted_buckets == 0
+    and every entry: Entry { @count_of(entry) == (old self).count_of(entry) }
+
+  while @sorted.count > 0 {
+    invariant @size == @sorted.count + @buckets.pool.size() and @capacity == @buckets.pool.capacity
+    invariant are_placed(@buckets.pool.entries, @last_key, 0)
+      and are_near(@buckets.pool.entries[0], @last_key, 0)
+    invariant every entry in @sorted.entries() { entry.key >= @last_key }
+    invariant every entry: Entry {
+      @sorted.entries().count_of(entry) + @buckets.pool.count_of(entry)
+        == (old self).count_of(entry)
+    }
+
+    @buckets.add(@sorted.pop(), @last_key)
+  }
+
   @sorted_buckets = 0
 }
 
-// Spreads the lowest bucket that's occupied among those below it, as they'll be once its smallest
-// key is `last_key`. The higher buckets stay as they are, since that key has the same higher bits.
-fn RadixHeap.spread_lowest_bucket(edit self) {
+// Spreads the lowest bucket, and moves its smallest keys to the run. Returns how many buckets that
+// covers, as they'll be once one of its keys is `last_key`.
+fn sort_lowest(edit chains: Buckets, edit sorted: SortedRun, last_key: u32, size: Size) -> Size {
+  proved require 0 < size == chains.pool.size()
+  proved require are_placed(chains.pool.entries, last_key, 0),
+    are_near(chains.pool.entries[0], last_key, 0)
+  claim sorted.count > 0 and sorted.count + chains.pool.size() == size and result <= max_width + 1
+  claim chains.pool.capacity == (old chains).pool.capacity
+  claim every entry: Entry {
+    sorted.entries().count_of(entry) + chains.pool.count_of(entry)
+      == (old chains).pool.count_of(entry)
+  }
+
+  claim every entry in sorted.entries() { entry.key >= last_key }
+  claim are_near(sorted.entries(), sorted.entries()[0].key, max(result - 1, 0))
+  claim are_placed(chains.pool.entries, sorted.entries()[0].key, max(result - 1, 0))
+  claim every entry in chains.pool.entries[0] {
+    result == 0 and entry.key == sorted.entries()[0].key
+  }
+
+  proof none_is_below(chains.pool, last_key)
+
   // A push into the run is slow, so it mustn't cover much of a small queue.
-  width = @buckets.spread(
-    few: min(24 + @size / 8, sorted_run.max_count),
-    close_enough: 0,
-    base: @last_key,
-  )
-  batch = @buckets.pop_from(0, sorted_run.max_count)
-  (keys, values) = @buckets.pool.read(batch, max_count)
-  @sorted.fill(keys, values, batch.count)
-  @sorted_buckets = if width == 0 { 0 } else { width + 1 }
+  width = chains.spread(few: min(24 + size / 8, max_count), close_enough: 0, base: last_key)
+  spec lowest = chains.pool.entries[0]
+  spec near = lowest[lowest.size - 1].key
+  batch = chains.pop_from(0, max_count)
+  prove are_near(chains.pool.entries_in(batch), near, width)
+    and are_near(chains.pool.entries[0], near, width)
+  (keys, values) = chains.pool.read(batch, max_count)
+  sorted.fill(keys, values, batch.count)
+  prove are_near(sorted.entries(), near, width)
+  prove every entry in sorted.entries() { entry.key >= last_key } by {
+    prove sorted.entries().count_of(entry) > 0 and chains.pool.count_of(entry) >= 0
+  }
+
+  proof stay_near(sorted.entries(), near, sorted.entries()[0].key, width)
+  proof stay_placed(chains.pool.entries, near, sorted.entries()[0].key, width)
+  if width == 0 { 0 } else { width + 1 }
 }
 
-spec fn RadixHeap.entries(self) -> [Entry] {
-  @sorted.entries() + @buckets.pool.entries.flat_map(chain => chain)
+// Once the run's smallest key has been removed, every other entry is in its bucket for that key.
+proof fn becomes_last_key(pool: ChunkPool, run: [Entry], least: Entry, near: u32, width: Int) {
+  require 0 <= width <= max_width,
+    are_near(run + [least], near, width),
+    are_placed(pool.entries, near, width)
+  require every entry in pool.entries[0] { width == 0 and entry.key == near }
+  require every entry in run { low_bits(least.key) <= low_bits(entry.key) }
+  claim are_near(run, least.key, width) and are_placed(pool.entries, least.key, width)
+  claim every entry in pool.entries[0] { entry.key == least.key }
+  claim every entry in run { entry.key >= least.key }
+  claim every entry: Entry {
+    if entry.key < least.key { run.count_of(entry) + pool.count_of(entry) == 0 }
+  }
+
+  prove (run + [least])[run.size] == least
+
+  stay_near(run, near, least.key, width)
+  stay_placed(pool.entries, near, least.key, width)
+  none_is_below(pool, least.key)
+  prove every entry in run { entry.key >= least.key } by { low_bits_decide(entry.key, least.key) }
 }
 
-// Every entry is counted and is in the right bucket, no key is below the last one removed, and
-// the pool is large enough.
-spec fn RadixHeap.is_sound(self) -> Bool {
-  sorted_keys = @sorted.entries().map(entry => entry.key)
-  @entries().size == @size
-    and @buckets.pool.capacity == @capacity
-    and @sorted_buckets <= sorted_run.max_width + 1
-    and (every key in sorted_keys {
-      key >= @last_key and bucket_for(key, @last_key) < max(1, @sorted_buckets)
-    })
-    and every index, chain in @buckets.pool.entries {
-      keys = chain.map(entry => entry.key)
-      (every key in keys { key >= @last_key and bucket_for(key, @last_key) == index })
-        and (index >= @sorted_buckets or keys.is_empty())
-    }
+proof fn low_bits_decide(key: u32, least: u32) {
+  claim if bucket_for(key, least) <= max_width and low_bits(least) <= low_bits(key) {
+    least <= key
+  } by bits
 }
