@@ -81,6 +81,8 @@ pub inline fn RadixHeap.push(edit self, key: u32, value: u32) fails Refusal {
   }
 
   claim never allocates
+  claim never panics
+  claim terminates
 
   if key < @last_key { fail :below_last_key }
   if @size >= @capacity { fail :full }
@@ -117,6 +119,8 @@ pub inline fn RadixHeap.pop(edit self) -> Entry? {
   // Keys come out in order.
   claim if result is some(removed) { old @last_key <= removed.key == @last_key }
   claim never allocates
+  claim never panics
+  claim terminates
 
   if @size == 0 { return none }
   if @sorted.count == 0 {
