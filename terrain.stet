@@ -60,7 +60,7 @@ pub fn Terrain.new(
 }
 
 inline fn is_too_large(columns: Size, rows: Size) -> Bool {
-  i128(columns + 2) * i128(rows + 2) > 1 << 32
+  i128(columns + 2) * i128(rows + 2) > tiling.max_cells
 }
 
 // Makes a terrain a tile at a time, on all cores. Tiles have to agree on the cells that they share.

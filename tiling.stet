@@ -16,10 +16,22 @@ pub type Side = Int where 1 <= it <= max_side
 pub const max_stride = max_side + 2
 pub type Stride = Int where 3 <= it <= max_stride
 
+// A terrain is refused if it has more than this many cells, counting a border around it.
+pub const max_cells = 1 << 32
+
 // Tiles are numbered row by row, and there are `across` in each row.
-pub data Tiling { columns: Size, rows: Size, across: Size, down: Size }
+pub type Tiling {
+  pub readonly columns: Size,
+  pub readonly rows: Size,
+  pub readonly across: Size,
+  pub readonly down: Size,
+}
+  claim @across == tiles_along(@columns) and @down == tiles_along(@rows)
+  claim max(@columns, @rows) <= max_cells
 
 pub fn Tiling.new(columns: Size, rows: Size) -> Tiling {
+  require max(columns, rows) <= max_cells
+
   Tiling { columns, rows, across: tiles_along(columns), down: tiles_along(rows) }
 }
 
@@ -29,13 +41,21 @@ fn tiles_along(cells: Size) -> Size {
 
 pub fn Tiling.count(self) -> Size { @across * @down }
 
+pub spec fn Tiling.has(self, cell: Cell) -> Bool {
+  0 <= cell.column < @columns and 0 <= cell.row < @rows
+}
+
 // What's kept for a tile goes row by row, and has a border one cell wide, so that a search never
 // has to look for the edge. A position in that is a cell's *index*.
 pub data Tile { number: Size, first: Cell, columns: Side, rows: Side }
 
+pub spec fn Tile.has(self, cell: Cell) -> Bool {
+  0 <= cell.column - @first.column < @columns and 0 <= cell.row - @first.row < @rows
+}
+
 pub fn Tiling.tile(self, number: Size) -> Tile { @tile_at(number % @across, number / @across) }
 
-inline fn Tiling.tile_at(self, x: Int, y: Int) -> Tile {
+pub inline fn Tiling.tile_at(self, x: Int, y: Int) -> Tile {
   Tile {
     number: y * @across + x,
     first: Cell { column: x * pitch, row: y * pitch },
@@ -47,16 +67,46 @@ inline fn Tiling.tile_at(self, x: Int, y: Int) -> Tile {
 // A shared cell is *owned* by the tile that's furthest to the south and east.
 pub inline fn Tiling.owner_of(self, cell: Cell) -> Tile {
   require 0 <= cell.column < @columns, 0 <= cell.row < @rows
+  claim result.number < @count() and result == @tile(result.number) and result.has(cell)
 
   @tile_at(min(cell.column / pitch, @across - 1), min(cell.row / pitch, @down - 1))
 }
 
 // Returns how many of a tile's columns and rows it owns.
 pub fn Tiling.owned_by(self, tile: Tile) -> (Side, Side) {
+  claim if tile.columns == min(max_side, @columns - tile.first.column)
+      and tile.rows == min(max_side, @rows - tile.first.row) {
+    every cell: Cell {
+      @owns(tile, cell)
+        == (0 <= cell.column - tile.first.column < result.0
+          and 0 <= cell.row - tile.first.row < result.1)
+    }
+  }
+
   (
     if tile.first.column + tile.columns < @columns { pitch } else { tile.columns },
     if tile.first.row + tile.rows < @rows { pitch } else { tile.rows },
   )
+}
+
+pub spec fn Tiling.owns(self, tile: Tile, cell: Cell) -> Bool {
+  tile.has(cell)
+    and (cell.column < tile.first.column + pitch or cell.column == @columns - 1)
+    and (cell.row < tile.first.row + pitch or cell.row == @rows - 1)
+}
+
+pub proof fn each_cell_has_one_owner(tiles: Tiling, cell: Cell, number: Size) {
+  require tiles.has(cell), number < tiles.count()
+  claim tiles.owns(tiles.tile(number), cell) == (tiles.owner_of(cell).number == number)
+}
+
+// That tile also has the two cells that a diagonal step passes between.
+pub proof fn each_step_is_inside_a_tile(tiles: Tiling, from: Cell, to: Cell) {
+  require tiles.has(from), tiles.has(to)
+  require -1 <= to.column - from.column <= 1, -1 <= to.row - from.row <= 1
+
+  corner = Cell { column: min(from.column, to.column), row: min(from.row, to.row) }
+  claim tiles.owner_of(corner).has(from) and tiles.owner_of(corner).has(to)
 }
 
 // The distance from a cell's index to that of the cell south of it.
@@ -66,6 +116,11 @@ pub fn Tile.stride(self) -> Stride { @columns + 2 }
 pub fn Tile.size(self) -> Size { (@rows + 2) * @stride() + 1 }
 
 pub inline fn Tile.index_of(self, cell: Cell) -> Int {
+  // No two cells share an index, and each has room for the eight around it.
+  claim if @has(cell) and max(cell.column, cell.row) < max_cells {
+    @cell_at(result) == cell and @stride() < result < @size() - @stride() - 2
+  }
+
   (cell.row - @first.row + 1) * @stride() + cell.column - @first.column + 1
 }
 
@@ -87,5 +142,26 @@ pub inline fn Tiling.sharing(self, tile: Tile, cell: Cell, side: Direction) -> T
     :east if cell.column == (x + 1) * pitch and x + 1 < @across => @tile_at(x + 1, y)
     :south if cell.row == (y + 1) * pitch and y + 1 < @down => @tile_at(x, y + 1)
     else => none
+  }
+}
+
+// A cell's time is sent to a tile beside this one exactly when that tile has the cell too.
+pub proof fn neighbors_hear_of_shared_cells(
+  tiles: Tiling,
+  x: Size,
+  y: Size,
+  cell: Cell,
+  side: Direction,
+) {
+  require x < tiles.across, y < tiles.down, tiles.tile_at(x, y).has(cell)
+
+  other_x = x + Int(side == :east) - Int(side == :west)
+  other_y = y + Int(side == :south) - Int(side == :north)
+  claim if 0 <= other_x < tiles.across
+      and 0 <= other_y < tiles.down
+      and tiles.tile_at(other_x, other_y).has(cell) {
+    tiles.sharing(tiles.tile_at(x, y), cell, side) == tiles.tile_at(other_x, other_y)
+  } else {
+    tiles.sharing(tiles.tile_at(x, y), cell, side) is none
   }
 }
