@@ -127,6 +127,18 @@ pub inline fn Tile.index_of(self, cell: Cell) -> Int {
 // The index of the first cell in one of the tile's rows.
 pub fn Tile.row_start(self, y: Int) -> Int { (y + 1) * @stride() + 1 }
 
+pub proof fn lies_in_row(tile: Tile, y: Size) {
+  require y < tile.rows
+  claim every index in 0..tile.size() {
+    x = index - tile.row_start(y)
+    if -1 <= x <= tile.columns {
+      index / tile.stride() == y + 1 and index % tile.stride() == x + 1
+    } else {
+      index / tile.stride() != y + 1
+    }
+  }
+}
+
 pub inline fn Tile.cell_at(self, index: Int) -> Cell {
   Cell { column: @first.column + index % @stride() - 1, row: @first.row + index / @stride() - 1 }
 }
