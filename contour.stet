@@ -8,7 +8,9 @@ import ./dijkstra { QueueFull, Rules }
 import ./rounds
 import ./terrain
 import ./tile_times { TileTimes }
-import ./tiling { Tile, Tiling }
+import ./tiling { Tile, Tiling, pitch }
+
+part proofs/contour
 
 pub type Cell = terrain.Cell
 pub type Terrain = terrain.Terrain
@@ -41,6 +43,23 @@ pub type TravelTimes {
   tiles: Tiling,
   times: List<TileTimes>,
 }
+  claim @columns == @tiles.columns and @rows == @tiles.rows and 0s <= @limit <= max_limit
+
+// The time that a cell's owner has for it, which is past the limit if there's none.
+spec fn TravelTimes.ms_at(self, column: Int, row: Int) -> u32 {
+  opaque
+
+  if not (0 <= column < @columns and 0 <= row < @rows) { return u32.max_value() }
+  (x, y) = (min(column / pitch, @tiles.across - 1), min(row / pitch, @tiles.down - 1))
+  times = @times.get(y * @tiles.across + x) else return u32.max_value()
+  times.ms_at(min(tiling.max_side, @columns - x * pitch) + 2, column - x * pitch, row - y * pitch)
+}
+
+// Counts and contours rely on this. That a search leaves its times this way is only tested.
+spec fn TravelTimes.is_sound(self) -> Bool {
+  @times.size == @tiles.count()
+    and every number, times in @times { times.is_sound(@tiles.tile(number), @limit.ms()) }
+}
 
 // Finds the quickest time from `start` to every cell that can be reached within `limit`. If the
 // queue fills up the search fails, since a map with places missing would mislead.
@@ -54,6 +73,7 @@ pub fn search(
   claim (fails :start_in_water) == (land.has(start) and land.height_at(start) is none)
   claim (fails :limit_out_of_range)
     == (land.height_at(start) is not none and not 0s <= limit <= max_limit)
+  tested claim if succeeds { result.is_sound() }
 
   if not land.has(start) { fail :start_off_map }
   if land.height_at(start) is none { fail :start_in_water }
@@ -66,12 +86,17 @@ pub fn search(
 
 // Returns none if the cell can't be reached within the search's limit, or is off the map.
 pub fn TravelTimes.time_to(self, cell: Cell) -> Duration? {
+  spec found = @ms_at(cell.column, cell.row)
+  claim if found <= @limit.ms() { result == Duration.from_ms(found) } else { result is none }
+
   ms = @ms_to(cell)
   if ms > @limit.ms() { none } else { Duration.from_ms(ms) }
 }
 
 // This is past the limit for a cell that wasn't reached, or is off the map.
 inline fn TravelTimes.ms_to(self, cell: Cell) -> u32 {
+  claim result == @ms_at(cell.column, cell.row)
+
   if not (0 <= cell.column < @columns and 0 <= cell.row < @rows) { return u32.max_value() }
   tile = @tiles.owner_of(cell)
   @times[tile.number].at(tile.index_of(cell))
@@ -89,18 +114,56 @@ fn TravelTimes.tiles_reached(self, latest: u32) -> List<Tile> {
 // Counts the cells that can be reached within `time`. The search knows nothing past its limit.
 pub fn TravelTimes.count_within(self, time: Duration) -> Size {
   require 0s <= time <= @limit
+  claim if @is_sound() {
+    result == range_list(0, @rows)
+      .sum(row => range_list(0, @columns).count(column => @ms_at(column, row) <= time.ms()))
+  }
+
   claim never allocates
 
   latest = u32(time.ms())
   var count = 0
-  for number, times in @times {
-    if times.earliest > latest { continue }
-    tile = @tiles.tile(number)
-    (columns, rows) = @tiles.owned_by(tile)
-    count += times.count_within(tile, columns, rows, latest)
+  for y in 0..@tiles.down {
+    invariant if @is_sound() { count == @count_in(0, @columns, 0, @row_at(y), latest) }
+
+    for x in 0..@tiles.across {
+      invariant if @is_sound() {
+        count
+          == @count_in(0, @columns, 0, @row_at(y), latest)
+            + @count_in(0, @column_at(x), @row_at(y), @row_at(y + 1), latest)
+      }
+
+      count += @count_in_tile(x, y, latest)
+      proof adds_columns(self, @column_at(x), @column_at(x + 1), @row_at(y), @row_at(y + 1), latest)
+    }
+
+    proof adds_rows(self, @row_at(y), @row_at(y + 1), latest)
   }
 
   count
+}
+
+// Counts the cells that the tile at this position owns.
+inline fn TravelTimes.count_in_tile(self, x: Size, y: Size, latest: u32) -> Int {
+  proved require x < @tiles.across, y < @tiles.down, latest <= @limit.ms()
+  claim if @is_sound() {
+    result == @count_in(@column_at(x), @column_at(x + 1), @row_at(y), @row_at(y + 1), latest)
+  }
+
+  tile = @tiles.tile_at(x, y)
+  times = @times[tile.number]
+  (columns, rows) = @tiles.owned_by(tile)
+  prove tile == @tiles.tile(tile.number)
+    and @column_at(x + 1) == @column_at(x) + columns
+    and @row_at(y + 1) == @row_at(y) + rows
+  prove if @is_sound() { times.is_sound(tile, latest) }
+  proof counts_in_owner(self, x, y, rows, latest)
+  if times.earliest > latest {
+    proof counts_none(times, tile.stride(), columns, rows, latest)
+    return 0
+  }
+
+  times.count_within(tile, columns, rows, latest)
 }
 
 // Returns the edge of the area that can be reached within `time`, row by row. That's each cell in

@@ -22,6 +22,7 @@ pub type Terrain {
   internal readonly tiles: Tiling,
   internal readonly heights: List<TileHeights>,
 }
+  claim @columns == @tiles.columns and @rows == @tiles.rows
 
 pub data TooLarge {}
 

@@ -1,11 +1,32 @@
 // The travel times of one tile's cells.
 
 import ./radix_heap { Entry }
-import ./tiling { Side, Tile }
+import ./tiling { Side, Tile, lies_in_row }
+
+part proofs/tile_times
 
 // `ms` is empty until the search reaches the tile. After that, a cell that hasn't been reached has
 // a time past the search's limit, and so does the border.
 pub data TileTimes { ms: List<u32> = [], earliest: u32 = u32.max_value() }
+
+// No time within the limit is on the border, or before `earliest`.
+pub spec fn TileTimes.is_sound(self, tile: Tile, limit: Int) -> Bool {
+  (@ms.size == 0 or @ms.size == tile.size())
+    and every index, ms in @ms { ms > limit or (ms >= @earliest and tile.is_inside(index)) }
+}
+
+// The time in one of the tile's columns and rows.
+pub spec fn TileTimes.ms_at(self, stride: Int, x: Int, y: Int) -> u32 {
+  @ms.get((y + 1) * stride + 1 + x) else u32.max_value()
+}
+
+pub spec fn TileTimes.count_in_row(self, stride: Int, columns: Int, y: Int, latest: Int) -> Int {
+  range_list(0, columns).count(x => @ms_at(stride, x, y) <= latest)
+}
+
+pub spec fn TileTimes.count_in(self, stride: Int, columns: Int, rows: Int, latest: Int) -> Int {
+  range_list(0, rows).sum(y => @count_in_row(stride, columns, y, latest))
+}
 
 pub inline fn TileTimes.at(self, index: Int) -> u32 {
   if @ms.is_empty() { u32.max_value() } else { @ms[index] }
@@ -22,16 +43,33 @@ pub simd fn TileTimes.count_within(
   rows: Side,
   latest: u32,
 ) -> Int {
-  // Whole rows are one run, which is quicker. The border in it never counts.
-  var count: u32 = 0
-  for ms in @ms[..tile.row_start(rows)] {
-    count += if ms <= latest { 1 } else { 0 }
+  claim if @is_sound(tile, latest) and columns <= tile.columns and rows <= tile.rows {
+    result == @count_in(tile.stride(), columns, rows, latest)
   }
 
-  for x in columns..tile.columns {
-    for y in 0..rows {
-      count -= if @ms[tile.row_start(y) + x] <= latest { 1 } else { 0 }
-    }
+  // Whole rows are one run, which is quicker. The border in it never counts.
+  var count = count_reached(@ms[..tile.row_start(rows)], latest)
+  for y in 0..rows {
+    invariant count
+      == reached_in(@ms, 0, tile.row_start(rows), latest)
+        - past_column(@ms, tile, columns, y, latest)
+
+    count -= count_reached(
+      @ms[tile.row_start(y) + columns..tile.row_start(y) + tile.columns],
+      latest,
+    )
+  }
+
+  proof counts_rows(self, tile, columns, rows, latest)
+  count
+}
+
+inline fn count_reached(times: [u32], latest: u32) -> Int {
+  claim result == times.count(ms => ms <= latest)
+
+  var count: u32 = 0
+  for ms in times {
+    count += if ms <= latest { 1 } else { 0 }
   }
 
   count

@@ -127,6 +127,11 @@ pub inline fn Tile.index_of(self, cell: Cell) -> Int {
 // The index of the first cell in one of the tile's rows.
 pub fn Tile.row_start(self, y: Int) -> Int { (y + 1) * @stride() + 1 }
 
+// The index is a cell's, and not the border's.
+pub spec fn Tile.is_inside(self, index: Int) -> Bool {
+  1 <= index % @stride() <= @columns and 1 <= index / @stride() <= @rows
+}
+
 pub proof fn lies_in_row(tile: Tile, y: Size) {
   require y < tile.rows
   claim every index in 0..tile.size() {
