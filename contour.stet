@@ -7,7 +7,7 @@ import parallel
 import ./dijkstra { QueueFull, Rules }
 import ./rounds
 import ./terrain
-import ./tile_times { TileTimes }
+import ./tile_times { TileTimes, is_edge }
 import ./tiling { Tile, Tiling, pitch }
 
 part proofs/contour
@@ -57,8 +57,29 @@ spec fn TravelTimes.ms_at(self, column: Int, row: Int) -> u32 {
 
 // Counts and contours rely on this. That a search leaves its times this way is only tested.
 spec fn TravelTimes.is_sound(self) -> Bool {
-  @times.size == @tiles.count()
-    and every number, times in @times { times.is_sound(@tiles.tile(number), @limit.ms()) }
+  @times.size == @tiles.count() and every number, times in @times {
+    times.is_sound(@tiles.tile(number), @limit.ms()) and @agrees_with(@tiles.tile(number), times)
+  }
+}
+
+// Up to the limit, the tile has the same times as its cells' owners.
+spec fn TravelTimes.agrees_with(self, tile: Tile, times: TileTimes) -> Bool {
+  every y in 0..tile.rows {
+    every x in 0..tile.columns {
+      (own, owners) =
+        (times.ms_at(tile.stride(), x, y), @ms_at(tile.first.column + x, tile.first.row + y))
+      own == owners or min(own, owners) > @limit.ms()
+    }
+  }
+}
+
+spec fn TravelTimes.is_on_contour(self, cell: Cell, latest: Int) -> Bool {
+  (column, row) = (cell.column, cell.row)
+  @ms_at(column, row) <= latest
+    and (@ms_at(column, row - 1) > latest
+      or @ms_at(column - 1, row) > latest
+      or @ms_at(column + 1, row) > latest
+      or @ms_at(column, row + 1) > latest)
 }
 
 // Finds the quickest time from `start` to every cell that can be reached within `limit`. If the
@@ -103,8 +124,12 @@ inline fn TravelTimes.ms_to(self, cell: Cell) -> u32 {
 }
 
 fn TravelTimes.tiles_reached(self, latest: u32) -> List<Tile> {
+  claim @lists_reached(result, @times.size, latest)
+
   var reached = List<Tile>()
   for number, times in @times {
+    invariant @lists_reached(reached, number, latest)
+
     if times.earliest <= latest { reached.push(@tiles.tile(number)) }
   }
 
@@ -171,18 +196,43 @@ inline fn TravelTimes.count_in_tile(self, x: Size, y: Size, latest: u32) -> Int 
 // edge.
 pub fn TravelTimes.contour(self, time: Duration) -> List<Cell> {
   require 0s <= time <= @limit
+  claim if @is_sound() {
+    every cell: Cell { result.has(cell) == @is_on_contour(cell, time.ms()) }
+  }
 
   latest = u32(time.ms())
   reached = @tiles_reached(latest)
   pieces = parallel.map(reached, tile => @contour_in(tile, latest))
+  prove if @is_sound() {
+    every cell: Cell { is_in_any(pieces, cell) == @is_on_contour(cell, latest) }
+  } by {
+    prove every i, tile in reached { @is_piece(pieces[i], tile, latest) }
+    prove every cell: Cell { is_in_any(pieces, cell) == @is_on_contour(cell, latest) } by {
+      pieces_make_contour(self, reached, pieces, cell, latest)
+    }
+  }
 
-  // Each tile's piece is in order, so a row of tiles is merged by taking one row from each in turn.
+  merged(reached, pieces)
+}
+
+// Each tile's piece is in order, so a row of tiles is merged by taking one row from each in turn.
+fn merged(tiles: [Tile], pieces: [List<Cell>]) -> List<Cell> {
+  claim every cell: Cell { result.has(cell) == is_in_any(pieces, cell) }
+
   var edge = List<Cell>(), taken = List.filled(pieces.size, 0), first = 0
   edge.reserve_exact(pieces.sum(piece => piece.size))
-  for band in reached.chunks_by(tile => tile.first.row) {
+  for band in tiles.chunks_by(tile => tile.first.row) {
+    invariant has_taken(edge, pieces, taken)
+
     for row in band[0].first.row..band[0].first.row + band[0].rows {
+      invariant has_taken(edge, pieces, taken)
+
       for i in first..first + band.size {
+        invariant has_taken(edge, pieces, taken)
+
         while pieces[i].get(taken[i]) is some(cell) and cell.row == row {
+          invariant has_taken(edge, pieces, taken)
+
           edge.push(cell)
           taken[i] += 1
         }
@@ -192,26 +242,63 @@ pub fn TravelTimes.contour(self, time: Duration) -> List<Cell> {
     first += band.size
   }
 
+  for i, piece in pieces {
+    if taken[i] != piece.size { panic("each piece is in order") }
+  }
+
   edge
 }
 
 // The part of a contour that a tile owns.
 fn TravelTimes.contour_in(self, tile: Tile, latest: u32) -> List<Cell> {
+  spec applies = @is_sound_in(tile, latest)
+  claim if applies { @is_piece(result, tile, latest) }
+
   (columns, rows) = @tiles.owned_by(tile)
-  @times[tile.number].edge(tile, latest).filter_map(index => {
+  edge = @times[tile.number].edge(tile, latest)
+  var piece = List<Cell>()
+  for at, index in edge {
+    invariant if applies {
+      every cell in piece { @is_in_piece(cell, tile, latest) }
+    }
+
+    invariant if applies {
+      every cell: Cell {
+        if @is_in_piece(cell, tile, latest) and edge[..at].has(index_in(tile, cell)) {
+          piece.has(cell)
+        }
+      }
+    }
+
     cell = tile.cell_at(index)
     (x, y) = (cell.column - tile.first.column, cell.row - tile.first.row)
+    prove if applies { tile.has(cell) and index_in(tile, cell) == index } by {
+      prove edge.has(index) and tile.is_inside(index)
+    }
+
+    proof edge_matches_contour(self, tile, cell, latest)
+    prove every other: Cell {
+      if tile.has(other) and index_in(tile, other) == index { other == cell }
+    }
 
     // The tile can't see past its first row and column, so those cells need a second look.
     if x < columns and y < rows and ((x > 0 and y > 0) or @is_beside_unreached(cell, latest)) {
-      cell
-    } else {
-      none
+      piece.push(cell)
     }
-  })
+  }
+
+  prove every cell: Cell {
+    if applies and @is_in_piece(cell, tile, latest) { edge.has(index_in(tile, cell)) }
+  } by {
+    edge_matches_contour(self, tile, cell, latest)
+  }
+
+  piece
 }
 
 fn TravelTimes.is_beside_unreached(self, cell: Cell, latest: u32) -> Bool {
+  claim if @ms_at(cell.column, cell.row) <= latest { result == @is_on_contour(cell, latest) }
+
   [(0, -1), (-1, 0), (1, 0), (0, 1)].any(((east, south)) => {
     @ms_to(Cell { column: cell.column + east, row: cell.row + south }) > latest
   })

@@ -1,7 +1,7 @@
 // The travel times of one tile's cells.
 
 import ./radix_heap { Entry }
-import ./tiling { Side, Tile, lies_in_row }
+import ./tiling { Side, Stride, Tile, lies_in_row }
 
 part proofs/tile_times
 
@@ -77,33 +77,95 @@ inline fn count_reached(times: [u32], latest: u32) -> Int {
 
 const block = 32
 
-// Returns, in order, the index of each cell that's reached by `latest` and shares a side with one
-// that isn't, or with the border.
+// The cell is reached by `latest`, and shares a side with one that isn't, or with the border.
+pub spec fn is_edge(ms: [u32], stride: Stride, index: Int, latest: u32) -> Bool {
+  stride <= index < ms.size - stride
+    and ms[index] <= latest
+    and (ms[index - stride] > latest
+      or ms[index - 1] > latest
+      or ms[index + 1] > latest
+      or ms[index + stride] > latest)
+}
+
+// Returns the indexes of those cells, in order.
 pub simd fn TileTimes.edge(self, tile: Tile, latest: u32) -> List<u32> {
-  var edge = List<u32>()
+  claim lists_edge(result, @ms, tile.stride(), tile.row_start(tile.rows - 1) + tile.columns, latest)
+
+  var edge = List<u32>(), at = tile.row_start(0)
   (stride, end) = (tile.stride(), tile.row_start(tile.rows - 1) + tile.columns)
-  for at in tile.row_start(0)..end by block {
-    var found: u32 = 0
-    if at + block <= end {
-      (above, row, below) =
-        (@ms[at - stride..][..block], @ms[at - 1..][..block + 2], @ms[at + stride..][..block])
-      for k in 0..block {
-        found |= if is_on_edge(above, row, below, k, latest) { u32(1) << k } else { 0 }
-      }
+  while at < end {
+    invariant at > stride and lists_edge(edge, @ms, stride, min(at, end), latest)
+
+    found = if at + block <= end {
+      edge_bits(@ms, stride, at, block, latest)
     } else {
-      (above, row, below) = (@ms[at - stride..], @ms[at - 1..], @ms[at + stride..])
-      for k in 0..end - at {
-        found |= u32(Int(is_on_edge(above, row, below, k, latest))) << k
-      }
+      edge_bits(@ms, stride, at, end - at, latest)
     }
 
-    while found != 0 {
-      edge.push(u32(at + found.trailing_zeros()))
-      found &= found - 1
+    push_bits(edit edge, at, found)
+    prove every index in at..min(at + block, end) {
+      has_bit(found, index - at) == is_edge(@ms, stride, index, latest)
     }
+
+    at += block
   }
 
   edge
+}
+
+// The list has only cells on the edge, and all of those from the tile's first cell up to `end`.
+pub spec fn lists_edge(edge: [u32], ms: [u32], stride: Stride, end: Int, latest: u32) -> Bool {
+  every index: u32 {
+    edge.has(index) == (stride < index < end and is_edge(ms, stride, index, latest))
+  }
+}
+
+// Returns a bit for each of `count` cells, which is set if it's on the edge.
+inline fn edge_bits(ms: [u32], stride: Stride, at: Int, count: Size, latest: u32) -> u32 {
+  proved require count <= block
+  claim every k in 0..block {
+    has_bit(result, k) == (k < count and is_edge(ms, stride, at + k, latest))
+  }
+
+  (above, row, below) =
+    (ms[at - stride..][..count], ms[at - 1..][..count + 2], ms[at + stride..][..count])
+  var found: u32 = 0
+  for k in 0..count {
+    invariant every i in 0..block {
+      has_bit(found, i) == (i < k and is_edge(ms, stride, at + i, latest))
+    }
+
+    found = with_bit(found, k, is_on_edge(above, row, below, k, latest))
+  }
+
+  found
+}
+
+inline fn with_bit(bits: u32, k: Size, is_set: Bool) -> u32 {
+  proved require k < 32
+  claim every i in 0..32 {
+    has_bit(result, i) == (has_bit(bits, i) or (i == k and is_set))
+  } by bits
+
+  bits | if is_set { u32(1) << k } else { 0 }
+}
+
+inline fn push_bits(edit indexes: List<u32>, at: Int, bits: u32) {
+  claim every index: u32 {
+    indexes.has(index) == ((old indexes).has(index) or has_bit(bits, index - at))
+  }
+
+  var left = bits
+  while left != 0 {
+    invariant every index: u32 {
+      (indexes.has(index) or has_bit(left, index - at))
+        == ((old indexes).has(index) or has_bit(bits, index - at))
+    }
+
+    proof clears_lowest_bit(left)
+    indexes.push(u32(at + left.trailing_zeros()))
+    left &= left - 1
+  }
 }
 
 // `row` starts one cell further west than the other two.

@@ -1,4 +1,4 @@
-// Why the tiles' counts add up to the map's.
+// Why the tiles' counts and contours add up to the map's.
 
 part of contour
 
@@ -95,5 +95,114 @@ proof fn counts_in_owner(map: TravelTimes, x: Size, y: Size, rows: Size, latest:
     }
 
     counts_same_row(map, times, stride, left, top + rows - 1, right - left, rows - 1, latest)
+  }
+}
+
+// The list has just those of the first `count` tiles that have a time by `latest`.
+spec fn TravelTimes.lists_reached(self, reached: [Tile], count: Int, latest: u32) -> Bool {
+  count <= @times.size
+    and (every tile in reached { tile.number < count and tile == @tiles.tile(tile.number) })
+    and every number in 0..count {
+      @times[number].earliest > latest or any tile in reached { tile.number == number }
+    }
+}
+
+spec fn TravelTimes.is_sound_in(self, tile: Tile, latest: u32) -> Bool {
+  @is_sound()
+    and latest <= @limit.ms()
+    and tile.number < @times.size
+    and tile == @tiles.tile(tile.number)
+}
+
+spec fn TravelTimes.is_in_piece(self, cell: Cell, tile: Tile, latest: u32) -> Bool {
+  @tiles.owns(tile, cell) and @is_on_contour(cell, latest)
+}
+
+spec fn TravelTimes.is_piece(self, piece: [Cell], tile: Tile, latest: u32) -> Bool {
+  every cell: Cell { piece.has(cell) == @is_in_piece(cell, tile, latest) }
+}
+
+spec fn is_in_any(pieces: [List<Cell>], cell: Cell) -> Bool {
+  any piece in pieces { piece.has(cell) }
+}
+
+spec fn has_taken(edge: [Cell], pieces: [List<Cell>], taken: [Int]) -> Bool {
+  taken.size == pieces.size
+    and (every cell in edge { is_in_any(pieces, cell) })
+    and every i, piece in pieces {
+      every k, cell in piece { k >= taken[i] or edge.has(cell) }
+    }
+}
+
+spec fn index_in(tile: Tile, cell: Cell) -> u32 {
+  claim if tile.has(cell) {
+    result % tile.stride() == cell.column - tile.first.column + 1
+      and result / tile.stride() == cell.row - tile.first.row + 1
+  }
+
+  if not tile.has(cell) { return 0 }
+  u32((cell.row - tile.first.row + 1) * tile.stride() + 1 + cell.column - tile.first.column)
+}
+
+proof fn edge_matches_contour(map: TravelTimes, tile: Tile, cell: Cell, latest: u32) {
+  (x, y, index, stride) = (
+    cell.column - tile.first.column,
+    cell.row - tile.first.row,
+    index_in(tile, cell),
+    tile.stride(),
+  )
+  applies = map.is_sound_in(tile, latest) and map.tiles.owns(tile, cell)
+  claim if applies {
+    stride < index < tile.rows * stride + 1 + tile.columns
+      and is_edge(map.times[tile.number].ms, stride, index, latest)
+        == if x > 0 and y > 0 {
+          map.is_on_contour(cell, latest)
+        } else {
+          map.ms_at(cell.column, cell.row) <= latest
+        }
+  }
+
+  if applies {
+    sees_map(map, tile, x, y, latest)
+    sees_map(map, tile, x, y - 1, latest)
+    sees_map(map, tile, x - 1, y, latest)
+    sees_map(map, tile, x + 1, y, latest)
+    sees_map(map, tile, x, y + 1, latest)
+    prove index + stride < tile.size()
+  }
+}
+
+// A tile shows a cell as reached if the map does, unless the cell is on its border.
+proof fn sees_map(map: TravelTimes, tile: Tile, x: Int, y: Int, latest: u32) {
+  require map.is_sound_in(tile, latest), -1 <= x <= tile.columns, -1 <= y <= tile.rows
+
+  is_inside = 0 <= x < tile.columns and 0 <= y < tile.rows
+  claim (map.times[tile.number].ms_at(tile.stride(), x, y) <= latest)
+    == (is_inside and map.ms_at(tile.first.column + x, tile.first.row + y) <= latest)
+
+  prove tile.is_inside((y + 1) * tile.stride() + 1 + x) == is_inside
+}
+
+proof fn pieces_make_contour(
+  map: TravelTimes,
+  reached: [Tile],
+  pieces: [List<Cell>],
+  cell: Cell,
+  latest: u32,
+) {
+  require map.is_sound(),
+    latest <= map.limit.ms(),
+    map.lists_reached(reached, map.times.size, latest)
+  require pieces.size == reached.size,
+    every i, tile in reached { map.is_piece(pieces[i], tile, latest) }
+  claim is_in_any(pieces, cell) == map.is_on_contour(cell, latest)
+
+  if map.is_on_contour(cell, latest) {
+    prove map.tiles.has(cell)
+    owner = map.tiles.owner_of(cell)
+    prove map.tiles.owns(owner, cell)
+    prove map.times[owner.number].earliest <= latest
+    prove reached.has(owner)
+    if reached.find(owner) is some(i) { prove pieces[i].has(cell) }
   }
 }

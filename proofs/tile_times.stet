@@ -62,3 +62,13 @@ proof fn counts_rows(times: TileTimes, tile: Tile, columns: Side, rows: Size, la
     adds_runs(ms, end - 2, end, latest)
   }
 }
+
+spec fn has_bit(bits: u32, i: Int) -> Bool { 0 <= i < 32 and (bits >> i) & 1 == 1 }
+
+proof fn clears_lowest_bit(bits: u32) {
+  require bits != 0
+  claim has_bit(bits, bits.trailing_zeros()) by bits
+  claim every i in 0..32 {
+    has_bit(bits & u32(bits - 1), i) == (has_bit(bits, i) and i != bits.trailing_zeros())
+  } by bits
+}
