@@ -7,8 +7,9 @@
 
 import ./batch_queue { BatchQueue }
 import ./buckets { LowBits }
-import ./offers { Offers, Steps, max_batch, max_offers }
+import ./offers { Offers, max_batch, max_offers }
 import ./radix_heap { Entry }
+import ./step_tables { Steps }
 import ./terrain { Terrain }
 import ./tile_heights { TileHeights }
 import ./tile_times { TileTimes }

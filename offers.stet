@@ -1,40 +1,18 @@
 // Works out the steps from a batch of cells, and keeps those that beat the best time known for the
 // cell that they lead to. Each of those is an *offer*.
 
-import ./tile_heights { TileHeights, max_land_level, water, water_level }
+import ./chunk_slots { Entry }
+import ./step_tables { Steps, no_rise, to_diagonal }
+import ./tile_heights { TileHeights, are_levels, max_land_level, water, water_level }
 import ./tiling { Stride }
-import ./vectors { Row, chosen }
-import ./walking { StepTable, impassable }
+import ./vectors { Row, chosen, counts_lanes, has_lane, lanes_before }
+import ./walking { impassable }
+
+part proofs/offers
 
 pub const max_batch = 128
 pub const max_offers = 8 * max_batch
 const max_shores = 2 * max_batch
-
-// `by_level` has the steps of both tables again, with room for every difference of two levels, so
-// that a lookup needs no test for a cliff. Their bits are inverted, which makes a cliff 0. It's
-// only worth making for a map of several tiles, and is otherwise empty.
-pub data Steps { straight: StepTable, diagonal: StepTable, by_level: List<u32> }
-
-const level_count = 1 << 16
-const no_rise = level_count  // This is where `by_level` has a straight step on the level.
-const to_diagonal = 2 * level_count
-
-pub fn Steps.new(cell_size: Int, is_large_map: Bool) -> Steps {
-  side = 10.0 * F64(cell_size)
-  (straight, diagonal) = (StepTable(side), StepTable(side * 2.0.sqrt()))
-  var by_level = List<u32>()
-  if is_large_map {
-    by_level = List.filled(2 * to_diagonal, ~impassable)
-    for rise in -diagonal.max_rise..=diagonal.max_rise {
-      by_level[no_rise + rise] = ~straight.ms(rise)
-      by_level[no_rise + to_diagonal + rise] = ~diagonal.ms(rise)
-    }
-  }
-
-  Steps { straight, diagonal, by_level }
-}
-
-pub fn Steps.quickest_ms(self) -> u32 { min(@straight.quickest_ms(), @diagonal.quickest_ms()) }
 
 // `shores` collects those of each batch's cells that have water on a side. That includes all that
 // are on the edge of their tile.
@@ -48,6 +26,68 @@ pub data Offers {
 
 pub fn Offers.has_room_for_shores(self) -> Bool { @shore_count + max_batch <= max_shores }
 
+// A tile as the claims see it. `wet` is the height that stands for water.
+spec data Ground { heights: List<Int>, wet: Int, ms: List<u32>, stride: Int, steps: Steps }
+
+spec fn Ground.height(self, index: Int) -> Int { @heights.get(index) else @wet }
+spec fn Ground.is_wet(self, index: Int) -> Bool { @height(index) == @wet }
+spec fn Ground.known(self, index: Int) -> Int { @ms.get(index) else 0 }
+
+// When a walker would get to the cell whose index is `across` and `down` from this one.
+spec fn Ground.arrival(self, from: Int, across: Int, down: Int) -> Int {
+  rise = @height(from + across + down) - @height(from)
+  if across == 0 or down == 0 { return @known(from) + @steps.straight.ms_for(rise) }
+  if @is_wet(from + across) and @is_wet(from + down) { return @known(from) + impassable }
+  @known(from) + @steps.diagonal.ms_for(rise)
+}
+
+spec fn Ground.step_offers(self, from: Int, across: Int, down: Int, way: Entry) -> Bool {
+  way.value == from + across + down
+    and way.key == @arrival(from, across, down)
+    and way.key < @known(from + across + down)
+}
+
+// One of the eight steps from this cell gives that time and index, and beats the time known there.
+spec fn Ground.offers(self, from: Int, way: Entry) -> Bool {
+  opaque
+
+  @step_offers(from, 0, -@stride, way)
+    or @step_offers(from, -1, 0, way)
+    or @step_offers(from, 1, 0, way)
+    or @step_offers(from, 0, @stride, way)
+    or @step_offers(from, -1, -@stride, way)
+    or @step_offers(from, 1, -@stride, way)
+    or @step_offers(from, -1, @stride, way)
+    or @step_offers(from, 1, @stride, way)
+}
+
+spec fn Ground.is_shore(self, index: Int) -> Bool {
+  @is_wet(index - @stride) or @is_wet(index - 1) or @is_wet(index + 1) or @is_wet(index + @stride)
+}
+
+spec fn ground_of(heights: TileHeights, ms: [u32], stride: Stride, steps: Steps) -> Ground {
+  match heights {
+    :levels(_, levels) => level_ground(levels, ms, stride, steps)
+    :heights(exact) => Ground {
+      heights: exact.map(height => Int(height)),
+      wet: water,
+      ms,
+      stride,
+      steps,
+    }
+  }
+}
+
+spec fn level_ground(levels: [u16], ms: [u32], stride: Stride, steps: Steps) -> Ground {
+  Ground { heights: levels.map(level => Int(level)), wet: water_level, ms, stride, steps }
+}
+
+// The offers are just those from these cells, and the shores among them have been added.
+spec fn has_gathered(before: Offers, offers: Offers, ground: Ground, cells: [u32]) -> Bool {
+  lists_offers(offers.times, offers.cells, offers.count, ground, cells)
+    and lists_shores(before, offers.shores, offers.shore_count, ground, cells)
+}
+
 // Replaces the offers by those from these cells. `heights` and `ms` have rows of `stride` cells.
 pub simd fn Offers.gather(
   edit self,
@@ -58,6 +98,12 @@ pub simd fn Offers.gather(
   steps: Steps,
 ) {
   require cells.size <= max_batch, @has_room_for_shores()
+
+  // Trying eight steps side by side and trying them singly both meet this one claim.
+  claim if heights.is_sound() and ms.size <= 1 << 32 {
+    has_gathered(old self, self, ground_of(heights, ms, stride, steps), cells)
+  }
+
   claim never allocates
 
   match heights {
@@ -66,55 +112,92 @@ pub simd fn Offers.gather(
     }
     // Most tiles have this stride, and their copy of the loop is quicker for knowing it.
     :levels(_, levels) if stride == tiling.max_stride => {
-      @gather_by_rows(cells, levels, ms, tiling.max_stride, steps.by_level)
+      @gather_by_rows(cells, levels, ms, tiling.max_stride, steps)
     }
-    :levels(_, levels) => @gather_by_rows(cells, levels, ms, stride, steps.by_level)
+    :levels(_, levels) => @gather_by_rows(cells, levels, ms, stride, steps)
     :heights(exact) => @gather_singly(cells, exact, ms, stride, steps, water, height => Int(height))
   }
 }
 
-// Tries one step at a time. `wet` is the height that stands for water.
-inline fn Offers.gather_singly<H: Plain + Equal>(
+// Tries one step at a time.
+inline fn Offers.gather_singly<H: Plain>(
   edit self,
   cells: [u32],
   heights: [H],
   ms: [u32],
   stride: Stride,
   steps: Steps,
-  wet: H,
-  to_int: fn(H) -> Int,
+  wet: Int,
+  to_int: pure fn(H) -> Int,
 ) {
   require cells.size <= max_batch, heights.size == ms.size
+  spec ground = Ground { heights: heights.map(to_int), wet, ms, stride, steps }
+  claim has_gathered(old self, self, ground, cells)
 
   var count: Size = 0, shore_count: Size = @shore_count
-  for cell in cells {
+  for at, cell in cells {
+    invariant lists_offers(@times, @cells, count, ground, cells[..at])
+    invariant lists_shores(old self, @shores, shore_count, ground, cells[..at])
+
     here = Int(cell)
     if not stride < here < ms.size - stride - 1 { panic("a queued cell is inside the border") }
-    (now, height) = (Int(ms[here]), to_int(heights[here]))
-    var is_shore = false
-    for next in [here - stride, here - 1, here + 1, here + stride] {
-      is_shore |= heights[next] == wet
-      @add(edit count, next, now + steps.straight.ms(to_int(heights[next]) - height), ms[next])
-    }
-
+    is_shore = @try_singly(edit count, here, heights, ms, stride, steps, wet, to_int)
     @shores[shore_count] = cell
     shore_count += Int(is_shore)
-    for beside in [here - stride, here + stride] {
-      for across in [-1, 1] {
-        // Otherwise a walker could slip through a river that runs diagonally.
-        if is_shore and heights[beside] == wet and heights[here + across] == wet { continue }
-        next = beside + across
-        @add(edit count, next, now + steps.diagonal.ms(to_int(heights[next]) - height), ms[next])
-      }
-    }
   }
 
   (@count, @shore_count) = (count, shore_count)
 }
 
+// Adds one cell's offers, and returns whether it's a shore.
+inline fn Offers.try_singly<H: Plain>(
+  edit self,
+  edit count: Size,
+  here: Int,
+  heights: [H],
+  ms: [u32],
+  stride: Stride,
+  steps: Steps,
+  wet: Int,
+  to_int: pure fn(H) -> Int,
+) -> Bool {
+  require stride < here < ms.size - stride - 1, heights.size == ms.size
+  spec ground = Ground { heights: heights.map(to_int), wet, ms, stride, steps }
+  claim every way: Entry {
+    lists(@times, @cells, count, way)
+      == (lists(old @times, old @cells, old count, way) or ground.offers(here, way))
+  }
+
+  claim result == ground.is_shore(here)
+
+  (now, height, north, south) = (Int(ms[here]), to_int(heights[here]), here - stride, here + stride)
+  (wet_north, wet_south) = (to_int(heights[north]) == wet, to_int(heights[south]) == wet)
+  (wet_west, wet_east) = (to_int(heights[here - 1]) == wet, to_int(heights[here + 1]) == wet)
+  for next in [north, here - 1, here + 1, south] {
+    @add(edit count, next, now + steps.straight.ms(to_int(heights[next]) - height), ms[next])
+  }
+
+  is_shore = wet_north | wet_south | wet_west | wet_east
+  for (beside, is_wet_beside) in [(north, wet_north), (south, wet_south)] {
+    for (next, is_wet_across) in [(beside - 1, wet_west), (beside + 1, wet_east)] {
+      // Otherwise a walker could slip through a river that runs diagonally.
+      if is_wet_beside and is_wet_across { continue }
+      @add(edit count, next, now + steps.diagonal.ms(to_int(heights[next]) - height), ms[next])
+    }
+  }
+
+  is_shore
+}
+
 // A step that's no better is written too, and then written over, since a branch here would be
 // unpredictable.
 inline fn Offers.add(edit self, edit count: Size, cell: Int, time: Int, known: u32) {
+  claim every way: Entry {
+    lists(@times, @cells, count, way)
+      == (lists(old @times, old @cells, old count, way)
+        or (way.value == cell and way.key == time and time < known))
+  }
+
   @cells[count] = u32(cell)
   @times[count] = u32(min(time, Int(known)))
   count += Int(time < known)
@@ -128,75 +211,162 @@ inline fn Offers.gather_by_rows(
   levels: [u16],
   ms: [u32],
   stride: Stride,
-  by_level: [u32],
+  steps: Steps,
 ) {
-  require cells.size <= max_batch, levels.size == ms.size, by_level.size == 2 * to_diagonal
+  require cells.size <= max_batch, levels.size == ms.size, steps.by_level.size == 2 * to_diagonal
+  spec ground = level_ground(levels, ms, stride, steps)
+  spec applies = are_levels(levels) and ms.size <= 1 << 32
+  claim if applies { has_gathered(old self, self, ground, cells) }
 
   var count: Size = 0, shore_count: Size = @shore_count
-  line = u32(stride)
+  (line, by_level) = (u32(stride), steps.by_level[..])
   offsets: Row = [0, 1, 2, line, 2 * line, 2 * line + 1, 2 * line + 2, line + 2]
-  for cell in cells {
-    // These are the western cells of the three lines.
+  for at, cell in cells {
+    invariant if applies { lists_offers(@times, @cells, count, ground, cells[..at]) }
+    invariant if applies {
+      lists_shores(old self, @shores, shore_count, ground, cells[..at])
+    }
+
     top = Int(cell) - stride - 1
-    (middle, bottom) = (top + stride, top + 2 * stride)
     if not 0 <= top < ms.size - 2 * stride - 3 { panic("a queued cell is inside the border") }
 
     // The front is about to reach these lines, which are seldom in the cache.
-    for ahead in [middle - 3 * stride, middle + 3 * stride] {
+    for ahead in [top - 2 * stride, top + 4 * stride] {
       levels.prefetch(ahead)
       ms.prefetch(ahead)
     }
 
-    straight = by_level[no_rise - Int(levels[middle + 1])..]
-    diagonal = straight[to_diagonal..]
-    (north, west) = (levels[top + 1], levels[middle])
-    (south, east) = (levels[bottom + 1], levels[middle + 2])
-    var inverted: Row = [
-      diagonal[levels[top]],
-      straight[north],
-      diagonal[levels[top + 2]],
-      straight[west],
-      diagonal[levels[bottom]],
-      straight[south],
-      diagonal[levels[bottom + 2]],
-      straight[east],
-    ]
-
-    if (north | west | south | east) > max_land_level {
+    (inverted, is_shore) = inverted_steps(top, levels, stride, by_level, ms, steps)
+    if is_shore {
       @shores[shore_count] = cell
       shore_count += 1
+    }
 
-      // Otherwise a walker could slip through a river that runs diagonally.
-      between: Row = [north & west, 0, north & east, 0, south & west, 0, south & east, 0]
-      for k in 0..8 {
-        inverted[k] = if between[k] > max_land_level { ~impassable } else { inverted[k] }
+    (times, mask) = better_times(ms[top + stride + 1], inverted, known_around(top, ms, stride))
+    prove if applies {
+      every way: Entry {
+        is_in_lanes(times, offsets, top, mask, way) == ground.offers(cell, way)
       }
+    } by {
+      lanes_are_steps(ground, top, times, offsets, mask)
     }
 
-    var known = [u32(0); 8], times = [u32(0); 8], is_better: u32 = 0
-    (now, known_west, known_east) = (ms[middle + 1], ms[middle], ms[middle + 2])
-    for k in 0..4 { known[k] = ms[top + k] }
-    for k in 0..4 { known[4 + k] = ms[bottom + k] }
-    for k in 0..8 {
-      known[k] = if k == 3 { known_west } else { known[k] }
-    }
-
-    for k in 0..8 {
-      known[k] = if k == 7 { known_east } else { known[k] }
-    }
-
-    // This is `now` plus the step, or `impassable` if that's less.
-    for k in 0..8 { times[k] = ~(max(inverted[k], now) - now) }
-    for k in 0..8 {
-      is_better |= if times[k] < known[k] { u32(1) << k } else { 0 }
-    }
-
-    mask = u8.wrap(is_better)
-    (better_times, better_offsets) = (chosen(times, mask), chosen(offsets, mask))
-    for k in 0..8 { @times[count + k] = better_times[k] }
-    for k in 0..8 { @cells[count + k] = better_offsets[k] +% u32.wrap(top) }
-    count += mask.count_ones()
+    @add_lanes(edit count, times, offsets, top, mask)
   }
 
   (@count, @shore_count) = (count, shore_count)
+}
+
+// Returns the times of a cell's steps with their bits inverted, and whether it's a shore. `top` is
+// the cell to its northwest.
+inline fn inverted_steps(
+  top: Int,
+  levels: [u16],
+  stride: Stride,
+  by_level: [u32],
+  _ms: [u32],
+  _steps: Steps,
+) -> (Row, Bool) {
+  require 0 <= top < levels.size - 2 * stride - 3, by_level.size == 2 * to_diagonal
+  proved require by_level == _steps.by_level
+  spec ground = level_ground(levels, _ms, stride, _steps)
+  spec from = top + stride + 1
+  claim if are_levels(levels) { result.1 == ground.is_shore(from) }
+  claim if are_levels(levels) {
+    every k in 0..8 {
+      ground.known(from) + impassable - result.0[k]
+        == ground.arrival(from, lane_across(k), lane_down(k, stride))
+    }
+  }
+
+  (middle, bottom) = (top + stride, top + 2 * stride)
+  straight = by_level[no_rise - Int(levels[middle + 1])..]
+  diagonal = straight[to_diagonal..]
+  (north, west) = (levels[top + 1], levels[middle])
+  (south, east) = (levels[bottom + 1], levels[middle + 2])
+  var inverted: Row = [
+    diagonal[levels[top]],
+    straight[north],
+    diagonal[levels[top + 2]],
+    straight[west],
+    diagonal[levels[bottom]],
+    straight[south],
+    diagonal[levels[bottom + 2]],
+    straight[east],
+  ]
+
+  is_shore = (north | west | south | east) > max_land_level
+  if is_shore {
+    // Otherwise a walker could slip through a river that runs diagonally.
+    between: Row = [north & west, 0, north & east, 0, south & west, 0, south & east, 0]
+    for k in 0..8 {
+      inverted[k] = if between[k] > max_land_level { ~impassable } else { inverted[k] }
+    }
+  }
+
+  (inverted, is_shore)
+}
+
+inline fn known_around(top: Int, ms: [u32], stride: Stride) -> Row {
+  require 0 <= top < ms.size - 2 * stride - 3
+  claim every k in 0..8 {
+    result[k] == ms[top + stride + 1 + lane_across(k) + lane_down(k, stride)]
+  }
+
+  var known = [u32(0); 8]
+  (bottom, known_west, known_east) = (top + 2 * stride, ms[top + stride], ms[top + stride + 2])
+  for k in 0..4 { known[k] = ms[top + k] }
+  for k in 0..4 { known[4 + k] = ms[bottom + k] }
+  for k in 0..8 {
+    known[k] = if k == 3 { known_west } else { known[k] }
+  }
+
+  for k in 0..8 {
+    known[k] = if k == 7 { known_east } else { known[k] }
+  }
+
+  known
+}
+
+// Returns when each step ends, or `impassable` if that's less, and a mask of those that are better.
+inline fn better_times(now: u32, inverted: Row, known: Row) -> (Row, u8) {
+  claim every k in 0..8 {
+    result.0[k] == min(now + impassable - inverted[k], impassable)
+  }
+
+  claim every k in 0..8 { has_lane(result.1, k) == (result.0[k] < known[k]) }
+
+  var times = [u32(0); 8], is_better: u32 = 0
+  for k in 0..8 { times[k] = ~(max(inverted[k], now) - now) }
+  for k in 0..8 {
+    is_better |= if times[k] < known[k] { u32(1) << k } else { 0 }
+  }
+
+  (times, u8.wrap(is_better))
+}
+
+inline fn Offers.add_lanes(
+  edit self,
+  edit count: Size,
+  times: Row,
+  offsets: Row,
+  top: Size,
+  mask: u8,
+) {
+  claim every way: Entry {
+    lists(@times, @cells, count, way)
+      == (lists(old @times, old @cells, old count, way)
+        or is_in_lanes(times, offsets, top, mask, way))
+  }
+
+  (chosen_times, chosen_offsets) = (chosen(times, mask), chosen(offsets, mask))
+  for k in 0..8 { @times[count + k] = chosen_times[k] }
+  for k in 0..8 { @cells[count + k] = chosen_offsets[k] +% u32.wrap(top) }
+  proof counts_lanes(mask)
+  prove every way: Entry {
+    lists(@times, @cells, count, way) == lists(old @times, old @cells, count, way)
+  }
+
+  proof lists_lanes(@times, @cells, count, times, offsets, top, mask, 8)
+  count += mask.count_ones()
 }

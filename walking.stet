@@ -16,6 +16,15 @@ pub fn step_ms(run: F64, rise: Int) -> Int? {
 
 // The times of all the steps of one length, so that a search needn't work any out.
 pub type StepTable { pub readonly max_rise: Int, ms_by_rise: List<u32> }
+  claim @max_rise >= 0
+    and @ms_by_rise.size == 2 * @max_rise + 2
+    and @ms_by_rise.last() == impassable
+
+pub spec fn StepTable.ms_for(self, rise: Int) -> u32 {
+  opaque
+
+  if -@max_rise <= rise <= @max_rise { @ms_by_rise[rise + @max_rise] } else { impassable }
+}
 
 // This is later than any search's limit, so a search needs no separate test for a cliff.
 pub const impassable = u32.max_value()
@@ -24,12 +33,15 @@ pub fn StepTable.new(run: F64) -> StepTable {
   max_rise = run.floor().to_int() else panic("a step is no longer than a cell's diagonal")
 
   // The last item is a cliff, and stands for all the others.
-  ms_by_rise =
-    List.filled_by(2 * max_rise + 2, i => u32(step_ms(run, i - max_rise) else impassable))
+  var ms_by_rise =
+    List.filled_by(2 * max_rise + 1, i => u32(step_ms(run, i - max_rise) else impassable))
+  ms_by_rise.push(impassable)
   StepTable { max_rise, ms_by_rise }
 }
 
 pub inline fn StepTable.ms(self, rise: Int) -> u32 {
+  claim result == @ms_for(rise)
+
   // A drop that's off the table wraps to a huge index, so one `min` catches both kinds of cliff.
   @ms_by_rise[min(u64.wrap(rise + @max_rise), u64(@ms_by_rise.size - 1))]
 }

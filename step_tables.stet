@@ -1,0 +1,52 @@
+// The times of all the steps that a search can take on one grid.
+
+import ./walking { StepTable, impassable }
+
+// `by_level` has the steps of both tables again, with room for every difference of two levels, so
+// that a lookup needs no test for a cliff. Their bits are inverted, which makes a cliff 0. It's
+// only worth making for a map of several tiles, and is otherwise empty.
+pub type Steps {
+  pub readonly straight: StepTable,
+  pub readonly diagonal: StepTable,
+  pub readonly by_level: List<u32>,
+}
+  claim @by_level.size == 0
+    or (@by_level.size == 2 * to_diagonal
+      and inverts(@by_level[..to_diagonal], @straight)
+      and inverts(@by_level[to_diagonal..], @diagonal))
+
+pub spec fn inverts(by_level: [u32], steps: StepTable) -> Bool {
+  every i, inverted in by_level { inverted == impassable - steps.ms_for(i - no_rise) }
+}
+
+const level_count = 1 << 16
+pub const no_rise = level_count  // This is where `by_level` has a straight step on the level.
+pub const to_diagonal = 2 * level_count
+
+pub fn Steps.new(cell_size: Int, is_large_map: Bool) -> Steps {
+  side = 10.0 * F64(cell_size)
+  (straight, diagonal) = (StepTable(side), StepTable(side * 2.0.sqrt()))
+  var by_level = List<u32>()
+  if is_large_map {
+    by_level = List.filled(2 * to_diagonal, ~impassable)
+    invert(edit by_level[..to_diagonal], straight)
+    invert(edit by_level[to_diagonal..], diagonal)
+  }
+
+  Steps { straight, diagonal, by_level }
+}
+
+fn invert(edit by_level: [u32], steps: StepTable) {
+  proved require every inverted in by_level { inverted == 0 }
+  claim inverts(by_level, steps)
+
+  for rise in -steps.max_rise..steps.max_rise + 1 {
+    invariant every i, inverted in by_level {
+      inverted == if i - no_rise < rise { impassable - steps.ms_for(i - no_rise) } else { 0 }
+    }
+
+    by_level[no_rise + rise] = ~steps.ms(rise)
+  }
+}
+
+pub fn Steps.quickest_ms(self) -> u32 { min(@straight.quickest_ms(), @diagonal.quickest_ms()) }
