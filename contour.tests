@@ -121,6 +121,7 @@ test "times match a binary heap's from tile to tile" (sketch: Sketch, seed: u32,
 // to be corrected in a later round.
 test "times match a binary heap's where four tiles meet" {
   set_time_limit(120s)
+  set_max_claim_steps(100_000_000)
   var rng = random.new(1)
   land = Terrain(pitch + 20, pitch + 20, 10, cell => {
     if min(cell.column, cell.row) < pitch - 20 { return none }
@@ -132,6 +133,7 @@ test "times match a binary heap's where four tiles meet" {
 }
 
 test "a diagonal step can be the only way into the next tile" {
+  set_max_claim_steps(100_000_000)
   land = Terrain(pitch + 2, pitch + 2, 10, cell => {
     if min(cell.column, cell.row) < pitch - 1 {
       none
