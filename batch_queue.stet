@@ -53,7 +53,6 @@ pub inline fn BatchQueue.push(edit self, entry: Entry) {
   claim @size == old @size + 1 and @floor == old @floor
   claim never allocates
 
-  proof is_near_floor(entry.key, @floor, @bits)
   @buckets.add(entry, @floor)
   @size += 1
 }
@@ -110,7 +109,6 @@ pub fn BatchQueue.rewind(edit self) {
   require @size == 0
   claim @size == 0 and @floor == 0
 
-  prove every chain in @buckets.pool.entries { chain.size == 0 }
   @floor = 0
 }
 

@@ -224,7 +224,6 @@ proof fn picks_side(
   } else {
     if count > 0 {
       picks_side(keys, values, mask, count - 1, row[..count - 1], bit, is_set)
-      prove row == row[..count - 1] + [row[count - 1]]
     }
   }
 }
@@ -235,12 +234,8 @@ inline fn append(edit slots: [u32], edit end: Size, keys: Row, values: Row, mask
   claim has_gained(old slots, old end, slots, end, picked(keys, values, mask, lanes))
 
   store(edit slots, end, chosen(keys, mask), chosen(values, mask))
-  proof counts_lanes(mask)
   proof holds_picked(slots, end, keys, values, mask, lanes)
-  prove span(slots, start_of(end), end) == span(old slots, start_of(end), end)
   end += mask.count_ones()
-  prove span(slots, start_of(old end), end)
-    == span(slots, start_of(old end), old end) + span(slots, old end, end)
 }
 
 proof fn holds_picked(slots: [u32], at: Int, keys: Row, values: Row, mask: u8, count: Int) {

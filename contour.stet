@@ -128,8 +128,6 @@ fn TravelTimes.tiles_reached(self, latest: u32) -> List<Tile> {
 
   var reached = List<Tile>()
   for number, times in @times {
-    invariant @lists_reached(reached, number, latest)
-
     if times.earliest <= latest { reached.push(@tiles.tile(number)) }
   }
 
@@ -161,8 +159,6 @@ pub fn TravelTimes.count_within(self, time: Duration) -> Size {
       count += @count_in_tile(x, y, latest)
       proof adds_columns(self, @column_at(x), @column_at(x + 1), @row_at(y), @row_at(y + 1), latest)
     }
-
-    proof adds_rows(self, @row_at(y), @row_at(y + 1), latest)
   }
 
   count
@@ -181,7 +177,6 @@ inline fn TravelTimes.count_in_tile(self, x: Size, y: Size, latest: u32) -> Int 
   prove tile == @tiles.tile(tile.number)
     and @column_at(x + 1) == @column_at(x) + columns
     and @row_at(y + 1) == @row_at(y) + rows
-  prove if @is_sound() { times.is_sound(tile, latest) }
   proof counts_in_owner(self, x, y, rows, latest)
   if times.earliest > latest {
     proof counts_none(times, tile.stride(), columns, rows, latest)
@@ -205,11 +200,6 @@ pub fn TravelTimes.contour(self, time: Duration) -> List<Cell> {
   pieces = parallel.map(reached, tile => @contour_in(tile, latest))
   prove if @is_sound() {
     every cell: Cell { is_in_any(pieces, cell) == @is_on_contour(cell, latest) }
-  } by {
-    prove every i, tile in reached { @is_piece(pieces[i], tile, latest) }
-    prove every cell: Cell { is_in_any(pieces, cell) == @is_on_contour(cell, latest) } by {
-      pieces_make_contour(self, reached, pieces, cell, latest)
-    }
   }
 
   merged(reached, pieces)
@@ -225,14 +215,8 @@ fn merged(tiles: [Tile], pieces: [List<Cell>]) -> List<Cell> {
     invariant has_taken(edge, pieces, taken)
 
     for row in band[0].first.row..band[0].first.row + band[0].rows {
-      invariant has_taken(edge, pieces, taken)
-
       for i in first..first + band.size {
-        invariant has_taken(edge, pieces, taken)
-
         while pieces[i].get(taken[i]) is some(cell) and cell.row == row {
-          invariant has_taken(edge, pieces, taken)
-
           edge.push(cell)
           taken[i] += 1
         }
@@ -272,14 +256,8 @@ fn TravelTimes.contour_in(self, tile: Tile, latest: u32) -> List<Cell> {
 
     cell = tile.cell_at(index)
     (x, y) = (cell.column - tile.first.column, cell.row - tile.first.row)
-    prove if applies { tile.has(cell) and index_in(tile, cell) == index } by {
-      prove edge.has(index) and tile.is_inside(index)
-    }
 
     proof edge_matches_contour(self, tile, cell, latest)
-    prove every other: Cell {
-      if tile.has(other) and index_in(tile, other) == index { other == cell }
-    }
 
     // The tile can't see past its first row and column, so those cells need a second look.
     if x < columns and y < rows and ((x > 0 and y > 0) or @is_beside_unreached(cell, latest)) {

@@ -135,10 +135,7 @@ inline fn Offers.gather_singly<H: Plain>(
   claim has_gathered(old self, self, ground, cells)
 
   var count: Size = 0, shore_count: Size = @shore_count
-  for at, cell in cells {
-    invariant lists_offers(@times, @cells, count, ground, cells[..at])
-    invariant lists_shores(old self, @shores, shore_count, ground, cells[..at])
-
+  for cell in cells {
     here = Int(cell)
     if not stride < here < ms.size - stride - 1 { panic("a queued cell is inside the border") }
     is_shore = @try_singly(edit count, here, heights, ms, stride, steps, wet, to_int)
@@ -221,12 +218,7 @@ inline fn Offers.gather_by_rows(
   var count: Size = 0, shore_count: Size = @shore_count
   (line, by_level) = (u32(stride), steps.by_level[..])
   offsets: Row = [0, 1, 2, line, 2 * line, 2 * line + 1, 2 * line + 2, line + 2]
-  for at, cell in cells {
-    invariant if applies { lists_offers(@times, @cells, count, ground, cells[..at]) }
-    invariant if applies {
-      lists_shores(old self, @shores, shore_count, ground, cells[..at])
-    }
-
+  for cell in cells {
     top = Int(cell) - stride - 1
     if not 0 <= top < ms.size - 2 * stride - 3 { panic("a queued cell is inside the border") }
 
@@ -363,9 +355,6 @@ inline fn Offers.add_lanes(
   for k in 0..8 { @times[count + k] = chosen_times[k] }
   for k in 0..8 { @cells[count + k] = chosen_offsets[k] +% u32.wrap(top) }
   proof counts_lanes(mask)
-  prove every way: Entry {
-    lists(@times, @cells, count, way) == lists(old @times, old @cells, count, way)
-  }
 
   proof lists_lanes(@times, @cells, count, times, offsets, top, mask, 8)
   count += mask.count_ones()

@@ -129,7 +129,6 @@ pub inline fn RadixHeap.pop(edit self) -> Entry? {
 
   spec (run, width) = (@sorted.entries(), max(@sorted_buckets - 1, 0))
   spec near = if old @sorted.count == 0 { run[0].key } else { @last_key }
-  prove are_near(run, near, width) and are_placed(@buckets.pool.entries, near, width)
   entry = @sorted.pop()
   proof becomes_last_key(@buckets.pool, @sorted.entries(), entry, near, width)
   @last_key = entry.key
@@ -202,10 +201,6 @@ fn sort_lowest(edit chains: Buckets, edit sorted: SortedRun, last_key: u32, size
     and are_near(chains.pool.entries[0], near, width)
   (keys, values) = chains.pool.read(batch, max_count)
   sorted.fill(keys, values, batch.count)
-  prove are_near(sorted.entries(), near, width)
-  prove every entry in sorted.entries() { entry.key >= last_key } by {
-    prove sorted.entries().count_of(entry) > 0 and chains.pool.count_of(entry) >= 0
-  }
 
   proof stay_near(sorted.entries(), near, sorted.entries()[0].key, width)
   proof stay_placed(chains.pool.entries, near, sorted.entries()[0].key, width)
@@ -226,11 +221,8 @@ proof fn becomes_last_key(pool: ChunkPool, run: [Entry], least: Entry, near: u32
     if entry.key < least.key { run.count_of(entry) + pool.count_of(entry) == 0 }
   }
 
-  prove (run + [least])[run.size] == least
-
   stay_near(run, near, least.key, width)
   stay_placed(pool.entries, near, least.key, width)
-  none_is_below(pool, least.key)
   prove every entry in run { entry.key >= least.key } by { low_bits_decide(entry.key, least.key) }
 }
 

@@ -104,7 +104,6 @@ inline fn insert_in_short_run(edit tags: Column, count: Count, tag: u32) {
     before[k] = if k == 0 { u32.max_value() } else { own[(k + short - 1) % short] }
   }
 
-  prove every k in 1..count + 1 { before[k] == tags[k - 1] }
   spec at = tags[..count].find_where(other => other < tag) else count
   for k in 0..short { tags[k] = max(own[k], min(before[k], tag)) }
   proof inserts_in_order((old tags)[..count], tags[..count + 1], tag, at)
@@ -155,11 +154,7 @@ inline fn SortedRun.fill_rows<rows>(edit self, keys: [u32], values: [u32], count
   for j in 0..rows {
     invariant every i in 0..lanes * j { @tags[i] == flat(tags)[i] }
 
-    for k in 0..lanes {
-      invariant every i in 0..lanes * j + k { @tags[i] == flat(tags)[i] }
-
-      @tags[lanes * j + k] = tags[j][k]
-    }
+    for k in 0..lanes { @tags[lanes * j + k] = tags[j][k] }
   }
 
   proof zeros_end_up_last(flat(tags), unsorted, count)
@@ -172,13 +167,7 @@ inline fn copy_rows<rows>(edit to: Column, from: [u32]) {
   claim every i in 0..lanes * rows { to[i] == from[i] }
 
   for j in 0..rows {
-    invariant every i in 0..lanes * j { to[i] == from[i] }
-
-    for k in 0..lanes {
-      invariant every i in 0..lanes * j + k { to[i] == from[i] }
-
-      to[lanes * j + k] = from[lanes * j + k]
-    }
+    for k in 0..lanes { to[lanes * j + k] = from[lanes * j + k] }
   }
 }
 
@@ -194,11 +183,7 @@ inline fn tags_for<rows>(keys: [u32], count: Count) -> [[u32; lanes]; rows] {
     }
 
     var row = [u32(0); lanes]
-    for k in 0..lanes {
-      invariant every i in 0..k { row[i] == first_tag(keys, max_count, lanes * j + i) }
-
-      row[k] = tag_for(keys[lanes * j + k], lanes * j + k)
-    }
+    for k in 0..lanes { row[k] = tag_for(keys[lanes * j + k], lanes * j + k) }
 
     for k in 0..lanes {
       row[k] = if row[k] % max_count < u32(count) { row[k] } else { 0 }

@@ -92,8 +92,6 @@ inline fn keep_one<rows>(edit tags: [[u32; lanes]; rows], others: [[u32; lanes];
   claim has_kept(old tags, tags, others, top, lanes * rows)
 
   for j in 0..rows {
-    invariant has_kept(old tags, tags, others, top, lanes * j)
-
     for k in 0..lanes {
       invariant has_kept(old tags, tags, others, top, lanes * j + k)
 

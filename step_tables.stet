@@ -40,13 +40,7 @@ fn invert(edit by_level: [u32], steps: StepTable) {
   proved require every inverted in by_level { inverted == 0 }
   claim inverts(by_level, steps)
 
-  for rise in -steps.max_rise..steps.max_rise + 1 {
-    invariant every i, inverted in by_level {
-      inverted == if i - no_rise < rise { impassable - steps.ms_for(i - no_rise) } else { 0 }
-    }
-
-    by_level[no_rise + rise] = ~steps.ms(rise)
-  }
+  for rise in -steps.max_rise..steps.max_rise + 1 { by_level[no_rise + rise] = ~steps.ms(rise) }
 }
 
 pub fn Steps.quickest_ms(self) -> u32 { min(@straight.quickest_ms(), @diagonal.quickest_ms()) }

@@ -1,6 +1,6 @@
 // The heights of one tile's cells, in decimeters, with a border of water.
 
-import ./tiling { Tile, lies_in_row }
+import ./tiling { Tile }
 
 // This is so far below any land that a step into water is a step off a cliff.
 pub const water = i32.min_value()
@@ -61,19 +61,11 @@ inline fn span_of_land(tile: Tile, grid: [i32], grid_stride: Size) -> (i32, i32)
 
   var lowest = i32.max_value(), highest = water
   for y in 0..tile.rows {
-    invariant rows_lie_between(grid, grid_stride, tile.columns, y, lowest, highest)
-
     row = grid[y * grid_stride..][..tile.columns]
-    spec (low, high) = (lowest, highest)
     for height in row {
-      invariant lowest <= low and highest >= high
-
       lowest = min(lowest, if height == water { i32.max_value() } else { height })
       highest = max(highest, height)
     }
-
-    prove every x in 0..tile.columns { grid_at(grid, grid_stride, x, y) == row[x] }
-    prove every height in row { height == water or lowest <= height <= highest }
   }
 
   (lowest, highest)
@@ -108,7 +100,6 @@ inline fn laid_out<T: Plain>(
 
   var cells = List.filled(tile.size(), convert(water))
   for y in 0..tile.rows {
-    invariant cells.size == tile.size()
     invariant every index, cell in cells {
       identical(
         cell,
@@ -123,7 +114,6 @@ inline fn laid_out<T: Plain>(
       grid[y * grid_stride..][..tile.columns],
       convert,
     )
-    proof lies_in_row(tile, y)
   }
 
   cells

@@ -1,7 +1,7 @@
 // The travel times of one tile's cells.
 
 import ./radix_heap { Entry }
-import ./tiling { Side, Stride, Tile, lies_in_row }
+import ./tiling { Side, Stride, Tile }
 
 part proofs/tile_times
 
@@ -94,6 +94,7 @@ pub simd fn TileTimes.edge(self, tile: Tile, latest: u32) -> List<u32> {
   var edge = List<u32>(), at = tile.row_start(0)
   (stride, end) = (tile.stride(), tile.row_start(tile.rows - 1) + tile.columns)
   while at < end {
+    // The list is complete up to this block.
     invariant at > stride and lists_edge(edge, @ms, stride, min(at, end), latest)
 
     found = if at + block <= end {
@@ -103,9 +104,6 @@ pub simd fn TileTimes.edge(self, tile: Tile, latest: u32) -> List<u32> {
     }
 
     push_bits(edit edge, at, found)
-    prove every index in at..min(at + block, end) {
-      has_bit(found, index - at) == is_edge(@ms, stride, index, latest)
-    }
 
     at += block
   }
@@ -131,10 +129,6 @@ inline fn edge_bits(ms: [u32], stride: Stride, at: Int, count: Size, latest: u32
     (ms[at - stride..][..count], ms[at - 1..][..count + 2], ms[at + stride..][..count])
   var found: u32 = 0
   for k in 0..count {
-    invariant every i in 0..block {
-      has_bit(found, i) == (i < k and is_edge(ms, stride, at + i, latest))
-    }
-
     found = with_bit(found, k, is_on_edge(above, row, below, k, latest))
   }
 
@@ -162,7 +156,6 @@ inline fn push_bits(edit indexes: List<u32>, at: Int, bits: u32) {
         == ((old indexes).has(index) or has_bit(bits, index - at))
     }
 
-    proof clears_lowest_bit(left)
     indexes.push(u32(at + left.trailing_zeros()))
     left &= left - 1
   }

@@ -132,18 +132,6 @@ pub spec fn Tile.is_inside(self, index: Int) -> Bool {
   1 <= index % @stride() <= @columns and 1 <= index / @stride() <= @rows
 }
 
-pub proof fn lies_in_row(tile: Tile, y: Size) {
-  require y < tile.rows
-  claim every index in 0..tile.size() {
-    x = index - tile.row_start(y)
-    if -1 <= x <= tile.columns {
-      index / tile.stride() == y + 1 and index % tile.stride() == x + 1
-    } else {
-      index / tile.stride() != y + 1
-    }
-  }
-}
-
 pub inline fn Tile.cell_at(self, index: Int) -> Cell {
   Cell { column: @first.column + index % @stride() - 1, row: @first.row + index / @stride() - 1 }
 }

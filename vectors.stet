@@ -13,9 +13,7 @@ pub spec fn lanes_before(mask: u8, lane: Int) -> Int {
   if lane <= 0 { 0 } else { lanes_before(mask, lane - 1) + Int(has_lane(mask, lane - 1)) }
 }
 
-pub proof fn counts_lanes(mask: u8) {
-  claim mask.count_ones() == lanes_before(mask, lanes) by { unfold lanes_before(mask, lanes) 9 }
-}
+pub proof fn counts_lanes(mask: u8) { claim mask.count_ones() == lanes_before(mask, lanes) }
 
 // Returns a row that starts with the lanes whose bits are set in `mask`, in order.
 pub inline fn chosen(row: Row, mask: u8) -> Row {

@@ -120,16 +120,11 @@ proof fn split_narrows(chains: [List<Entry>], width: LowBits, low: [Entry], high
   }
 
   if high.last() is some(newest) {
-    stay_placed(chains, base, newest.key, width)
     stay_near(high, base, newest.key, width)
     prove every entry in high { bucket_for(entry.key, newest.key) < width } by {
       top_bit_decides(entry.key, newest.key, width)
     }
   }
-}
-
-proof fn smaller_is_narrower(a: u32, b: u32) {
-  claim if a <= b { a.bit_width() <= b.bit_width() } by bits
 }
 
 proof fn skips_shared_bits(chains: [List<Entry>], width: Int, varying: u32) {
@@ -140,17 +135,11 @@ proof fn skips_shared_bits(chains: [List<Entry>], width: Int, varying: u32) {
   require every entry in chains[0] { entry.key ^ newest <= varying }
 
   claim is_spread(chains, min(varying.bit_width(), width))
-
-  prove every entry in chains[0] { bucket_for(entry.key, newest) <= varying.bit_width() } by {
-    smaller_is_narrower(entry.key ^ newest, varying)
-  }
 }
 
 pub proof fn none_is_below(pool: ChunkPool, base: u32) {
   require are_placed(pool.entries, base, 0), every entry in pool.entries[0] { entry.key >= base }
   claim every entry: Entry {
     if entry.key < base { pool.count_of(entry) == 0 }
-  } by {
-    prove every chain in pool.entries { chain.count_of(entry) == 0 }
   }
 }

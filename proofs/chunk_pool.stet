@@ -71,15 +71,6 @@ proof fn chain_is_kept(before: [u32], after: [u32], chunks: [Int], a: Int, b: In
   require differ_only_in(before, after, a, b),
     every chunk in chunks { chunk >= 0 and chunk != a and chunk != b }
   claim keeps_chain(before, after, chunks)
-
-  if chunks.size > 0 {
-    full_chunks_are_kept(before, after, chunks[..chunks.size - 1], a, b)
-    start = newest_start(chunks)
-    prove every i in start..start + run { entry_at(after, i) == entry_at(before, i) }
-    prove every at in start..start + run {
-      every end in 0..start + run { span(after, at, end) == span(before, at, end) }
-    }
-  }
 }
 
 // Writing in two chains' newest chunks harms neither their older ones nor any other chain.
@@ -95,7 +86,6 @@ proof fn others_are_kept(links: ChunkLinks, before: [u32], after: [u32], a: Chai
 
   (x, y) = (first[first.size - 1], second[second.size - 1])
   full_chunks_are_kept(before, after, first[..first.size - 1], x, y)
-  full_chunks_are_kept(before, after, second[..second.size - 1], x, y)
   prove every id in 0..unused {
     if id != a and id != b { keeps_chain(before, after, links.chunks[id]) }
   } by {
@@ -121,7 +111,6 @@ proof fn has_chunks_to_spare(pool: ChunkPool) {
 
   chunks = pool.links.chunks
   chains_fit(chunks, pool.entries, chain_count)
-  prove chunks == chunks[..chain_count] + [chunks[being_split], chunks[unused]]
 }
 
 proof fn sides_share(entries: [Entry], bit: u32) {

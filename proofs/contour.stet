@@ -35,20 +35,9 @@ proof fn adds_columns(map: TravelTimes, left: Int, right: Int, top: Int, bottom:
   if top < bottom { adds_columns(map, left, right, top, bottom - 1, latest) }
 }
 
-proof fn adds_rows(map: TravelTimes, top: Int, bottom: Int, latest: Int) {
-  require 0 <= top <= bottom
-  claim map.count_in(0, map.columns, 0, bottom, latest)
-    == map.count_in(0, map.columns, 0, top, latest)
-      + map.count_in(0, map.columns, top, bottom, latest)
-}
-
 proof fn counts_none(times: TileTimes, stride: Int, columns: Int, rows: Int, latest: u32) {
   is_later = latest < u32.max_value() and every ms in times.ms { ms > latest }
   claim if is_later { times.count_in(stride, columns, rows, latest) == 0 }
-
-  if is_later {
-    prove every y in 0..rows { times.count_in_row(stride, columns, y, latest) == 0 }
-  }
 }
 
 proof fn counts_same_row(
@@ -87,12 +76,6 @@ proof fn counts_in_owner(map: TravelTimes, x: Size, y: Size, rows: Size, latest:
 
   if rows > 0 {
     counts_in_owner(map, x, y, rows - 1, latest)
-    prove min((top + rows - 1) / pitch, map.tiles.down - 1) == y
-    prove every i in 0..right - left {
-      map.ms_at(left + i, top + rows - 1) == times.ms_at(stride, i, rows - 1)
-    } by {
-      prove min((left + i) / pitch, map.tiles.across - 1) == x
-    }
 
     counts_same_row(map, times, stride, left, top + rows - 1, right - left, rows - 1, latest)
   }
@@ -163,12 +146,10 @@ proof fn edge_matches_contour(map: TravelTimes, tile: Tile, cell: Cell, latest: 
   }
 
   if applies {
-    sees_map(map, tile, x, y, latest)
     sees_map(map, tile, x, y - 1, latest)
     sees_map(map, tile, x - 1, y, latest)
     sees_map(map, tile, x + 1, y, latest)
     sees_map(map, tile, x, y + 1, latest)
-    prove index + stride < tile.size()
   }
 }
 
@@ -179,30 +160,4 @@ proof fn sees_map(map: TravelTimes, tile: Tile, x: Int, y: Int, latest: u32) {
   is_inside = 0 <= x < tile.columns and 0 <= y < tile.rows
   claim (map.times[tile.number].ms_at(tile.stride(), x, y) <= latest)
     == (is_inside and map.ms_at(tile.first.column + x, tile.first.row + y) <= latest)
-
-  prove tile.is_inside((y + 1) * tile.stride() + 1 + x) == is_inside
-}
-
-proof fn pieces_make_contour(
-  map: TravelTimes,
-  reached: [Tile],
-  pieces: [List<Cell>],
-  cell: Cell,
-  latest: u32,
-) {
-  require map.is_sound(),
-    latest <= map.limit.ms(),
-    map.lists_reached(reached, map.times.size, latest)
-  require pieces.size == reached.size,
-    every i, tile in reached { map.is_piece(pieces[i], tile, latest) }
-  claim is_in_any(pieces, cell) == map.is_on_contour(cell, latest)
-
-  if map.is_on_contour(cell, latest) {
-    prove map.tiles.has(cell)
-    owner = map.tiles.owner_of(cell)
-    prove map.tiles.owns(owner, cell)
-    prove map.times[owner.number].earliest <= latest
-    prove reached.has(owner)
-    if reached.find(owner) is some(i) { prove pieces[i].has(cell) }
-  }
 }

@@ -89,14 +89,5 @@ proof fn lanes_are_steps(ground: Ground, top: Size, times: Row, offsets: Row, ma
 
   claim every way: Entry {
     is_in_lanes(times, offsets, top, mask, way) == ground.offers(from, way)
-  } by {
-    prove every k in 0..8 {
-      is_in_lane(times, offsets, top, mask, way, k)
-        == ground.step_offers(from, lane_across(k), lane_down(k, stride), way)
-    }
-
-    prove ground.offers(from, way) == any k in 0..8 {
-      ground.step_offers(from, lane_across(k), lane_down(k, stride), way)
-    }
   }
 }

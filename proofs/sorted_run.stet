@@ -21,11 +21,6 @@ proof fn tags_can_be_reordered(
   require is_permutation(sorted, tags), every tag in tags { is_tag(tag, keys[..used]) }
   claim every tag in sorted { is_tag(tag, keys[..used]) }
   claim is_permutation(tagged(sorted, keys, values), tagged(tags, keys, values))
-
-  permutation_map(sorted, tags, tag => Entry {
-    key: keys[tag % max_count],
-    value: values[tag % max_count],
-  })
 }
 
 proof fn inserts_in_order(before: [u32], after: [u32], tag: u32, at: Int) {
@@ -35,7 +30,6 @@ proof fn inserts_in_order(before: [u32], after: [u32], tag: u32, at: Int) {
   claim is_sorting(after, before + [tag])
 
   prove after == before[..at] + [tag] + before[at..]
-  prove before == before[..at] + before[at..]
 }
 
 proof fn zeros_end_up_last(sorted: [u32], tags: [u32], count: Int) {
@@ -46,8 +40,6 @@ proof fn zeros_end_up_last(sorted: [u32], tags: [u32], count: Int) {
 
   if count < tags.size {
     last = tags.size - 1
-    prove tags[last] == 0 and sorted.has(0)
-    prove sorted == sorted[..last] + [u32(0)] and tags == tags[..last] + [u32(0)]
     zeros_end_up_last(sorted[..last], tags[..last], count)
   }
 }

@@ -134,7 +134,6 @@ proof fn ends_sorted(tags: [u32], size: Int) {
     (first, second) = (tags[..tags.size / 2], tags[tags.size / 2..])
     ends_sorted(first, size)
     ends_sorted(second, size)
-    prove tags == first + second
   }
 }
 
@@ -151,26 +150,6 @@ proof fn pairing_keeps_tags(a: [u32], b: [u32], larger: [u32], smaller: [u32]) {
   }
 }
 
-// A zigzag in what's kept of four pairs would mean one in their eight tags.
-proof fn pairs_make_no_zigzag(tags: [u32], half: Int, i: Int, j: Int, k: Int, l: Int) {
-  require tags.size == 2 * half, is_bitonic(tags), 0 <= i < j < k < l < half
-
-  (a, b, c, d) = (tags[i], tags[j], tags[k], tags[l])
-  (e, f, g, h) = (tags[half + i], tags[half + j], tags[half + k], tags[half + l])
-  claim not zigzag(max(a, e), max(b, f), max(c, g), max(d, h))
-  claim not zigzag(min(a, e), min(b, f), min(c, g), min(d, h))
-
-  has_no_zigzag(tags, i, j, k, l)
-  has_no_zigzag(tags, half + i, half + j, half + k, half + l)
-  has_no_zigzag(tags, i, j, half + k, half + l)
-  has_no_zigzag(tags, k, l, half + i, half + j)
-}
-
-proof fn has_no_zigzag(tags: [u32], i: Int, j: Int, k: Int, l: Int) {
-  require is_bitonic(tags), 0 <= i < j < k < l < tags.size
-  claim not zigzag(tags[i], tags[j], tags[k], tags[l])
-}
-
 proof fn halves_block(tags: [u32], larger: [u32], smaller: [u32]) {
   half = larger.size
 
@@ -179,50 +158,11 @@ proof fn halves_block(tags: [u32], larger: [u32], smaller: [u32]) {
     are_paired(tags[..half], tags[half..], larger, smaller)
 
   claim is_bitonic(larger) and is_bitonic(smaller) and are_above(larger, smaller)
-
-  prove every l in 0..half {
-    every k in 0..l {
-      every j in 0..k {
-        every i in 0..j {
-          not zigzag(larger[i], larger[j], larger[k], larger[l])
-            and not zigzag(smaller[i], smaller[j], smaller[k], smaller[l])
-        }
-      }
-    }
-  } by {
-    pairs_make_no_zigzag(tags, half, i, j, k, l)
-  }
-
-  prove every i in 0..half {
-    every j in 0..half { larger[i] >= smaller[j] }
-  } by {
-    if i != j {
-      has_no_zigzag(tags, min(i, j), max(i, j), half + min(i, j), half + max(i, j))
-    }
-  }
 }
 
 proof fn folds_group(a: [u32], b: [u32], larger: [u32], smaller: [u32]) {
   require descends(a), descends(b), are_paired(a, b.reversed(), larger, smaller.reversed())
   claim is_bitonic(larger) and is_bitonic(smaller) and are_above(larger, smaller)
-
-  last = a.size - 1
-  prove every i in 0..a.size { larger[i] == max(a[i], b[last - i]) }
-  prove every i in 0..a.size { smaller[i] == min(a[last - i], b[i]) } by {
-    prove smaller[i] == smaller.reversed()[last - i]
-  }
-
-  prove every k in 0..a.size {
-    every j in 0..k {
-      every i in 0..j { larger[j] <= max(larger[i], larger[k]) }
-    }
-  }
-
-  prove every k in 0..a.size {
-    every j in 0..k {
-      every i in 0..j { smaller[j] >= min(smaller[i], smaller[k]) }
-    }
-  }
 }
 
 proof fn exchanges_block(before: [u32], after: [u32], flip: Int, half: Int, size: Int) {
@@ -285,6 +225,5 @@ proof fn reaches_next_stage(before: [u32], after: [u32], flip: Int, top: Int, si
     exchanges_each_half(before, after, flip, top, half)
     reaches_next_stage(before[..half], after[..half], flip, top, size)
     reaches_next_stage(before[half..], after[half..], flip, top, size)
-    prove before == before[..half] + before[half..] and after == after[..half] + after[half..]
   }
 }

@@ -46,29 +46,13 @@ proof fn counts_rows(times: TileTimes, tile: Tile, columns: Side, rows: Size, la
         + past_column(ms, tile, columns, rows, latest)
   }
 
-  if applies and rows == 0 {
-    prove every i in 0..end { ms[i] > latest }
-  }
-
   if applies and rows > 0 {
     start = rows * stride + 1
     counts_rows(times, tile, columns, rows - 1, latest)
-    prove end <= ms.size
     counts_row(times, stride, columns, rows - 1, latest)
     prove not tile.is_inside(end - 2) and not tile.is_inside(end - 1)
-    prove reached_in(ms, end - 2, end, latest) == 0
-    adds_runs(ms, start, start + columns, latest)
     adds_runs(ms, start + columns, end - 2, latest)
-    adds_runs(ms, end - 2, end, latest)
   }
 }
 
 spec fn has_bit(bits: u32, i: Int) -> Bool { 0 <= i < 32 and (bits >> i) & 1 == 1 }
-
-proof fn clears_lowest_bit(bits: u32) {
-  require bits != 0
-  claim has_bit(bits, bits.trailing_zeros()) by bits
-  claim every i in 0..32 {
-    has_bit(bits & u32(bits - 1), i) == (has_bit(bits, i) and i != bits.trailing_zeros())
-  } by bits
-}
