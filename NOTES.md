@@ -3,7 +3,7 @@
 ## Open questions
 - SPEC.md doesn't say how wide a key is. Keys are `u32`, and each carries a `u32` value, so that an entry is eight bytes. In milliseconds, that's a walk of 49 days.
 - SPEC.md doesn't say when a push "would exhaust the pool". Here a queue is made for a number of entries, and a push is refused exactly when it holds that many. The pool is sized for the worst way that they could lie in the buckets, so a refusal never depends on the keys.
-- SPEC.md calls for Dijkstra's algorithm, and for buckets that are chains of chunks and are spread by the highest bit that differs. Both are kept, with two liberties for speed that change no key's order and no time. The lowest buckets are kept as one sorted run when they hold at most 128 entries. And the search runs the algorithm in each tile of the map, taking cells that are under two steps apart in time together, so it steps from a few cells twice.
+- SPEC.md calls for Dijkstra's algorithm, and for buckets that are chains of chunks and are spread by the highest bit that differs. Both are kept, with two liberties for speed that change no key's order and no time. `RadixHeap` keeps the lowest buckets as one sorted run when they hold at most 128 entries. And the search runs the algorithm in each tile of the map, on a queue with the same buckets that gives out cells under two steps apart in time together, so it steps from a few cells twice.
 - SPEC.md leaves the walking model to the builder. Its eight directions can make a time up to 8% too long, which draws a contour too small. The search adds no margin of its own, and README.md tells the planner to.
 
 ## Rules that must always hold

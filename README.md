@@ -68,22 +68,39 @@ These are medians from bench/main.stet, on an AMD EPYC with AVX-512. The whole p
 | The same, with 10,000 queued | 58 ms | 54 ms |
 | The same, with 1,000,000 queued | 81 ms | 77 ms |
 
-On std's binary heap, test/plain takes 7 s to cover the range once, and test/busy_queue.stet takes 0.3 to 0.9 s for each of the last three rows. Without AVX-512, making the range takes twice as long and little else changes. bench/unusual.stet times tiny and odd inputs. The slowest for each cell is a path one cell wide, at about 40 ns.
+On std's binary heap, test/plain takes 7 s to cover the range once, and test/busy_queue.stet takes 0.3 to 0.9 s for each of the last three rows. Without AVX-512, making the range takes twice as long and little else changes. bench/unusual.stet times tiny and odd inputs. The slowest of those for each cell is a path one cell wide, at about 40 ns.
 
-The map is kept in tiles of 252 by 252 cells. Each tile on the search's front runs Dijkstra's algorithm on a core of its own, and tiles correct each other along the lines that they share (rounds.stet). The answers are the same on any number of cores, and `STET_CORES` limits how many are used.
+The slowest large maps known have level paths that zigzag across the lines between tiles, through steep ground (test/zigzags.stet). On a Xeon that covers the range in 0.25 s on four cores and 0.5 s on one, the worst of them takes 0.8 s and 2.6 s, or 130 ns a cell on one core.
+
+The map is kept in tiles of 252 by 252 cells. Each tile on the search's front runs Dijkstra's algorithm on a core of its own, and tiles correct each other along the lines that they share (rounds.stet). Where they keep doing that, the search looks less far ahead (pace.stet). The answers are the same on any number of cores, and `STET_CORES` limits how many are used.
 
 ## What's proved, and what's tested
-**Proved,** for calls that don't panic:
+**Proved of the queue,** down to its chunks, vector code and sorting network:
+- Keys come out in order. `pop` returns an entry with the smallest key, and returns none exactly when the queue is empty.
+- No entry is lost or duplicated. A new queue holds nothing, an accepted push adds just its entry, and `pop` removes just the one that it returns.
 - A push is refused exactly when its key is below `last_key` or the queue is full, and a refused push changes nothing.
-- `size` goes up by one for each accepted push and down by one for each removal, and `pop` returns none exactly when it's 0.
-- The arithmetic behind the design: a key in a lower bucket is smaller, spreading a bucket moves its keys down and no others, and the pool has enough chunks for any sharing of its entries among the buckets, if each has at most one partial chunk, with three to spare. That the code keeps its entries that way, and that a spread needs no more than those three, is only tested.
+- A removal always succeeds, even from a full queue. The pool always has the chunks that it needs, and `push` and `pop` always end and never panic.
 
-**Checked by the compiler:** `push`, `pop` and `count_within` never allocate, and nor do the search's inner loops, which take cells from the queue, work out their steps and queue the better ones. Between those, a search allocates as it reaches new tiles, and replaces a queue that its front has outgrown.
+**Proved of the search's parts,** for calls that don't panic:
+- Its queue (batch_queue.stet, on the same buckets and pool) loses and duplicates nothing, and gives out the smallest keys first, apart from the low bits that it's told to ignore.
+- Searching a tile never makes a queue larger than `queue_capacity`.
+- Each cell has one owner among the tiles, and each step lies inside some tile. A tile can tell exactly which of the four beside it share a cell.
+- A tile gives back exactly the heights that it was made from, and has a border of water.
+- From a batch of cells, it finds just the steps that beat the times known so far, whether it tries eight side by side or one at a time. That's by the steps' times in its tables, whose values are only tested.
+- Each round's horizon is past the soonest time that's waiting. All the rounds together look ahead of that by at most six times the time covered, plus 32 rounds' worth.
+
+**Proved of counts and contours, given one thing that's only tested.** By the times that `time_to` gives, `count_within` counts each cell in reach once, and `contour` has just the cells in reach that share a side with one that isn't. Both rely on how a search leaves its tiles: they agree on the cells that they share, have no time on their borders, and have none before their recorded earliest. That's a `tested claim` on `search`, which is checked at each search in contour.tests.
+
+**Checked by the compiler:** `push`, `pop` and `count_within` never allocate, and nor does the search's main loop in a tile. Between runs of that loop, a search allocates as it reaches new tiles, passes times between them, and replaces a queue that its front has outgrown.
 
 **Only tested:**
-- Keys come out in order, no entry is lost or duplicated, and a removal always finds the chunks that it needs. The queue is compared with a plain list on generated steps, with its buckets checked along the way, and with a binary heap on ten million entries.
-- Travel times, counts and contours equal those of a plain search on a binary heap (test/plain), on generated terrains of up to nine tiles and at every cell of the twenty-million-cell range, which has to be covered within 20 seconds.
-- The made-up mountains have the heights that a plain version gives, one cell at a time.
+- That the search's parts add up to the right travel times. Times, counts and contours equal those of a plain search on a binary heap (test/plain), on generated terrains of up to nine tiles and at every cell of the twenty-million-cell range, which has to be covered within 20 seconds.
+- That a search ends, and how much work it repeats. On three zigzag maps of twenty million cells, it may make at most five visits for every four cells.
+- That a contour's cells come row by row, and once each.
+- That a terrain hands each tile the right heights, and that the made-up mountains have those that a plain version gives, one cell at a time.
 - Walking speeds, and when a search's queue is too small.
 
-**Checked at run time:** the indexes and sums that the compiler couldn't prove safe. A bug there would panic.
+**Checked at run time,** where a bug would panic:
+- The search never pushes into a full queue, or below the keys that it has passed.
+- Merging the tiles' parts of a contour leaves no cell behind. That's checked on every call.
+- The indexes and sums, outside `push` and `pop`, that the compiler couldn't prove safe.
