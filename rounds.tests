@@ -1,5 +1,6 @@
 import random
 import ./terrain { Height }
+import ./tiling { pitch }
 
 // Returns how many visits a search from the middle makes, or none if its queue is too small.
 fn visits_with(land: Terrain, queue_capacity: Size) -> Int? {
@@ -16,4 +17,26 @@ test "a search that fits in one queue fits in every larger one" {
   land = Terrain(50, 50, 10, _ => Height(rng.below(30)))
   fits = List.filled_by(100, i => visits_with(land, queue_capacity: 8 * i) is not none)
   expect fits.is_sorted() and fits.has(false) and fits.has(true)
+}
+
+// The strip is in two tiles. A queue that's only just large enough is the likeliest to go wrong.
+test "a queue's capacity decides whether a search fails, and nothing else" (
+  is_strip: Bool,
+  seed: u32,
+) {
+  set_time_limit(120s)
+  var rng = random.new(seed)
+  (columns, rows) = if is_strip { (pitch + 20, 12) } else { (50, 50) }
+  relief = 1 + rng.below(150)
+  land = Terrain(columns, rows, 10, _ => Height(rng.below(relief)))
+
+  capacities = List.filled_by(4096, capacity => capacity)
+  least = capacities.partition_point(capacity => visits_with(land, capacity) is none)
+  unlimited = visits_with(land, 1 << 56)
+  expect unlimited is not none
+  for margin in [0, 1 + rng.below(10), rng.below(1000)] {
+    expect visits_with(land, least + margin) == unlimited
+  }
+
+  expect visits_with(land, rng.below(least)) is none
 }
