@@ -21,4 +21,5 @@
 - A push that's both too low and into a full queue is refused as too low.
 - A cell that's reached exactly at the limit, or at a contour's time, is inside it.
 - A contour also runs along shores, around unreachable crags and along the edge of the map.
-- A search fails if it finds more cells waiting on its front than `queue_capacity`, and gives no partial map. The smallest capacity that will do depends on the order of the search's work, so it can differ between versions, though not between machines.
+- A search fails if more than `queue_capacity` cells are waiting on its whole front, or one tile's queue needs room for more entries than that, and gives no partial map. A cell can have several entries there, one for each way to it that's been found.
+- A search that succeeds with one `queue_capacity` succeeds with every larger one. The smallest that will do depends on the order of the search's work, so it can differ between versions, though not between machines.

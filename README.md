@@ -34,7 +34,7 @@ fn main() {
 | `times.count_within(time)` | Counts the cells in reach. It panics if `time` is negative or past the search's limit, and so does `contour`. |
 | `times.contour(time)` | Lists the cells at the edge of the area in reach, row by row. |
 
-A terrain takes about two bytes a cell, or four where a tile's land spans more than 3,276 meters of height. Times take four bytes a cell, in just the tiles that the search reaches. `queue_capacity` limits the cells that can be waiting on the search's front. It's about a million by default, and the demo's whole range needs under 32,768.
+A terrain takes about two bytes a cell, or four where a tile's land spans more than 3,276 meters of height. Times take four bytes a cell, in just the tiles that the search reaches. `queue_capacity` limits the cells that can be waiting on the search's front, and the entries in each tile's queue, where a cell can have several. It's about a million by default, and the demo's whole range needs under 32,768.
 
 **The walker** steps to any of the eight cells around, at the speed of Tobler's hiking function: 6 exp(-3.5 |slope + 0.05|) km/h, with each step rounded to a millisecond. A step can't be steeper than 45 degrees, enter water, or pass diagonally between two cells of water. The walker never rests, and paths, snow and darkness aren't modeled. With only eight directions, a time on level ground can be up to 8% longer than a straight line would take, **so add a margin to the time that you plan for.**
 

@@ -150,6 +150,11 @@ test "a diagonal step can be the only way into the next tile" {
 }
 
 test "a front that's too large in all fails the search, though each tile's part would fit" {
+  land = Terrain(4 * pitch, 4 * pitch, 10, _ => 0)
+  expect search(land, at(2 * pitch, 2 * pitch), queue_capacity: 2500) fails :queue_full
+}
+
+test "a narrow strip needs only a small queue, however many tiles it crosses" {
   land = Terrain(4 * pitch, 8, 10, _ => 0)
   expect search(land, at(2 * pitch, 0), queue_capacity: 14) fails :queue_full
   expect search(land, at(2 * pitch, 0), queue_capacity: 40).count_within(max_limit) == 32 * pitch

@@ -73,6 +73,10 @@ pub fn Searcher.advance(edit self, edit front: Front, land: Terrain, rules: Rule
       :many_shores => {}
       :at_horizon => return @unload(edit front)
       :queue_outgrown => {
+        // Reloading a queue that can't grow might make room, but it would reorder the work. Then a
+        // search could succeed with one capacity and fail with a larger one.
+        if @queue.size + @offers.count > rules.queue_capacity { fail QueueFull {} }
+
         for i in 0..@offers.count {
           front.arrivals.push(Entry { key: @offers.times[i], value: @offers.cells[i] })
         }
