@@ -1,0 +1,62 @@
+// Searches small islands that lie where four tiles meet, so that the tiles often correct each
+// other, some by just a millisecond and some before their earliest time. The times, and the count
+// and contour at each of them, have to be those of the plain search on the island alone.
+import random
+import ../contour { Cell, Terrain, TravelTimes }
+import ../terrain { Height }
+import ../tiling { pitch }
+import ./plain/plain_search
+
+const island_count = 3000
+const side = 9
+
+// This puts an island's middle cell on the tiles' corner.
+const offset = pitch - side / 2
+
+fn moved(cell: Cell, distance: Int) -> Cell {
+  Cell { column: cell.column + distance, row: cell.row + distance }
+}
+
+// A cell that's dropped for lack of room would show in the first search that doesn't fail.
+fn search_with_least_queue(land: Terrain, start: Cell) -> TravelTimes {
+  for queue_capacity in 0..8 * side * side {
+    return contour.search(land, start, contour.max_limit, queue_capacity) catch :queue_full {
+      continue
+    }
+  }
+
+  panic("a queue with room for every step is large enough")
+}
+
+fn matches_plain_search(seed: Int) -> Bool {
+  var rng = random.new(seed)
+  (relief, percent_wet) = (1 + rng.below(25), rng.below(40))
+  start = Cell { column: rng.below(side), row: rng.below(side) }
+  island = Terrain(side, side, cell_size: 1, height_of: cell => {
+    if cell != start and rng.below(100) < percent_wet { none } else { Height(rng.below(relief)) }
+  })
+
+  land = Terrain(offset + side, offset + side, 1, cell => island.height_at(moved(cell, -offset)))
+  times = search_with_least_queue(land, moved(start, offset))
+  plain_ms = plain_search.travel_ms(island, start)
+  difference = plain_search.first_difference(island, plain_ms, times.limit, cell => {
+    times.time_to(moved(cell, offset))
+  })
+
+  difference is none and plain_ms.filter_map(ms => ms.map(n => n * 1ms)).all(time => {
+    times.count_within(time) == plain_search.count_within(plain_ms, time)
+      and times.contour(time).map(cell => moved(cell, -offset))
+        == plain_search.contour(island, plain_ms, time)
+  })
+}
+
+fn main() -> u8 {
+  for seed in 0..island_count {
+    if not matches_plain_search(seed) {
+      Log.line("island {seed} differs from the plain search's")
+      return 1
+    }
+  }
+
+  0
+}
