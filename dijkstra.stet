@@ -132,6 +132,13 @@ simd fn Searcher.share_shores(edit self, front: Front, tiles: Tiling) {
 // Queues the cells that are waiting, and the arrivals that are improvements. A queue never grows,
 // so one that's too small for them is replaced.
 fn Searcher.load(edit self, edit front: Front, rules: Rules) fails QueueFull {
+  // However tight the queue is, no cell is dropped unless it has a better time.
+  claim if succeeds {
+    every way in old front.waiting {
+      front.times.ms.get(way.value) != way.key or @queue.count_of(way) > 0
+    }
+  }
+
   for way in front.arrivals {
     if way.key < front.times.ms[way.value] {
       front.times.ms[way.value] = way.key
@@ -148,7 +155,12 @@ fn Searcher.load(edit self, edit front: Front, rules: Rules) fails QueueFull {
     @queue = BatchQueue(min(wanted + wanted / 2, rules.queue_capacity), rules.tick_bits)
   }
 
-  for way in front.waiting { @queue.push(way) }
+  for at, way in front.waiting {
+    invariant every queued in front.waiting[..at] { @queue.count_of(queued) > 0 }
+
+    @queue.push(way)
+  }
+
   front.waiting.clear()
 }
 
