@@ -85,7 +85,7 @@ The map is kept in tiles of 252 by 252 cells. Each tile on the search's front ru
 - Its queue (batch_queue.stet, on the same buckets and pool) loses and duplicates nothing, and gives out the smallest keys first, apart from the low bits that it's told to ignore.
 - Searching a tile never makes a queue larger than `queue_capacity`. Loading its waiting cells into that queue either fails or queues them all, apart from those that have a better time by then.
 - Each cell has one owner among the tiles, and each step lies inside some tile. A tile can tell exactly which of the four beside it share a cell.
-- A tile gives back exactly the heights that it was made from, and has a border of water.
+- A tile gives back exactly the heights that it was made from, and has a border of water. A terrain has heights for every tile.
 - From a batch of cells, it finds just the steps that beat the times known so far, whether it tries eight side by side or one at a time. That's by the steps' times in its tables, whose values are only tested.
 - Each round's horizon is past the soonest time that's waiting. All the rounds together look ahead of that by at most six times the time covered, plus 32 rounds' worth.
 

@@ -3,7 +3,7 @@
 pub module
 
 import ./terrain { CellSize, Height, Terrain, TooLarge }
-import ./tile_heights { TileHeights, water }
+import ./tile_heights { water }
 import ./tiling { Tile }
 
 // All of these are in meters.
@@ -17,7 +17,7 @@ const layer_count = 7
 // The same seed gives the same range, and a larger or finer grid shows more of it.
 pub fn generate(columns: Size, rows: Size, cell_size: CellSize, seed: u32) -> Terrain
     fails TooLarge {
-  terrain.from_tiles(columns, rows, cell_size, tile => tile_heights_of(tile, cell_size, seed))
+  terrain.from_tiles(columns, rows, cell_size, tile => grid_of(tile, cell_size, seed))
 }
 
 // The cells of a square *patch* are worked out side by side, each in its own lane.
@@ -25,7 +25,7 @@ const patch_side = 4
 const lanes = patch_side * patch_side
 type Row = [F64; lanes]
 
-simd fn tile_heights_of(tile: Tile, cell_size: CellSize, seed: u32) -> TileHeights {
+simd fn grid_of(tile: Tile, cell_size: CellSize, seed: u32) -> (List<i32>, Size) {
   var squares = [square_at(0.0, 0.0, 0); layer_count]
   for layer in 0..layer_count { squares[layer] = square_at(0.0, 0.0, salt_for(seed, layer)) }
 
@@ -45,7 +45,7 @@ simd fn tile_heights_of(tile: Tile, cell_size: CellSize, seed: u32) -> TileHeigh
     }
   }
 
-  TileHeights(tile, grid, stride)
+  (grid, stride)
 }
 
 // Testing the range apart from the conversion lets both be done a vector at a time.

@@ -1,5 +1,6 @@
 import ./terrain { Cell }
 import ./test/plain/plain_mountains
+import ./tile_heights { TileHeights }
 
 fn heights(land: Terrain) -> List<Height?> {
   List.filled_by(land.columns * land.rows, i => {
@@ -43,7 +44,8 @@ test "so does the far edge of the largest range" {
   (first, size) =
     (each(Cell { column: 1 << 31, row: 0 }, Cell { column: 0, row: 1 << 31 }), each(1, 1000))
   tile = Tile { number: 0, first, columns: 50, rows: 2 }
-  found = tile_heights_of(tile, size, u32.max_value())
+  (grid, stride) = grid_of(tile, size, u32.max_value())
+  found = TileHeights(tile, grid, stride)
   for i in 0..100 {
     cell = Cell { column: first.column + i % 50, row: first.row + i / 50 }
     expect Height.of(found.at(tile.index_of(cell)))

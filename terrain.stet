@@ -23,6 +23,11 @@ pub type Terrain {
   internal readonly heights: List<TileHeights>,
 }
   claim @columns == @tiles.columns and @rows == @tiles.rows
+  // Every tile has heights, of the kind that the claims on a search's steps are about.
+  claim @heights.size == @tiles.across * @tiles.down
+  claim every number, heights in @heights {
+    heights.is_sound() and heights.size() == @tiles.tile(number).size()
+  }
 
 pub data TooLarge {}
 
@@ -46,10 +51,16 @@ pub fn Terrain.new(
   var heights = List<TileHeights>(), band = List<i32>()
   band.reserve_exact(columns * min(rows, tiling.max_side))
   for row in 0..rows {
+    invariant heights.size
+      == tiles.across * if row == rows { tiles.down } else { max(row - 1, 0) / tiling.pitch }
+
     for column in 0..columns { band.push(height_of(Cell { column, row }) else water) }
     ends_band = (row > 0 and row % tiling.pitch == 0) or row == rows - 1
     if not ends_band { continue }
-    for _ in 0..tiles.across {
+    spec before = heights.size
+    for x in 0..tiles.across {
+      invariant heights.size == before + x
+
       tile = tiles.tile(heights.size)
       heights.push(TileHeights(tile, band[tile.first.column..], columns))
     }
@@ -65,15 +76,21 @@ inline fn is_too_large(columns: Size, rows: Size) -> Bool {
 }
 
 // Makes a terrain a tile at a time, on all cores. Tiles have to agree on the cells that they share.
+// `grid_of` returns a tile's heights row by row, and the distance from one row to the next.
 internal fn from_tiles(
   columns: Size,
   rows: Size,
   cell_size: CellSize,
-  heights_of: pure fn(Tile) -> TileHeights,
+  grid_of: pure fn(Tile) -> (List<i32>, Size),
 ) -> Terrain fails TooLarge {
   if is_too_large(columns, rows) { fail TooLarge {} }
   tiles = Tiling(columns, rows)
-  heights = parallel.filled_by(tiles.count(), number => heights_of(tiles.tile(number)))
+  heights = parallel.filled_by(tiles.count(), number => {
+    tile = tiles.tile(number)
+    (grid, stride) = grid_of(tile)
+    TileHeights(tile, grid, stride)
+  })
+
   Terrain { columns, rows, cell_size, tiles, heights }
 }
 

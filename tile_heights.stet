@@ -22,6 +22,13 @@ pub spec fn TileHeights.is_sound(self) -> Bool {
   if self is :levels(_, levels) { are_levels(levels) } else { true }
 }
 
+pub spec fn TileHeights.size(self) -> Int {
+  match self {
+    :levels(_, levels) => levels.size
+    :heights(heights) => heights.size
+  }
+}
+
 // The height in a grid that belongs at one of a tile's indexes.
 spec fn given(tile: Tile, grid: [i32], grid_stride: Int, index: Int) -> i32 {
   (x, y) = (index % tile.stride() - 1, index / tile.stride() - 1)
@@ -41,7 +48,7 @@ spec fn grid_at(grid: [i32], grid_stride: Int, x: Int, y: Int) -> i32 {
 pub simd fn TileHeights.new(tile: Tile, grid: [i32], grid_stride: Size) -> TileHeights {
   // Each cell gives back exactly its height, and the border is water.
   claim every index in 0..tile.size() { result.at(index) == given(tile, grid, grid_stride, index) }
-  claim result.is_sound()
+  claim result.is_sound() and result.size() == tile.size()
 
   (lowest, highest) = span_of_land(tile, grid, grid_stride)
   if Int(highest) - Int(lowest) > max_land_level {
