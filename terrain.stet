@@ -102,5 +102,6 @@ pub fn Terrain.has(self, cell: Cell) -> Bool {
 pub fn Terrain.height_at(self, cell: Cell) -> Height? {
   if not @has(cell) { return none }
   tile = @tiles.owner_of(cell)
-  Height.of(@heights[tile.number].at(tile.index_of(cell)))
+  height = @heights[tile.number].at(tile.index_of(cell))
+  if height == water { none } else { Height(height) }
 }

@@ -32,9 +32,11 @@ pub const impassable = u32.max_value()
 pub fn StepTable.new(run: F64) -> StepTable {
   max_rise = run.floor().to_int() else panic("a step is no longer than a cell's diagonal")
 
+  var ms_by_rise = List.filled_by(2 * max_rise + 1, i => {
+    u32(step_ms(run, i - max_rise) else panic("no rise up to max_rise is a cliff"))
+  })
+
   // The last item is a cliff, and stands for all the others.
-  var ms_by_rise =
-    List.filled_by(2 * max_rise + 1, i => u32(step_ms(run, i - max_rise) else impassable))
   ms_by_rise.push(impassable)
   StepTable { max_rise, ms_by_rise }
 }
