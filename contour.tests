@@ -1,4 +1,6 @@
 import random
+import sim
+import tasks
 import ./terrain { CellSize, Height }
 import ./test/plain/plain_search
 import ./tiling { pitch }
@@ -70,6 +72,14 @@ test "a search that can't be done says why" {
   expect search(land, at(0, 0), each(-1us, max_limit + 1us)) fails :limit_out_of_range
   expect search(land, at(0, 0), queue_capacity: each(0, 2)) fails :queue_full
   expect Set.of(Problem.all.map(problem => "{problem}")).size == 4
+}
+
+test "a count or contour past the search's limit panics, since it would be too small" {
+  sim.allow_panics(2)
+  times = search(drawn(["000"]), at(0, 0), 10s)
+  time = each(-1us, 10s + 1us, 1h)
+  expect tasks.isolated(() => times.count_within(time)) fails tasks.StopReport { .. }
+  expect tasks.isolated(() => times.contour(time)) fails tasks.StopReport { .. }
 }
 
 // Each step is the slowest that there is, over six hours, so the times would pass 2^32 ms.
