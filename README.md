@@ -36,7 +36,13 @@ fn main() {
 
 A terrain takes about two bytes a cell, or four where a tile's land spans more than 3,276 meters of height. Times take four bytes a cell, in just the tiles that the search reaches. `queue_capacity` limits the cells that can be waiting on the search's front, and the entries in each tile's queue, where a cell can have several. It's about a million by default, and the demo's whole range needs under 32,768.
 
-**The walker** steps to any of the eight cells around, at the speed of Tobler's hiking function: 6 exp(-3.5 |slope + 0.05|) km/h, with each step rounded to a millisecond. A step can't be steeper than 45 degrees, enter water, or pass diagonally between two cells of water. The walker never rests, and paths, snow and darkness aren't modeled. With only eight directions, a time on level ground can be up to 8% longer than a straight line would take, **so add a margin to the time that you plan for.**
+**The walker** steps to any of the eight cells around, at the speed of Tobler's hiking function: 6 exp(-3.5 |slope + 0.05|) km/h, with each step rounded to a millisecond. A step can't be steeper than 45 degrees, enter water, or pass diagonally between two cells of water. The walker never rests, and paths, snow and darkness aren't modeled.
+
+**Times can be too long, so add a margin to the time that you plan for.** A real walker can cross a hillside on the level, where one with only eight directions has to zigzag up and down it. On an even slope, a time can be this many times that of a straight walk at the same speeds, however small the cells are:
+
+| Slope | Level | 10% | 30% | 50% | 70% | 100% (45 degrees) |
+|-|-:|-:|-:|-:|-:|-:|
+| In the worst direction | 1.1 | 1.3 | 1.7 | 2.2 | 2.8 | 4.2 |
 
 ## The queue
 ```stet
@@ -98,7 +104,8 @@ The map is kept in tiles of 252 by 252 cells. Each tile on the search's front ru
 - That a search ends, and how much work it repeats. On three zigzag maps of twenty million cells, it may make at most five visits for every four cells.
 - That a contour's cells come row by row, and once each.
 - That a terrain hands each tile the right heights, and that the made-up mountains have those that a plain version gives, one cell at a time.
-- Walking speeds, and when a search's queue is too small.
+- Walking speeds, and the table of margins.
+- When a search's queue is too small, and that a larger one never does worse.
 
 **Checked at run time,** where a bug would panic:
 - The search never pushes into a full queue, or below the keys that it has passed.

@@ -40,6 +40,36 @@ test "up is slower than down" {
   expect search(land, at(1, 0)).time_to(at(0, 0)) == 7147ms
 }
 
+// Returns the most by which a time on an even hillside exceeds a straight walk's, as a ratio.
+fn worst_detour(percent_slope: Int, facing_degrees: Int) -> F64 {
+  (slope, facing) = (F64(percent_slope) / 100.0, F64(facing_degrees).to_radians())
+  (east, south) = (slope * facing.cos(), slope * facing.sin())
+  land = Terrain(61, 61, 100, cell => {
+    height = 1000.0 * (east * F64(cell.column) + south * F64(cell.row))
+    Height(height.round().to_int() else panic("a height is finite"))
+  })
+
+  times = search(land, at(30, 30))
+  var worst = 0.0
+  for y in -30..=30 {
+    for x in -30..=30 {
+      if x == 0 and y == 0 { continue }
+      (run, rise) = (F64(x * x + y * y).sqrt(), east * F64(x) + south * F64(y))
+      straight_seconds = 60.0 * run * (3.5 * (rise / run + 0.05).abs()).exp()
+      time = times.time_to(at(30 + x, 30 + y)) else panic("the hillside has no cliffs")
+      worst = max(worst, time.float_seconds() / straight_seconds)
+    }
+  }
+
+  worst
+}
+
+test "README.md's margins cover what eight directions add, whichever way a hillside faces" {
+  (percent_slope, margin) = each((0, 1.1), (10, 1.3), (30, 1.7), (50, 2.2), (70, 2.8), (100, 4.2))
+  worst = List.filled_by(46, degrees => worst_detour(percent_slope, degrees))
+  expect worst.all(ratio => ratio <= margin) and worst.any(ratio => ratio > margin - 0.1)
+}
+
 test "a walker goes around a crag, a lake or a steep hill" {
   times = search(drawn([each("0^0", "0~0", "090"), "000"]), at(0, 0))
   expect times.time_to(at(2, 0)) == 2 * 10_108ms
