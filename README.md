@@ -92,8 +92,8 @@ The map is kept in tiles of 252 by 252 cells. Each tile on the search's front ru
 - Searching a tile never makes a queue larger than `queue_capacity`. Loading its waiting cells into that queue either fails or queues them all, apart from those that have a better time by then.
 - Each cell has one owner among the tiles, and each step lies inside some tile. A tile can tell exactly which of the four beside it share a cell.
 - A tile gives back exactly the heights that it was made from, and has a border of water. A terrain has heights for every tile.
-- From a batch of cells, it finds just the steps that beat the times known so far, whether it tries eight side by side or one at a time. That's by the steps' times in its tables, whose values are only tested.
-- Each round's horizon is past the soonest time that's waiting. All the rounds together look ahead of that by at most six times the time covered, plus 32 rounds' worth.
+- From a batch of cells, it finds just the steps that beat the times known so far, whether it tries eight side by side or one at a time. That's by the steps' times in its tables, whose values are only tested, and it's those that keep a step off a cliff and out of water.
+- Each round's horizon is past the soonest time that's waiting. All the rounds together look ahead of that by at most six times the time covered, plus 32 rounds' worth. That's of the horizons which pace.stet gives. That the tiles stop at them is only tested.
 
 **Proved of counts and contours, given one thing that's only tested.** By the times that `time_to` gives, `count_within` counts each cell in reach once, and `contour` has just the cells in reach that share a side with one that isn't. Both rely on how a search leaves its tiles: they agree on the cells that they share, have no time on their borders, and have none before their recorded earliest. That's a `tested claim` on `search`, which is checked at each search in contour.tests.
 
