@@ -84,6 +84,8 @@ pub simd fn SortedRun.insert(edit self, entry: Entry) {
 
   @count += 1
   @slots_used += 1
+
+  // The same tags in another order stand for the same entries.
   proof tags_can_be_reordered(@tags[..@count], unsorted, @keys, @values, @slots_used)
 }
 

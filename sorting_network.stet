@@ -93,6 +93,7 @@ inline fn keep_one<rows>(edit tags: [[u32; lanes]; rows], others: [[u32; lanes];
 
   for j in 0..rows {
     for k in 0..lanes {
+      // Each tag before this one is the larger or the smaller of its pair.
       invariant has_kept(old tags, tags, others, top, lanes * j + k)
 
       (own, other) = (tags[j][k], others[j][k])

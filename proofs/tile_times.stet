@@ -26,12 +26,6 @@ proof fn counts_row(times: TileTimes, stride: Size, columns: Size, y: Size, late
   if columns > 0 { counts_row(times, stride, columns - 1, y, latest) }
 }
 
-proof fn adds_runs(ms: [u32], from: Int, to: Int, latest: u32) {
-  require 0 <= from <= to <= ms.size
-  claim reached_in(ms, 0, to, latest)
-    == reached_in(ms, 0, from, latest) + reached_in(ms, from, to, latest)
-}
-
 proof fn counts_rows(times: TileTimes, tile: Tile, columns: Side, rows: Size, latest: u32) {
   (ms, stride) = (times.ms, tile.stride())
   end = (rows + 1) * stride + 1
@@ -47,11 +41,9 @@ proof fn counts_rows(times: TileTimes, tile: Tile, columns: Side, rows: Size, la
   }
 
   if applies and rows > 0 {
-    start = rows * stride + 1
     counts_rows(times, tile, columns, rows - 1, latest)
     counts_row(times, stride, columns, rows - 1, latest)
     prove not tile.is_inside(end - 2) and not tile.is_inside(end - 1)
-    adds_runs(ms, start + columns, end - 2, latest)
   }
 }
 
