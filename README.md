@@ -100,7 +100,7 @@ The map is kept in tiles of 252 by 252 cells. Each tile on the search's front ru
 **Checked by the compiler:** `push`, `pop` and `count_within` never allocate, and nor does the search's main loop in a tile. Between runs of that loop, a search allocates as it reaches new tiles, passes times between them, and replaces a queue that its front has outgrown.
 
 **Only tested:**
-- That the search's parts add up to the right travel times. Times, counts and contours equal those of a plain search on a binary heap (test/plain), on generated terrains of up to nine tiles, on 3,000 islands where four tiles meet, and at every cell of the twenty-million-cell range, which has to be covered within 20 seconds.
+- That the search's parts add up to the right travel times. Times, counts and contours equal those of a plain search on a binary heap (test/plain), on generated terrains of up to nine tiles, on 1,000 islands where four tiles meet, and at every cell of the twenty-million-cell range, which has to be covered within 20 seconds.
 - That a search ends, and how much work it repeats. On three zigzag maps of twenty million cells, it may make at most five visits for every four cells.
 - That a contour's cells come row by row, and once each.
 - That a terrain hands each tile the right heights, and that the made-up mountains have those that a plain version gives, one cell at a time.

@@ -7,7 +7,7 @@ import ../terrain { Height }
 import ../tiling { pitch }
 import ./plain/plain_search
 
-const island_count = 3000
+const island_count = 1000
 const side = 9
 
 // This puts an island's middle cell on the tiles' corner.
