@@ -31,7 +31,7 @@ pub spec fn TileHeights.size(self) -> Int {
 
 // The height in a grid that belongs at one of a tile's indexes.
 spec fn given(tile: Tile, grid: [i32], grid_stride: Int, index: Int) -> i32 {
-  (x, y) = (index % tile.stride() - 1, index / tile.stride() - 1)
+  (x, y) = (index % tile.stride() - 1, index / tile.stride() - 2)
   if 0 <= x < tile.columns and 0 <= y < tile.rows {
     grid_at(grid, grid_stride, x, y)
   } else {
@@ -111,7 +111,7 @@ inline fn laid_out<T: Plain>(
       identical(
         cell,
         convert(
-          if index / tile.stride() <= y { given(tile, grid, grid_stride, index) } else { water }
+          if index / tile.stride() <= y + 1 { given(tile, grid, grid_stride, index) } else { water }
         ),
       )
     }

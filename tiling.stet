@@ -45,8 +45,9 @@ pub spec fn Tiling.has(self, cell: Cell) -> Bool {
   0 <= cell.column < @columns and 0 <= cell.row < @rows
 }
 
-// What's kept for a tile goes row by row, and has a border one cell wide, so that a search never
-// has to look for the edge. A position in that is a cell's *index*.
+// What's kept for a tile goes row by row, and has a border, so that a search never has to look for
+// the edge. A position in that is a cell's *index*. The border has two rows above and below. One
+// column on each side is enough, since the end of one row lies next to the start of another.
 pub data Tile { number: Size, first: Cell, columns: Side, rows: Side }
 
 pub spec fn Tile.has(self, cell: Cell) -> Bool {
@@ -113,27 +114,42 @@ pub proof fn each_step_is_inside_a_tile(tiles: Tiling, from: Cell, to: Cell) {
 pub fn Tile.stride(self) -> Stride { @columns + 2 }
 
 // This has one to spare, so that four cells can be read from any that has a line of three.
-pub fn Tile.size(self) -> Size { (@rows + 2) * @stride() + 1 }
+pub fn Tile.size(self) -> Size { (@rows + 4) * @stride() + 1 }
 
 pub inline fn Tile.index_of(self, cell: Cell) -> Int {
-  // No two cells share an index, and each has room for the eight around it.
+  // No two cells share an index, and each has room for the sixteen steps from it.
   claim if @has(cell) and max(cell.column, cell.row) < max_cells {
-    @cell_at(result) == cell and @stride() < result < @size() - @stride() - 2
+    @cell_at(result) == cell and 2 * @stride() < result < @size() - 2 * @stride() - 2
   }
 
-  (cell.row - @first.row + 1) * @stride() + cell.column - @first.column + 1
+  (cell.row - @first.row + 2) * @stride() + cell.column - @first.column + 1
 }
 
 // The index of the first cell in one of the tile's rows.
-pub fn Tile.row_start(self, y: Int) -> Int { (y + 1) * @stride() + 1 }
+pub fn Tile.row_start(self, y: Int) -> Int { (y + 2) * @stride() + 1 }
 
 // The index is a cell's, and not the border's.
 pub spec fn Tile.is_inside(self, index: Int) -> Bool {
-  1 <= index % @stride() <= @columns and 1 <= index / @stride() <= @rows
+  1 <= index % @stride() <= @columns and 2 <= index / @stride() <= @rows + 1
 }
 
 pub inline fn Tile.cell_at(self, index: Int) -> Cell {
-  Cell { column: @first.column + index % @stride() - 1, row: @first.row + index / @stride() - 1 }
+  Cell { column: @first.column + index % @stride() - 1, row: @first.row + index / @stride() - 2 }
+}
+
+// A step that leaves a tile ends on its border, and never wraps around to one of its other cells.
+pub proof fn steps_end_on_their_cell_or_the_border(tile: Tile, from: Cell, east: Int, south: Int) {
+  require tile.has(from), max(from.column, from.row) < max_cells
+  require -2 <= east <= 2, -2 <= south <= 2, east.abs() + south.abs() <= 3
+
+  index = tile.index_of(from) + south * tile.stride() + east
+  (x, y) = (from.column - tile.first.column + east, from.row - tile.first.row + south)
+  claim 0 <= index < tile.size()
+  claim if 0 <= x < tile.columns and 0 <= y < tile.rows {
+    index == tile.row_start(y) + x
+  } else {
+    not tile.is_inside(index)
+  }
 }
 
 pub type Direction = north | west | east | south

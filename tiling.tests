@@ -19,6 +19,22 @@ test "each cell has one owner, and is shared with the tiles on the other side of
   }
 }
 
+test "a step of up to two cells that leaves a tile ends on its border" {
+  tile = Tiling(each(1, 2, 5), each(1, 2, 5)).tile(0)
+  cells = List.filled_by(tile.columns * tile.rows, i => {
+    Cell { column: i % tile.columns, row: i / tile.columns }
+  })
+
+  (east, south) = (each(-2..=2), each(-2..=2))
+  if east.abs() + south.abs() == 4 { return }
+  for from in cells {
+    index = tile.index_of(from) + south * tile.stride() + east
+    to = Cell { column: from.column + east, row: from.row + south }
+    expect 0 <= index < tile.size()
+    expect cells.filter(cell => tile.index_of(cell) == index) == cells.filter(cell => cell == to)
+  }
+}
+
 fn has(tile: Tile, cell: Cell, size: (Side, Side)) -> Bool {
   0 <= cell.column - tile.first.column < size.0 and 0 <= cell.row - tile.first.row < size.1
 }

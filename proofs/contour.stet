@@ -120,11 +120,11 @@ spec fn has_taken(edge: [Cell], pieces: [List<Cell>], taken: [Int]) -> Bool {
 spec fn index_in(tile: Tile, cell: Cell) -> u32 {
   claim if tile.has(cell) {
     result % tile.stride() == cell.column - tile.first.column + 1
-      and result / tile.stride() == cell.row - tile.first.row + 1
+      and result / tile.stride() == cell.row - tile.first.row + 2
   }
 
   if not tile.has(cell) { return 0 }
-  u32((cell.row - tile.first.row + 1) * tile.stride() + 1 + cell.column - tile.first.column)
+  u32((cell.row - tile.first.row + 2) * tile.stride() + 1 + cell.column - tile.first.column)
 }
 
 proof fn edge_matches_contour(map: TravelTimes, tile: Tile, cell: Cell, latest: u32) {
@@ -136,7 +136,7 @@ proof fn edge_matches_contour(map: TravelTimes, tile: Tile, cell: Cell, latest: 
   )
   applies = map.is_sound_in(tile, latest) and map.tiles.owns(tile, cell)
   claim if applies {
-    stride < index < tile.rows * stride + 1 + tile.columns
+    2 * stride < index < (tile.rows + 1) * stride + 1 + tile.columns
       and is_edge(map.times[tile.number].ms, stride, index, latest)
         == if x > 0 and y > 0 {
           map.is_on_contour(cell, latest)
