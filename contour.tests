@@ -142,10 +142,10 @@ test "times match a binary heap's" (sketch: Sketch, seed: u32, limit_in_steps: u
   )
 }
 
-// Each strip crosses two lines between tiles.
+// Each strip lies in three tiles.
 test "times match a binary heap's from tile to tile" (sketch: Sketch, seed: u32, is_tall: Bool) {
   var rng = random.new(seed)
-  (length, breadth) = (2 * pitch + sketch.columns, 1 + sketch.rows % 4)
+  (length, breadth) = (2 * pitch + 2 + sketch.columns, 1 + sketch.rows % 4)
   (columns, rows) = if is_tall { (breadth, length) } else { (length, breadth) }
   start = at(rng.below(columns), rng.below(rows))
   relief = sketch.cell_size * sketch.roughness / 18
@@ -174,7 +174,7 @@ test "times match a binary heap's where four tiles meet" {
 
 test "a diagonal step can be the only way into the next tile" {
   set_max_claim_steps(100_000_000)
-  land = Terrain(pitch + 2, pitch + 2, 10, cell => {
+  land = Terrain(pitch + 3, pitch + 3, 10, cell => {
     if min(cell.column, cell.row) < pitch - 1 {
       none
     } else if cell.column == cell.row {
@@ -185,8 +185,8 @@ test "a diagonal step can be the only way into the next tile" {
   })
 
   times = search(land, at(pitch - 1, pitch - 1))
-  expect times.time_to(at(pitch + 1, pitch + 1)) == 2 * 10_108ms
-  expect times.count_within(max_limit) == 3
+  expect times.time_to(at(pitch + 2, pitch + 2)) == 3 * 10_108ms
+  expect times.count_within(max_limit) == 4
 }
 
 test "a front that's too large in all fails the search, though each tile's part would fit" {
@@ -242,7 +242,8 @@ test "a contour follows the shore and the edge of the map" {
     == ["#######", "#.#...#", "##.#..#", "#.#...#", "#######"]
 }
 
-// The second tile's earliest time is that of the line which it shares with the first, and owns.
+// The second tile's earliest time is that of the first line that it shares with the first, and
+// owns.
 test "a tile that's first reached exactly at a contour's time is inside it" {
   is_tall = each(false, true)
   (columns, rows) = if is_tall { (1, pitch + 5) } else { (pitch + 5, 1) }

@@ -14,8 +14,8 @@ pub const max_batch = 128
 pub const max_offers = 8 * max_batch
 const max_shores = 2 * max_batch
 
-// `shores` collects those of each batch's cells that have water on a side. That includes all that
-// are on the edge of their tile.
+// `shores` collects those of each batch's cells that have water two cells to the north, west, east
+// or south. That includes all that are in the two outer lines of their tile.
 pub data Offers {
   count: Int where 0 <= it <= max_offers = 0,
   cells: [u32; max_offers] = [0; max_offers],
@@ -62,7 +62,10 @@ spec fn Ground.offers(self, from: Int, way: Entry) -> Bool {
 }
 
 spec fn Ground.is_shore(self, index: Int) -> Bool {
-  @is_wet(index - @stride) or @is_wet(index - 1) or @is_wet(index + 1) or @is_wet(index + @stride)
+  @is_wet(index - 2 * @stride)
+    or @is_wet(index - 2)
+    or @is_wet(index + 2)
+    or @is_wet(index + 2 * @stride)
 }
 
 spec fn ground_of(heights: TileHeights, ms: [u32], stride: Stride, steps: Steps) -> Ground {
@@ -137,16 +140,36 @@ inline fn Offers.gather_singly<H: Plain>(
   var count: Size = 0, shore_count: Size = @shore_count
   for cell in cells {
     here = Int(cell)
-    if not stride < here < ms.size - stride - 1 { panic("a queued cell is inside the border") }
-    is_shore = @try_singly(edit count, here, heights, ms, stride, steps, wet, to_int)
+    if not is_clear_of_ends(here, stride, ms.size) { panic("a queued cell is inside the border") }
+    @try_singly(edit count, here, heights, ms, stride, steps, wet, to_int)
     @shores[shore_count] = cell
-    shore_count += Int(is_shore)
+    shore_count += Int(is_shore(here, heights, stride, wet, to_int))
   }
 
   (@count, @shore_count) = (count, shore_count)
 }
 
-// Adds one cell's offers, and returns whether it's a shore.
+// Every step from this index leads to another, with one to spare at the end.
+inline fn is_clear_of_ends(here: Int, stride: Stride, size: Size) -> Bool {
+  2 * stride < here < size - 2 * stride - 2
+}
+
+inline fn is_shore<H: Plain>(
+  here: Int,
+  heights: [H],
+  stride: Stride,
+  wet: Int,
+  to_int: pure fn(H) -> Int,
+) -> Bool {
+  require is_clear_of_ends(here, stride, heights.size)
+
+  (to_int(heights[here - 2 * stride]) == wet)
+    | (to_int(heights[here - 2]) == wet)
+    | (to_int(heights[here + 2]) == wet)
+    | (to_int(heights[here + 2 * stride]) == wet)
+}
+
+// Adds one cell's offers.
 inline fn Offers.try_singly<H: Plain>(
   edit self,
   edit count: Size,
@@ -157,15 +180,13 @@ inline fn Offers.try_singly<H: Plain>(
   steps: Steps,
   wet: Int,
   to_int: pure fn(H) -> Int,
-) -> Bool {
-  require stride < here < ms.size - stride - 1, heights.size == ms.size
+) {
+  require is_clear_of_ends(here, stride, ms.size), heights.size == ms.size
   spec ground = Ground { heights: heights.map(to_int), wet, ms, stride, steps }
   claim every way: Entry {
     lists(@times, @cells, count, way)
       == (lists(old @times, old @cells, old count, way) or ground.offers(here, way))
   }
-
-  claim result == ground.is_shore(here)
 
   (now, height, north, south) = (Int(ms[here]), to_int(heights[here]), here - stride, here + stride)
   (wet_north, wet_south) = (to_int(heights[north]) == wet, to_int(heights[south]) == wet)
@@ -174,7 +195,6 @@ inline fn Offers.try_singly<H: Plain>(
     @add(edit count, next, now + steps.straight.ms(to_int(heights[next]) - height), ms[next])
   }
 
-  is_shore = wet_north | wet_south | wet_west | wet_east
   for (beside, is_wet_beside) in [(north, wet_north), (south, wet_south)] {
     for (next, is_wet_across) in [(beside - 1, wet_west), (beside + 1, wet_east)] {
       // Otherwise a walker could slip through a river that runs diagonally.
@@ -182,8 +202,6 @@ inline fn Offers.try_singly<H: Plain>(
       @add(edit count, next, now + steps.diagonal.ms(to_int(heights[next]) - height), ms[next])
     }
   }
-
-  is_shore
 }
 
 // A step that's no better is written too, and then written over, since a branch here would be
@@ -219,8 +237,9 @@ inline fn Offers.gather_by_rows(
   (line, by_level) = (u32(stride), steps.by_level[..])
   offsets: Row = [0, 1, 2, line, 2 * line, 2 * line + 1, 2 * line + 2, line + 2]
   for cell in cells {
-    top = Int(cell) - stride - 1
-    if not 0 <= top < ms.size - 2 * stride - 3 { panic("a queued cell is inside the border") }
+    here = Int(cell)
+    if not is_clear_of_ends(here, stride, ms.size) { panic("a queued cell is inside the border") }
+    top = here - stride - 1
 
     // The front is about to reach these lines, which are seldom in the cache.
     for ahead in [top - 2 * stride, top + 4 * stride] {
@@ -228,13 +247,13 @@ inline fn Offers.gather_by_rows(
       ms.prefetch(ahead)
     }
 
-    (inverted, is_shore) = inverted_steps(top, levels, stride, by_level, ms, steps)
-    if is_shore {
+    if is_shore(here, levels, stride, water_level, level => Int(level)) {
       @shores[shore_count] = cell
       shore_count += 1
     }
 
-    (times, mask) = better_times(ms[top + stride + 1], inverted, known_around(top, ms, stride))
+    inverted = inverted_steps(top, levels, stride, by_level, ms, steps)
+    (times, mask) = better_times(ms[here], inverted, known_around(top, ms, stride))
     prove if applies {
       every way: Entry {
         is_in_lanes(times, offsets, top, mask, way) == ground.offers(cell, way)
@@ -249,8 +268,7 @@ inline fn Offers.gather_by_rows(
   (@count, @shore_count) = (count, shore_count)
 }
 
-// Returns the times of a cell's steps with their bits inverted, and whether it's a shore. `top` is
-// the cell to its northwest.
+// Returns the times of a cell's steps with their bits inverted. `top` is the cell to its northwest.
 inline fn inverted_steps(
   top: Int,
   levels: [u16],
@@ -258,15 +276,14 @@ inline fn inverted_steps(
   by_level: [u32],
   _ms: [u32],
   _steps: Steps,
-) -> (Row, Bool) {
+) -> Row {
   require 0 <= top < levels.size - 2 * stride - 3, by_level.size == 2 * to_diagonal
   proved require by_level == _steps.by_level
   spec ground = level_ground(levels, _ms, stride, _steps)
   spec from = top + stride + 1
-  claim if are_levels(levels) { result.1 == ground.is_shore(from) }
   claim if are_levels(levels) {
     every k in 0..8 {
-      ground.known(from) + impassable - result.0[k]
+      ground.known(from) + impassable - result[k]
         == ground.arrival(from, lane_across(k), lane_down(k, stride))
     }
   }
@@ -287,8 +304,7 @@ inline fn inverted_steps(
     straight[east],
   ]
 
-  is_shore = (north | west | south | east) > max_land_level
-  if is_shore {
+  if (north | west | south | east) > max_land_level {
     // Otherwise a walker could slip through a river that runs diagonally.
     between: Row = [north & west, 0, north & east, 0, south & west, 0, south & east, 0]
     for k in 0..8 {
@@ -296,7 +312,7 @@ inline fn inverted_steps(
     }
   }
 
-  (inverted, is_shore)
+  inverted
 }
 
 inline fn known_around(top: Int, ms: [u32], stride: Stride) -> Row {

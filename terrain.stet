@@ -4,7 +4,7 @@ pub module
 
 import parallel
 import ./tile_heights { TileHeights, water }
-import ./tiling { Tile, Tiling }
+import ./tiling { Tile, Tiling, overlap, pitch }
 
 // Columns count from the west and rows from the north, both from 0.
 pub type Cell = tiling.Cell
@@ -52,10 +52,10 @@ pub fn Terrain.new(
   band.reserve_exact(columns * min(rows, tiling.max_side))
   for row in 0..rows {
     invariant heights.size
-      == tiles.across * if row == rows { tiles.down } else { max(row - 1, 0) / tiling.pitch }
+      == tiles.across * if row == rows { tiles.down } else { max(row - overlap, 0) / pitch }
 
     for column in 0..columns { band.push(height_of(Cell { column, row }) else water) }
-    ends_band = (row > 0 and row % tiling.pitch == 0) or row == rows - 1
+    ends_band = (row >= overlap and row % pitch == overlap - 1) or row == rows - 1
     if not ends_band { continue }
     spec before = heights.size
     for x in 0..tiles.across {
@@ -65,7 +65,8 @@ pub fn Terrain.new(
       heights.push(TileHeights(tile, band[tile.first.column..], columns))
     }
 
-    band.remove_range(0, band.size - columns)  // The last row is the next band's first.
+    // The last two rows are the next band's first.
+    if row < rows - 1 { band.remove_range(0, pitch * columns) }
   }
 
   Terrain { columns, rows, cell_size, tiles, heights }

@@ -25,8 +25,8 @@ test "a terrain that's too large is refused before any memory is taken" {
 }
 
 test "cells are asked for once each, row by row, and keep their heights from tile to tile" {
-  (columns, rows) =
-    each((2 * tiling.pitch + 2, 2), (1, 2 * tiling.pitch + 1), (tiling.pitch + 3, tiling.pitch + 3))
+  length = 2 * pitch + each(1, 2, 3)
+  (columns, rows) = each((length, 2), (1, length), (pitch + 4, pitch + 4))
   var asked = 0
   land = Terrain(columns, rows, 10, _ => {
     asked += 1

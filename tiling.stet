@@ -1,5 +1,5 @@
 // Divides a map into square tiles, each small enough to stay in one core's cache. Neighbors share
-// the line of cells between them, so that every step lies wholly inside some tile.
+// the two lines of cells between them, so that every step lies wholly inside some tile.
 
 // Columns count from the west and rows from the north, both from 0.
 pub data Cell { column: Int, row: Int }
@@ -8,8 +8,11 @@ pub data Cell { column: Int, row: Int }
 // search, and smaller ones have too few cells in a tick.
 pub const max_side = 252
 
+// Neighbors share this many lines, which is as far as a long step goes.
+pub const overlap = 2
+
 // The distance from a tile's first cell to the next tile's.
-pub const pitch = max_side - 1
+pub const pitch = max_side - overlap
 
 pub type Side = Int where 1 <= it <= max_side
 
@@ -36,7 +39,7 @@ pub fn Tiling.new(columns: Size, rows: Size) -> Tiling {
 }
 
 fn tiles_along(cells: Size) -> Size {
-  if cells <= 1 { cells } else { (cells - 1).ceil_div(pitch) }
+  if cells <= overlap { min(cells, 1) } else { (cells - overlap).ceil_div(pitch) }
 }
 
 pub fn Tiling.count(self) -> Size { @across * @down }
@@ -92,8 +95,8 @@ pub fn Tiling.owned_by(self, tile: Tile) -> (Side, Side) {
 
 pub spec fn Tiling.owns(self, tile: Tile, cell: Cell) -> Bool {
   tile.has(cell)
-    and (cell.column < tile.first.column + pitch or cell.column == @columns - 1)
-    and (cell.row < tile.first.row + pitch or cell.row == @rows - 1)
+    and (cell.column < tile.first.column + pitch or tile.first.column + tile.columns == @columns)
+    and (cell.row < tile.first.row + pitch or tile.first.row + tile.rows == @rows)
 }
 
 pub proof fn each_cell_has_one_owner(tiles: Tiling, cell: Cell, number: Size) {
@@ -101,10 +104,11 @@ pub proof fn each_cell_has_one_owner(tiles: Tiling, cell: Cell, number: Size) {
   claim tiles.owns(tiles.tile(number), cell) == (tiles.owner_of(cell).number == number)
 }
 
-// That tile also has the two cells that a diagonal step passes between.
+// That tile has all the cells between the step's ends, so it also has the two that a diagonal step
+// passes between, or that a long step crosses.
 pub proof fn each_step_is_inside_a_tile(tiles: Tiling, from: Cell, to: Cell) {
   require tiles.has(from), tiles.has(to)
-  require -1 <= to.column - from.column <= 1, -1 <= to.row - from.row <= 1
+  require -2 <= to.column - from.column <= 2, -2 <= to.row - from.row <= 2
 
   corner = Cell { column: min(from.column, to.column), row: min(from.row, to.row) }
   claim tiles.owner_of(corner).has(from) and tiles.owner_of(corner).has(to)
@@ -158,10 +162,10 @@ pub type Direction = north | west | east | south
 pub inline fn Tiling.sharing(self, tile: Tile, cell: Cell, side: Direction) -> Tile? {
   (x, y) = (tile.first.column / pitch, tile.first.row / pitch)
   match side {
-    :north if cell.row == y * pitch and y > 0 => @tile_at(x, y - 1)
-    :west if cell.column == x * pitch and x > 0 => @tile_at(x - 1, y)
-    :east if cell.column == (x + 1) * pitch and x + 1 < @across => @tile_at(x + 1, y)
-    :south if cell.row == (y + 1) * pitch and y + 1 < @down => @tile_at(x, y + 1)
+    :north if cell.row < y * pitch + overlap and y > 0 => @tile_at(x, y - 1)
+    :west if cell.column < x * pitch + overlap and x > 0 => @tile_at(x - 1, y)
+    :east if cell.column >= (x + 1) * pitch and x + 1 < @across => @tile_at(x + 1, y)
+    :south if cell.row >= (y + 1) * pitch and y + 1 < @down => @tile_at(x, y + 1)
     else => none
   }
 }

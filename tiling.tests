@@ -1,5 +1,5 @@
-test "each cell has one owner, and is shared with the tiles on the other side of a line" {
-  length = each(1, 2, pitch, pitch + 1, pitch + 2, 2 * pitch + 1, 2 * pitch + 2)
+test "each cell has one owner, and is shared with the tiles on the other side of two lines" {
+  length = each(1, 2, 3, pitch, pitch + 1, pitch + 2, pitch + 3, 2 * pitch + 2, 2 * pitch + 3)
   (columns, rows) = each((length, 2), (2, length))
   tiles = Tiling(columns, rows)
   all = List.filled_by(tiles.count(), number => tiles.tile(number))
@@ -10,6 +10,9 @@ test "each cell has one owner, and is shared with the tiles on the other side of
       expect all.filter(tile => has(tile, cell, tiles.owned_by(tile))) == [owner]
 
       holders = all.filter(tile => has(tile, cell, (tile.columns, tile.rows)))
+      ahead = Cell { column: min(column + 2, columns - 1), row: min(row + 2, rows - 1) }
+      expect has(owner, ahead, (owner.columns, owner.rows))
+
       for tile in holders {
         expect tile.cell_at(tile.index_of(cell)) == cell
         expect Direction.all.filter_map(side => tiles.sharing(tile, cell, side))

@@ -34,12 +34,12 @@ fn matches_plain_search(seed: Int) -> Bool {
     })
 }
 
-// Half of these end on a line between tiles, or just to either side of one.
+// Half of these end on one of the lines between tiles, or just to either side of those.
 fn any_length(edit rng: random.Rng) -> Size {
   if rng.below(2) == 0 {
     1 + rng.below(3 * pitch)
   } else {
-    pitch * (1 + rng.below(2)) + rng.below(3)
+    pitch * (1 + rng.below(2)) + rng.below(4)
   }
 }
 

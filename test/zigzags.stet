@@ -9,7 +9,7 @@ import ./plain/plain_search
 
 type Ground = steep | rough | gentle
 
-// A path swings `swing` cells to each side of a line.
+// A path swings `swing` cells to each side of the two lines that tiles share.
 fn zigzags(side: Size, ground: Ground, swing: Int) -> Terrain {
   var rng = random.new(1)
   Terrain(side, side, cell_size: 1, height_of: cell => {
@@ -21,14 +21,17 @@ fn zigzags(side: Size, ground: Ground, swing: Int) -> Terrain {
     Height(match ground {
       :steep => steep
       :rough => rng.below(20) - 10
-      :gentle => if min(x.abs(), y.abs()) < swing + 3 { steep } else { steep / 10 }
+      :gentle => if [x, y].any(n => -swing - 3 < n < swing + 4) { steep } else { steep / 10 }
     })
   })
 }
 
 fn from_line(position: Int) -> Int { (position + pitch / 2) % pitch - pitch / 2 }
 
-fn wave(position: Int, swing: Int) -> Int { (position % (4 * swing) - 2 * swing).abs() - swing }
+fn wave(position: Int, swing: Int) -> Int {
+  width = 2 * swing + 1
+  (position % (2 * width) - width).abs() - swing
+}
 
 fn main() -> u8 {
   start = Cell { column: 1, row: 0 }
