@@ -36,13 +36,15 @@ fn main() {
 
 A terrain takes about two bytes a cell, or four where a tile's land spans more than 3,276 meters of height. Times take four bytes a cell, in just the tiles that the search reaches. `queue_capacity` limits the cells that can be waiting on the search's front, and the entries in each tile's queue, where a cell can have several. It's about a million by default, and the demo's whole range needs under 32,768.
 
-**The walker** steps to any of the eight cells around, at the speed of Tobler's hiking function: 6 exp(-3.5 |slope + 0.05|) km/h, with each step rounded to a millisecond. A step can't be steeper than 45 degrees, enter water, or pass diagonally between two cells of water. The walker never rests, and paths, snow and darkness aren't modeled.
+**The walker** has sixteen directions. A *short* step goes to any of the eight cells around, and a *long* one goes two columns and one row, or one column and two rows. Each is timed by its length and the heights of its two ends, at the speed of Tobler's hiking function, 6 exp(-3.5 |slope + 0.05|) km/h, and rounded to a millisecond. A step can't be steeper than 45 degrees or enter water, and a short one can't pass diagonally between two cells of water. The walker never rests, and paths, snow and darkness aren't modeled.
 
-**Times can be too long, so add a margin to the time that you plan for.** A real walker can cross a hillside on the level, where one with only eight directions has to zigzag up and down it. On an even slope, a time can be this many times that of a straight walk at the same speeds, however small the cells are:
+A long step crosses two cells: from (0, 0) to (2, 1), those are (1, 0) and (1, 1). It's allowed only if the walker could also take two short steps through each of them, so it never gets past water or a cliff. The crossed cells don't change its time, and get no time from it. So a cell can be in reach while one that was crossed on the way to it isn't.
+
+**Times can be too long, so add a margin to the time that you plan for.** A real walker can cross a hillside on the level, where one with only sixteen directions may have to zigzag up and down it. On an even slope, a time can be this many times that of a straight walk at the same speeds, however small the cells are:
 
 | Slope | Level | 10% | 30% | 50% | 70% | 100% (45 degrees) |
 |-|-:|-:|-:|-:|-:|-:|
-| In the worst direction | 1.1 | 1.3 | 1.7 | 2.2 | 2.8 | 4.2 |
+| In the worst direction | 1.03 | 1.11 | 1.31 | 1.54 | 1.81 | 2.30 |
 
 ## The queue
 ```stet

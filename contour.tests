@@ -30,8 +30,68 @@ test "on the level, a walker makes about 5 km/h" {
   times = search(drawn(["000", "000"]), at(0, 0))
   expect times.time_to(at(0, 0)) == 0s
   expect times.time_to(at(2, 0)) == 2 * 7147ms
-  expect times.time_to(at(2, 1)) == 7147ms + 10_108ms
+  expect times.time_to(at(2, 1)) == 15_982ms
   expect times.time_to(each(at(3, 0), at(0, 2), at(-2, 1), at(0, -9))) is none
+}
+
+test "a long step goes two cells one way and one the other" {
+  times = search(Terrain(5, 5, 10, _ => 0), at(2, 2))
+  for (column, row) in [(1, 0), (3, 0), (0, 1), (4, 1), (0, 3), (4, 3), (1, 4), (3, 4)] {
+    expect times.time_to(at(column, row)) == 15_982ms
+  }
+
+  expect times.time_to(at(3, 2)) == 7147ms and times.time_to(at(3, 3)) == 10_108ms
+  expect times.time_to(at(4, 4)) == 20_216ms
+  expect times.count_within(15_982ms) == 21 and times.count_within(15_981ms) == 13
+}
+
+test "long steps cross a hillside on the level" {
+  land = Terrain(21, 11, 10, cell => Height(40 * cell.row - 20 * cell.column))
+  expect search(land, at(0, 0)).time_to(at(20, 10)) == 159_820ms
+}
+
+test "a long step is timed by the heights of its ends" {
+  land = drawn(["024", "024"])
+  expect search(land, at(0, 0)).time_to(at(2, 1)) == 29_892ms
+  expect search(land, at(2, 1)).time_to(at(0, 0)) == 21_064ms
+}
+
+test "a long step can pass water, but not cross it" {
+  land = each(drawn(["0~0", "000"]), drawn(["000", "0~0"]))
+  expect search(land, at(0, 0)).time_to(at(2, 1)) == 17_255ms
+  expect search(drawn(["00~", "~00"]), at(0, 0)).time_to(at(2, 1)) == 15_982ms
+}
+
+test "a long step crosses a cell only if short steps could go through it" {
+  (crossed, sign) = (each(at(1, 0), at(1, 1)), each(1, -1))
+  (height, time) = each((100, 15_982ms), (101, 17_255ms))
+  land = Terrain(3, 2, 10, cell => if cell == crossed { Height(sign * height) } else { 0 })
+  expect search(land, at(0, 0)).time_to(at(2, 1)) == time
+}
+
+test "a cell can be in reach while those crossed on the way to it aren't" {
+  times = search(drawn(["090", "090"]), at(0, 0), limit: 15_982ms)
+  expect times.time_to(at(2, 1)) == 15_982ms
+  expect times.time_to(each(at(1, 0), at(1, 1))) is none
+}
+
+test "no long step jumps a river or a wall" {
+  land = each(
+    Terrain(9, 9, 10, cell => if cell.column == 4 { none } else { 0 }),
+    Terrain(9, 9, 10, cell => if cell.column == 4 { 500 } else { 0 }),
+    Terrain(9, 9, 10, cell => if cell.column + cell.row == 8 { none } else { 0 }),
+  )
+
+  expect search(land, at(0, 0)).count_within(max_limit) == 36
+}
+
+test "long steps go on from tile to tile" {
+  set_time_limit(120s)
+  set_max_claim_steps(1_000_000_000)
+  (start, ends) =
+    each((at(0, 0), [at(598, 299), at(299, 598)]), (at(599, 599), [at(1, 300), at(300, 1)]))
+  times = search(Terrain(600, 600, 10, _ => 0), start)
+  for end in ends { expect times.time_to(end) == 4_778_618ms }
 }
 
 test "up is slower than down" {
@@ -64,10 +124,11 @@ fn worst_detour(percent_slope: Int, facing_degrees: Int) -> F64 {
   worst
 }
 
-test "README.md's margins cover what eight directions add, whichever way a hillside faces" {
-  (percent_slope, margin) = each((0, 1.1), (10, 1.3), (30, 1.7), (50, 2.2), (70, 2.8), (100, 4.2))
+test "README.md's margins cover what sixteen directions add, whichever way a hillside faces" {
+  (percent_slope, margin) =
+    each((0, 1.03), (10, 1.11), (30, 1.31), (50, 1.54), (70, 1.81), (100, 2.3))
   worst = List.filled_by(46, degrees => worst_detour(percent_slope, degrees))
-  expect worst.all(ratio => ratio <= margin) and worst.any(ratio => ratio > margin - 0.1)
+  expect worst.all(ratio => ratio <= margin) and worst.any(ratio => ratio > margin - 0.02)
 }
 
 test "a walker goes around a crag, a lake or a steep hill" {
@@ -197,7 +258,7 @@ test "a front that's too large in all fails the search, though each tile's part 
 test "a narrow strip needs only a small queue, however many tiles it crosses" {
   land = Terrain(4 * pitch, 8, 10, _ => 0)
   expect search(land, at(2 * pitch, 0), queue_capacity: 14) fails :queue_full
-  expect search(land, at(2 * pitch, 0), queue_capacity: 40).count_within(max_limit) == 32 * pitch
+  expect search(land, at(2 * pitch, 0), queue_capacity: 48).count_within(max_limit) == 32 * pitch
 }
 
 test "a queue that's too small fails the search, and never leaves a place off the map" {

@@ -11,7 +11,7 @@ import ./walking { impassable }
 part proofs/offers
 
 pub const max_batch = 128
-pub const max_offers = 8 * max_batch
+pub const max_offers = 16 * max_batch
 const max_shores = 2 * max_batch
 
 // `shores` collects those of each batch's cells that have water two cells to the north, west, east
@@ -47,8 +47,13 @@ spec fn Ground.step_offers(self, from: Int, across: Int, down: Int, way: Entry) 
     and way.key < @known(from + across + down)
 }
 
-// One of the eight steps from this cell gives that time and index, and beats the time known there.
+// One of the sixteen steps from this cell gives that time and index, and beats the time known
+// there.
 spec fn Ground.offers(self, from: Int, way: Entry) -> Bool {
+  @offers_short(from, way) or @offers_long(from, way)
+}
+
+spec fn Ground.offers_short(self, from: Int, way: Entry) -> Bool {
   opaque
 
   @step_offers(from, 0, -@stride, way)
@@ -59,6 +64,41 @@ spec fn Ground.offers(self, from: Int, way: Entry) -> Bool {
     or @step_offers(from, 1, -@stride, way)
     or @step_offers(from, -1, @stride, way)
     or @step_offers(from, 1, @stride, way)
+}
+
+// A long step goes twice `along` and once `aside`. So it crosses the cell that's `along` from its
+// start, and the one that's `aside` from that.
+spec fn Ground.long_arrival(self, from: Int, along: Int, aside: Int) -> Int {
+  if not @can_cross(from, along, aside) { return @known(from) + impassable }
+  @known(from) + @steps.long.ms_for(@height(from + 2 * along + aside) - @height(from))
+}
+
+// There's no cliff on the way through either of the crossed cells. Water is a cliff too.
+spec fn Ground.can_cross(self, from: Int, along: Int, aside: Int) -> Bool {
+  (ahead, slant, to) = (from + along, from + along + aside, from + 2 * along + aside)
+  (@height(ahead) - @height(from)).abs() <= @steps.straight.max_rise
+    and (@height(to) - @height(ahead)).abs() <= @steps.diagonal.max_rise
+    and (@height(slant) - @height(from)).abs() <= @steps.diagonal.max_rise
+    and (@height(to) - @height(slant)).abs() <= @steps.straight.max_rise
+}
+
+spec fn Ground.long_step_offers(self, from: Int, along: Int, aside: Int, way: Entry) -> Bool {
+  way.value == from + 2 * along + aside
+    and way.key == @long_arrival(from, along, aside)
+    and way.key < @known(from + 2 * along + aside)
+}
+
+spec fn Ground.offers_long(self, from: Int, way: Entry) -> Bool {
+  opaque
+
+  @long_step_offers(from, -@stride, -1, way)
+    or @long_step_offers(from, -@stride, 1, way)
+    or @long_step_offers(from, -1, -@stride, way)
+    or @long_step_offers(from, 1, -@stride, way)
+    or @long_step_offers(from, -1, @stride, way)
+    or @long_step_offers(from, 1, @stride, way)
+    or @long_step_offers(from, @stride, -1, way)
+    or @long_step_offers(from, @stride, 1, way)
 }
 
 spec fn Ground.is_shore(self, index: Int) -> Bool {
@@ -141,7 +181,8 @@ inline fn Offers.gather_singly<H: Plain>(
   for cell in cells {
     here = Int(cell)
     if not is_clear_of_ends(here, stride, ms.size) { panic("a queued cell is inside the border") }
-    @try_singly(edit count, here, heights, ms, stride, steps, wet, to_int)
+    @try_short_steps(edit count, here, heights, ms, stride, steps, wet, to_int)
+    @try_long_steps(edit count, here, heights, ms, stride, steps, wet, to_int)
     @shores[shore_count] = cell
     shore_count += Int(is_shore(here, heights, stride, wet, to_int))
   }
@@ -169,8 +210,8 @@ inline fn is_shore<H: Plain>(
     | (to_int(heights[here + 2 * stride]) == wet)
 }
 
-// Adds one cell's offers.
-inline fn Offers.try_singly<H: Plain>(
+// Adds the offers of one cell's short steps.
+inline fn Offers.try_short_steps<H: Plain>(
   edit self,
   edit count: Size,
   here: Int,
@@ -185,7 +226,7 @@ inline fn Offers.try_singly<H: Plain>(
   spec ground = Ground { heights: heights.map(to_int), wet, ms, stride, steps }
   claim every way: Entry {
     lists(@times, @cells, count, way)
-      == (lists(old @times, old @cells, old count, way) or ground.offers(here, way))
+      == (lists(old @times, old @cells, old count, way) or ground.offers_short(here, way))
   }
 
   (now, height, north, south) = (Int(ms[here]), to_int(heights[here]), here - stride, here + stride)
@@ -204,6 +245,43 @@ inline fn Offers.try_singly<H: Plain>(
   }
 }
 
+// Adds the offers of one cell's long steps.
+inline fn Offers.try_long_steps<H: Plain>(
+  edit self,
+  edit count: Size,
+  here: Int,
+  heights: [H],
+  ms: [u32],
+  stride: Stride,
+  steps: Steps,
+  _wet: Int,
+  to_int: pure fn(H) -> Int,
+) {
+  require is_clear_of_ends(here, stride, ms.size), heights.size == ms.size
+  spec ground = Ground { heights: heights.map(to_int), wet: _wet, ms, stride, steps }
+  claim every way: Entry {
+    lists(@times, @cells, count, way)
+      == (lists(old @times, old @cells, old count, way) or ground.offers_long(here, way))
+  }
+
+  (now, height) = (Int(ms[here]), to_int(heights[here]))
+  for (along, sideways) in [(-stride, 1), (-1, stride), (1, stride), (stride, 1)] {
+    for aside in [-sideways, sideways] {
+      (ahead, slant) = (to_int(heights[here + along]), to_int(heights[here + along + aside]))
+      next = here + 2 * along + aside
+      end = to_int(heights[next])
+
+      // Each diagonal step here passes the other crossed cell, so it's never between two of water.
+      can_cross = steps.straight.allows(ahead - height)
+        & steps.diagonal.allows(end - ahead)
+        & steps.diagonal.allows(slant - height)
+        & steps.straight.allows(end - slant)
+      step_ms = if can_cross { steps.long.ms(end - height) } else { impassable }
+      @add(edit count, next, now + step_ms, ms[next])
+    }
+  }
+}
+
 // A step that's no better is written too, and then written over, since a branch here would be
 // unpredictable.
 inline fn Offers.add(edit self, edit count: Size, cell: Int, time: Int, known: u32) {
@@ -218,7 +296,7 @@ inline fn Offers.add(edit self, edit count: Size, cell: Int, time: Int, known: u
   count += Int(time < known)
 }
 
-// Tries a cell's eight steps side by side. The lanes are the three cells to its north, the one to
+// Tries a cell's short steps side by side. The lanes are the three cells to its north, the one to
 // its west, the three to its south and the one to its east.
 inline fn Offers.gather_by_rows(
   edit self,
@@ -256,13 +334,14 @@ inline fn Offers.gather_by_rows(
     (times, mask) = better_times(ms[here], inverted, known_around(top, ms, stride))
     prove if applies {
       every way: Entry {
-        is_in_lanes(times, offsets, top, mask, way) == ground.offers(cell, way)
+        is_in_lanes(times, offsets, top, mask, way) == ground.offers_short(cell, way)
       }
     } by {
       lanes_are_steps(ground, top, times, offsets, mask)
     }
 
     @add_lanes(edit count, times, offsets, top, mask)
+    @try_long_steps(edit count, here, levels, ms, stride, steps, water_level, level => Int(level))
   }
 
   (@count, @shore_count) = (count, shore_count)

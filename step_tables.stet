@@ -2,12 +2,13 @@
 
 import ./walking { StepTable, impassable }
 
-// `by_level` has the steps of both tables again, with room for every difference of two levels, so
-// that a lookup needs no test for a cliff. Their bits are inverted, which makes a cliff 0. It's
+// `by_level` has the steps of the short tables again, with room for every difference of two levels,
+// so that a lookup needs no test for a cliff. Their bits are inverted, which makes a cliff 0. It's
 // only worth making for a map of several tiles, and is otherwise empty.
 pub type Steps {
   pub readonly straight: StepTable,
   pub readonly diagonal: StepTable,
+  pub readonly long: StepTable,
   pub readonly by_level: List<u32>,
 }
   claim @by_level.size == 0
@@ -26,6 +27,7 @@ pub const to_diagonal = 2 * level_count
 pub fn Steps.new(cell_size: Int, is_large_map: Bool) -> Steps {
   side = 10.0 * F64(cell_size)
   (straight, diagonal) = (StepTable(side), StepTable(side * 2.0.sqrt()))
+  long = StepTable(side * 5.0.sqrt())
   var by_level = List<u32>()
   if is_large_map {
     by_level = List.filled(2 * to_diagonal, ~impassable)
@@ -33,7 +35,7 @@ pub fn Steps.new(cell_size: Int, is_large_map: Bool) -> Steps {
     invert(edit by_level[to_diagonal..], diagonal)
   }
 
-  Steps { straight, diagonal, by_level }
+  Steps { straight, diagonal, long, by_level }
 }
 
 fn invert(edit by_level: [u32], steps: StepTable) {
@@ -43,4 +45,5 @@ fn invert(edit by_level: [u32], steps: StepTable) {
   for rise in -steps.max_rise..steps.max_rise + 1 { by_level[no_rise + rise] = ~steps.ms(rise) }
 }
 
+// A long step is never the quickest.
 pub fn Steps.quickest_ms(self) -> u32 { min(@straight.quickest_ms(), @diagonal.quickest_ms()) }

@@ -11,7 +11,7 @@ pub fn step_ms(run: F64, rise: Int) -> Int? {
 
   // At 6 km/h, a decimeter takes 60 ms.
   ms = 60.0 * run * (3.5 * (slope + 0.05).abs()).exp()
-  ms.round().to_int() else panic("a step is no longer than a cell's diagonal")
+  ms.round().to_int() else panic("a step is under three cells long")
 }
 
 // The times of all the steps of one length, so that a search needn't work any out.
@@ -30,7 +30,7 @@ pub spec fn StepTable.ms_for(self, rise: Int) -> u32 {
 pub const impassable = u32.max_value()
 
 pub fn StepTable.new(run: F64) -> StepTable {
-  max_rise = run.floor().to_int() else panic("a step is no longer than a cell's diagonal")
+  max_rise = run.floor().to_int() else panic("a step is under three cells long")
 
   var ms_by_rise = List.filled_by(2 * max_rise + 1, i => {
     u32(step_ms(run, i - max_rise) else panic("no rise up to max_rise is a cliff"))
@@ -47,5 +47,8 @@ pub inline fn StepTable.ms(self, rise: Int) -> u32 {
   // A drop that's off the table wraps to a huge index, so one `min` catches both kinds of cliff.
   @ms_by_rise[min(u64.wrap(rise + @max_rise), u64(@ms_by_rise.size - 1))]
 }
+
+// A step with this rise is no steeper than 45 degrees.
+pub inline fn StepTable.allows(self, rise: Int) -> Bool { -@max_rise <= rise <= @max_rise }
 
 pub fn StepTable.quickest_ms(self) -> u32 { @ms_by_rise.min() else panic("a table is never empty") }

@@ -11,10 +11,11 @@ test step_ms {
 }
 
 test "a table gives the formula's time for every rise" {
-  run = each(10.0, 14.142, 300.0)
+  run = each(10.0, 14.142, 22.361, 300.0)
   steps = StepTable(run)
   for rise in -400..=400 {
     expect steps.ms(rise) == (step_ms(run, rise) else impassable)
+    expect steps.allows(rise) == (step_ms(run, rise) is not none)
   }
 
   for rise in [-(1 << 32), 1 << 32] { expect steps.ms(rise) == impassable }

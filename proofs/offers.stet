@@ -88,6 +88,6 @@ proof fn lanes_are_steps(ground: Ground, top: Size, times: Row, offsets: Row, ma
   }
 
   claim every way: Entry {
-    is_in_lanes(times, offsets, top, mask, way) == ground.offers(from, way)
+    is_in_lanes(times, offsets, top, mask, way) == ground.offers_short(from, way)
   }
 }

@@ -1,5 +1,6 @@
 // The search written the obvious way, from README.md's rules, on std's binary heap. It reads the
 // terrain's heights, and shares no other code with the package.
+import arrays
 import ../../terrain { Cell, Terrain }
 
 data Visit { ms: Int, cell: Cell }
@@ -14,11 +15,13 @@ pub fn travel_ms(land: Terrain, start: Cell) -> List<Int?> {
   while queue.pop(is_sooner) is some(visit) {
     from = visit.cell
     if best[from.row * land.columns + from.column] != visit.ms { continue }
-    for row in from.row - 1..=from.row + 1 {
-      for column in from.column - 1..=from.column + 1 {
+    for row in from.row - 2..=from.row + 2 {
+      for column in from.column - 2..=from.column + 2 {
         to = Cell { column, row }
-        ms = visit.ms + (step_ms(land, from, to) else continue)
+        if not land.has(to) { continue }
         edit known = best[row * land.columns + column]
+        if known is some(settled) and settled <= visit.ms { continue }
+        ms = visit.ms + (step_ms(land, from, to) else continue)
         if known is some(sooner) and sooner <= ms { continue }
         known = ms
         queue.push(Visit { ms, cell: to }, is_sooner)
@@ -30,18 +33,43 @@ pub fn travel_ms(land: Terrain, start: Cell) -> List<Int?> {
 }
 
 fn step_ms(land: Terrain, from: Cell, to: Cell) -> Int? {
-  if from == to { return none }
-  rise_meters = F64((try land.height_at(to)) - (try land.height_at(from))) / 10.0
-  var run_meters = F64(land.cell_size)
-  if from.column != to.column and from.row != to.row {
-    corners = [Cell { ..from, row: to.row }, Cell { ..from, column: to.column }]
-    if corners.all(corner => land.height_at(corner) is none) { return none }
-    run_meters *= 2.0.sqrt()
+  if not (is_short_step(land, from, to) or is_long_step(land, from, to)) { return none }
+  run = run_meters(land, from, to)
+  km_per_hour = 6.0 * (-3.5 * ((try rise_meters(land, from, to)) / run + 0.05).abs()).exp()
+  (run / km_per_hour * 3600.0).round().to_int() else panic("a step takes a finite time")
+}
+
+fn is_short_step(land: Terrain, from: Cell, to: Cell) -> Bool {
+  (columns, rows) = ((to.column - from.column).abs(), (to.row - from.row).abs())
+  if max(columns, rows) != 1 or not is_walkable(land, from, to) { return false }
+  corners = [Cell { ..from, row: to.row }, Cell { ..from, column: to.column }]
+  columns != rows or corners.any(corner => land.height_at(corner) is not none)
+}
+
+fn is_long_step(land: Terrain, from: Cell, to: Cell) -> Bool {
+  (east, south) = (to.column - from.column, to.row - from.row)
+  if (east * south).abs() != 2 or not is_walkable(land, from, to) { return false }
+  crossed = if east.abs() == 2 {
+    arrays.map([from.row, to.row], row => Cell { column: from.column + east / 2, row })
+  } else {
+    arrays.map([from.column, to.column], column => Cell { column, row: from.row + south / 2 })
   }
 
-  if rise_meters.abs() > run_meters { return none }
-  km_per_hour = 6.0 * (-3.5 * (rise_meters / run_meters + 0.05).abs()).exp()
-  (run_meters / km_per_hour * 3600.0).round().to_int() else panic("a step takes a finite time")
+  crossed.all(cell => is_short_step(land, from, cell) and is_short_step(land, cell, to))
+}
+
+// Both ends are land, and the slope between them is 45 degrees at most.
+fn is_walkable(land: Terrain, from: Cell, to: Cell) -> Bool {
+  rise_meters(land, from, to) is some(rise) and rise.abs() <= run_meters(land, from, to)
+}
+
+fn rise_meters(land: Terrain, from: Cell, to: Cell) -> F64? {
+  F64((try land.height_at(to)) - (try land.height_at(from))) / 10.0
+}
+
+fn run_meters(land: Terrain, from: Cell, to: Cell) -> F64 {
+  (east, south) = (to.column - from.column, to.row - from.row)
+  F64(land.cell_size) * F64(east * east + south * south).sqrt()
 }
 
 // Returns the first cell whose time differs from the plain search's, cut off at the limit.
