@@ -2,7 +2,7 @@
 // cell that they lead to. Each of those is an *offer*.
 
 import ./chunk_slots { Entry }
-import ./step_tables { Steps, no_rise, to_diagonal }
+import ./step_tables { Steps, by_level_size, no_rise, to_diagonal, to_long }
 import ./tile_heights { TileHeights, are_levels, max_land_level, water, water_level }
 import ./tiling { Stride }
 import ./vectors { Row, chosen, counts_lanes, has_lane, lanes_before }
@@ -296,8 +296,9 @@ inline fn Offers.add(edit self, edit count: Size, cell: Int, time: Int, known: u
   count += Int(time < known)
 }
 
-// Tries a cell's short steps side by side. The lanes are the three cells to its north, the one to
-// its west, the three to its south and the one to its east.
+// Tries a cell's short steps side by side, and then its long ones. The lanes of the short steps are
+// the three cells to its north, the one to its west, the three to its south and the one to its
+// east. Those of the long steps go row by row.
 inline fn Offers.gather_by_rows(
   edit self,
   cells: [u32],
@@ -306,7 +307,7 @@ inline fn Offers.gather_by_rows(
   stride: Stride,
   steps: Steps,
 ) {
-  require cells.size <= max_batch, levels.size == ms.size, steps.by_level.size == 2 * to_diagonal
+  require cells.size <= max_batch, levels.size == ms.size, steps.by_level.size == by_level_size
   spec ground = level_ground(levels, ms, stride, steps)
   spec applies = are_levels(levels) and ms.size <= 1 << 32
   claim if applies { has_gathered(old self, self, ground, cells) }
@@ -314,13 +315,14 @@ inline fn Offers.gather_by_rows(
   var count: Size = 0, shore_count: Size = @shore_count
   (line, by_level) = (u32(stride), steps.by_level[..])
   offsets: Row = [0, 1, 2, line, 2 * line, 2 * line + 1, 2 * line + 2, line + 2]
+  long_offsets: Row = [0, 2, line - 1, line + 3, 3 * line - 1, 3 * line + 3, 4 * line, 4 * line + 2]
   for cell in cells {
     here = Int(cell)
     if not is_clear_of_ends(here, stride, ms.size) { panic("a queued cell is inside the border") }
     top = here - stride - 1
 
     // The front is about to reach these lines, which are seldom in the cache.
-    for ahead in [top - 2 * stride, top + 4 * stride] {
+    for ahead in [top - 3 * stride, top + 5 * stride] {
       levels.prefetch(ahead)
       ms.prefetch(ahead)
     }
@@ -341,13 +343,26 @@ inline fn Offers.gather_by_rows(
     }
 
     @add_lanes(edit count, times, offsets, top, mask)
-    @try_long_steps(edit count, here, levels, ms, stride, steps, water_level, level => Int(level))
+
+    inverted_long = inverted_long_steps(here, levels, stride, by_level, ms, steps)
+    (long_times, long_mask) = better_times(ms[here], inverted_long, long_ends(here, ms, stride))
+    prove if applies {
+      every way: Entry {
+        is_in_lanes(long_times, long_offsets, top - stride, long_mask, way)
+          == ground.offers_long(cell, way)
+      }
+    } by {
+      lanes_are_long_steps(ground, top - stride, long_times, long_offsets, long_mask)
+    }
+
+    @add_lanes(edit count, long_times, long_offsets, top - stride, long_mask)
   }
 
   (@count, @shore_count) = (count, shore_count)
 }
 
-// Returns the times of a cell's steps with their bits inverted. `top` is the cell to its northwest.
+// Returns the times of a cell's short steps with their bits inverted. `top` is the cell to its
+// northwest.
 inline fn inverted_steps(
   top: Int,
   levels: [u16],
@@ -356,7 +371,7 @@ inline fn inverted_steps(
   _ms: [u32],
   _steps: Steps,
 ) -> Row {
-  require 0 <= top < levels.size - 2 * stride - 3, by_level.size == 2 * to_diagonal
+  require 0 <= top < levels.size - 2 * stride - 3, by_level.size == by_level_size
   proved require by_level == _steps.by_level
   spec ground = level_ground(levels, _ms, stride, _steps)
   spec from = top + stride + 1
@@ -392,6 +407,71 @@ inline fn inverted_steps(
   }
 
   inverted
+}
+
+// Returns the times of a cell's long steps with their bits inverted.
+inline fn inverted_long_steps(
+  here: Int,
+  levels: [u16],
+  stride: Stride,
+  by_level: [u32],
+  _ms: [u32],
+  steps: Steps,
+) -> Row {
+  require is_clear_of_ends(here, stride, levels.size), by_level.size == by_level_size
+  proved require by_level == steps.by_level
+  spec ground = level_ground(levels, _ms, stride, steps)
+  claim every k in 0..8 {
+    ground.known(here) + impassable - result[k]
+      == ground.long_arrival(here, lane_along(k, stride), lane_aside(k, stride))
+  }
+
+  (level, ends) = (levels[here], long_ends(here, levels, stride))
+  long = by_level[to_long + no_rise - Int(level)..]
+  var inverted: Row = [
+    long[ends[0]],
+    long[ends[1]],
+    long[ends[2]],
+    long[ends[3]],
+    long[ends[4]],
+    long[ends[5]],
+    long[ends[6]],
+    long[ends[7]],
+  ]
+
+  (north, west) = (levels[here - stride], levels[here - 1])
+  (south, east) = (levels[here + stride], levels[here + 1])
+  (northwest, northeast) = (levels[here - stride - 1], levels[here - stride + 1])
+  (southwest, southeast) = (levels[here + stride - 1], levels[here + stride + 1])
+  ahead = [north, north, west, east, west, east, south, south]
+  slant = [northwest, northeast, northwest, northeast, southwest, southeast, southwest, southeast]
+  (max_straight, max_diagonal) = (u16(steps.straight.max_rise), u16(steps.diagonal.max_rise))
+  for k in 0..8 {
+    can_cross = (max(gap(level, ahead[k]), gap(slant[k], ends[k])) <= max_straight)
+      & (max(gap(level, slant[k]), gap(ahead[k], ends[k])) <= max_diagonal)
+    inverted[k] = if can_cross { inverted[k] } else { ~impassable }
+  }
+
+  inverted
+}
+
+inline fn gap(a: u16, b: u16) -> u16 { max(a, b) - min(a, b) }
+
+// What a tile has at the ends of a cell's long steps, row by row.
+inline fn long_ends<T: Plain>(here: Int, items: [T], stride: Stride) -> [T; 8] {
+  require is_clear_of_ends(here, stride, items.size)
+  claim every k in 0..8 { identical(result[k], items[lane_end(k, here, stride)]) }
+
+  [
+    items[here - 2 * stride - 1],
+    items[here - 2 * stride + 1],
+    items[here - stride - 2],
+    items[here - stride + 2],
+    items[here + stride - 2],
+    items[here + stride + 2],
+    items[here + 2 * stride - 1],
+    items[here + 2 * stride + 1],
+  ]
 }
 
 inline fn known_around(top: Int, ms: [u32], stride: Stride) -> Row {

@@ -1,4 +1,4 @@
-// What a list of offers holds, and why a vector's lanes are a cell's eight steps.
+// What a list of offers holds, and why a vector's lanes are a cell's short or long steps.
 
 part of offers
 
@@ -32,6 +32,18 @@ spec fn lane_across(lane: Int) -> Int {
 
 spec fn lane_down(lane: Int, stride: Int) -> Int {
   if lane < 3 { -stride } else if lane is 3 | 7 { 0 } else { stride }
+}
+
+spec fn lane_along(lane: Int, stride: Int) -> Int {
+  if lane < 2 { -stride } else if lane is 2 | 4 { -1 } else if lane is 3 | 5 { 1 } else { stride }
+}
+
+spec fn lane_aside(lane: Int, stride: Int) -> Int {
+  if lane is 0 | 6 { -1 } else if lane is 1 | 7 { 1 } else if lane < 4 { -stride } else { stride }
+}
+
+spec fn lane_end(lane: Int, from: Int, stride: Int) -> Int {
+  from + 2 * lane_along(lane, stride) + lane_aside(lane, stride)
 }
 
 spec fn is_in_lanes(times: Row, offsets: Row, top: Size, mask: u8, way: Entry) -> Bool {
@@ -89,5 +101,26 @@ proof fn lanes_are_steps(ground: Ground, top: Size, times: Row, offsets: Row, ma
 
   claim every way: Entry {
     is_in_lanes(times, offsets, top, mask, way) == ground.offers_short(from, way)
+  }
+}
+
+proof fn lanes_are_long_steps(ground: Ground, top: Size, times: Row, offsets: Row, mask: u8) {
+  (stride, from) = (ground.stride, top + 2 * ground.stride + 1)
+
+  require every k in 0..8 {
+    top + offsets[k] == lane_end(k, from, stride) and top + offsets[k] < 1 << 32
+  }
+
+  require every k in 0..8 {
+    times[k]
+      == min(ground.long_arrival(from, lane_along(k, stride), lane_aside(k, stride)), impassable)
+  }
+
+  require every k in 0..8 {
+    has_lane(mask, k) == (times[k] < ground.known(lane_end(k, from, stride)))
+  }
+
+  claim every way: Entry {
+    is_in_lanes(times, offsets, top, mask, way) == ground.offers_long(from, way)
   }
 }
