@@ -187,7 +187,8 @@ type Percent = Int where 0 <= it <= 100
 // At a roughness of 100, neighbors differ by up to two cells' widths, so many steps are cliffs.
 data Sketch { columns: Side, rows: Side, cell_size: CellSize, roughness: Percent, wet: Percent }
 
-test "times match a binary heap's" (sketch: Sketch, seed: u32, limit_in_steps: u8?) {
+// Returns a terrain, and a cell of land to start from.
+fn sketched(sketch: Sketch, seed: u32) -> (Terrain, Cell) {
   var rng = random.new(seed)
   start = at(rng.below(sketch.columns), rng.below(sketch.rows))
   relief = sketch.cell_size * sketch.roughness / 10
@@ -196,6 +197,11 @@ test "times match a binary heap's" (sketch: Sketch, seed: u32, limit_in_steps: u
     Height(rng.between(-relief, relief))
   })
 
+  (land, start)
+}
+
+test "times match a binary heap's" (sketch: Sketch, seed: u32, limit_in_steps: u8?) {
+  (land, start) = sketched(sketch, seed)
   expect_plain_times(
     land,
     start,
@@ -204,7 +210,7 @@ test "times match a binary heap's" (sketch: Sketch, seed: u32, limit_in_steps: u
 }
 
 // Each strip lies in three tiles.
-test "times match a binary heap's from tile to tile" (sketch: Sketch, seed: u32, is_tall: Bool) {
+fn sketched_strip(sketch: Sketch, seed: u32, is_tall: Bool) -> (Terrain, Cell) {
   var rng = random.new(seed)
   (length, breadth) = (2 * pitch + 2 + sketch.columns, 1 + sketch.rows % 4)
   (columns, rows) = if is_tall { (breadth, length) } else { (length, breadth) }
@@ -215,7 +221,34 @@ test "times match a binary heap's from tile to tile" (sketch: Sketch, seed: u32,
     Height(rng.between(-relief, relief))
   })
 
+  (land, start)
+}
+
+test "times match a binary heap's from tile to tile" (sketch: Sketch, seed: u32, is_tall: Bool) {
+  (land, start) = sketched_strip(sketch, seed, is_tall)
   expect_plain_times(land, start, sketch.cell_size * 10m)
+}
+
+test "long steps make no time longer, and reach no cell that short steps can't" (
+  sketch: Sketch,
+  seed: u32,
+  is_strip: Bool,
+  is_tall: Bool,
+) {
+  (land, start) = if is_strip {
+    sketched_strip(sketch, seed, is_tall)
+  } else {
+    sketched(sketch, seed)
+  }
+
+  times = search(land, start)
+  for index, short_ms in plain_search.travel_ms(land, start, reach: 1) {
+    time = times.time_to(at(index % land.columns, index / land.columns))
+    match short_ms {
+      none => expect time is none
+      some(ms) => expect ms > max_limit.ms() or (time is some(found) and found.ms() <= ms)
+    }
+  }
 }
 
 // On rough ground, the quickest ways wind back and forth across the lines, and each crossing has

@@ -7,16 +7,17 @@ data Visit { ms: Int, cell: Cell }
 
 fn is_sooner(a: Visit, b: Visit) -> Bool { a.ms < b.ms }
 
-// Returns the milliseconds to each cell, row by row, with no limit on the time.
-pub fn travel_ms(land: Terrain, start: Cell) -> List<Int?> {
+// Returns the milliseconds to each cell, row by row, with no limit on the time. A step goes at most
+// `reach` columns and rows, so 1 leaves just the short steps.
+pub fn travel_ms(land: Terrain, start: Cell, reach: Int = 2) -> List<Int?> {
   var best = List<Int?>.filled(land.columns * land.rows, none), queue = Heap<Visit>()
   best[start.row * land.columns + start.column] = 0
   queue.push(Visit { ms: 0, cell: start }, is_sooner)
   while queue.pop(is_sooner) is some(visit) {
     from = visit.cell
     if best[from.row * land.columns + from.column] != visit.ms { continue }
-    for row in from.row - 2..=from.row + 2 {
-      for column in from.column - 2..=from.column + 2 {
+    for row in from.row - reach..=from.row + reach {
+      for column in from.column - reach..=from.column + reach {
         to = Cell { column, row }
         if not land.has(to) { continue }
         edit known = best[row * land.columns + column]
