@@ -82,6 +82,34 @@ spec fn Ground.can_cross(self, from: Int, along: Int, aside: Int) -> Bool {
     and (@height(to) - @height(slant)).abs() <= @steps.straight.max_rise
 }
 
+spec fn Ground.has_short_step(self, from: Int, across: Int, down: Int) -> Bool {
+  @arrival(from, across, down) < @known(from) + impassable
+}
+
+// A long step never gets past water or a cliff, since short steps go through both crossed cells to
+// the same end. That's if the tables have a time for every rise that they allow, and water is a
+// cliff from the start.
+pub proof fn short_steps_go_where_long_ones_do(ground: Ground, from: Int, along: Int, aside: Int) {
+  (straight, diagonal) = (ground.steps.straight, ground.steps.diagonal)
+
+  require along != 0, aside != 0
+  require every rise: Int {
+    straight.allows(rise) == (straight.ms_for(rise) != impassable)
+  }
+
+  require every rise: Int {
+    diagonal.allows(rise) == (diagonal.ms_for(rise) != impassable)
+  }
+
+  require (ground.wet - ground.height(from)).abs() > max(straight.max_rise, diagonal.max_rise)
+
+  claim ground.can_cross(from, along, aside)
+    == (ground.has_short_step(from, along, 0)
+      and ground.has_short_step(from + along, along, aside)
+      and ground.has_short_step(from, along, aside)
+      and ground.has_short_step(from + along + aside, along, 0))
+}
+
 spec fn Ground.long_step_offers(self, from: Int, along: Int, aside: Int, way: Entry) -> Bool {
   way.value == from + 2 * along + aside
     and way.key == @long_arrival(from, along, aside)

@@ -190,3 +190,23 @@ pub proof fn neighbors_hear_of_shared_cells(
     tiles.sharing(tiles.tile_at(x, y), cell, side) is none
   }
 }
+
+// A search finds the cells to send by looking for the border two cells away.
+pub proof fn shared_cells_are_near_the_border(
+  tiles: Tiling,
+  x: Size,
+  y: Size,
+  cell: Cell,
+  side: Direction,
+) {
+  require x < tiles.across, y < tiles.down, tiles.tile_at(x, y).has(cell)
+
+  tile = tiles.tile_at(x, y)
+  east = Int(side == :east) - Int(side == :west)
+  south = Int(side == :south) - Int(side == :north)
+  claim if tiles.sharing(tile, cell, side) is not none {
+    not tile.is_inside(tile.index_of(cell) + 2 * south * tile.stride() + 2 * east)
+  }
+
+  steps_end_on_their_cell_or_the_border(tile, cell, 2 * east, 2 * south)
+}
