@@ -301,11 +301,12 @@ inline fn Offers.try_long_steps<H: Plain>(
 
       // Each diagonal step here passes the other crossed cell, so it's never between two of water.
       can_cross = steps.straight.allows(ahead - height)
-        & steps.diagonal.allows(end - ahead)
-        & steps.diagonal.allows(slant - height)
-        & steps.straight.allows(end - slant)
-      step_ms = if can_cross { steps.long.ms(end - height) } else { impassable }
-      @add(edit count, next, now + step_ms, ms[next])
+        and steps.diagonal.allows(end - ahead)
+        and steps.diagonal.allows(slant - height)
+        and steps.straight.allows(end - slant)
+      if can_cross {
+        @add(edit count, next, now + steps.long.ms(end - height), ms[next])
+      }
     }
   }
 }
