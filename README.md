@@ -34,7 +34,7 @@ fn main() {
 | `times.count_within(time)` | Counts the cells in reach. It panics if `time` is negative or past the search's limit, and so does `contour`. |
 | `times.contour(time)` | Lists the cells at the edge of the area in reach, row by row. |
 
-A terrain takes about two bytes a cell, or four where a tile's land spans more than 3,276 meters of height. Times take four bytes a cell, in just the tiles that the search reaches. `queue_capacity` limits the cells that can be waiting on the search's front, and the entries in each tile's queue, where a cell can have several. It's about a million by default, and the demo's whole range needs under 32,768.
+A terrain takes about two bytes a cell, or four where a tile's land spans more than 3,276 meters of height. Times take four bytes a cell, in just the tiles that the search reaches. `queue_capacity` limits the cells that can be waiting on the search's front, and the entries in each tile's queue, where a cell can have several. It's about a million by default, and the demo's whole range needs about 40,000.
 
 **The walker** has sixteen directions. A *short* step goes to any of the eight cells around, and a *long* one goes two columns and one row, or one column and two rows. Each is timed by its length and the heights of its two ends, at the speed of Tobler's hiking function, 6 exp(-3.5 |slope + 0.05|) km/h, and rounded to a millisecond. A step can't be steeper than 45 degrees or enter water, and a short one can't pass diagonally between two cells of water. The walker never rests, and paths, snow and darkness aren't modeled.
 
@@ -65,22 +65,24 @@ Keys and values are `u32`s. `push` fails with `:below_last_key`, or with `:full`
 A chunk holds 248 entries. The pool has enough for `capacity` entries, and up to 36 more are held back, since a removal can leave a partial chunk in every bucket and needs three while it spreads one. Once a spread has left at most 128 entries in the lowest buckets, it sorts those instead of spreading them further.
 
 ## Speed
-These are medians from bench/main.stet, on an AMD EPYC with AVX-512. The whole program peaks at 134 MB.
+These are medians from bench/main.stet, on a shared Intel Xeon with AVX-512, where runs differ by a quarter or so. The whole program peaks at 144 MB.
 
 | Job | Four cores | One core |
 |-|-:|-:|
-| Making a range of 4,500 by 4,500 cells | 41 ms | 150 ms |
-| Covering it twice, with counts and contours | 220 ms | 660 ms |
-| Twenty searches of three hours, likewise | 130 ms | 290 ms |
-| 10 million entries, with 100 queued at a time | 67 ms | 62 ms |
-| The same, with 10,000 queued | 58 ms | 54 ms |
-| The same, with 1,000,000 queued | 81 ms | 77 ms |
+| Making a range of 4,500 by 4,500 cells | 110 ms | 440 ms |
+| Covering it twice, with counts and contours | 860 ms | 2,300 ms |
+| Twenty searches of three hours, likewise | 710 ms | 1,800 ms |
+| 10 million entries, with 100 queued at a time | 140 ms | 150 ms |
+| The same, with 10,000 queued | 120 ms | 160 ms |
+| The same, with 1,000,000 queued | 200 ms | 220 ms |
 
-On std's binary heap, test/plain takes 7 s to cover the range once, and test/busy_queue.stet takes 0.3 to 0.9 s for each of the last three rows. Without AVX-512, making the range takes twice as long and little else changes. bench/unusual.stet times tiny and odd inputs. The slowest of those for each cell is a path one cell wide, at about 40 ns.
+Covering the range takes 1.5 to 1.8 times as long as it did with eight directions. A search of three hours takes 2.4 times as long, since it also reaches half as many cells again.
 
-The slowest large maps known have level paths that zigzag across the lines between tiles, through steep ground (test/zigzags.stet). On a Xeon that covers the range in 0.25 s on four cores and 0.5 s on one, the worst of them takes 0.8 s and 2.6 s, or 130 ns a cell on one core.
+On std's binary heap, test/plain takes 38 s to cover the range once, and test/busy_queue.stet takes 0.4 to 2.3 s for each of the last three rows. Without AVX-512, making the range takes twice as long and little else changes. bench/unusual.stet times tiny and odd inputs. Of its larger maps, the slowest for each cell is a path one cell wide, at about 100 ns.
 
-The map is kept in tiles of 252 by 252 cells. Each tile on the search's front runs Dijkstra's algorithm on a core of its own, and tiles correct each other along the lines that they share (rounds.stet). Where they keep doing that, the search looks less far ahead (pace.stet). The answers are the same on any number of cores, and `STET_CORES` limits how many are used.
+The slowest large maps known have level paths that zigzag across the lines between tiles, through steep ground (test/zigzags.stet). The worst of them takes 0.8 s on four cores, and 2.3 s or 115 ns a cell on one.
+
+The map is kept in tiles of 252 by 252 cells. Each tile on the search's front runs Dijkstra's algorithm on a core of its own, and tiles correct each other along the two lines of cells that they share (rounds.stet). Where they keep doing that, the search looks less far ahead (pace.stet). The answers are the same on any number of cores, and `STET_CORES` limits how many are used.
 
 ## What's proved, and what's tested
 **Proved of the queue,** down to its chunks, vector code and sorting network:
@@ -92,9 +94,10 @@ The map is kept in tiles of 252 by 252 cells. Each tile on the search's front ru
 **Proved of the search's parts,** for calls that don't panic:
 - Its queue (batch_queue.stet, on the same buckets and pool) loses and duplicates nothing, and gives out the smallest keys first, apart from the low bits that it's told to ignore.
 - Searching a tile never makes a queue larger than `queue_capacity`. Loading its waiting cells into that queue either fails or queues them all, apart from those that have a better time by then.
-- Each cell has one owner among the tiles, and each step lies inside some tile. A tile can tell exactly which of the four beside it share a cell.
+- Each cell has one owner among the tiles, and each step, short or long, lies inside some tile with the cells that it crosses. A step that leaves a tile ends on its border. A tile can tell exactly which of the four beside it share a cell, and every such cell has the border within two cells of it, where the search looks for it.
 - A tile gives back exactly the heights that it was made from, and has a border of water. A terrain has heights for every tile.
-- From a batch of cells, it finds just the steps that beat the times known so far, whether it tries eight side by side or one at a time. That's by the steps' times in its tables, whose values are only tested, and it's those that keep a step off a cliff and out of water.
+- From a batch of cells, it finds just the short and long steps that beat the times known so far, whether it tries eight side by side or one at a time. That's by the steps' times in its tables, whose values are only tested, and it's those that keep a step off a cliff and out of water.
+- A long step may cross its two cells exactly when short steps could go through each of them. That's given that the tables have a time for every rise up to their steepest, and that water is steeper than that, which are only tested.
 - Each round's horizon is past the soonest time that's waiting. All the rounds together look ahead of that by at most six times the time covered, plus 32 rounds' worth. That's of the horizons which pace.stet gives. That the tiles stop at them is only tested.
 
 **Proved of counts and contours, given one thing that's only tested.** By the times that `time_to` gives, `count_within` counts each cell in reach once, and `contour` has just the cells in reach that share a side with one that isn't. Both rely on how a search leaves its tiles: they agree on the cells that they share, have no time on their borders, and have none before their recorded earliest. That's a `tested claim` on `search`, which is checked at each search in contour.tests.
@@ -103,6 +106,7 @@ The map is kept in tiles of 252 by 252 cells. Each tile on the search's front ru
 
 **Only tested:**
 - That the search's parts add up to the right travel times. Times, counts and contours equal those of a plain search on a binary heap (test/plain), on generated terrains of up to nine tiles, on 1,000 islands where four tiles meet, and at every cell of the twenty-million-cell range, which has to be covered within 20 seconds.
+- That long steps make no time longer and reach no new cell, against the plain search with just the short steps.
 - That a search ends, and how much work it repeats. On three zigzag maps of twenty million cells, it may make at most five visits for every four cells.
 - That a contour's cells come row by row, and once each.
 - That a terrain hands each tile the right heights, and that the made-up mountains have those that a plain version gives, one cell at a time.
