@@ -207,6 +207,4 @@ pub proof fn shared_cells_are_near_the_border(
   claim if tiles.sharing(tile, cell, side) is not none {
     not tile.is_inside(tile.index_of(cell) + 2 * south * tile.stride() + 2 * east)
   }
-
-  steps_end_on_their_cell_or_the_border(tile, cell, 2 * east, 2 * south)
 }
