@@ -1,7 +1,7 @@
 # Notes
 
 ## Open questions
-None.
+- Should laying a path also report a river that it crosses without touching a cell of it? A diagonal path can pass between two cells of a diagonal river that's one cell thick. The walker is stopped there, but neither cell is on the path, so as the ticket words it, no water is returned. README.md warns of it.
 
 ## Rules that must always hold
 1. Keys come out in order, smallest first.
@@ -10,13 +10,19 @@ None.
 4. I can always remove an entry from a queue that has one, even a full queue.
 5. The queue never allocates after it's made.
 6. Travel times are exactly those that an ordinary binary heap gives, on any number of cores, so no place that the model's walker could have reached in time is left off the map.
-7. A mountain range of twenty million cells is covered in seconds.
+7. A mountain range of twenty million cells is covered in seconds with the default `queue_capacity`, also where quick paths wind through the slowest ground.
 8. No cell's time is longer than it would be with the eight short steps alone.
 9. A long step never gets the walker past water or a cliff: given time enough, the same cells can be reached with long steps as without them.
+10. Cover never makes a time shorter than with no cover, and laying a path never makes a time longer.
+11. Neither cover nor a path gets the walker past water or a cliff.
 
 ## Other rules
-- The walker has eight short steps and eight long ones, in every search. A long step goes two columns and one row, or one column and two rows, and is timed by its own length and its two ends. It's allowed only if the walker could also get there by two short steps through each of the two cells that it crosses, whatever the search's limit.
+- The walker has eight short steps and eight long ones, in every search. A long step goes two columns and one row, or one column and two rows, and is timed by its own length, the heights of its two ends, and the slowness of those and of the two cells that it crosses. It's allowed only if the walker could also get there by two short steps through each of the two cells that it crosses, whatever the search's limit.
 - A crossed cell gets no time from being crossed, so a cell can be in reach while one that was crossed on the way to it isn't.
+- Each land cell has a slowness, a whole percentage from 100 to 10,000, which is 100 until it's changed. A step takes its rounded time with no cover, times the mean slowness of its cells, over 100, rounded again with halves going up. Slowness never allows or forbids a step.
+- Giving a terrain its cover asks for each land cell's slowness once, row by row, and replaces all earlier cover and paths. Times from an earlier search stay as they were.
+- A path gives each land cell on it the lower of the two slownesses, and returns its water cells once each, in the order first met. Cells off the map are skipped, but a point more than a million columns or rows outside it refuses the whole path, which changes nothing.
+- A point that repeats the one before it adds no cell to a path.
 - Keys are `u32`, and each carries a `u32` value, so that an entry is eight bytes. In milliseconds, that's a walk of 49 days.
 - A queue is made for a number of entries, and is full exactly when it holds that many. The pool is sized for the worst way that they could lie in the buckets, so a refusal never depends on the keys.
 - The owner accepts two liberties with SPEC.md, for speed, which change no key's order and no time. `RadixHeap` keeps the lowest buckets as one sorted run when they hold at most 128 entries. And the search runs Dijkstra's algorithm in each tile of the map, on a queue with the same buckets that gives out cells under two steps apart in time together, so it steps from a few cells twice.
