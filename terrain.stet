@@ -1,8 +1,9 @@
-// A grid of square cells, each of which is either land at some height or water.
+// A grid of square cells, each of which is either water, or land with a height and a slowness.
 
 pub module
 
 import parallel
+import ./cover { Cover }
 import ./tile_heights { TileHeights, water }
 import ./tiling { Tile, Tiling, overlap, pitch }
 
@@ -15,12 +16,16 @@ pub type Height = i32 where -120_000 <= it <= 120_000
 // The side of a cell, in meters. On a coarser grid, slopes would say nothing about a walker's pace.
 pub type CellSize = Int where 1 <= it <= 1000
 
+// How long a cell takes to cross, as a percentage of its time with no cover, from 100 to 10,000.
+pub type Slowness = cover.Slowness
+
 pub type Terrain {
   pub readonly columns: Size,
   pub readonly rows: Size,
   pub readonly cell_size: CellSize,
   internal readonly tiles: Tiling,
   internal readonly heights: List<TileHeights>,
+  internal readonly cover: Cover,
 }
   claim @columns == @tiles.columns and @rows == @tiles.rows
   // Every tile has heights, of the kind that the claims on a search's steps are about.
@@ -69,7 +74,7 @@ pub fn Terrain.new(
     if row < rows - 1 { band.remove_range(0, pitch * columns) }
   }
 
-  Terrain { columns, rows, cell_size, tiles, heights }
+  Terrain { columns, rows, cell_size, tiles, heights, cover: Cover(tiles) }
 }
 
 inline fn is_too_large(columns: Size, rows: Size) -> Bool {
@@ -92,7 +97,7 @@ internal fn from_tiles(
     TileHeights(tile, grid, stride)
   })
 
-  Terrain { columns, rows, cell_size, tiles, heights }
+  Terrain { columns, rows, cell_size, tiles, heights, cover: Cover(tiles) }
 }
 
 pub fn Terrain.has(self, cell: Cell) -> Bool {
@@ -105,4 +110,23 @@ pub fn Terrain.height_at(self, cell: Cell) -> Height? {
   tile = @tiles.owner_of(cell)
   height = @heights[tile.number].at(tile.index_of(cell))
   if height == water { none } else { Height(height) }
+}
+
+// Returns none for water, or for a cell that's off the map.
+pub fn Terrain.slowness_at(self, cell: Cell) -> Slowness? {
+  if @height_at(cell) is none { none } else { @cover.at(cell) }
+}
+
+// Replaces all earlier cover and paths, by asking for the slowness of each land cell, row by row.
+// `slowness_of` is given the cell's height too.
+pub fn Terrain.set_cover(edit self, slowness_of: fn(Cell, Height) -> Slowness) {
+  var fresh = Cover(@tiles)
+  for row in 0..@rows {
+    for column in 0..@columns {
+      cell = Cell { column, row }
+      if @height_at(cell) is some(height) { fresh.set(cell, slowness_of(cell, height)) }
+    }
+  }
+
+  @cover = fresh
 }

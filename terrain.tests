@@ -44,3 +44,56 @@ test "heights are kept exactly, whether or not their span fits in levels" {
   land = Terrain(3, 1, 10, cell => heights[cell.column])
   for column, height in heights { expect land.height_at(Cell { column, row: 0 }) == height }
 }
+
+test "land has a slowness of 100 until it's given another, and nothing else has any" (
+  columns: Side,
+  rows: Side,
+  heights: [[Height?; 5]; 5],
+  covers: List<[[Slowness; 5]; 5]>,
+) {
+  var land = Terrain(columns, rows, 10, cell => heights[cell.row][cell.column])
+  for given in covers { land.set_cover((cell, _) => given[cell.row][cell.column]) }
+  for row in -3..8 {
+    for column in -3..8 {
+      height = if 0 <= column < columns and 0 <= row < rows { heights[row][column] } else { none }
+      expect land.height_at(Cell { column, row }) == height
+      expect land.slowness_at(Cell { column, row })
+        == height.map(_ => covers.last().map(given => given[row][column]) else 100)
+    }
+  }
+
+  expect land.slowness_at(Cell { column: Int.max_value(), row: Int.min_value() }) is none
+}
+
+test "a slowness is from 100 to 10,000" {
+  expect Slowness.of(each(-100, 0, 99, 10_001, 65_636)) is none
+  expect Slowness.of(100) == 100 and Slowness.of(10_000) == 10_000
+}
+
+test "cover is asked for once for each land cell, row by row, with the cell's height" {
+  (columns, rows) = each((2 * pitch + 3, 2), (2, 2 * pitch + 3))
+  var land = Terrain(columns, rows, 10, cell => {
+    i = cell.row * columns + cell.column
+    if i % 7 == 0 { none } else { Height(i) }
+  })
+
+  var asked = List<Int>()
+  land.set_cover((cell, height) => {
+    asked.push(height)
+    100 + cell.row * columns + cell.column
+  })
+
+  expect asked == List.filled_by(columns * rows, i => i).filter(i => i % 7 != 0)
+  for i in asked {
+    expect land.slowness_at(Cell { column: i % columns, row: i / columns }) == 100 + i
+  }
+}
+
+test "only the tiles that have some cover take memory for it" {
+  var land = Terrain(3 * pitch, 1, 10, _ => 0)
+  expect land.cover.by_tile.all(packed => packed.is_empty())
+  land.set_cover((cell, _) => if cell.column == pitch + 1 { 101 } else { 100 })
+  expect land.cover.by_tile.map(packed => packed.is_empty()) == [false, false, true]
+  land.set_cover((_, _) => 100)
+  expect land.cover.by_tile.all(packed => packed.is_empty())
+}
