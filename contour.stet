@@ -1,6 +1,6 @@
 // Finds how soon a walker could reach each cell of a terrain, by Dijkstra's algorithm on a radix
 // heap. A short step goes to one of the eight cells around, and a long one goes two cells one way
-// and one the other. Each takes the time that walking.stet gives.
+// and one the other. Each takes the time that walking.stet gives for its slope and its cover.
 
 pub module
 

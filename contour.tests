@@ -1,7 +1,7 @@
 import random
 import sim
 import tasks
-import ./terrain { CellSize, Height }
+import ./terrain { CellSize, Height, Slowness }
 import ./test/plain/plain_search
 import ./tiling { pitch }
 
@@ -181,6 +181,61 @@ test "the longest walk stops at the limit, and its times don't wrap" {
   expect times.time_to(at(200, 0)) is not none and times.time_to(at(299, 0)) is none
 }
 
+fn covered(take land: Terrain, slowness_of: fn(Cell) -> Slowness) -> Terrain {
+  land.set_cover((cell, _) => slowness_of(cell))
+  land
+}
+
+test "a short step is slowed by the mean of its ends, and a half is rounded up" {
+  times = search(covered(drawn(["000"]), cell => [100, 200, 167][cell.column]), at(0, 0))
+  expect times.time_to(at(1, 0)) == 10_721ms and times.time_to(at(2, 0)) == 23_836ms
+
+  slope = covered(drawn(["02"]), cell => [100, 300][cell.column])
+  expect search(slope, at(0, 0)).time_to(at(1, 0)) == 28_786ms
+  expect search(slope, at(1, 0)).time_to(at(0, 0)) == 20_286ms
+}
+
+test "a long step is slowed by the cells that it crosses" {
+  crossed = each(at(1, 0), at(1, 1))
+  (slowness, time) = each((120, 16_781ms), (131, 17_221ms), (132, 17_255ms))
+  land = covered(drawn(["000", "000"]), cell => if cell == crossed { slowness } else { 100 })
+  expect search(land, at(0, 0)).time_to(at(2, 1)) == time
+}
+
+test "a walker slips through a diagonal hedge, but has to cross a straight one" {
+  diagonal =
+    covered(drawn(["00", "00"]), cell => if cell.column == cell.row { 100 } else { 10_000 })
+  expect search(diagonal, at(0, 0)).time_to(at(1, 1)) == 10_108ms
+  expect search(diagonal, at(0, 0)).time_to(at(1, 0)) == 360_924ms
+
+  straight = covered(Terrain(9, 9, 10, _ => 0), cell => if cell.column == 4 { 1000 } else { 100 })
+  times = search(straight, at(0, 4))
+  expect times.count_within(max_limit) == 81 and times.time_to(at(8, 4)) == 121_500ms
+}
+
+// The wider map has two tiles, so its search looks steps up by level.
+test "a cell that's too slow to get to is out of reach, even if one step would take over 49 days" {
+  heights: [[Height?; 3]; 2] = [[0, 10_000, none], [none, 12_360, 22_360]]
+  land = Terrain(each(3, 2 * pitch), 2, 1000, cell => {
+    if cell.column < 3 { heights[cell.row][cell.column] } else { none }
+  })
+
+  expect search(land, at(0, 0)).time_to(at(2, 1)) == 44_221_008ms
+
+  times = search(covered(land, _ => 10_000), at(0, 0))
+  expect times.time_to(at(1, 1)) == 2_153_526_700ms and times.time_to(at(1, 0)) == 2_268_574_100ms
+  expect times.time_to(at(2, 1)) is none
+}
+
+test "new cover replaces the old, and leaves an earlier search's times as they were" {
+  var land = Terrain(5, 3, 10, _ => 0)
+  land.set_cover((_, _) => 500)
+  earlier = search(land, at(0, 0))
+  land.set_cover((_, _) => 100)
+  expect earlier.time_to(at(4, 2)) == 159_820ms
+  expect search(land, at(0, 0)).time_to(at(4, 2)) == 31_964ms
+}
+
 type Side = Int where 1 <= it <= 20
 type Percent = Int where 0 <= it <= 100
 
@@ -198,6 +253,16 @@ fn sketched(sketch: Sketch, seed: u32) -> (Terrain, Cell) {
   })
 
   (land, start)
+}
+
+// This share of the cells are up to `slowest`, and the rest have no cover.
+data Growth { share: Percent, slowest: Slowness }
+
+fn overgrown(land: Terrain, growth: Growth, seed: u32) -> Terrain {
+  var rng = random.new(~seed)
+  covered(land, _ => {
+    if rng.below(100) < growth.share { 100 + rng.below(growth.slowest - 99) } else { 100 }
+  })
 }
 
 test "times match a binary heap's" (sketch: Sketch, seed: u32, limit_in_steps: u8?) {
@@ -229,18 +294,53 @@ test "times match a binary heap's from tile to tile" (sketch: Sketch, seed: u32,
   expect_plain_times(land, start, sketch.cell_size * 10m)
 }
 
-test "long steps make no time longer, and reach no cell that short steps can't" (
-  sketch: Sketch,
-  seed: u32,
-  is_strip: Bool,
-  is_tall: Bool,
-) {
-  (land, start) = if is_strip {
-    sketched_strip(sketch, seed, is_tall)
-  } else {
-    sketched(sketch, seed)
-  }
+type Shape = patch | wide_strip | tall_strip
 
+fn sketched_as(shape: Shape, sketch: Sketch, seed: u32) -> (Terrain, Cell) {
+  if shape == :patch { return sketched(sketch, seed) }
+  sketched_strip(sketch, seed, is_tall: shape == :tall_strip)
+}
+
+test "times match a binary heap's under cover" (
+  shape: Shape,
+  sketch: Sketch,
+  growth: Growth,
+  seed: u32,
+  limit_in_steps: u16?,
+) {
+  (bare, start) = sketched_as(shape, sketch, seed)
+  limit = limit_in_steps.map(n => n * sketch.cell_size * 60ms) else max_limit
+  expect_plain_times(overgrown(bare, growth, seed), start, limit)
+}
+
+// Each cell that `slow` reaches, `quick` reaches no later.
+fn is_never_later(quick: TravelTimes, slow: TravelTimes) -> Bool {
+  List
+    .filled_by(slow.columns * slow.rows, i => at(i % slow.columns, i / slow.columns))
+    .all(cell => {
+      late = slow.time_to(cell) else return true
+      quick.time_to(cell) is some(soon) and soon <= late
+    })
+}
+
+test "cover makes no time shorter, and reaches no new cell" (
+  shape: Shape,
+  sketch: Sketch,
+  growth: Growth,
+  seed: u32,
+) {
+  (bare, start) = sketched_as(shape, sketch, seed)
+  expect is_never_later(search(bare, start), search(overgrown(bare, growth, seed), start))
+}
+
+test "long steps make no time longer, and reach no cell that short steps can't" (
+  shape: Shape,
+  sketch: Sketch,
+  growth: Growth?,
+  seed: u32,
+) {
+  (bare, start) = sketched_as(shape, sketch, seed)
+  land = growth.map(grown => overgrown(bare, grown, seed)) else bare
   times = search(land, start)
   for index, short_ms in plain_search.travel_ms(land, start, reach: 1) {
     time = times.time_to(at(index % land.columns, index / land.columns))

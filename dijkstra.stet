@@ -7,6 +7,7 @@
 
 import ./batch_queue { BatchQueue }
 import ./buckets { LowBits }
+import ./cover { Packed }
 import ./offers { Offers, max_batch, max_offers }
 import ./radix_heap { Entry }
 import ./step_tables { Steps }
@@ -65,9 +66,10 @@ pub fn Searcher.advance(edit self, edit front: Front, land: Terrain, rules: Rule
 
   front.times.earliest = min(front.times.earliest, front.soonest)
   heights = land.heights[front.tile.number]
+  cover = land.cover.by_tile[front.tile.number]
   @load(edit front, rules)
   loop {
-    pause = @step_out(edit front.times.ms, heights, front.tile.stride(), rules, horizon)
+    pause = @step_out(edit front.times.ms, heights, cover, front.tile.stride(), rules, horizon)
     @share_shores(front, land.tiles)
     match pause {
       :many_shores => {}
@@ -96,6 +98,7 @@ fn Searcher.step_out(
   edit self,
   edit ms: [u32],
   heights: TileHeights,
+  cover: [Packed],
   stride: Stride,
   rules: Rules,
   horizon: Int,
@@ -106,7 +109,7 @@ fn Searcher.step_out(
     if not @offers.has_room_for_shores() { return :many_shores }
     count = @take_batch(ms)
     @visits += count
-    @offers.gather(@cells[..count], heights, ms, stride, rules.steps)
+    @offers.gather(@cells[..count], heights, cover, ms, stride, rules.steps)
     if @queue.size + @offers.count > @queue.capacity { return :queue_outgrown }
     queue_offers(edit @queue, @offers, edit ms)
   }

@@ -2,11 +2,12 @@
 // cell that they lead to. Each of those is an *offer*.
 
 import ./chunk_slots { Entry }
+import ./cover { Packed }
 import ./step_tables { Steps, by_level_size, no_rise, to_diagonal, to_long }
 import ./tile_heights { TileHeights, are_levels, max_land_level, water, water_level }
 import ./tiling { Stride }
 import ./vectors { Row, chosen, counts_lanes, has_lane, lanes_before }
-import ./walking { impassable }
+import ./walking { impassable, slowed }
 
 part proofs/offers
 
@@ -159,11 +160,13 @@ spec fn has_gathered(before: Offers, offers: Offers, ground: Ground, cells: [u32
     and lists_shores(before, offers.shores, offers.shore_count, ground, cells)
 }
 
-// Replaces the offers by those from these cells. `heights` and `ms` have rows of `stride` cells.
+// Replaces the offers by those from these cells. `heights` and `ms` have rows of `stride` cells,
+// and so does `cover` unless the tile has none.
 pub simd fn Offers.gather(
   edit self,
   cells: [u32],
   heights: TileHeights,
+  cover: [Packed],
   ms: [u32],
   stride: Stride,
   steps: Steps,
@@ -178,15 +181,16 @@ pub simd fn Offers.gather(
   claim never allocates
 
   match heights {
-    :levels(_, levels) if steps.by_level.is_empty() => {
-      @gather_singly(cells, levels, ms, stride, steps, water_level, level => Int(level))
+    :levels(_, levels) if steps.by_level.is_empty() or not cover.is_empty() => {
+      @gather_singly(cells, levels, cover, ms, stride, steps, water_level, level => Int(level))
     }
     // Most tiles have this stride, and their copy of the loop is quicker for knowing it.
     :levels(_, levels) if stride == tiling.max_stride => {
       @gather_by_rows(cells, levels, ms, tiling.max_stride, steps)
     }
     :levels(_, levels) => @gather_by_rows(cells, levels, ms, stride, steps)
-    :heights(exact) => @gather_singly(cells, exact, ms, stride, steps, water, height => Int(height))
+    :heights(exact) =>
+      @gather_singly(cells, exact, cover, ms, stride, steps, water, height => Int(height))
   }
 }
 
@@ -195,6 +199,7 @@ inline fn Offers.gather_singly<H: Plain>(
   edit self,
   cells: [u32],
   heights: [H],
+  cover: [Packed],
   ms: [u32],
   stride: Stride,
   steps: Steps,
@@ -209,8 +214,8 @@ inline fn Offers.gather_singly<H: Plain>(
   for cell in cells {
     here = Int(cell)
     if not is_clear_of_ends(here, stride, ms.size) { panic("a queued cell is inside the border") }
-    @try_short_steps(edit count, here, heights, ms, stride, steps, wet, to_int)
-    @try_long_steps(edit count, here, heights, ms, stride, steps, wet, to_int)
+    @try_short_steps(edit count, here, heights, cover, ms, stride, steps, wet, to_int)
+    @try_long_steps(edit count, here, heights, cover, ms, stride, steps, wet, to_int)
     @shores[shore_count] = cell
     shore_count += Int(is_shore(here, heights, stride, wet, to_int))
   }
@@ -244,6 +249,7 @@ inline fn Offers.try_short_steps<H: Plain>(
   edit count: Size,
   here: Int,
   heights: [H],
+  cover: [Packed],
   ms: [u32],
   stride: Stride,
   steps: Steps,
@@ -261,14 +267,16 @@ inline fn Offers.try_short_steps<H: Plain>(
   (wet_north, wet_south) = (to_int(heights[north]) == wet, to_int(heights[south]) == wet)
   (wet_west, wet_east) = (to_int(heights[here - 1]) == wet, to_int(heights[here + 1]) == wet)
   for next in [north, here - 1, here + 1, south] {
-    @add(edit count, next, now + steps.straight.ms(to_int(heights[next]) - height), ms[next])
+    bare = steps.straight.ms(to_int(heights[next]) - height)
+    @add(edit count, next, now + short_step_ms(bare, cover, here, next), ms[next])
   }
 
   for (beside, is_wet_beside) in [(north, wet_north), (south, wet_south)] {
     for (next, is_wet_across) in [(beside - 1, wet_west), (beside + 1, wet_east)] {
       // Otherwise a walker could slip through a river that runs diagonally.
       if is_wet_beside and is_wet_across { continue }
-      @add(edit count, next, now + steps.diagonal.ms(to_int(heights[next]) - height), ms[next])
+      bare = steps.diagonal.ms(to_int(heights[next]) - height)
+      @add(edit count, next, now + short_step_ms(bare, cover, here, next), ms[next])
     }
   }
 }
@@ -279,6 +287,7 @@ inline fn Offers.try_long_steps<H: Plain>(
   edit count: Size,
   here: Int,
   heights: [H],
+  cover: [Packed],
   ms: [u32],
   stride: Stride,
   steps: Steps,
@@ -305,10 +314,23 @@ inline fn Offers.try_long_steps<H: Plain>(
         and steps.diagonal.allows(slant - height)
         and steps.straight.allows(end - slant)
       if can_cross {
-        @add(edit count, next, now + steps.long.ms(end - height), ms[next])
+        bare = steps.long.ms(end - height)
+        @add(edit count, next, now + long_step_ms(bare, cover, here, along, aside), ms[next])
       }
     }
   }
+}
+
+// `bare` is the step's time with no cover.
+inline fn short_step_ms(bare: u32, cover: [Packed], from: Int, to: Int) -> u32 {
+  if cover.is_empty() { return bare }
+  slowed(bare, Int(cover[from]) + cover[to], count: 2)
+}
+
+inline fn long_step_ms(bare: u32, cover: [Packed], from: Int, along: Int, aside: Int) -> u32 {
+  if cover.is_empty() { return bare }
+  (ahead, slant, to) = (from + along, from + along + aside, from + 2 * along + aside)
+  slowed(bare, Int(cover[from]) + cover[ahead] + cover[slant] + cover[to], count: 4)
 }
 
 // A step that's no better is written too, and then written over, since a branch here would be

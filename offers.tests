@@ -34,10 +34,10 @@ test "trying eight steps at once finds what trying them singly does" (
 
   exact = TileHeights.heights(List.filled_by(tile.size(), index => heights.at(index)))
   var expected = Offers {}
-  expected.gather(cells, exact, ms, tile.stride(), Steps(cell_size, is_large_map: false))
+  expected.gather(cells, exact, [], ms, tile.stride(), Steps(cell_size, is_large_map: false))
   for is_large_map in [true, false] {
     var actual = Offers {}
-    actual.gather(cells, heights, ms, tile.stride(), Steps(cell_size, is_large_map))
+    actual.gather(cells, heights, [], ms, tile.stride(), Steps(cell_size, is_large_map))
     expect actual.sorted() == expected.sorted()
     expect actual.shores[..actual.shore_count] == expected.shores[..expected.shore_count]
   }

@@ -14,6 +14,12 @@ pub fn step_ms(run: F64, rise: Int) -> Int? {
   ms.round().to_int() else panic("a step is under three cells long")
 }
 
+// A step takes `ms` with no cover, and `total` is the sum of the slownesses of its `count` cells.
+// A time that's too long to keep is past any search's limit.
+pub inline fn slowed(ms: u32, total: Size, count: Size) -> u32 {
+  u32(min((Int(ms) * total + 50 * count) / (100 * count), Int(impassable)))
+}
+
 // The times of all the steps of one length, so that a search needn't work any out.
 pub type StepTable { pub readonly max_rise: Int, ms_by_rise: List<u32> }
   claim @max_rise >= 0

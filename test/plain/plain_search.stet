@@ -1,5 +1,5 @@
 // The search written the obvious way, from README.md's rules, on std's binary heap. It reads the
-// terrain's heights, and shares no other code with the package.
+// terrain's heights and slownesses, and shares no other code with the package.
 import arrays
 import ../../terrain { Cell, Terrain }
 
@@ -37,12 +37,27 @@ fn step_ms(land: Terrain, from: Cell, to: Cell) -> Int? {
   if not (is_short_step(land, from, to) or is_long_step(land, from, to)) { return none }
   run = run_meters(land, from, to)
   km_per_hour = 6.0 * (-3.5 * ((try rise_meters(land, from, to)) / run + 0.05).abs()).exp()
-  (run / km_per_hour * 3600.0).round().to_int() else panic("a step takes a finite time")
+  ms = (run / km_per_hour * 3600.0).round()
+
+  // These numbers are small enough that a float has a half exactly.
+  slowed = ms * (try mean_slowness(land, from, to)) / 100.0
+  (slowed + 0.5).floor().to_int() else panic("a step takes a finite time")
+}
+
+fn mean_slowness(land: Terrain, from: Cell, to: Cell) -> F64? {
+  ends = (try land.slowness_at(from)) + (try land.slowness_at(to))
+  if are_neighbors(from, to) { return F64(ends) / 2.0 }
+  crossed = crossed_cells(from, to)
+  F64(ends + (try land.slowness_at(crossed[0])) + (try land.slowness_at(crossed[1]))) / 4.0
+}
+
+fn are_neighbors(a: Cell, b: Cell) -> Bool {
+  max((b.column - a.column).abs(), (b.row - a.row).abs()) == 1
 }
 
 fn is_short_step(land: Terrain, from: Cell, to: Cell) -> Bool {
   (columns, rows) = ((to.column - from.column).abs(), (to.row - from.row).abs())
-  if max(columns, rows) != 1 or not is_walkable(land, from, to) { return false }
+  if not are_neighbors(from, to) or not is_walkable(land, from, to) { return false }
   corners = [Cell { ..from, row: to.row }, Cell { ..from, column: to.column }]
   columns != rows or corners.any(corner => land.height_at(corner) is not none)
 }
@@ -50,13 +65,17 @@ fn is_short_step(land: Terrain, from: Cell, to: Cell) -> Bool {
 fn is_long_step(land: Terrain, from: Cell, to: Cell) -> Bool {
   (east, south) = (to.column - from.column, to.row - from.row)
   if (east * south).abs() != 2 or not is_walkable(land, from, to) { return false }
-  crossed = if east.abs() == 2 {
+  crossed_cells(from, to)
+    .all(cell => is_short_step(land, from, cell) and is_short_step(land, cell, to))
+}
+
+fn crossed_cells(from: Cell, to: Cell) -> [Cell; 2] {
+  (east, south) = (to.column - from.column, to.row - from.row)
+  if east.abs() == 2 {
     arrays.map([from.row, to.row], row => Cell { column: from.column + east / 2, row })
   } else {
     arrays.map([from.column, to.column], column => Cell { column, row: from.row + south / 2 })
   }
-
-  crossed.all(cell => is_short_step(land, from, cell) and is_short_step(land, cell, to))
 }
 
 // Both ends are land, and the slope between them is 45 degrees at most.
