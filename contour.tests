@@ -236,6 +236,58 @@ test "new cover replaces the old, and leaves an earlier search's times as they w
   expect search(land, at(0, 0)).time_to(at(4, 2)) == 31_964ms
 }
 
+fn slownesses(land: Terrain) -> List<List<Slowness?>> {
+  List.filled_by(land.rows, row => {
+    List.filled_by(land.columns, column => land.slowness_at(at(column, row)))
+  })
+}
+
+test "a path is the same from either end, or from off the map, until new cover replaces it" {
+  var land = covered(Terrain(5, 3, 10, _ => 0), _ => 500)
+  earlier = search(land, at(0, 0))
+  points = each([at(0, 0), at(4, 2)], [at(4, 2), at(0, 0)], [at(-2, -1), at(6, 3)])
+  expect land.lay_path(points, 100) == []
+  expect slownesses(land)
+    == [[100, 500, 500, 500, 500], [500, 100, 100, 500, 500], [500, 500, 500, 100, 100]]
+  expect earlier.time_to(at(4, 2)) == 159_820ms
+  expect search(land, at(0, 0)).time_to(at(4, 2)) == 34_510ms
+
+  expect land.lay_path([at(0, 1), at(4, 1)], 150) == []
+  expect slownesses(land)[1] == [150, 100, 100, 150, 150]
+
+  land.set_cover((_, _) => 500)
+  expect search(land, at(0, 0)).time_to(at(4, 2)) == 159_820ms
+}
+
+test "a path stops at water, and says where a bridge is missing" {
+  var land = covered(drawn(["00~~0", "00~~0", "00~~0"]), _ => 500)
+  expect land.lay_path([at(9, 1), at(-3, 1), at(3, 1)], 100) == [at(3, 1), at(2, 1)]
+  times = search(land, at(0, 1))
+  expect times.count_within(max_limit) == 6 and times.time_to(at(1, 1)) == 7147ms
+
+  far = at(1_000_005, 0)
+  expect land.lay_path([at(0, 0), at(1, 0), far], 100) fails terrain.PointTooFar { point: far }
+  expect land.slowness_at(at(0, 0)) == 500
+  expect land.lay_path([at(0, 0), at(1, 0), at(1_000_004, 0)], 100) == [at(2, 0), at(3, 0)]
+  expect slownesses(land)[0] == [100, 100, none, none, 100]
+}
+
+test "a path gets nobody up a cliff or over a diagonal river" {
+  var land = covered(drawn(each(["0^", "^^"], ["0~", "~0"])), _ => 500)
+  expect land.lay_path([at(0, 0), at(1, 1)], 100) == []
+  expect search(land, at(0, 0)).count_within(max_limit) == 1
+}
+
+test "a path goes on from tile to tile" {
+  set_time_limit(120s)
+  set_max_claim_steps(1_000_000_000)
+  var land = covered(Terrain(600, 600, 10, _ => 0), _ => 1000)
+  expect land.lay_path([at(0, 0), at(599, 599), at(599, 0)], 100) == []
+  times = search(land, at(0, 0))
+  expect times.time_to(at(599, 599)) == 6_054_692ms and times.time_to(at(599, 0)) == 10_321_451ms
+  expect times.count_within(1h) == 23_653
+}
+
 type Side = Int where 1 <= it <= 20
 type Percent = Int where 0 <= it <= 100
 
@@ -331,6 +383,23 @@ test "cover makes no time shorter, and reaches no new cell" (
 ) {
   (bare, start) = sketched_as(shape, sketch, seed)
   expect is_never_later(search(bare, start), search(overgrown(bare, growth, seed), start))
+}
+
+test "laying a path makes no time longer, and gets the walker nowhere new" (
+  shape: Shape,
+  sketch: Sketch,
+  growth: Growth,
+  seed: u32,
+  slowness: Slowness,
+) {
+  (bare, start) = sketched_as(shape, sketch, seed)
+  var land = overgrown(bare, growth, seed), rng = random.new(seed)
+  before = search(land, start)
+  points =
+    List.filled_by(3, _ => at(rng.between(-2, land.columns + 2), rng.between(-2, land.rows + 2)))
+  _ = land.lay_path([start] + points, slowness)
+  after = search(land, start)
+  expect is_never_later(after, before) and is_never_later(search(bare, start), after)
 }
 
 test "long steps make no time longer, and reach no cell that short steps can't" (

@@ -4,6 +4,7 @@ pub module
 
 import parallel
 import ./cover { Cover }
+import ./paths
 import ./tile_heights { TileHeights, water }
 import ./tiling { Tile, Tiling, overlap, pitch }
 
@@ -129,4 +130,35 @@ pub fn Terrain.set_cover(edit self, slowness_of: fn(Cell, Height) -> Slowness) {
   }
 
   @cover = fresh
+}
+
+pub data PointTooFar { point: Cell }
+
+PointTooFar is Shown {
+  fn text(self) -> Text {
+    "a path's point ({@point.column}, {@point.row}) is over a million columns or rows off the map"
+  }
+}
+
+// Lays a path along straight lines from each point to the next, which may run off the map. Each
+// land cell on it gets the lower of its own slowness and the path's. Returns the water cells on it,
+// once each, in the order first met.
+pub fn Terrain.lay_path(edit self, points: [Cell], slowness: Slowness) -> List<Cell>
+    fails PointTooFar {
+  for point in points {
+    if not paths.is_near(@tiles, point) { fail PointTooFar { point } }
+  }
+
+  var wet = Set<Cell>()
+  for i, point in points {
+    // The first line is from the first point to itself, so that a single point gives its cell.
+    for cell in paths.cells_between(@tiles, points[max(i - 1, 0)], point) {
+      match @slowness_at(cell) {
+        none => wet.add(cell)
+        some(own) => @cover.set(cell, min(own, slowness))
+      }
+    }
+  }
+
+  wet.keys()
 }

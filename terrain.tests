@@ -1,3 +1,5 @@
+import ./test/plain/plain_path
+
 type Side = Int where 0 <= it <= 5
 
 test "each cell keeps its height, and there's nothing off the map" (
@@ -96,4 +98,102 @@ test "only the tiles that have some cover take memory for it" {
   expect land.cover.by_tile.map(packed => packed.is_empty()) == [false, false, true]
   land.set_cover((_, _) => 100)
   expect land.cover.by_tile.all(packed => packed.is_empty())
+}
+
+type Line = Int where -12 <= it <= 17
+data Path { points: List<(Line, Line)>, slowness: Slowness }
+
+fn Path.cells(self) -> List<Cell> { @points.map(((column, row)) => Cell { column, row }) }
+
+fn Terrain.grid(self) -> List<Cell> {
+  List.filled_by(@columns * @rows, i => Cell { column: i % @columns, row: i / @columns })
+}
+
+fn Terrain.slownesses(self) -> List<Slowness?> { @grid().map(cell => @slowness_at(cell)) }
+
+fn expect_plain_path(edit land: Terrain, points: [Cell], slowness: Slowness) {
+  before = copy land
+  on_map = plain_path.places(points).filter(cell => before.has(cell))
+  var wet = List<Cell>()
+  for cell in on_map {
+    if before.height_at(cell) is none { wet.push_unique(cell) }
+  }
+
+  expect land.lay_path(points, slowness) == wet
+  for cell in land.grid() {
+    expect land.height_at(cell) == before.height_at(cell)
+    expect land.slowness_at(cell) == before.slowness_at(cell)
+      .map(own => if on_map.has(cell) { min(own, slowness) } else { own })
+  }
+}
+
+test "paths have the plain version's cells, whatever their order and direction" (
+  columns: Side,
+  rows: Side,
+  heights: [[Height?; 5]; 5],
+  given: [[Slowness; 5]; 5],
+  laid: List<Path>,
+) {
+  var land = Terrain(columns, rows, 10, cell => heights[cell.row][cell.column])
+  land.set_cover((cell, _) => given[cell.row][cell.column])
+  var backward = copy land
+  for path in laid { expect_plain_path(edit land, path.cells(), path.slowness) }
+  for path in laid.reversed() {
+    _ = backward.lay_path(path.cells().reversed(), path.slowness)
+  }
+
+  expect backward.slownesses() == land.slownesses()
+}
+
+fn marsh() -> Terrain {
+  var land = Terrain(5, 3, 10, cell => if (cell.column + cell.row) % 3 == 2 { none } else { 0 })
+  land.set_cover((_, _) => 500)
+  land
+}
+
+test "every line between two points near the map has the plain version's cells" {
+  (land, from) = (marsh(), Cell { column: each(-2..7), row: each(-2..5) })
+  for column in -2..7 {
+    for row in -2..5 {
+      var laid = copy land
+      expect_plain_path(edit laid, [from, Cell { column, row }], 100)
+    }
+  }
+}
+
+test "a single point gives its cell, and no points give nothing" {
+  var land = marsh()
+  expect land.lay_path([], 100) == [] and land.slownesses() == marsh().slownesses()
+  expect land.lay_path([Cell { column: 2, row: 0 }], 100) == [Cell { column: 2, row: 0 }]
+  expect land.lay_path([Cell { column: 1, row: 0 }], 100) == []
+  expect land.grid().filter(cell => land.slowness_at(cell) == 100) == [Cell { column: 1, row: 0 }]
+}
+
+test "a point may be a million columns and rows off the map" {
+  var land = marsh()
+  corners = [
+    Cell { column: -1_000_000, row: -1_000_000 },
+    Cell { column: 1_000_004, row: 1_000_002 },
+  ]
+  expect land.lay_path(corners, 100) == [Cell { column: 3, row: 2 }]
+  expect land.grid()
+      .filter(cell => land.slowness_at(cell) == 100)
+      .map(cell => (cell.column, cell.row))
+    == [(1, 0), (2, 1)]
+}
+
+test "a point that's any further refuses the whole path" {
+  var land = marsh()
+  (column, row) = each(
+    (-1_000_001, 0),
+    (1_000_005, 0),
+    (0, -1_000_001),
+    (0, 1_000_003),
+    (Int.min_value(), Int.max_value()),
+  )
+
+  point = Cell { column, row }
+  expect land.lay_path([Cell { column: 0, row: 0 }, point], 100) fails PointTooFar { point }
+  expect land.slownesses() == marsh().slownesses()
+  expect "{PointTooFar { point }}".contains("({column}, {row})")
 }
