@@ -180,15 +180,32 @@ pub simd fn Offers.gather(
 
   claim never allocates
 
+  // A tile with no cover has its own copy of each loop, which never looks for any.
+  if cover.is_empty() {
+    @gather_under([], cells, heights, ms, stride, steps)
+  } else {
+    @gather_under(cover, cells, heights, ms, stride, steps)
+  }
+}
+
+inline fn Offers.gather_under(
+  edit self,
+  cover: [Packed],
+  cells: [u32],
+  heights: TileHeights,
+  ms: [u32],
+  stride: Stride,
+  steps: Steps,
+) {
   match heights {
-    :levels(_, levels) if steps.by_level.is_empty() or not cover.is_empty() => {
+    :levels(_, levels) if steps.by_level.is_empty() => {
       @gather_singly(cells, levels, cover, ms, stride, steps, water_level, level => Int(level))
     }
     // Most tiles have this stride, and their copy of the loop is quicker for knowing it.
     :levels(_, levels) if stride == tiling.max_stride => {
-      @gather_by_rows(cells, levels, ms, tiling.max_stride, steps)
+      @gather_by_rows(cells, levels, cover, ms, tiling.max_stride, steps)
     }
-    :levels(_, levels) => @gather_by_rows(cells, levels, ms, stride, steps)
+    :levels(_, levels) => @gather_by_rows(cells, levels, cover, ms, stride, steps)
     :heights(exact) =>
       @gather_singly(cells, exact, cover, ms, stride, steps, water, height => Int(height))
   }
@@ -324,13 +341,13 @@ inline fn Offers.try_long_steps<H: Plain>(
 // `bare` is the step's time with no cover.
 inline fn short_step_ms(bare: u32, cover: [Packed], from: Int, to: Int) -> u32 {
   if cover.is_empty() { return bare }
-  slowed(bare, Int(cover[from]) + cover[to], count: 2)
+  slowed(bare, 2 * (u32(cover[from]) + cover[to]))
 }
 
 inline fn long_step_ms(bare: u32, cover: [Packed], from: Int, along: Int, aside: Int) -> u32 {
   if cover.is_empty() { return bare }
   (ahead, slant, to) = (from + along, from + along + aside, from + 2 * along + aside)
-  slowed(bare, Int(cover[from]) + cover[ahead] + cover[slant] + cover[to], count: 4)
+  slowed(bare, u32(cover[from]) + cover[ahead] + cover[slant] + cover[to])
 }
 
 // A step that's no better is written too, and then written over, since a branch here would be
@@ -354,11 +371,13 @@ inline fn Offers.gather_by_rows(
   edit self,
   cells: [u32],
   levels: [u16],
+  cover: [Packed],
   ms: [u32],
   stride: Stride,
   steps: Steps,
 ) {
   require cells.size <= max_batch, levels.size == ms.size, steps.by_level.size == by_level_size
+  require cover.is_empty() or cover.size == ms.size
   spec ground = level_ground(levels, ms, stride, steps)
   spec applies = are_levels(levels) and ms.size <= 1 << 32
   claim if applies { has_gathered(old self, self, ground, cells) }
@@ -376,6 +395,7 @@ inline fn Offers.gather_by_rows(
     for ahead in [top - 3 * stride, top + 5 * stride] {
       levels.prefetch(ahead)
       ms.prefetch(ahead)
+      if not cover.is_empty() { cover.prefetch(ahead) }
     }
 
     if is_shore(here, levels, stride, water_level, level => Int(level)) {
@@ -383,7 +403,8 @@ inline fn Offers.gather_by_rows(
       shore_count += 1
     }
 
-    inverted = inverted_steps(top, levels, stride, by_level, ms, steps)
+    bare = inverted_steps(top, levels, stride, by_level, ms, steps)
+    inverted = slowed_steps(bare, here, cover, stride)
     (times, mask) = better_times(ms[here], inverted, known_around(top, ms, stride))
     prove if applies {
       every way: Entry {
@@ -395,7 +416,8 @@ inline fn Offers.gather_by_rows(
 
     @add_lanes(edit count, times, offsets, top, mask)
 
-    inverted_long = inverted_long_steps(here, levels, stride, by_level, ms, steps)
+    bare_long = inverted_long_steps(here, levels, stride, by_level, ms, steps)
+    inverted_long = slowed_long_steps(bare_long, here, cover, stride)
     (long_times, long_mask) = better_times(ms[here], inverted_long, long_ends(here, ms, stride))
     prove if applies {
       every way: Entry {
@@ -490,12 +512,7 @@ inline fn inverted_long_steps(
     long[ends[7]],
   ]
 
-  (north, west) = (levels[here - stride], levels[here - 1])
-  (south, east) = (levels[here + stride], levels[here + 1])
-  (northwest, northeast) = (levels[here - stride - 1], levels[here - stride + 1])
-  (southwest, southeast) = (levels[here + stride - 1], levels[here + stride + 1])
-  ahead = [north, north, west, east, west, east, south, south]
-  slant = [northwest, northeast, northwest, northeast, southwest, southeast, southwest, southeast]
+  (ahead, slant) = crossed_cells(here, levels, stride)
   (max_straight, max_diagonal) = (u16(steps.straight.max_rise), u16(steps.diagonal.max_rise))
   for k in 0..8 {
     can_cross = (max(gap(level, ahead[k]), gap(slant[k], ends[k])) <= max_straight)
@@ -507,6 +524,54 @@ inline fn inverted_long_steps(
 }
 
 inline fn gap(a: u16, b: u16) -> u16 { max(a, b) - min(a, b) }
+
+// Slows a cell's short steps by their cover. The times go in and come out with their bits inverted.
+inline fn slowed_steps(bare: Row, here: Int, cover: [Packed], stride: Stride) -> Row {
+  if cover.is_empty() { return bare }
+  (north, south) = (here - stride, here + stride)
+  ends = [
+    cover[north - 1],
+    cover[north],
+    cover[north + 1],
+    cover[here - 1],
+    cover[south - 1],
+    cover[south],
+    cover[south + 1],
+    cover[here + 1],
+  ]
+
+  var inverted = [u32(0); 8]
+  own = u32(cover[here])
+  for k in 0..8 { inverted[k] = ~slowed(~bare[k], 2 * (own + ends[k])) }
+  inverted
+}
+
+// Does the same for its long steps.
+inline fn slowed_long_steps(bare: Row, here: Int, cover: [Packed], stride: Stride) -> Row {
+  if cover.is_empty() { return bare }
+  (own, ends) = (u32(cover[here]), long_ends(here, cover, stride))
+  (ahead, slant) = crossed_cells(here, cover, stride)
+  var inverted = [u32(0); 8]
+  for k in 0..8 {
+    inverted[k] = ~slowed(~bare[k], own + ahead[k] + slant[k] + ends[k])
+  }
+
+  inverted
+}
+
+// What a tile has in the cells that each long step crosses, straight ahead and on the slant.
+inline fn crossed_cells<T: Plain>(here: Int, items: [T], stride: Stride) -> ([T; 8], [T; 8]) {
+  require is_clear_of_ends(here, stride, items.size)
+
+  (north, west) = (items[here - stride], items[here - 1])
+  (south, east) = (items[here + stride], items[here + 1])
+  (northwest, northeast) = (items[here - stride - 1], items[here - stride + 1])
+  (southwest, southeast) = (items[here + stride - 1], items[here + stride + 1])
+  (
+    [north, north, west, east, west, east, south, south],
+    [northwest, northeast, northwest, northeast, southwest, southeast, southwest, southeast],
+  )
+}
 
 // What a tile has at the ends of a cell's long steps, row by row.
 inline fn long_ends<T: Plain>(here: Int, items: [T], stride: Stride) -> [T; 8] {

@@ -1,6 +1,6 @@
 import random
 import ./tiling { Cell, Tiling }
-import ./terrain { CellSize }
+import ./terrain { CellSize, Slowness }
 
 type Percent = Int where 0 <= it <= 100
 
@@ -14,6 +14,7 @@ test "trying eight steps at once finds what trying them singly does" (
   wet: Percent,
   is_full_width: Bool,
   is_late: Bool,
+  slowest: Slowness?,
   seed: u32,
 ) {
   var rng = random.new(seed)
@@ -23,7 +24,12 @@ test "trying eight steps at once finds what trying them singly does" (
     i32(if rng.below(20) == 0 { max_land_level } else { rng.below(20 * cell_size) })
   })
 
-  spread = 30_000 * cell_size
+  cover: List<Packed> = match slowest {
+    none => []
+    some(most) => List.filled_by(tile.size(), _ => Packed(100 + rng.below(most - 99)))
+  }
+
+  spread = 300 * cell_size * (slowest else 100)
   earliest = if is_late { Int(u32.max_value()) - spread } else { 0 }
   ms = List.filled_by(tile.size(), _ => u32(earliest + rng.below(spread)))
   heights = TileHeights(tile, grid, tile.columns)
@@ -34,10 +40,10 @@ test "trying eight steps at once finds what trying them singly does" (
 
   exact = TileHeights.heights(List.filled_by(tile.size(), index => heights.at(index)))
   var expected = Offers {}
-  expected.gather(cells, exact, [], ms, tile.stride(), Steps(cell_size, is_large_map: false))
+  expected.gather(cells, exact, cover, ms, tile.stride(), Steps(cell_size, is_large_map: false))
   for is_large_map in [true, false] {
     var actual = Offers {}
-    actual.gather(cells, heights, [], ms, tile.stride(), Steps(cell_size, is_large_map))
+    actual.gather(cells, heights, cover, ms, tile.stride(), Steps(cell_size, is_large_map))
     expect actual.sorted() == expected.sorted()
     expect actual.shores[..actual.shore_count] == expected.shores[..expected.shore_count]
   }

@@ -14,10 +14,16 @@ pub fn step_ms(run: F64, rise: Int) -> Int? {
   ms.round().to_int() else panic("a step is under three cells long")
 }
 
-// A step takes `ms` with no cover, and `total` is the sum of the slownesses of its `count` cells.
-// A time that's too long to keep is past any search's limit.
-pub inline fn slowed(ms: u32, total: Size, count: Size) -> u32 {
-  u32(min((Int(ms) * total + 50 * count) / (100 * count), Int(impassable)))
+// The sum of four slownesses. A short step has only two cells, so it counts each twice.
+pub type SumOfFour = u32 where 400 <= it <= 40_000
+
+// Returns the time of a step that takes `bare` with no cover, to the nearest millisecond. One
+// that's too long to keep is past any search's limit, so it may as well be impassable.
+pub inline fn slowed(bare: u32, slowness: SumOfFour) -> u32 {
+  // Dividing first keeps both divisions in 32 bits, where they can be done side by side.
+  (whole, rest) = (bare / 400, bare % 400)
+  ms = u64(whole) * u64(slowness) + u64((rest * slowness + 200) / 400)
+  u32(min(ms, u64(impassable)))
 }
 
 // The times of all the steps of one length, so that a search needn't work any out.

@@ -25,3 +25,14 @@ test "the quickest step is at 6 km/h, if the table has a slope of one in twenty"
   expect StepTable(100.0).quickest_ms() == 6000
   expect StepTable(10.0).quickest_ms() == 715
 }
+
+test slowed {
+  7147, 400          => 7147
+  7147, 600          => 10_721
+  1, 599             => 1
+  1, 600             => 2
+  42_949_672, 40_000 => 4_294_967_200
+  42_949_673, 40_000 => impassable
+  impassable, 400    => impassable
+  impassable, 40_000 => impassable
+}
