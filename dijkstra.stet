@@ -33,15 +33,48 @@ pub fn Rules.new(land: Terrain, limit: Duration, queue_capacity: Size) -> Rules 
 pub data Crossing { tile: u32, way: Entry }
 
 // A tile's part of a search in progress.
+//
+// In slow ground, a cell can wait for hundreds of rounds, and it would cost too much to queue it
+// again in each. So a tile with cover keeps its cells `resting` until a horizon passes them.
 pub data Front {
   tile: Tile,
   times: TileTimes,
   waiting: List<Entry> = [],       // Cells that have yet to be stepped from.
+  resting: List<Entry> = [],       // More of those, though some entries may have gone stale.
   arrivals: List<Entry> = [],      // Times that have yet to be compared with `times`.
-  soonest: u32 = u32.max_value(),  // The earliest time in those two lists.
+  soonest: u32 = u32.max_value(),  // The earliest time in those three lists.
 }
 
-pub fn Front.cell_count(self) -> Int { @waiting.size + @arrivals.size }
+pub fn Front.cell_count(self) -> Int { @waiting.size + @resting.size + @arrivals.size }
+
+// Counts the cells that have yet to be stepped from.
+pub fn Front.count_waiting(self) -> Int {
+  @waiting.size + @resting.count(way => @times.ms[way.value] == way.key)
+}
+
+// Moves the resting cells that are before `horizon` to `waiting`. Returns the soonest time that's
+// left.
+fn Front.wake(edit self, horizon: Int) -> u32 {
+  var kept: Size = 0, soonest = u32.max_value()
+  for i in 0..@resting.size {
+    way = @resting[i]
+    if way.key < horizon {
+      @waiting.push(way)
+    } else {
+      @resting[kept] = way
+      kept += 1
+      soonest = min(soonest, way.key)
+    }
+  }
+
+  @resting.truncate(kept)
+  soonest
+}
+
+fn Front.rest(edit self) {
+  @resting.extend(@waiting)
+  @waiting.clear()
+}
 
 // A queue and other scratch space, which serve one tile after another.
 pub type Searcher {
@@ -67,13 +100,14 @@ pub fn Searcher.advance(edit self, edit front: Front, land: Terrain, rules: Rule
   front.times.earliest = min(front.times.earliest, front.soonest)
   heights = land.heights[front.tile.number]
   cover = land.cover.by_tile[front.tile.number]
+  soonest_resting = front.wake(horizon)
   @load(edit front, rules)
   loop {
     pause = @step_out(edit front.times.ms, heights, cover, front.tile.stride(), rules, horizon)
     @share_shores(front, land.tiles)
     match pause {
       :many_shores => {}
-      :at_horizon => return @unload(edit front)
+      :at_horizon => break
       :queue_outgrown => {
         // Reloading a queue that can't grow might make room, but it would reorder the work. Then a
         // search could succeed with one capacity and fail with a larger one.
@@ -88,6 +122,10 @@ pub fn Searcher.advance(edit self, edit front: Front, land: Terrain, rules: Rule
       }
     }
   }
+
+  @unload(edit front)
+  front.soonest = min(front.soonest, soonest_resting)
+  if not cover.is_empty() { front.rest() }
 }
 
 // Why the main loop stopped. If the queue is outgrown, the last offers have yet to be taken up.

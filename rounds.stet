@@ -36,7 +36,7 @@ pub fn search(land: Terrain, start: Cell, rules: Rules) -> (List<TileTimes>, Int
   while state.active.min_by(front => front.soonest)?.soonest is some(soonest) {
     horizon = pace.next_horizon(soonest)
     run_round(edit state.active, edit searchers, land, rules, horizon)
-    if state.active.sum(front => front.waiting.size) > rules.queue_capacity { fail QueueFull {} }
+    if is_overfull(state.active, rules.queue_capacity) { fail QueueFull {} }
 
     for edit searcher in searchers {
       for crossing in searcher.departures { state.deliver(land, crossing) }
@@ -47,6 +47,13 @@ pub fn search(land: Terrain, start: Cell, rules: Rules) -> (List<TileTimes>, Int
   }
 
   (take state.times, searchers.sum(searcher => searcher.visits))
+}
+
+// More than `capacity` cells are waiting. The first count is quick, and is never less than the
+// second.
+fn is_overfull(active: [Front], capacity: Size) -> Bool {
+  active.sum(front => front.cell_count()) > capacity
+    and active.sum(front => front.count_waiting()) > capacity
 }
 
 fn run_round(
