@@ -1,12 +1,13 @@
-// Searches generated maps of up to nine tiles, on real threads, and compares every time, count and
-// contour with the plain search's.
+// Searches generated maps of up to nine tiles, bare or with cover and paths, on real threads, and
+// compares every time, count and contour with the plain search's.
 import random
 import ../contour { Cell, Terrain }
 import ../terrain { Height }
 import ../tiling { pitch }
 import ./plain/plain_search
 
-const map_count = 60
+const bare_count = 60
+const covered_count = 40
 
 fn one_of(choices: [Int], edit rng: random.Rng) -> Int { choices[rng.below(choices.size)] }
 
@@ -19,11 +20,12 @@ fn matches_plain_search(seed: Int) -> Bool {
   tilt = one_of([0, min(cell_size, 140)], edit rng)
   percent_wet = one_of([0, 5, 35], edit rng)
   start = Cell { column: rng.below(columns), row: rng.below(rows) }
-  land = Terrain(columns, rows, cell_size, cell => {
+  var land = Terrain(columns, rows, cell_size, cell => {
     if cell != start and rng.below(100) < percent_wet { return none }
     Height(tilt * cell.column + rng.between(-relief, relief))
   })
 
+  if seed >= bare_count { overgrow(edit land, start, edit rng) }
   limit = if rng.below(2) == 0 { contour.max_limit } else { rng.below(900) * cell_size * 1s }
   times = contour.search(land, start, limit)
   plain_ms = plain_search.travel_ms(land, start)
@@ -32,6 +34,24 @@ fn matches_plain_search(seed: Int) -> Bool {
       times.count_within(time) == plain_search.count_within(plain_ms, time)
         and times.contour(time) == plain_search.contour(land, plain_ms, time)
     })
+}
+
+// The cover may stop short of the map's east and south, so that some tiles have none.
+fn overgrow(edit land: Terrain, start: Cell, edit rng: random.Rng) {
+  (least, spread) = (one_of([100, 9000], edit rng), one_of([1, 30, 1000], edit rng))
+  (columns, rows) = (any_length(edit rng), any_length(edit rng))
+  land.set_cover((cell, _) => {
+    if cell.column < columns and cell.row < rows { least + rng.below(spread + 1) } else { 100 }
+  })
+
+  for _ in 0..rng.below(4) {
+    points = List.filled_by(rng.below(30), _ => Cell {
+      column: rng.between(-20, land.columns + 20),
+      row: rng.between(-20, land.rows + 20),
+    })
+
+    _ = land.lay_path([start] + points, 100 + rng.below(50))
+  }
 }
 
 // Half of these end on one of the lines between tiles, or just to either side of those.
@@ -44,7 +64,7 @@ fn any_length(edit rng: random.Rng) -> Size {
 }
 
 fn main() -> u8 {
-  for seed in 0..map_count {
+  for seed in 0..bare_count + covered_count {
     if not matches_plain_search(seed) {
       Log.line("map {seed} differs from the plain search's")
       return 1

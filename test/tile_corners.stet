@@ -7,7 +7,8 @@ import ../terrain { Height }
 import ../tiling { pitch }
 import ./plain/plain_search
 
-const island_count = 1000
+const bare_count = 1000
+const covered_count = 500
 const side = 9
 
 // This puts an island's middle cell on the tiles' corner.
@@ -32,11 +33,19 @@ fn matches_plain_search(seed: Int) -> Bool {
   var rng = random.new(seed)
   (relief, percent_wet) = (1 + rng.below(25), rng.below(40))
   start = Cell { column: rng.below(side), row: rng.below(side) }
-  island = Terrain(side, side, cell_size: 1, height_of: cell => {
+  var island = Terrain(side, side, cell_size: 1, height_of: cell => {
     if cell != start and rng.below(100) < percent_wet { none } else { Height(rng.below(relief)) }
   })
 
-  land = Terrain(offset + side, offset + side, 1, cell => island.height_at(moved(cell, -offset)))
+  var land =
+    Terrain(offset + side, offset + side, 1, cell => island.height_at(moved(cell, -offset)))
+  if seed >= bare_count {
+    // Where there's little cover, some of the four tiles have none.
+    (rarity, spread) = (1 << rng.below(6), [2, 200, 9901][rng.below(3)])
+    island.set_cover((_, _) => if rng.below(rarity) == 0 { 100 + rng.below(spread) } else { 100 })
+    land.set_cover((cell, _) => island.slowness_at(moved(cell, -offset)) else panic("it's land"))
+  }
+
   times = search_with_least_queue(land, moved(start, offset))
   plain_ms = plain_search.travel_ms(island, start)
   difference = plain_search.first_difference(island, plain_ms, times.limit, cell => {
@@ -51,7 +60,7 @@ fn matches_plain_search(seed: Int) -> Bool {
 }
 
 fn main() -> u8 {
-  for seed in 0..island_count {
+  for seed in 0..bare_count + covered_count {
     if not matches_plain_search(seed) {
       Log.line("island {seed} differs from the plain search's")
       return 1
