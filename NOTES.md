@@ -33,4 +33,4 @@
 - A contour also runs along shores, around unreachable crags and along the edge of the map.
 - A search fails if more than `queue_capacity` cells are waiting on its whole front, or one tile's queue needs room for more entries than that, and gives no partial map. A cell can have several entries there, one for each way to it that's been found.
 - A search that succeeds with one `queue_capacity` succeeds with every larger one. The smallest that will do depends on the order of the search's work, so it can differ between versions, though not between machines.
-- The default `queue_capacity` covers the range of twenty million cells and the zigzag maps.
+- The default `queue_capacity` is 2^25, with or without cover. That's more than the cells of a map of twenty million, since quick paths through slow ground can leave most of a map waiting at once.

@@ -19,9 +19,10 @@ pub type Terrain = terrain.Terrain
 // Times are kept as 32 bits of milliseconds.
 pub const max_limit: Duration = 49 * 24h
 
-// This limits the search's front, which is far smaller on natural terrain. A search's queues are
-// only made as large as they need to be.
-pub const default_queue_capacity = 1 << 20
+// This limits the search's front. That's a thin ring on bare ground, but where quick paths run
+// through slow ground it can be most of the map, so there's room for all of twenty million cells.
+// A search's queues are only made as large as they need to be.
+pub const default_queue_capacity = 1 << 25
 
 pub type Problem = start_off_map | start_in_water | limit_out_of_range | queue_full
 
