@@ -7,7 +7,7 @@ import ./step_tables { Steps, by_level_size, no_rise, to_diagonal, to_long }
 import ./tile_heights { TileHeights, are_levels, max_land_level, water, water_level }
 import ./tiling { Stride }
 import ./vectors { Row, chosen, counts_lanes, has_lane, lanes_before }
-import ./walking { impassable, slowed }
+import ./walking { impassable, slowed, slowed_ms }
 
 part proofs/offers
 
@@ -28,18 +28,39 @@ pub data Offers {
 pub fn Offers.has_room_for_shores(self) -> Bool { @shore_count + max_batch <= max_shores }
 
 // A tile as the claims see it. `wet` is the height that stands for water.
-spec data Ground { heights: List<Int>, wet: Int, ms: List<u32>, stride: Int, steps: Steps }
+spec data Ground {
+  heights: List<Int>,
+  wet: Int,
+  cover: List<Packed>,
+  ms: List<u32>,
+  stride: Int,
+  steps: Steps,
+}
 
 spec fn Ground.height(self, index: Int) -> Int { @heights.get(index) else @wet }
 spec fn Ground.is_wet(self, index: Int) -> Bool { @height(index) == @wet }
 spec fn Ground.known(self, index: Int) -> Int { @ms.get(index) else 0 }
 
+spec fn slowness_in(cover: [Packed], index: Int) -> Int {
+  if 0 <= index < cover.size { cover[index] } else { 100 }
+}
+
 // When a walker would get to the cell whose index is `across` and `down` from this one.
 spec fn Ground.arrival(self, from: Int, across: Int, down: Int) -> Int {
+  @known(from)
+    + slowed_ms(@bare_ms(from, across, down), short_sum(@cover, from, from + across + down))
+}
+
+// How long that step would take with no cover.
+spec fn Ground.bare_ms(self, from: Int, across: Int, down: Int) -> u32 {
   rise = @height(from + across + down) - @height(from)
-  if across == 0 or down == 0 { return @known(from) + @steps.straight.ms_for(rise) }
-  if @is_wet(from + across) and @is_wet(from + down) { return @known(from) + impassable }
-  @known(from) + @steps.diagonal.ms_for(rise)
+  if across == 0 or down == 0 { return @steps.straight.ms_for(rise) }
+  if @is_wet(from + across) and @is_wet(from + down) { return impassable }
+  @steps.diagonal.ms_for(rise)
+}
+
+spec fn short_sum(cover: [Packed], from: Int, to: Int) -> Int {
+  2 * (slowness_in(cover, from) + slowness_in(cover, to))
 }
 
 spec fn Ground.step_offers(self, from: Int, across: Int, down: Int, way: Entry) -> Bool {
@@ -70,8 +91,19 @@ spec fn Ground.offers_short(self, from: Int, way: Entry) -> Bool {
 // A long step goes twice `along` and once `aside`. So it crosses the cell that's `along` from its
 // start, and the one that's `aside` from that.
 spec fn Ground.long_arrival(self, from: Int, along: Int, aside: Int) -> Int {
-  if not @can_cross(from, along, aside) { return @known(from) + impassable }
-  @known(from) + @steps.long.ms_for(@height(from + 2 * along + aside) - @height(from))
+  @known(from) + slowed_ms(@bare_long_ms(from, along, aside), long_sum(@cover, from, along, aside))
+}
+
+spec fn Ground.bare_long_ms(self, from: Int, along: Int, aside: Int) -> u32 {
+  if not @can_cross(from, along, aside) { return impassable }
+  @steps.long.ms_for(@height(from + 2 * along + aside) - @height(from))
+}
+
+spec fn long_sum(cover: [Packed], from: Int, along: Int, aside: Int) -> Int {
+  slowness_in(cover, from)
+    + slowness_in(cover, from + along)
+    + slowness_in(cover, from + along + aside)
+    + slowness_in(cover, from + 2 * along + aside)
 }
 
 // There's no cliff on the way through either of the crossed cells. Water is a cliff too.
@@ -84,7 +116,7 @@ spec fn Ground.can_cross(self, from: Int, along: Int, aside: Int) -> Bool {
 }
 
 spec fn Ground.has_short_step(self, from: Int, across: Int, down: Int) -> Bool {
-  @arrival(from, across, down) < @known(from) + impassable
+  @bare_ms(from, across, down) < impassable
 }
 
 // A long step never gets past water or a cliff, since short steps go through both crossed cells to
@@ -130,6 +162,33 @@ spec fn Ground.offers_long(self, from: Int, way: Entry) -> Bool {
     or @long_step_offers(from, @stride, 1, way)
 }
 
+// No step is slower where the ground is nowhere slower. Having no cover is quickest of all.
+pub proof fn less_cover_slows_no_step(slow: Ground, less: [Packed], from: Int, a: Int, b: Int) {
+  require less.size == 0
+    or every index: Int { slowness_in(less, index) <= slowness_in(slow.cover, index) }
+
+  quick = Ground { ..slow, cover: less }
+  claim quick.arrival(from, a, b) <= slow.arrival(from, a, b)
+  claim quick.long_arrival(from, a, b) <= slow.long_arrival(from, a, b)
+
+  walking.quicker_ground_is_never_slower(
+    slow.bare_ms(from, a, b),
+    short_sum(less, from, from + a + b),
+    short_sum(slow.cover, from, from + a + b),
+  )
+  walking.quicker_ground_is_never_slower(
+    slow.bare_long_ms(from, a, b),
+    long_sum(less, from, a, b),
+    long_sum(slow.cover, from, a, b),
+  )
+}
+
+// Whatever the cover is, a step that water or a cliff forbids makes no offer.
+pub proof fn cover_opens_no_step(ground: Ground, from: Int, a: Int, b: Int, way: Entry) {
+  claim if ground.step_offers(from, a, b, way) { ground.has_short_step(from, a, b) }
+  claim if ground.long_step_offers(from, a, b, way) { ground.bare_long_ms(from, a, b) < impassable }
+}
+
 spec fn Ground.is_shore(self, index: Int) -> Bool {
   @is_wet(index - 2 * @stride)
     or @is_wet(index - 2)
@@ -137,12 +196,19 @@ spec fn Ground.is_shore(self, index: Int) -> Bool {
     or @is_wet(index + 2 * @stride)
 }
 
-spec fn ground_of(heights: TileHeights, ms: [u32], stride: Stride, steps: Steps) -> Ground {
+spec fn ground_of(
+  heights: TileHeights,
+  cover: [Packed],
+  ms: [u32],
+  stride: Stride,
+  steps: Steps,
+) -> Ground {
   match heights {
-    :levels(_, levels) => level_ground(levels, ms, stride, steps)
+    :levels(_, levels) => level_ground(levels, cover, ms, stride, steps)
     :heights(exact) => Ground {
       heights: exact.map(height => Int(height)),
       wet: water,
+      cover,
       ms,
       stride,
       steps,
@@ -150,8 +216,14 @@ spec fn ground_of(heights: TileHeights, ms: [u32], stride: Stride, steps: Steps)
   }
 }
 
-spec fn level_ground(levels: [u16], ms: [u32], stride: Stride, steps: Steps) -> Ground {
-  Ground { heights: levels.map(level => Int(level)), wet: water_level, ms, stride, steps }
+spec fn level_ground(
+  levels: [u16],
+  cover: [Packed],
+  ms: [u32],
+  stride: Stride,
+  steps: Steps,
+) -> Ground {
+  Ground { heights: levels.map(level => Int(level)), wet: water_level, cover, ms, stride, steps }
 }
 
 // The offers are just those from these cells, and the shores among them have been added.
@@ -175,7 +247,7 @@ pub simd fn Offers.gather(
 
   // Trying eight steps side by side and trying them singly both meet this one claim.
   claim if heights.is_sound() and ms.size <= 1 << 32 {
-    has_gathered(old self, self, ground_of(heights, ms, stride, steps), cells)
+    has_gathered(old self, self, ground_of(heights, cover, ms, stride, steps), cells)
   }
 
   claim never allocates
@@ -197,6 +269,11 @@ inline fn Offers.gather_under(
   stride: Stride,
   steps: Steps,
 ) {
+  require cells.size <= max_batch, @has_room_for_shores()
+  claim if heights.is_sound() and ms.size <= 1 << 32 {
+    has_gathered(old self, self, ground_of(heights, cover, ms, stride, steps), cells)
+  }
+
   match heights {
     :levels(_, levels) if steps.by_level.is_empty() => {
       @gather_singly(cells, levels, cover, ms, stride, steps, water_level, level => Int(level))
@@ -224,7 +301,7 @@ inline fn Offers.gather_singly<H: Plain>(
   to_int: pure fn(H) -> Int,
 ) {
   require cells.size <= max_batch, heights.size == ms.size
-  spec ground = Ground { heights: heights.map(to_int), wet, ms, stride, steps }
+  spec ground = Ground { heights: heights.map(to_int), wet, cover, ms, stride, steps }
   claim has_gathered(old self, self, ground, cells)
 
   var count: Size = 0, shore_count: Size = @shore_count
@@ -274,7 +351,7 @@ inline fn Offers.try_short_steps<H: Plain>(
   to_int: pure fn(H) -> Int,
 ) {
   require is_clear_of_ends(here, stride, ms.size), heights.size == ms.size
-  spec ground = Ground { heights: heights.map(to_int), wet, ms, stride, steps }
+  spec ground = Ground { heights: heights.map(to_int), wet, cover, ms, stride, steps }
   claim every way: Entry {
     lists(@times, @cells, count, way)
       == (lists(old @times, old @cells, old count, way) or ground.offers_short(here, way))
@@ -312,7 +389,7 @@ inline fn Offers.try_long_steps<H: Plain>(
   to_int: pure fn(H) -> Int,
 ) {
   require is_clear_of_ends(here, stride, ms.size), heights.size == ms.size
-  spec ground = Ground { heights: heights.map(to_int), wet: _wet, ms, stride, steps }
+  spec ground = Ground { heights: heights.map(to_int), wet: _wet, cover, ms, stride, steps }
   claim every way: Entry {
     lists(@times, @cells, count, way)
       == (lists(old @times, old @cells, old count, way) or ground.offers_long(here, way))
@@ -340,11 +417,15 @@ inline fn Offers.try_long_steps<H: Plain>(
 
 // `bare` is the step's time with no cover.
 inline fn short_step_ms(bare: u32, cover: [Packed], from: Int, to: Int) -> u32 {
+  claim result == slowed_ms(bare, short_sum(cover, from, to))
+
   if cover.is_empty() { return bare }
   slowed(bare, 2 * (u32(cover[from]) + cover[to]))
 }
 
 inline fn long_step_ms(bare: u32, cover: [Packed], from: Int, along: Int, aside: Int) -> u32 {
+  claim result == slowed_ms(bare, long_sum(cover, from, along, aside))
+
   if cover.is_empty() { return bare }
   (ahead, slant, to) = (from + along, from + along + aside, from + 2 * along + aside)
   slowed(bare, u32(cover[from]) + cover[ahead] + cover[slant] + cover[to])
@@ -378,7 +459,7 @@ inline fn Offers.gather_by_rows(
 ) {
   require cells.size <= max_batch, levels.size == ms.size, steps.by_level.size == by_level_size
   require cover.is_empty() or cover.size == ms.size
-  spec ground = level_ground(levels, ms, stride, steps)
+  spec ground = level_ground(levels, cover, ms, stride, steps)
   spec applies = are_levels(levels) and ms.size <= 1 << 32
   claim if applies { has_gathered(old self, self, ground, cells) }
 
@@ -434,8 +515,8 @@ inline fn Offers.gather_by_rows(
   (@count, @shore_count) = (count, shore_count)
 }
 
-// Returns the times of a cell's short steps with their bits inverted. `top` is the cell to its
-// northwest.
+// Returns the times of a cell's short steps with no cover, with their bits inverted. `top` is the
+// cell to its northwest.
 inline fn inverted_steps(
   top: Int,
   levels: [u16],
@@ -446,12 +527,11 @@ inline fn inverted_steps(
 ) -> Row {
   require 0 <= top < levels.size - 2 * stride - 3, by_level.size == by_level_size
   proved require by_level == _steps.by_level
-  spec ground = level_ground(levels, _ms, stride, _steps)
+  spec ground = level_ground(levels, [], _ms, stride, _steps)
   spec from = top + stride + 1
   claim if are_levels(levels) {
     every k in 0..8 {
-      ground.known(from) + impassable - result[k]
-        == ground.arrival(from, lane_across(k), lane_down(k, stride))
+      impassable - result[k] == ground.bare_ms(from, lane_across(k), lane_down(k, stride))
     }
   }
 
@@ -482,7 +562,7 @@ inline fn inverted_steps(
   inverted
 }
 
-// Returns the times of a cell's long steps with their bits inverted.
+// Returns the times of a cell's long steps with no cover, with their bits inverted.
 inline fn inverted_long_steps(
   here: Int,
   levels: [u16],
@@ -493,10 +573,10 @@ inline fn inverted_long_steps(
 ) -> Row {
   require is_clear_of_ends(here, stride, levels.size), by_level.size == by_level_size
   proved require by_level == steps.by_level
-  spec ground = level_ground(levels, _ms, stride, steps)
+  spec ground = level_ground(levels, [], _ms, stride, steps)
   claim every k in 0..8 {
-    ground.known(here) + impassable - result[k]
-      == ground.long_arrival(here, lane_along(k, stride), lane_aside(k, stride))
+    impassable - result[k]
+      == ground.bare_long_ms(here, lane_along(k, stride), lane_aside(k, stride))
   }
 
   (level, ends) = (levels[here], long_ends(here, levels, stride))
@@ -527,6 +607,13 @@ inline fn gap(a: u16, b: u16) -> u16 { max(a, b) - min(a, b) }
 
 // Slows a cell's short steps by their cover. The times go in and come out with their bits inverted.
 inline fn slowed_steps(bare: Row, here: Int, cover: [Packed], stride: Stride) -> Row {
+  claim every k in 0..8 {
+    impassable - result[k] == slowed_ms(
+      impassable - bare[k],
+      short_sum(cover, here, here + lane_across(k) + lane_down(k, stride)),
+    )
+  }
+
   if cover.is_empty() { return bare }
   (north, south) = (here - stride, here + stride)
   ends = [
@@ -548,6 +635,13 @@ inline fn slowed_steps(bare: Row, here: Int, cover: [Packed], stride: Stride) ->
 
 // Does the same for its long steps.
 inline fn slowed_long_steps(bare: Row, here: Int, cover: [Packed], stride: Stride) -> Row {
+  claim every k in 0..8 {
+    impassable - result[k] == slowed_ms(
+      impassable - bare[k],
+      long_sum(cover, here, lane_along(k, stride), lane_aside(k, stride)),
+    )
+  }
+
   if cover.is_empty() { return bare }
   (own, ends) = (u32(cover[here]), long_ends(here, cover, stride))
   (ahead, slant) = crossed_cells(here, cover, stride)

@@ -17,9 +17,27 @@ pub fn step_ms(run: F64, rise: Int) -> Int? {
 // The sum of four slownesses. A short step has only two cells, so it counts each twice.
 pub type SumOfFour = u32 where 400 <= it <= 40_000
 
+// `bare` times the mean slowness over 100, with a half going up.
+pub spec fn slowed_ms(bare: u32, sum_of_four: Int) -> Int {
+  opaque
+
+  // Cover never hastens a step, so it never opens one that's impassable.
+  claim if sum_of_four >= 400 { bare <= result <= impassable }
+  claim if sum_of_four == 400 { result == bare }
+
+  min((2 * bare * sum_of_four + 400) / 800, impassable)
+}
+
+pub proof fn quicker_ground_is_never_slower(bare: u32, quick: Int, slow: Int) {
+  require 400 <= quick <= slow
+  claim slowed_ms(bare, quick) <= slowed_ms(bare, slow)
+}
+
 // Returns the time of a step that takes `bare` with no cover, to the nearest millisecond. One
 // that's too long to keep is past any search's limit, so it may as well be impassable.
 pub inline fn slowed(bare: u32, slowness: SumOfFour) -> u32 {
+  claim result == slowed_ms(bare, slowness)
+
   // Dividing first keeps both divisions in 32 bits, where they can be done side by side.
   (whole, rest) = (bare / 400, bare % 400)
   ms = u64(whole) * u64(slowness) + u64((rest * slowness + 200) / 400)
