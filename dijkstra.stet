@@ -55,8 +55,18 @@ pub fn Front.count_waiting(self) -> Int {
 // Moves the resting cells that are before `horizon` to `waiting`. Returns the soonest time that's
 // left.
 fn Front.wake(edit self, horizon: Int) -> u32 {
+  claim @waiting == old @waiting + (old @resting).filter(way => way.key < horizon)
+  claim @resting == (old @resting).filter(way => way.key >= horizon)
+  claim every way in @resting { result <= way.key }
+
+  spec all = @resting
   var kept: Size = 0, soonest = u32.max_value()
   for i in 0..@resting.size {
+    invariant kept <= i and @resting.size == all.size and @resting[i..] == all[i..]
+    invariant @waiting == old @waiting + all[..i].filter(way => way.key < horizon)
+    invariant @resting[..kept] == all[..i].filter(way => way.key >= horizon)
+    invariant every way in @resting[..kept] { soonest <= way.key }
+
     way = @resting[i]
     if way.key < horizon {
       @waiting.push(way)

@@ -10,9 +10,61 @@ pub fn is_near(tiles: Tiling, point: Cell) -> Bool {
     and -max_overhang <= point.row < tiles.rows + max_overhang
 }
 
+// The cell is one of the n + 1 evenly spaced places between two points.
+pub spec fn is_on_line(cell: Cell, from: Cell, to: Cell) -> Bool {
+  any step in 0..steps_between(from, to) + 1 { is_place(cell, from, to, step) }
+}
+
+// The cell is on the path through these points.
+pub spec fn is_on_path(cell: Cell, points: [Cell]) -> Bool {
+  any i in 0..points.size { is_on_line(cell, points[max(i - 1, 0)], points[i]) }
+}
+
+pub proof fn a_line_is_the_same_both_ways(cell: Cell, from: Cell, to: Cell) {
+  claim if is_on_line(cell, from, to) { is_on_line(cell, to, from) }
+
+  steps = steps_between(from, to)
+  prove every step in 0..steps + 1 {
+    is_place(cell, from, to, step) == is_place(cell, to, from, steps - step)
+  } by {
+    rounds_alike_both_ways(to.column - from.column, step, steps)
+    rounds_alike_both_ways(to.row - from.row, step, steps)
+  }
+}
+
+proof fn rounds_alike_both_ways(distance: Int, step: Int, steps: Int) {
+  claim if steps > 0 {
+    nearest(distance, step, steps) == distance + nearest(-distance, steps - step, steps)
+  }
+}
+
+spec fn steps_between(from: Cell, to: Cell) -> Int {
+  max((to.column - from.column).abs(), (to.row - from.row).abs())
+}
+
+spec fn is_place(cell: Cell, from: Cell, to: Cell, step: Int) -> Bool {
+  steps = steps_between(from, to)
+  cell.column == from.column + nearest(to.column - from.column, step, steps)
+    and cell.row == from.row + nearest(to.row - from.row, step, steps)
+}
+
+// This is `distance * step / steps` plus a half, rounded down.
+spec fn nearest(distance: Int, step: Int, steps: Int) -> Int {
+  opaque
+
+  claim if steps > 0 and distance == steps { result == step }
+  claim if steps > 0 and distance == -steps { result == -step }
+  claim if steps == 0 { result == 0 }
+
+  if steps <= 0 { 0 } else { (2 * distance * step + steps).floor_div(2 * steps) }
+}
+
 // Returns the map's cells that are on the line between two points, in order.
 pub fn cells_between(tiles: Tiling, from: Cell, to: Cell) -> List<Cell> {
   require is_near(tiles, from), is_near(tiles, to)
+  claim every cell: Cell {
+    result.has(cell) == (tiles.has(cell) and is_on_line(cell, from, to))
+  }
 
   (east, south) = (to.column - from.column, to.row - from.row)
   steps = max(east.abs(), south.abs())
@@ -27,6 +79,11 @@ pub fn cells_between(tiles: Tiling, from: Cell, to: Cell) -> List<Cell> {
 
   var cells = List<Cell>()
   for step in first..last + 1 {
+    invariant every cell: Cell {
+      cells.has(cell)
+        == (tiles.has(cell) and any done in first..step { is_place(cell, from, to, done) })
+    }
+
     column = from.column + part_of(east, step, steps)
     row = from.row + part_of(south, step, steps)
     if 0 <= column < tiles.columns and 0 <= row < tiles.rows { cells.push(Cell { column, row }) }
@@ -45,6 +102,8 @@ fn steps_within(from: Int, to: Int, line_count: Size) -> (Int, Int) {
 }
 
 // This is `distance * step / steps` to the nearest whole number, and a half goes to the larger.
-fn part_of(distance: Int, step: Int, steps: Int) -> Int {
+fn part_of(distance: Int, step: Int, steps: Size) -> Int {
+  claim result == nearest(distance, step, steps)
+
   if steps == 0 { 0 } else { (distance * step + steps / 2).floor_div(steps) }
 }

@@ -4,7 +4,7 @@ pub module
 
 import parallel
 import ./cover { Cover }
-import ./paths
+import ./paths { is_on_path }
 import ./tile_heights { TileHeights, water }
 import ./tiling { Tile, Tiling, overlap, pitch }
 
@@ -28,7 +28,7 @@ pub type Terrain {
   internal readonly heights: List<TileHeights>,
   internal readonly cover: Cover,
 }
-  claim @columns == @tiles.columns and @rows == @tiles.rows
+  claim @columns == @tiles.columns and @rows == @tiles.rows and @cover.tiles == @tiles
   // Every tile has heights, of the kind that the claims on a search's steps are about.
   claim @heights.size == @tiles.across * @tiles.down
   claim every number, heights in @heights {
@@ -115,12 +115,16 @@ pub fn Terrain.height_at(self, cell: Cell) -> Height? {
 
 // Returns none for water, or for a cell that's off the map.
 pub fn Terrain.slowness_at(self, cell: Cell) -> Slowness? {
+  claim if @height_at(cell) is none { result is none } else { result == @cover.of(cell) }
+
   if @height_at(cell) is none { none } else { @cover.at(cell) }
 }
 
 // Replaces all earlier cover and paths, by asking for the slowness of each land cell, row by row.
 // `slowness_of` is given the cell's height too.
 pub fn Terrain.set_cover(edit self, slowness_of: fn(Cell, Height) -> Slowness) {
+  claim identical(@heights, old @heights)
+
   var fresh = Cover(@tiles)
   for row in 0..@rows {
     for column in 0..@columns {
@@ -145,14 +149,46 @@ PointTooFar is Shown {
 // once each, in the order first met.
 pub fn Terrain.lay_path(edit self, points: [Cell], slowness: Slowness) -> List<Cell>
     fails PointTooFar {
+  claim fails == any point in points {
+    max(-point.column, point.column - (@columns - 1)) > 1_000_000
+      or max(-point.row, point.row - (@rows - 1)) > 1_000_000
+  }
+
+  claim if fails { identical(self, old self) }
+  claim identical(@heights, old @heights)
+
+  // No path slows any cell.
+  claim every cell: Cell { @cover.of(cell) <= (old @cover).of(cell) }
+
+  claim if succeeds {
+    every cell: Cell {
+      @has_laid(cell, is_on_path(cell, points), slowness, old @cover, result)
+    }
+  }
+
   for point in points {
     if not paths.is_near(@tiles, point) { fail PointTooFar { point } }
   }
 
   var wet = Set<Cell>()
   for i, point in points {
+    invariant every cell: Cell {
+      @has_laid(cell, is_on_path(cell, points[..i]), slowness, old @cover, wet.keys())
+    }
+
     // The first line is from the first point to itself, so that a single point gives its cell.
-    for cell in paths.cells_between(@tiles, points[max(i - 1, 0)], point) {
+    line = paths.cells_between(@tiles, points[max(i - 1, 0)], point)
+    for at, cell in line {
+      invariant every other: Cell {
+        @has_laid(
+          other,
+          is_on_path(other, points[..i]) or line[..at].has(other),
+          slowness,
+          old @cover,
+          wet.keys(),
+        )
+      }
+
       match @slowness_at(cell) {
         none => wet.add(cell)
         some(own) => @cover.set(cell, min(own, slowness))
@@ -161,4 +197,19 @@ pub fn Terrain.lay_path(edit self, points: [Cell], slowness: Slowness) -> List<C
   }
 
   wet.keys()
+}
+
+// Land on the path has the lower slowness, water on it is listed, and the rest is as it was.
+spec fn Terrain.has_laid(
+  self,
+  cell: Cell,
+  is_on: Bool,
+  slowness: Int,
+  before: Cover,
+  wet: [Cell],
+) -> Bool {
+  is_land = @height_at(cell) is not none
+  @cover.of(cell)
+      == (if is_on and is_land { min(before.of(cell), slowness) } else { before.of(cell) })
+    and wet.has(cell) == (is_on and @has(cell) and not is_land)
 }
