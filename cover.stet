@@ -14,9 +14,11 @@ pub type Cover { pub readonly tiles: Tiling, pub readonly by_tile: List<List<Pac
   claim fits(@by_tile, @tiles)
   // Whichever tile a search finds a cell in, it has the same slowness.
   claim every number, packed in @by_tile {
-    every cell: Cell {
-      if @tiles.tile(number).has(cell) {
-        in_tile(packed, @tiles.tile(number), cell) == in_owner(@by_tile, @tiles, cell)
+    tile = @tiles.tile(number)
+    every row in tile.first.row..tile.first.row + tile.rows {
+      every column in tile.first.column..tile.first.column + tile.columns {
+        in_tile(packed, tile, Cell { column, row })
+          == in_owner(@by_tile, @tiles, Cell { column, row })
       }
     }
   }
