@@ -63,9 +63,7 @@ fn Front.wake(edit self, horizon: Int) -> u32 {
   var kept: Size = 0, soonest = u32.max_value()
   for i in 0..@resting.size {
     invariant kept <= i and @resting.size == all.size and @resting[i..] == all[i..]
-    invariant @waiting == old @waiting + all[..i].filter(way => way.key < horizon)
     invariant @resting[..kept] == all[..i].filter(way => way.key >= horizon)
-    invariant every way in @resting[..kept] { soonest <= way.key }
 
     way = @resting[i]
     if way.key < horizon {

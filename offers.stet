@@ -171,6 +171,7 @@ pub proof fn less_cover_slows_no_step(slow: Ground, less: [Packed], from: Int, a
   claim quick.arrival(from, a, b) <= slow.arrival(from, a, b)
   claim quick.long_arrival(from, a, b) <= slow.long_arrival(from, a, b)
 
+  // Short and long steps are slowed by the same rule.
   walking.quicker_ground_is_never_slower(
     slow.bare_ms(from, a, b),
     short_sum(less, from, from + a + b),

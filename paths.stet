@@ -27,6 +27,7 @@ pub proof fn a_line_is_the_same_both_ways(cell: Cell, from: Cell, to: Cell) {
   prove every step in 0..steps + 1 {
     is_place(cell, from, to, step) == is_place(cell, to, from, steps - step)
   } by {
+    // Columns and rows are rounded by the same rule.
     rounds_alike_both_ways(to.column - from.column, step, steps)
     rounds_alike_both_ways(to.row - from.row, step, steps)
   }
