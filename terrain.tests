@@ -1,3 +1,5 @@
+import sim
+import tasks
 import ./test/plain/plain_path
 
 type Side = Int where 0 <= it <= 5
@@ -70,6 +72,20 @@ test "land has a slowness of 100 until it's given another, and nothing else has 
 test "a slowness is from 100 to 10,000" {
   expect Slowness.of(each(-100, 0, 99, 10_001, 65_636)) is none
   expect Slowness.of(100) == 100 and Slowness.of(10_000) == 10_000
+}
+
+test "any other slowness panics, as cover or as a path's" {
+  sim.allow_panics(2)
+  wrong = each(99, 10_001, 65_636)
+  expect tasks.isolated(() => {
+    var land = marsh()
+    land.set_cover((_, _) => wrong)
+  }) fails tasks.StopReport { .. }
+
+  expect tasks.isolated(() => {
+    var land = marsh()
+    land.lay_path([Cell { column: 0, row: 0 }], wrong)
+  }) fails tasks.StopReport { .. }
 }
 
 test "cover is asked for once for each land cell, row by row, with the cell's height" {
