@@ -1,7 +1,7 @@
 # contour
 How far could a missing walker have gone in three hours? This package spreads walking times across a terrain grid, by Dijkstra's algorithm on a radix heap that lives in a fixed pool of chunks. You can also use the heap by itself.
 
-To add it to a project, run `stet add PATH/TO/THIS/FOLDER rescue/contour`. To see a map of a search in a made-up range of twenty million cells, run this here:
+To add it to a project, run `stet add PATH/TO/THIS/FOLDER rescue/contour`. To see a map of a search in a made-up range of twenty million cells, with forest and a path, run this here:
 
     stet build demo/main.stet -o tmp/demo && tmp/demo
 
@@ -29,22 +29,59 @@ fn main() {
 |-|-|
 | `Terrain(columns, rows, cell_size, height_of)` | Makes a grid with cells of 1 to 1,000 meters. `height_of` returns none for water. It fails above about 2^32 cells. |
 | `mountains.generate(columns, rows, cell_size, seed)` | Makes up a range. Import `rescue/contour/mountains` for it. |
+| `land.set_cover(slowness_of)` | Gives each land cell a slowness, and replaces all earlier cover and paths. `slowness_of` gets the cell and its height, once for each, row by row. |
+| `land.lay_path(points, slowness)` | Lays a path, and returns the water cells on it. It fails, and changes nothing, if a point is over a million columns or rows off the map. |
+| `land.slowness_at(cell)` | Returns a cell's slowness, or none for water or off the map. |
 | `search(land, start, limit, queue_capacity)` | Finds the time to every cell within `limit`, which is 49 days by default and at most. It fails if the start is off the map or in water, the limit is out of range, or the queue fills up. |
 | `times.time_to(cell)` | Returns the quickest time, or none if the cell can't be reached within the limit. |
 | `times.count_within(time)` | Counts the cells in reach. It panics if `time` is negative or past the search's limit, and so does `contour`. |
 | `times.contour(time)` | Lists the cells at the edge of the area in reach, row by row. |
 
-A terrain takes about two bytes a cell, or four where a tile's land spans more than 3,276 meters of height. Times take four bytes a cell, in just the tiles that the search reaches. `queue_capacity` limits the cells that can be waiting on the search's front, and the entries in each tile's queue, where a cell can have several. It's about a million by default, and the demo's whole range needs about 40,000.
+A terrain takes about two bytes a cell, or four where a tile's land spans more than 3,276 meters of height. Cover takes two more, in just the tiles that have some. Times take four bytes a cell, in just the tiles that the search reaches. `queue_capacity` limits the cells that can be waiting on the search's front, and the entries in each tile's queue, where a cell can have several. It's about 33 million by default, but memory is only taken as the entries need it, and each is eight bytes. With no cover the demo's whole range needs about 40,000, but quick paths through slow ground can leave millions of cells waiting.
 
-**The walker** has sixteen directions. A *short* step goes to any of the eight cells around, and a *long* one goes two columns and one row, or one column and two rows. Each is timed by its length and the heights of its two ends, at the speed of Tobler's hiking function, 6 exp(-3.5 |slope + 0.05|) km/h, and rounded to a millisecond. A step can't be steeper than 45 degrees or enter water, and a short one can't pass diagonally between two cells of water. The walker never rests, and paths, snow and darkness aren't modeled.
+**The walker** has sixteen directions. A *short* step goes to any of the eight cells around, and a *long* one goes two columns and one row, or one column and two rows. Each is timed by its length and the heights of its two ends, at the speed of Tobler's hiking function, 6 exp(-3.5 |slope + 0.05|) km/h, and rounded to a millisecond. Cover then slows it, as below. A step can't be steeper than 45 degrees or enter water, and a short one can't pass diagonally between two cells of water. The walker never rests, and snow and darkness aren't modeled.
 
-A long step crosses two cells: from (0, 0) to (2, 1), those are (1, 0) and (1, 1). It's allowed only if the walker could also take two short steps through each of them, so it never gets past water or a cliff. The crossed cells don't change its time, and get no time from it. So a cell can be in reach while one that was crossed on the way to it isn't.
+A long step crosses two cells: from (0, 0) to (2, 1), those are (1, 0) and (1, 1). It's allowed only if the walker could also take two short steps through each of them, so it never gets past water or a cliff. The crossed cells' heights don't change its time, and they get no time from it. So a cell can be in reach while one that was crossed on the way to it isn't.
 
-**Times can be too long, so add a margin to the time that you plan for.** A real walker can cross a hillside on the level, where one with only sixteen directions may have to zigzag up and down it. On an even slope, a time can be this many times that of a straight walk at the same speeds, however small the cells are:
+**Times can be too long, so add a margin to the time that you plan for.** A real walker can cross a hillside on the level, where one with only sixteen directions may have to zigzag up and down it. On an even slope with the same cover everywhere, a time can be this many times that of a straight walk at the same speeds, however small the cells are:
 
 | Slope | Level | 10% | 30% | 50% | 70% | 100% (45 degrees) |
 |-|-:|-:|-:|-:|-:|-:|
 | In the worst direction | 1.03 | 1.11 | 1.31 | 1.54 | 1.81 | 2.30 |
+
+**The table leaves out paths, and changes of cover.** A path is a chain of short steps, and in slow ground the walker can't leave it to cut a corner or to zigzag. So along a straight path through much slower ground, a time can be 1.09 times a straight walk's on the level, 1.61 times on a slope of 30%, and 2.76 times on one of 70%. Nor does the table cover the edges of forest or bog, which are only known to the nearest cell, or any error in the slownesses that you give.
+
+## Cover and paths
+```stet
+import rescue/contour { Cell }
+import rescue/contour/mountains
+
+fn main() {
+  var land = mountains.generate(2000, 2000, cell_size: 10, seed: 1)
+
+  // Below 900 meters there's forest, which takes two and a half times as long to cross.
+  land.set_cover((_, height) => if height < 9000 { 250 } else { 100 })
+
+  // Paths come after cover, which would replace them. This one runs off the map.
+  start = Cell { column: 1000, row: 1000 }
+  water = land.lay_path([start, Cell { column: 1400, row: 700 }, Cell { column: 2500, row: 900 }], 100)
+  if water.first() is some(cell) {
+    Console.print("a bridge is missing at column {cell.column}, row {cell.row}")
+  }
+
+  times = contour.search(land, start, limit: 3h)
+  Console.print("{times.count_within(3h)} cells to search")
+}
+```
+A cell's *slowness* is a whole percentage of the time with no cover, from 100 to 10,000, and is 100 until it's changed. Its type is `terrain.Slowness`, so any other number is a compile error or a panic, and `Slowness.of(n)` tests one that you've read. Times from an earlier search stay as they were.
+
+A step takes its time with no cover, times the mean slowness of its cells, over 100. That's rounded to a millisecond, with halves going up. A short step's cells are its two ends, and a long step's are those and the two that it crosses. Slowness never allows or forbids a step, though a cell can be too slow to get to within the limit.
+
+**A diagonal hedge that's one cell thick can be slipped through,** since a diagonal step only counts its two ends. That's also what makes a diagonal path quick to follow. To slow the walker, draw a hedge so that its cells share sides.
+
+A path goes straight from each point to the next. Where those are n columns or n rows apart, whichever is more, it has the n + 1 evenly spaced places between them, each rounded to the nearest cell, with halves going to the larger column or row. A single point gives that cell, and cells off the map are skipped. Each land cell on it gets the lower of its own slowness and the path's, so neither the order of paths nor their direction matters.
+
+A path changes no height, and water stays water. The water cells on it are returned once each, in the order first met. **An empty list doesn't show that the path can be walked.** It may go up a cliff, or pass diagonally between two cells of a river that's one cell thick, and either stops the walker.
 
 ## The queue
 ```stet
@@ -65,24 +102,28 @@ Keys and values are `u32`s. `push` fails with `:below_last_key`, or with `:full`
 A chunk holds 248 entries. The pool has enough for `capacity` entries, and up to 36 more are held back, since a removal can leave a partial chunk in every bucket and needs three while it spreads one. Once a spread has left at most 128 entries in the lowest buckets, it sorts those instead of spreading them further.
 
 ## Speed
-These are medians from bench/main.stet, on a shared Intel Xeon with AVX-512, where runs differ by a quarter or so. The whole program peaks at 144 MB.
+These are medians from bench/main.stet, on a shared Intel Xeon with AVX-512, where runs differ by a quarter or so. The whole program peaks at 188 MB, or 141 MB without the part that has cover.
 
 | Job | Four cores | One core |
 |-|-:|-:|
 | Making a range of 4,500 by 4,500 cells | 110 ms | 440 ms |
 | Covering it twice, with counts and contours | 860 ms | 2,300 ms |
 | Twenty searches of three hours, likewise | 710 ms | 1,800 ms |
+| Giving the range forest and rough ground, which uses one core | 380 ms | 310 ms |
+| Laying 1,000 paths of about 300 cells, likewise | 25 ms | 17 ms |
+| Covering it twice with that cover and those paths | 1,200 ms | 3,700 ms |
+| Twenty searches of three hours with them, which reach fewer cells | 460 ms | 1,000 ms |
 | 10 million entries, with 100 queued at a time | 140 ms | 150 ms |
 | The same, with 10,000 queued | 120 ms | 160 ms |
 | The same, with 1,000,000 queued | 200 ms | 220 ms |
 
-Covering the range takes 1.5 to 1.8 times as long as it did with eight directions. A search of three hours takes 2.4 times as long, since it also reaches half as many cells again.
+With no cover, covering the range takes 1.5 to 1.8 times as long as it did with eight directions. A search of three hours takes 2.4 times as long, since it also reaches half as many cells again.
 
 On std's binary heap, test/plain takes 38 s to cover the range once, and test/busy_queue.stet takes 0.4 to 2.3 s for each of the last three rows. Without AVX-512, making the range takes twice as long and little else changes. bench/unusual.stet times tiny and odd inputs. Of its larger maps, the slowest for each cell is a path one cell wide, at about 100 ns.
 
-The slowest large maps known have level paths that zigzag across the lines between tiles, through steep ground (test/zigzags.stet). The worst of them takes 0.8 s on four cores, and 2.3 s or 115 ns a cell on one.
+With no cover, the slowest large maps known have level paths that zigzag across the lines between tiles, through steep ground (test/zigzags.stet). The worst of them takes 0.8 s on four cores, and 2.3 s or 115 ns a cell on one. With quick paths through ground of slowness 10,000 (test/winding_paths.stet), twenty million cells take 0.9 to 2.0 s on four cores, and 2.7 to 7.4 s on one. Zigzags are the worst there too.
 
-The map is kept in tiles of 252 by 252 cells. Each tile on the search's front runs Dijkstra's algorithm on a core of its own, and tiles correct each other along the two lines of cells that they share (rounds.stet). Where they keep doing that, the search looks less far ahead (pace.stet). The answers are the same on any number of cores, and `STET_CORES` limits how many are used.
+The map is kept in tiles of 252 by 252 cells. Each tile on the search's front runs Dijkstra's algorithm on a core of its own, and tiles correct each other along the two lines of cells that they share (rounds.stet). Where they keep doing that, the search looks less far ahead (pace.stet). In a tile with cover, a waiting cell isn't queued until the search gets to its time. The answers are the same on any number of cores, and `STET_CORES` limits how many are used.
 
 ## What's proved, and what's tested
 **Proved of the queue,** down to its chunks, vector code and sorting network:
@@ -93,24 +134,34 @@ The map is kept in tiles of 252 by 252 cells. Each tile on the search's front ru
 
 **Proved of the search's parts,** for calls that don't panic:
 - Its queue (batch_queue.stet, on the same buckets and pool) loses and duplicates nothing, and gives out the smallest keys first, apart from the low bits that it's told to ignore.
-- Searching a tile never makes a queue larger than `queue_capacity`. Loading its waiting cells into that queue either fails or queues them all, apart from those that have a better time by then.
+- Searching a tile never makes a queue larger than `queue_capacity`. Loading its waiting cells into that queue either fails or queues them all, apart from those that have a better time by then. Under cover, waking a tile's resting cells moves just those before the horizon to the ones that are loaded, and keeps the rest.
 - Each cell has one owner among the tiles, and each step, short or long, lies inside some tile with the cells that it crosses. A step that leaves a tile ends on its border. A tile can tell exactly which of the four beside it share a cell, and every such cell has the border within two cells of it, where the search looks for it.
 - A tile gives back exactly the heights that it was made from, and has a border of water. A terrain has heights for every tile.
-- From a batch of cells, it finds just the short and long steps that beat the times known so far, whether it tries eight side by side or one at a time. That's by the steps' times in its tables, whose values are only tested, and it's those that keep a step off a cliff and out of water.
+- From a batch of cells, it finds just the short and long steps that beat the times known so far, whether it tries eight side by side or one at a time. That's by the steps' times in its tables, slowed by the tile's cover and rounded as above. The tables' values are only tested, and it's those that keep a step off a cliff and out of water.
+- No step is quicker with cover than with none, or slower where the ground is nowhere slower. No cover lets the walker take a step that the tables or the water beside it forbid.
 - A long step may cross its two cells exactly when short steps could go through each of them. That's given that the tables have a time for every rise up to their steepest, and that water is steeper than that, which are only tested.
 - Each round's horizon is past the soonest time that's waiting. All the rounds together look ahead of that by at most six times the time covered, plus 32 rounds' worth. That's of the horizons which pace.stet gives. That the tiles stop at them is only tested.
+
+**Proved of cover and paths,** for calls that don't panic:
+- Tiles that share a cell have the same slowness for it, which is the one that `slowness_at` gives. Water and cells off the map give none.
+- A path is refused exactly when a point is too far off the map, and then nothing changes.
+- Otherwise each land cell on it gets the lower of the two slownesses, and no other cell changes. It returns just the water cells on it. A line has the same cells from either end.
+- Neither cover nor a path changes a height, or what's water.
 
 **Proved of counts and contours, given one thing that's only tested.** By the times that `time_to` gives, `count_within` counts each cell in reach once, and `contour` has just the cells in reach that share a side with one that isn't. Both rely on how a search leaves its tiles: they agree on the cells that they share, have no time on their borders, and have none before their recorded earliest. That's a `tested claim` on `search`, which is checked at each search in contour.tests.
 
 **Checked by the compiler:** `push`, `pop` and `count_within` never allocate, and nor does the search's main loop in a tile. Between runs of that loop, a search allocates as it reaches new tiles, passes times between them, and replaces a queue that its front has outgrown.
 
 **Only tested:**
-- That the search's parts add up to the right travel times. Times, counts and contours equal those of a plain search on a binary heap (test/plain), on generated terrains of up to nine tiles, on 1,000 islands where four tiles meet, and at every cell of the twenty-million-cell range, which has to be covered within 20 seconds.
+- That the search's parts add up to the right travel times. Times, counts and contours equal those of a plain search on a binary heap (test/plain), on generated terrains of up to nine tiles, on 1,000 islands where four tiles meet, and at every cell of the twenty-million-cell range, which has to be covered within 20 seconds. With cover they do too, on generated terrains and 500 more islands, and so do the times on three small maps of winding paths. slow/covered_range.stet compares a whole range that has cover and paths, and is run by hand.
+- That over a whole search, cover makes no time shorter, a path makes none longer, and neither reaches a cell that can't be reached with no cover.
+- That `set_cover` asks for each land cell once and keeps its answer, and that a path's water cells come once each, in the order first met.
+- That twenty million cells with quick paths through the slowest ground fit the default queue and are covered within 20 seconds, and that a thousand paths are laid within one.
 - That long steps make no time longer and reach no new cell, against the plain search with just the short steps.
-- That a search ends, and how much work it repeats. On three zigzag maps of twenty million cells, it may make at most five visits for every four cells.
+- That a search ends, and how much work it repeats. On three zigzag maps of twenty million cells, and four with cover and paths, it may make at most five visits for every four cells.
 - That a contour's cells come row by row, and once each.
 - That a terrain hands each tile the right heights, and that the made-up mountains have those that a plain version gives, one cell at a time.
-- Walking speeds, and the table of margins.
+- Walking speeds, the table of margins, and the margins along a path.
 - When a search's queue is too small, and that a larger one never does worse.
 
 **Checked at run time,** where a bug would panic:
