@@ -119,7 +119,7 @@ These are medians from bench/main.stet, on a shared Intel Xeon with AVX-512, whe
 
 With no cover, covering the range takes 1.5 to 1.8 times as long as it did with eight directions. A search of three hours takes 2.4 times as long, since it also reaches half as many cells again.
 
-On std's binary heap, test/plain takes 38 s to cover the range once, and test/busy_queue.stet takes 0.4 to 2.3 s for each of the last three rows. Without AVX-512, making the range takes twice as long and little else changes. bench/unusual.stet times tiny and odd inputs. Of its larger maps, the slowest for each cell is a path one cell wide, at about 100 ns.
+On std's binary heap, test/plain takes 38 to 75 s to cover the range once, and test/busy_queue.stet takes 0.4 to 2.3 s for each of the last three rows. Without AVX-512, making the range takes twice as long and little else changes. bench/unusual.stet times tiny and odd inputs. Of its larger maps, the slowest for each cell is a path one cell wide, at about 100 ns.
 
 With no cover, the slowest large maps known have level paths that zigzag across the lines between tiles, through steep ground (test/zigzags.stet). The worst of them takes 0.8 s on four cores, and 2.3 s or 115 ns a cell on one. With quick paths through ground of slowness 10,000 (test/winding_paths.stet), twenty million cells take 0.9 to 2.0 s on four cores, and 2.7 to 7.4 s on one. Zigzags are the worst there too.
 
@@ -153,10 +153,10 @@ The map is kept in tiles of 252 by 252 cells. Each tile on the search's front ru
 **Checked by the compiler:** `push`, `pop` and `count_within` never allocate, and nor does the search's main loop in a tile. Between runs of that loop, a search allocates as it reaches new tiles, passes times between them, and replaces a queue that its front has outgrown.
 
 **Only tested:**
-- That the search's parts add up to the right travel times. Times, counts and contours equal those of a plain search on a binary heap (test/plain), on generated terrains of up to nine tiles, on 1,000 islands where four tiles meet, and at every cell of the twenty-million-cell range, which has to be covered within 20 seconds. With cover they do too, on generated terrains and 500 more islands, and so do the times on three small maps of winding paths. slow/covered_range.stet compares a whole range that has cover and paths, and is run by hand.
+- That the search's parts add up to the right travel times. Times, counts and contours equal those of a plain search on a binary heap (test/plain), on generated terrains of up to nine tiles, on 1,000 islands where four tiles meet, and at every cell of the twenty-million-cell range. With cover they do too, on generated terrains and 500 more islands, and so do the times on three small maps of winding paths. So does a whole range that has cover and paths. The two whole ranges are in slow/, and are run by hand.
 - That over a whole search, cover makes no time shorter, a path makes none longer, and neither reaches a cell that can't be reached with no cover.
 - That `set_cover` asks for each land cell once and keeps its answer, and that a path's water cells come once each, in the order first met.
-- That twenty million cells with quick paths through the slowest ground fit the default queue and are covered within 20 seconds, and that a thousand paths are laid within one.
+- That twenty million cells, bare or with quick paths through the slowest ground, fit the default queue and are covered within 20 seconds, and that a thousand paths are laid within one.
 - That long steps make no time longer and reach no new cell, against the plain search with just the short steps.
 - That a search ends, and how much work it repeats. On three zigzag maps of twenty million cells, and four with cover and paths, it may make at most five visits for every four cells.
 - That a contour's cells come row by row, and once each.

@@ -77,10 +77,16 @@ fn time_to_lay_paths(edit land: Terrain) -> Duration {
 
 fn main() -> u8 {
   var range = mountains.generate(side, side, cell_size: 10, seed: 1)
+  middle = Cell { column: side / 2, row: side / 2 }
+  if not is_covered_quickly("bare range", range, middle) {
+    Log.line("the range should be covered in {time_allowed} before it has any cover")
+    return 1
+  }
+
   range.set_cover((_, _) => 10_000)
   laying = time_to_lay_paths(edit range)
   Console.print("a thousand paths in {laying}")
-  if laying >= 1s or not is_covered_quickly("range", range, Cell { column: 2250, row: 2250 }) {
+  if laying >= 1s or not is_covered_quickly("range", range, middle) {
     Log.line("the paths should be laid in a second, and the range covered in {time_allowed}")
     return 1
   }

@@ -1,9 +1,11 @@
 // Covers a range of twenty million cells, compares every height and time with the plain versions',
-// and prints how long each search took.
+// and prints how long each search took. That takes about a minute, so it's run by hand:
+//
+//     stet build slow/whole_range.stet -o tmp/whole_range && tmp/whole_range
 import ../contour { Cell }
 import ../mountains
-import ./plain/plain_mountains
-import ./plain/plain_search
+import ../test/plain/plain_mountains
+import ../test/plain/plain_search
 
 const side = 4500
 
