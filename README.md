@@ -30,7 +30,7 @@ fn main() {
 | `Terrain(columns, rows, cell_size, height_of)` | Makes a grid with cells of 1 to 1,000 meters. `height_of` returns none for water. It fails above about 2^32 cells. |
 | `mountains.generate(columns, rows, cell_size, seed)` | Makes up a range. Import `rescue/contour/mountains` for it. |
 | `land.set_cover(slowness_of)` | Gives each land cell a slowness, and replaces all earlier cover and paths. `slowness_of` gets the cell and its height, once for each, row by row. |
-| `land.lay_path(points, slowness)` | Lays a path, and returns the water cells on it. It fails, and changes nothing, if a point is over a million columns or rows off the map. |
+| `land.lay_path(points, slowness)` | Lays a path, and returns the water that it meets. It fails, and changes nothing, if a point is over a million columns or rows off the map. |
 | `land.slowness_at(cell)` | Returns a cell's slowness, or none for water or off the map. |
 | `search(land, start, limit, queue_capacity)` | Finds the time to every cell within `limit`, which is 49 days by default and at most. It fails if the start is off the map or in water, the limit is out of range, or the queue fills up. |
 | `times.time_to(cell)` | Returns the quickest time, or none if the cell can't be reached within the limit. |
@@ -81,7 +81,7 @@ A step takes its time with no cover, times the mean slowness of its cells, over 
 
 A path goes straight from each point to the next. Where those are n columns or n rows apart, whichever is more, it has the n + 1 evenly spaced places between them, each rounded to the nearest cell, with halves going to the larger column or row. A single point gives that cell, and cells off the map are skipped. Each land cell on it gets the lower of its own slowness and the path's, so neither the order of paths nor their direction matters.
 
-A path changes no height, and water stays water. The water cells on it are returned once each, in the order first met. **An empty list doesn't show that the path can be walked.** It may go up a cliff, or pass diagonally between two cells of a river that's one cell thick, and either stops the walker.
+A path changes no height, and water stays water. The water that it meets is returned, each cell once, in the order first met. That's the water cells on it, and any two that it passes between on a diagonal step from land to land, as it can at a river that's one cell thick. Of those two, the one with the smaller row comes first. So if water stops the walker from following a path, some is returned. **An empty list still doesn't show that the path can be walked.** It may go up a cliff, or leave the map, and either stops the walker.
 
 ## The queue
 ```stet
@@ -145,7 +145,7 @@ The map is kept in tiles of 252 by 252 cells. Each tile on the search's front ru
 **Proved of cover and paths,** for calls that don't panic:
 - Tiles that share a cell have the same slowness for it, which is the one that `slowness_at` gives. Water and cells off the map give none.
 - A path is refused exactly when a point is too far off the map, and then nothing changes.
-- Otherwise each land cell on it gets the lower of the two slownesses, and no other cell changes. It returns just the water cells on it. A line has the same cells from either end.
+- Otherwise each land cell on it gets the lower of the two slownesses, and no other cell changes. It returns just the water cells on it and those that it passes between, from land to land. A line has the same cells from either end.
 - Neither cover nor a path changes a height, or what's water.
 
 **Proved of counts and contours, given one thing that's only tested.** By the times that `time_to` gives, `count_within` counts each cell in reach once, and `contour` has just the cells in reach that share a side with one that isn't. Both rely on how a search leaves its tiles: they agree on the cells that they share, have no time on their borders, and have none before their recorded earliest. That's a `tested claim` on `search`, which is checked at each search in contour.tests.
@@ -156,6 +156,7 @@ The map is kept in tiles of 252 by 252 cells. Each tile on the search's front ru
 - That the search's parts add up to the right travel times. Times, counts and contours equal those of a plain search on a binary heap (test/plain), on generated terrains of up to nine tiles, on 1,000 islands where four tiles meet, and at every cell of the twenty-million-cell range. With cover they do too, on generated terrains and 500 more islands, and so do the times on three small maps of winding paths. So does a whole range that has cover and paths. The two whole ranges are in slow/, and are run by hand.
 - That over a whole search, cover makes no time shorter, a path makes none longer, and neither reaches a cell that can't be reached with no cover.
 - That `set_cover` asks for each land cell once and keeps its answer, and that a path's water cells come once each, in the order first met.
+- That on level ground, a path on the map returns some water exactly when the search can't follow it.
 - That twenty million cells, bare or with quick paths through the slowest ground, fit the default queue and are covered within 20 seconds, and that a thousand paths are laid within one.
 - That long steps make no time longer and reach no new cell, against the plain search with just the short steps.
 - That a search ends, and how much work it repeats. On three zigzag maps of twenty million cells, and four with cover and paths, it may make at most five visits for every four cells.

@@ -2,6 +2,7 @@ import random
 import sim
 import tasks
 import ./terrain { CellSize, Height, Slowness }
+import ./test/plain/plain_path
 import ./test/plain/plain_search
 import ./tiling { pitch }
 
@@ -285,9 +286,51 @@ test "a path stops at water, and says where a bridge is missing" {
 }
 
 test "a path gets nobody up a cliff or over a diagonal river" {
-  var land = covered(drawn(each(["0^", "^^"], ["0~", "~0"])), _ => 500)
-  expect land.lay_path([at(0, 0), at(1, 1)], 100) == []
+  is_river = each(false, true)
+  var land = covered(drawn(if is_river { ["0~", "~0"] } else { ["0^", "^^"] }), _ => 500)
+  water = land.lay_path([at(0, 0), at(1, 1)], 100)
+  expect if is_river { water == [at(1, 0), at(0, 1)] } else { water == [] }
   expect search(land, at(0, 0)).count_within(max_limit) == 1
+}
+
+fn diagonal_river() -> Terrain { covered(drawn(["000~", "00~0", "0~00", "~000"]), _ => 500) }
+
+test "a path meets the two cells of a river that it passes between, the smaller row first" {
+  var land = diagonal_river()
+  points = each([at(0, 0), at(3, 3)], [at(3, 3), at(0, 0)])
+  expect land.lay_path(points, 100) == [at(2, 1), at(1, 2)]
+  times = search(land, at(0, 0))
+  expect times.count_within(max_limit) == 6 and times.time_to(at(1, 1)) == 10_108ms
+}
+
+test "water that's passed between is returned once, in the order first met" {
+  var land = diagonal_river()
+  expect land.lay_path([at(3, 0), at(0, 0), at(3, 3), at(0, 0)], 100)
+    == [at(3, 0), at(2, 1), at(1, 2)]
+  expect land.lay_path([at(1, 2), at(1, 1), at(2, 2)], 100) == [at(1, 2), at(2, 1)]
+}
+
+test "water beside a path is only met if it's on both sides of a step from land to land" {
+  var ford = drawn(["000~", "00~0", "0000", "~000"])
+  expect ford.lay_path([at(0, 0), at(3, 3)], 100) == []
+  var lake = drawn(["0~~~", "~~~~", "~~~~", "~~~0"])
+  expect lake.lay_path([at(0, 0), at(3, 3)], 100) == [at(1, 1), at(2, 2)]
+}
+
+test "a path that goes around a river's end, off the map, doesn't meet it" {
+  var land = drawn(["0~", "~0"])
+  expect land.lay_path([at(0, 0), at(0, -1), at(2, -1), at(2, 1), at(1, 1)], 100) == []
+}
+
+// The river runs from the map's north edge to its south, and the path from its west to its east.
+test "every straight path across a straight river that's one cell thick returns some of it" {
+  var rng = random.new(1)
+  for _ in 0..1000 {
+    river = plain_path.places([at(1 + rng.below(10), 0), at(1 + rng.below(10), 11)])
+    var land = Terrain(12, 12, 10, cell => if river.has(cell) { none } else { 0 })
+    water = land.lay_path([at(0, rng.below(12)), at(11, rng.below(12))], 100)
+    expect not water.is_empty() and water.all(cell => river.has(cell))
+  }
 }
 
 test "a path goes on from tile to tile" {
@@ -428,6 +471,26 @@ test "laying a path makes no time longer, and gets the walker nowhere new" (
   _ = land.lay_path([start] + points, slowness)
   after = search(land, start)
   expect is_never_later(after, before) and is_never_later(search(bare, start), after)
+}
+
+// On the level, only water can stop the walker, and any way around it is slower than a short step.
+test "a path returns water just if the walker can't follow it" (
+  sketch: Sketch,
+  seed: u32,
+  turns: [(u8, u8); 2],
+) {
+  (level, start) = sketched(Sketch { ..sketch, cell_size: 10, roughness: 0 }, seed)
+  var land = copy level
+  points = [start] + turns.map(((x, y)) => at(Int(x) % land.columns, Int(y) % land.rows))
+  water = land.lay_path(points, 100)
+  path = plain_path.places(points)
+  var is_followed = true
+  for i in 1..path.size {
+    is_followed = search(land, path[i - 1], limit: 10_108ms).time_to(path[i]) is not none
+    if not is_followed { break }
+  }
+
+  expect water.is_empty() == is_followed
 }
 
 test "long steps make no time longer, and reach no cell that short steps can't" (

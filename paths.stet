@@ -20,6 +20,37 @@ pub spec fn is_on_path(cell: Cell, points: [Cell]) -> Bool {
   any i in 0..points.size { is_on_line(cell, points[max(i - 1, 0)], points[i]) }
 }
 
+// `b` is the place after `a` on the line between two points.
+pub spec fn are_successive(a: Cell, b: Cell, from: Cell, to: Cell) -> Bool {
+  any step in 1..steps_between(from, to) + 1 {
+    is_place(a, from, to, step - 1) and is_place(b, from, to, step)
+  }
+}
+
+pub spec fn touch_at_a_corner(a: Cell, b: Cell) -> Bool {
+  (a.column - b.column).abs() == 1 and (a.row - b.row).abs() == 1
+}
+
+// `b` comes just after `a` in the list.
+pub spec fn has_pair(cells: [Cell], a: Cell, b: Cell) -> Bool {
+  any i in 1..cells.size { cells[i - 1] == a and cells[i] == b }
+}
+
+// The list has just the line's cells on the map, and just its diagonal steps between them.
+pub spec fn lists_line(cells: [Cell], tiles: Tiling, from: Cell, to: Cell) -> Bool {
+  (every cell: Cell {
+    cells.has(cell) == (tiles.has(cell) and is_on_line(cell, from, to))
+  })
+    and every a: Cell {
+      every b: Cell {
+        if touch_at_a_corner(a, b) {
+          has_pair(cells, a, b)
+            == (tiles.has(a) and tiles.has(b) and are_successive(a, b, from, to))
+        }
+      }
+    }
+}
+
 pub proof fn a_line_is_the_same_both_ways(cell: Cell, from: Cell, to: Cell) {
   claim if is_on_line(cell, from, to) { is_on_line(cell, to, from) }
 
@@ -63,9 +94,7 @@ spec fn nearest(distance: Int, step: Int, steps: Int) -> Int {
 // Returns the map's cells that are on the line between two points, in order.
 pub fn cells_between(tiles: Tiling, from: Cell, to: Cell) -> List<Cell> {
   require is_near(tiles, from), is_near(tiles, to)
-  claim every cell: Cell {
-    result.has(cell) == (tiles.has(cell) and is_on_line(cell, from, to))
-  }
+  claim lists_line(result, tiles, from, to)
 
   (east, south) = (to.column - from.column, to.row - from.row)
   steps = max(east.abs(), south.abs())
@@ -79,15 +108,40 @@ pub fn cells_between(tiles: Tiling, from: Cell, to: Cell) -> List<Cell> {
   }
 
   var cells = List<Cell>()
+  spec var latest = first - 1
   for step in first..last + 1 {
     invariant every cell: Cell {
       cells.has(cell)
         == (tiles.has(cell) and any done in first..step { is_place(cell, from, to, done) })
     }
 
+    invariant if cells.last() is some(cell) {
+      first <= latest < step and is_place(cell, from, to, latest)
+    }
+
+    invariant every cell: Cell {
+      if step > first and tiles.has(cell) and is_place(cell, from, to, step - 1) {
+        cells.last() == cell
+      }
+    }
+
+    invariant every a: Cell {
+      every b: Cell {
+        if touch_at_a_corner(a, b) {
+          has_pair(cells, a, b)
+            == (tiles.has(a) and tiles.has(b) and any done in first + 1..step {
+              is_place(a, from, to, done - 1) and is_place(b, from, to, done)
+            })
+        }
+      }
+    }
+
     column = from.column + part_of(east, step, steps)
     row = from.row + part_of(south, step, steps)
-    if 0 <= column < tiles.columns and 0 <= row < tiles.rows { cells.push(Cell { column, row }) }
+    if 0 <= column < tiles.columns and 0 <= row < tiles.rows {
+      cells.push(Cell { column, row })
+      spec latest = step
+    }
   }
 
   cells

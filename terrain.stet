@@ -4,7 +4,7 @@ pub module
 
 import parallel
 import ./cover { Cover }
-import ./paths { is_on_path }
+import ./paths { are_successive, has_pair, is_on_line, is_on_path, lists_line, touch_at_a_corner }
 import ./tile_heights { TileHeights, water }
 import ./tiling { Tile, Tiling, overlap, pitch }
 
@@ -146,7 +146,8 @@ PointTooFar is Shown {
 
 // Lays a path along straight lines from each point to the next, which may run off the map. Each
 // land cell on it gets the lower of its own slowness and the path's. Returns the water cells on it,
-// once each, in the order first met.
+// and each pair that it passes between on a diagonal from land to land, the smaller row first. They
+// come once each, in the order first met.
 pub fn Terrain.lay_path(edit self, points: [Cell], slowness: Slowness) -> List<Cell>
     fails PointTooFar {
   claim fails == any point in points {
@@ -162,8 +163,12 @@ pub fn Terrain.lay_path(edit self, points: [Cell], slowness: Slowness) -> List<C
 
   claim if succeeds {
     every cell: Cell {
-      @has_laid(cell, is_on_path(cell, points), slowness, old @cover, result)
+      @has_laid(cell, is_on_path(cell, points), slowness, old @cover)
     }
+  }
+
+  claim if succeeds {
+    every cell: Cell { result.has(cell) == (old self).is_met(cell, points) }
   }
 
   for point in points {
@@ -173,11 +178,15 @@ pub fn Terrain.lay_path(edit self, points: [Cell], slowness: Slowness) -> List<C
   var wet = Set<Cell>()
   for i, point in points {
     invariant every cell: Cell {
-      @has_laid(cell, is_on_path(cell, points[..i]), slowness, old @cover, wet.keys())
+      @has_laid(cell, is_on_path(cell, points[..i]), slowness, old @cover)
     }
 
+    invariant every cell: Cell { wet.has(cell) == (old self).is_met(cell, points[..i]) }
+
     // The first line is from the first point to itself, so that a single point gives its cell.
-    line = paths.cells_between(@tiles, points[max(i - 1, 0)], point)
+    from = points[max(i - 1, 0)]
+    line = paths.cells_between(@tiles, from, point)
+    spec earlier = wet
     for at, cell in line {
       invariant every other: Cell {
         @has_laid(
@@ -185,8 +194,16 @@ pub fn Terrain.lay_path(edit self, points: [Cell], slowness: Slowness) -> List<C
           is_on_path(other, points[..i]) or line[..at].has(other),
           slowness,
           old @cover,
-          wet.keys(),
         )
+      }
+
+      invariant every other: Cell {
+        wet.has(other) == (earlier.has(other) or (old self).is_met_along(other, line, at))
+      }
+
+      if at > 0 and @water_between(line[at - 1], cell) is some((north, south)) {
+        wet.add(north)
+        wet.add(south)
       }
 
       match @slowness_at(cell) {
@@ -194,22 +211,77 @@ pub fn Terrain.lay_path(edit self, points: [Cell], slowness: Slowness) -> List<C
         some(own) => @cover.set(cell, min(own, slowness))
       }
     }
+
+    prove every cell: Cell {
+      (old self).is_met_along(cell, line, line.size) == (old self).is_met_on_line(cell, from, point)
+    } by {
+      meets_what_its_cells_do(old self, cell, line, from, point)
+    }
   }
 
   wet.keys()
 }
 
-// Land on the path has the lower slowness, water on it is listed, and the rest is as it was.
-spec fn Terrain.has_laid(
-  self,
-  cell: Cell,
-  is_on: Bool,
-  slowness: Int,
-  before: Cover,
-  wet: [Cell],
-) -> Bool {
+// If two cells of land touch only at a corner, and the two that share a side with both are water,
+// returns those, the smaller row first.
+fn Terrain.water_between(self, from: Cell, to: Cell) -> (Cell, Cell)? {
+  claim every cell: Cell {
+    @is_beside(cell, from, to)
+      == (result is some((north, south)) and (cell == north or cell == south))
+  }
+
+  claim if result is some((north, south)) { north.row < south.row }
+
+  if (to.column - from.column).abs() != 1 or (to.row - from.row).abs() != 1 { return none }
+  (one, other) = (Cell { ..from, column: to.column }, Cell { ..from, row: to.row })
+  if @height_at(one) is not none or @height_at(other) is not none { return none }
+  if @height_at(from) is none or @height_at(to) is none { return none }
+  if one.row < other.row { (one, other) } else { (other, one) }
+}
+
+// Land on the path has the lower slowness, and the rest is as it was.
+spec fn Terrain.has_laid(self, cell: Cell, is_on: Bool, slowness: Int, before: Cover) -> Bool {
   is_land = @height_at(cell) is not none
   @cover.of(cell)
-      == (if is_on and is_land { min(before.of(cell), slowness) } else { before.of(cell) })
-    and wet.has(cell) == (is_on and @has(cell) and not is_land)
+    == if is_on and is_land { min(before.of(cell), slowness) } else { before.of(cell) }
+}
+
+spec fn Terrain.is_water(self, cell: Cell) -> Bool { @has(cell) and @height_at(cell) is none }
+
+// The cell is water that the path through these points meets.
+spec fn Terrain.is_met(self, cell: Cell, points: [Cell]) -> Bool {
+  any i in 0..points.size { @is_met_on_line(cell, points[max(i - 1, 0)], points[i]) }
+}
+
+spec fn Terrain.is_met_on_line(self, cell: Cell, from: Cell, to: Cell) -> Bool {
+  opaque
+
+  (@is_water(cell) and is_on_line(cell, from, to)) or any a: Cell {
+    any b: Cell { are_successive(a, b, from, to) and @is_beside(cell, a, b) }
+  }
+}
+
+// The cell is one of two of water that a diagonal step from land to land would go between.
+spec fn Terrain.is_beside(self, cell: Cell, a: Cell, b: Cell) -> Bool {
+  corners = [Cell { column: a.column, row: b.row }, Cell { column: b.column, row: a.row }]
+  touch_at_a_corner(a, b)
+    and @height_at(a) is not none
+    and @height_at(b) is not none
+    and @is_water(corners[0])
+    and @is_water(corners[1])
+    and (cell == corners[0] or cell == corners[1])
+}
+
+// The cell is water that's met on the way through the first `count` of a line's cells.
+spec fn Terrain.is_met_along(self, cell: Cell, line: [Cell], count: Int) -> Bool {
+  any k in 0..min(count, line.size) {
+    (cell == line[k] and @is_water(cell)) or (k > 0 and @is_beside(cell, line[k - 1], line[k]))
+  }
+}
+
+proof fn meets_what_its_cells_do(land: Terrain, cell: Cell, line: [Cell], from: Cell, to: Cell) {
+  require lists_line(line, land.tiles, from, to)
+  claim land.is_met_along(cell, line, line.size) == land.is_met_on_line(cell, from, to)
+
+  prove every k in 1..line.size { has_pair(line, line[k - 1], line[k]) }
 }

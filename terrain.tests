@@ -130,12 +130,7 @@ fn Terrain.slownesses(self) -> List<Slowness?> { @grid().map(cell => @slowness_a
 fn expect_plain_path(edit land: Terrain, points: [Cell], slowness: Slowness) {
   before = copy land
   on_map = plain_path.places(points).filter(cell => before.has(cell))
-  var wet = List<Cell>()
-  for cell in on_map {
-    if before.height_at(cell) is none { wet.push_unique(cell) }
-  }
-
-  expect land.lay_path(points, slowness) == wet
+  expect land.lay_path(points, slowness) == plain_path.water_met(before, points)
   for cell in land.grid() {
     expect land.height_at(cell) == before.height_at(cell)
     expect land.slowness_at(cell) == before.slowness_at(cell)
@@ -191,7 +186,8 @@ test "a point may be a million columns and rows off the map" {
     Cell { column: -1_000_000, row: -1_000_000 },
     Cell { column: 1_000_004, row: 1_000_002 },
   ]
-  expect land.lay_path(corners, 100) == [Cell { column: 3, row: 2 }]
+  expect land.lay_path(corners, 100).map(cell => (cell.column, cell.row))
+    == [(2, 0), (1, 1), (3, 2)]
   expect land.grid()
       .filter(cell => land.slowness_at(cell) == 100)
       .map(cell => (cell.column, cell.row))

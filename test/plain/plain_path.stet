@@ -1,5 +1,6 @@
-// A path's places worked out the obvious way, from README.md's rules, on or off the map.
-import ../../terrain { Cell }
+// A path's places, on or off the map, and the water that it meets, worked out the obvious way from
+// README.md's rules.
+import ../../terrain { Cell, Terrain }
 
 pub fn places(points: [Cell]) -> List<Cell> {
   var found = copy points.first_items(1)
@@ -15,6 +16,33 @@ pub fn places(points: [Cell]) -> List<Cell> {
   }
 
   found
+}
+
+pub fn water_met(land: Terrain, points: [Cell]) -> List<Cell> {
+  path = places(points)
+  var wet = List<Cell>()
+  for i, cell in path {
+    if is_water(land, cell) { wet.push_unique(cell) }
+    next = path.get(i + 1) else break
+    if land.height_at(cell) is none or land.height_at(next) is none { continue }
+
+    // Two cells share a side with both just if these two touch only at a corner.
+    beside = sides_of(cell).filter(side => sides_of(next).has(side))
+    if beside.size == 2 and beside.all(side => is_water(land, side)) {
+      for side in beside.sorted_by(side => side.row) { wet.push_unique(side) }
+    }
+  }
+
+  wet
+}
+
+fn is_water(land: Terrain, cell: Cell) -> Bool { land.has(cell) and land.height_at(cell) is none }
+
+fn sides_of(cell: Cell) -> List<Cell> {
+  [(-1, 0), (1, 0), (0, 1), (0, -1)].map(((east, south)) => Cell {
+    column: cell.column + east,
+    row: cell.row + south,
+  })
 }
 
 fn nearest(numerator: Int, denominator: Int) -> Int {
