@@ -188,6 +188,23 @@ inline fn with_differences(bits: u32, keys: [u32], sample: u32) -> u32 {
   varying
 }
 
+// Returns the smallest of a chain's keys.
+pub simd fn ChunkPool.least_key(self, id: ChainId) -> u32 {
+  var source = @chains[id], least = u32.max_value()
+  while not source.is_empty() {
+    least = least_of(least, @slots[source.start()..source.end])
+    source = @links.rest_of(source)
+  }
+
+  least
+}
+
+inline fn least_of(first: u32, keys: [u32]) -> u32 {
+  var least = first
+  for key in keys { least = min(least, key) }
+  least
+}
+
 // Moves those of a chain's entries whose keys have `bit` set to another chain, which was empty.
 // While it works, each of the two always has a free slot, even if that takes an empty chunk.
 pub simd fn ChunkPool.split(edit self, id: ChainId, bit: u32, to: ChainId) {

@@ -5,12 +5,16 @@
 // removed. A spread moves it once for each bit at most, so 32 times in all. Buckets are chains of
 // chunks, but once a spread has left only a few entries in the lowest ones, those are kept together
 // in one sorted run, and aren't spread again unless pushes overflow it.
+//
+// A look can't spread a bucket, since keys below the one that it finds may still be pushed. So it
+// reads the lowest bucket's keys, and the smallest is kept up to date until that bucket is spread.
 
 pub module
 
 import ./buckets {
   Buckets, are_near, are_placed, bucket_for, none_is_below, stay_near, stay_placed,
 }
+import ./chunk_links { chain_count }
 import ./chunk_pool { ChunkPool }
 import ./chunk_slots
 import ./sorted_run { SortedRun, low_bits, max_count, max_width }
@@ -27,6 +31,9 @@ Refusal is Shown {
   }
 }
 
+// Only bucket 0 can have this key. No key is smaller, so a push leaves it as it is.
+const unknown: u32 = 0
+
 pub type RadixHeap {
   pub readonly capacity: Size,
   pub readonly size: Size,
@@ -34,6 +41,8 @@ pub type RadixHeap {
   sorted_buckets: Size,  // This many of the lowest buckets are in `sorted`, and not in chains.
   sorted: SortedRun,  // If `sorted_buckets` is 0, it can still hold part of bucket 0.
   buckets: Buckets,
+  least_keys: [u32; chain_count],  // Each chain's smallest, or `unknown` until a look needs it.
+  tracks_least: Bool,  // Until a look has needed one, a push saves time by skipping them.
 }
   // Every entry is counted, and the pool is large enough.
   claim @size == @sorted.count + @buckets.pool.size()
@@ -63,6 +72,8 @@ pub fn RadixHeap.new(capacity: Size) -> RadixHeap {
     sorted_buckets: 0,
     sorted: SortedRun(),
     buckets: Buckets(capacity),
+    least_keys: [unknown; chain_count],
+    tracks_least: false,
   }
 }
 
@@ -87,13 +98,30 @@ pub inline fn RadixHeap.push(edit self, key: u32, value: u32) fails Refusal {
   if key < @last_key { fail :below_last_key }
   if @size >= @capacity { fail :full }
   entry = Entry { key, value }
-  if bucket_for(key, @last_key) < @sorted_buckets {
+  bucket = bucket_for(key, @last_key)
+  if bucket < @sorted_buckets {
     if @sorted.has_room() { return @insert(entry) }
     @give_up_run()
   }
 
   @buckets.add(entry, @last_key)
+  if @tracks_least { @least_keys[bucket] = min(@least_keys[bucket], key) }
   @size += 1
+}
+
+// Returns the smallest key and leaves its entry there, or returns none if the queue is empty. It
+// only edits the queue to remember what it found, and any push that was allowed still is.
+pub inline fn RadixHeap.peek_key(edit self) -> u32? {
+  if @sorted.count > 0 { return @sorted.least_key() }
+  if @size == 0 { return none }
+  lowest = @buckets.lowest()
+  if lowest == 0 { return @last_key }
+  if @least_keys[lowest] == unknown {
+    @least_keys[lowest] = @buckets.pool.least_key(lowest)
+    @tracks_least = true
+  }
+
+  @least_keys[lowest]
 }
 
 // Removes an entry with the smallest key, or returns none if the queue is empty. Entries with equal
@@ -124,6 +152,7 @@ pub inline fn RadixHeap.pop(edit self) -> Entry? {
 
   if @size == 0 { return none }
   if @sorted.count == 0 {
+    @least_keys[@buckets.lowest()] = unknown
     @sorted_buckets = sort_lowest(edit @buckets, edit @sorted, @last_key, @size)
   }
 

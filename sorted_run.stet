@@ -65,6 +65,13 @@ pub inline fn SortedRun.pop(edit self) -> Entry {
   Entry { key: @keys[slot], value: @values[slot] }
 }
 
+// Returns the key that `pop` would.
+pub inline fn SortedRun.least_key(self) -> u32 {
+  require @count > 0
+
+  @keys[@tags[@count - 1] % max_count]
+}
+
 pub fn SortedRun.has_room(self) -> Bool { @slots_used < max_count }
 
 pub simd fn SortedRun.insert(edit self, entry: Entry) {
