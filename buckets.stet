@@ -101,11 +101,14 @@ pub inline fn Buckets.spread(edit self, few: Size, close_enough: LowBits, base: 
   claim is_spread(@pool.entries, result) and has_same_entries(@pool, old @pool)
   claim result <= close_enough or (result <= max_width and @pool.entries[0].size <= few)
   claim fills_none_up_to(close_enough, old @pool.entries, @pool.entries)
+  claim keeps_chains_above((old self).lowest(), old @pool.entries, @pool.entries)
 
+  spec lowest = @lowest()
   var width = @bring_down_lowest(base)
   while width > close_enough and (width > max_width or not @pool.holds_at_most(0, few)) {
     // Each pass narrows chain 0, and loses nothing.
     invariant is_spread(@pool.entries, width) and has_same_entries(@pool, old @pool)
+    invariant width <= lowest and keeps_chains_above(lowest, old @pool.entries, @pool.entries)
     decreases width
 
     width = @spread_top_bit(width)
@@ -128,6 +131,13 @@ pub spec fn fills_none_up_to(last: Int, before: [List<Entry>], chains: [List<Ent
     and every bucket in 1..last + 1 { before[bucket].size > 0 or chains[bucket].size == 0 }
 }
 
+// The chains after `last` are as they were.
+pub spec fn keeps_chains_above(last: Int, before: [List<Entry>], chains: [List<Entry>]) -> Bool {
+  before.size == chains.size and every bucket in 0..chains.size {
+    bucket <= last or identical(chains[bucket], before[bucket])
+  }
+}
+
 pub spec fn has_same_entries(pool: ChunkPool, other: ChunkPool) -> Bool {
   pool.capacity == other.capacity
     and pool.size() == other.size()
@@ -139,6 +149,8 @@ inline fn Buckets.bring_down_lowest(edit self, _base: u32) -> LowBits {
   proved require are_near(@pool.entries[0], _base, 0), are_placed(@pool.entries, _base, 0)
   claim is_spread(@pool.entries, result) and has_same_entries(@pool, old @pool)
   claim fills_none_up_to(chain_count - 1, old @pool.entries, @pool.entries)
+  claim result <= (old self).lowest()
+    and keeps_chains_above((old self).lowest(), old @pool.entries, @pool.entries)
 
   lowest = @lowest()
   proof lowest_bucket_is_near(@pool.entries, _base, lowest)
@@ -150,7 +162,7 @@ inline fn Buckets.bring_down_lowest(edit self, _base: u32) -> LowBits {
 // Those of chain 0's keys that have their top bit set fill one bucket, and the rest stay.
 inline fn Buckets.spread_top_bit(edit self, width: LowBits) -> LowBits {
   proved require width > 0, is_spread(@pool.entries, width)
-  claim result < width
+  claim result < width and keeps_chains_above(width, old @pool.entries, @pool.entries)
   claim fills_none_up_to(width - 1, old @pool.entries, @pool.entries)
   claim is_spread(@pool.entries, result) and has_same_entries(@pool, old @pool)
 

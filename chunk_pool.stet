@@ -5,7 +5,7 @@ import ./chunk_links {
   Chain, ChunkLinks, being_split, chain_count, empty_chain, full_end, run, slots_per_chunk, unused,
 }
 import ./chunk_slots {
-  Entry, chunk_of, differ_only_in, entry_at, load, side, span, split_span, store, zipped,
+  Entry, chunk_of, differ_only_in, entry_at, is_least, load, side, span, split_span, store, zipped,
 }
 import ./vectors { lanes }
 
@@ -190,16 +190,38 @@ inline fn with_differences(bits: u32, keys: [u32], sample: u32) -> u32 {
 
 // Returns the smallest of a chain's keys.
 pub simd fn ChunkPool.least_key(self, id: ChainId) -> u32 {
-  var source = @chains[id], least = u32.max_value()
+  spec all = @entries[id]
+  proved require all.size > 0
+  claim is_least(result, all)
+
+  var source = @chains[id], least = @newest_key(id)
+  spec var chunks = @links.chunks[id]
   while not source.is_empty() {
+    spec rest = stored(@slots, chunks, source.end)
+
+    invariant chunks.is_prefix_of(@links.chunks[id]) and is_chain(chunks, source.end)
+    invariant rest.is_prefix_of(all)
+    invariant any entry in all { entry.key == least }
+    invariant every i in rest.size..all.size { least <= all[i].key }
+    decreases chunks.size
+
     least = least_of(least, @slots[source.start()..source.end])
+    spec start = newest_start(chunks)
+    spec older = (chunks.size - 1) * chunk_size
+    prove every i in start..source.end { least <= @slots[i] }
+    prove every i in older..rest.size { all[i].key == @slots[start + i - older] }
+    prove every i in start..source.end { @slots[i] == all[older + i - start].key }
     source = @links.rest_of(source)
+    spec chunks = chunks[..chunks.size - 1]
   }
 
   least
 }
 
 inline fn least_of(first: u32, keys: [u32]) -> u32 {
+  claim result == first or keys.has(result)
+  claim result <= first and every key in keys { result <= key }
+
   var least = first
   for key in keys { least = min(least, key) }
   least

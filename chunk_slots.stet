@@ -9,6 +9,11 @@ import ./vectors { Row, chosen, counts_lanes, has_lane, lanes, lanes_before }
 
 pub data Entry { key: u32, value: u32 }
 
+// One of the entries has this key, and none has a smaller one.
+pub spec fn is_least(key: u32, entries: [Entry]) -> Bool {
+  (any entry in entries { entry.key == key }) and every entry in entries { key <= entry.key }
+}
+
 // The first `count` entries that have these keys and values.
 pub spec fn zipped(keys: [u32], values: [u32], count: Int) -> [Entry] {
   range_list(0, count).map(i => Entry { key: keys.get(i) else 0, value: values.get(i) else 0 })

@@ -12,11 +12,12 @@
 pub module
 
 import ./buckets {
-  Buckets, are_near, are_placed, bucket_for, none_is_below, stay_near, stay_placed,
+  Buckets, are_near, are_placed, bucket_for, keeps_chains_above, lower_buckets_have_smaller_keys,
+  none_is_below, stay_near, stay_placed,
 }
 import ./chunk_links { chain_count }
-import ./chunk_pool { ChunkPool }
-import ./chunk_slots
+import ./chunk_pool { ChainId, ChunkPool }
+import ./chunk_slots { is_least }
 import ./sorted_run { SortedRun, low_bits, max_count, max_width }
 
 pub type Entry = chunk_slots.Entry
@@ -53,10 +54,26 @@ pub type RadixHeap {
   claim every entry in @buckets.pool.entries[0] { @sorted_buckets == 0 and entry.key == @last_key }
   claim are_near(@sorted.entries(), @last_key, max(@sorted_buckets - 1, 0))
   claim every entry in @sorted.entries() { entry.key >= @last_key }
+  // What a look has remembered is never stale.
+  claim are_least(@least_keys, @buckets.pool.entries)
+  claim @tracks_least or every key in @least_keys { key == unknown }
+
+spec fn are_least(keys: [u32], chains: [List<Entry>]) -> Bool {
+  keys.size == chains.size and every bucket, key in keys {
+    key == unknown or (bucket > 0 and is_least(key, chains[bucket]))
+  }
+}
 
 // How many times the queue holds this entry.
 pub spec fn RadixHeap.count_of(self, entry: Entry) -> Int {
   @sorted.entries().count_of(entry) + @buckets.pool.count_of(entry)
+}
+
+// Some entry in the queue has this key, and none has a smaller one.
+pub spec fn RadixHeap.has_least_key(self, key: u32) -> Bool {
+  (any entry: Entry { entry.key == key and @count_of(entry) > 0 }) and every entry: Entry {
+    if entry.key < key { @count_of(entry) == 0 }
+  }
 }
 
 // Makes a queue with room for `capacity` entries. It takes about eight bytes for each, and up to
@@ -112,15 +129,35 @@ pub inline fn RadixHeap.push(edit self, key: u32, value: u32) fails Refusal {
 // Returns the smallest key and leaves its entry there, or returns none if the queue is empty. It
 // only edits the queue to remember what it found, and any push that was allowed still is.
 pub inline fn RadixHeap.peek_key(edit self) -> u32? {
-  if @sorted.count > 0 { return @sorted.least_key() }
+  claim (result is none) == (@size == 0)
+  claim if result is some(key) { @has_least_key(key) }
+
+  // It keeps every entry, and the floor for a push.
+  claim @size == old @size and @last_key == old @last_key and @capacity == old @capacity
+  claim every entry: Entry { @count_of(entry) == (old self).count_of(entry) }
+  claim never allocates
+  claim never panics
+  claim terminates
+
+  if @sorted.count > 0 {
+    key = @sorted.least_key()
+    proof run_has_least_key(self, key)
+    return key
+  }
+
   if @size == 0 { return none }
   lowest = @buckets.lowest()
-  if lowest == 0 { return @last_key }
+  if lowest == 0 {
+    proof lowest_has_least_key(self, lowest, @last_key)
+    return @last_key
+  }
+
   if @least_keys[lowest] == unknown {
     @least_keys[lowest] = @buckets.pool.least_key(lowest)
     @tracks_least = true
   }
 
+  proof lowest_has_least_key(self, lowest, @least_keys[lowest])
   @least_keys[lowest]
 }
 
@@ -180,6 +217,7 @@ inline fn RadixHeap.insert(edit self, entry: Entry) {
 
 // The run's buckets go back to being chains.
 fn RadixHeap.give_up_run(edit self) {
+  proved require @sorted_buckets > 0
   claim @sorted_buckets == 0
     and every entry: Entry { @count_of(entry) == (old self).count_of(entry) }
 
@@ -188,6 +226,12 @@ fn RadixHeap.give_up_run(edit self) {
     invariant are_placed(@buckets.pool.entries, @last_key, 0)
       and are_near(@buckets.pool.entries[0], @last_key, 0)
     invariant every entry in @sorted.entries() { entry.key >= @last_key }
+    invariant are_near(@sorted.entries(), @last_key, @sorted_buckets - 1)
+    invariant keeps_chains_above(
+      @sorted_buckets - 1,
+      (old @buckets).pool.entries,
+      @buckets.pool.entries,
+    )
     invariant every entry: Entry {
       @sorted.entries().count_of(entry) + @buckets.pool.count_of(entry)
         == (old self).count_of(entry)
@@ -207,6 +251,7 @@ fn sort_lowest(edit chains: Buckets, edit sorted: SortedRun, last_key: u32, size
     are_near(chains.pool.entries[0], last_key, 0)
   claim sorted.count > 0 and sorted.count + chains.pool.size() == size and result <= max_width + 1
   claim chains.pool.capacity == (old chains).pool.capacity
+  claim keeps_chains_above((old chains).lowest(), (old chains).pool.entries, chains.pool.entries)
   claim every entry: Entry {
     sorted.entries().count_of(entry) + chains.pool.count_of(entry)
       == (old chains).pool.count_of(entry)
@@ -253,6 +298,47 @@ proof fn becomes_last_key(pool: ChunkPool, run: [Entry], least: Entry, near: u32
   stay_near(run, near, least.key, width)
   stay_placed(pool.entries, near, least.key, width)
   prove every entry in run { entry.key >= least.key } by { low_bits_decide(entry.key, least.key) }
+}
+
+// The run's buckets are below all the chains that have entries.
+proof fn run_has_least_key(queue: RadixHeap, key: u32) {
+  run = queue.sorted.entries()
+
+  require run.size > 0, run[run.size - 1].key == key
+  require every entry in run { low_bits(key) <= low_bits(entry.key) }
+
+  claim queue.has_least_key(key)
+
+  (rest, least) = (run[..run.size - 1], run[run.size - 1])
+  prove run == rest + [least]
+  becomes_last_key(
+    queue.buckets.pool,
+    rest,
+    least,
+    queue.last_key,
+    max(queue.sorted_buckets - 1, 0),
+  )
+  prove queue.count_of(least) > 0
+}
+
+proof fn lowest_has_least_key(queue: RadixHeap, lowest: ChainId, key: u32) {
+  chains = queue.buckets.pool.entries
+
+  require queue.sorted.count == 0, every bucket in 0..lowest { chains[bucket].size == 0 }
+  require is_least(key, chains[lowest])
+
+  claim queue.has_least_key(key)
+
+  prove every bucket in 0..chains.size {
+    every entry in chains[bucket] { key <= entry.key }
+  } by {
+    lower_buckets_have_smaller_keys(queue.last_key, key, entry.key)
+  }
+
+  if chains[lowest].first_where(entry => entry.key == key) is some(least) {
+    prove chains[lowest].count_of(least) > 0
+    prove queue.count_of(least) > 0
+  }
 }
 
 proof fn low_bits_decide(key: u32, least: u32) {

@@ -68,6 +68,8 @@ pub inline fn SortedRun.pop(edit self) -> Entry {
 // Returns the key that `pop` would.
 pub inline fn SortedRun.least_key(self) -> u32 {
   require @count > 0
+  claim result == @entries()[@count - 1].key
+  claim every entry in @entries() { low_bits(result) <= low_bits(entry.key) }
 
   @keys[@tags[@count - 1] % max_count]
 }
