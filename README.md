@@ -99,6 +99,26 @@ fn main() {
 ```
 Keys and values are `u32`s. `push` fails with `:below_last_key`, or with `:full` if the queue already holds `capacity` entries. `pop` returns none only if it's empty. You can read `size`, `capacity` and `last_key`.
 
+`peek_key` *looks* at the queue. It returns the smallest key and leaves its entry there, or returns none if the queue is empty. So you can take just the entries that are due:
+```stet
+import rescue/contour/radix_heap { RadixHeap }
+
+fn main() {
+  var queue = RadixHeap(capacity: 1000)
+  queue.push(key: 3_600_001, value: 1)
+  queue.push(key: 1_800_000, value: 2)
+  queue.push(key: 3_600_000, value: 3)
+
+  for hour in 1..=2 {
+    due = hour * 3_600_000
+    while queue.peek_key() is some(key) and key <= due and queue.pop() is some(entry) {
+      Console.print("hour {hour}: {entry.value}")
+    }
+  }
+}
+```
+A look doesn't change `last_key`, so you can still push a key below the one that you saw. The queue remembers what a look found, so a function that looks has to take it as `edit queue: RadixHeap`.
+
 A chunk holds 248 entries. The pool has enough for `capacity` entries, and up to 36 more are held back, since a removal can leave a partial chunk in every bucket and needs three while it spreads one. Once a spread has left at most 128 entries in the lowest buckets, it sorts those instead of spreading them further.
 
 ## Speed
@@ -119,6 +139,8 @@ These are medians from bench/main.stet, on a shared Intel Xeon with AVX-512, whe
 
 With no cover, covering the range takes 1.5 to 1.8 times as long as it did with eight directions. A search of three hours takes 2.4 times as long, since it also reaches half as many cells again.
 
+**A look takes about 2 ns.** Looking before every push and removal makes a program take 1.0 to 1.3 times as long, even if it does nothing but use the queue. That's over the kinds of keys in bench/looks.stet, with up to a million entries queued. Now and then a look has to read a whole bucket, which takes under a millisecond for a million entries, but it never reads one again until a removal has spread it. A program that never looks is no slower for them.
+
 On std's binary heap, test/plain takes 38 to 75 s to cover the range once, and test/busy_queue.stet takes 0.4 to 2.3 s for each of the last three rows. Without AVX-512, making the range takes twice as long and little else changes. bench/unusual.stet times tiny and odd inputs. Of its larger maps, the slowest for each cell is a path one cell wide, at about 100 ns.
 
 With no cover, the slowest large maps known have level paths that zigzag across the lines between tiles, through steep ground (test/zigzags.stet). The worst of them takes 0.8 s on four cores, and 2.3 s or 115 ns a cell on one. With quick paths through ground of slowness 10,000 (test/winding_paths.stet), twenty million cells take 0.9 to 2.0 s on four cores, and 2.7 to 7.4 s on one. Zigzags are the worst there too.
@@ -130,7 +152,8 @@ The map is kept in tiles of 252 by 252 cells. Each tile on the search's front ru
 - Keys come out in order. `pop` returns an entry with the smallest key, and returns none exactly when the queue is empty.
 - No entry is lost or duplicated. A new queue holds nothing, an accepted push adds just its entry, and `pop` removes just the one that it returns.
 - A push is refused exactly when its key is below `last_key` or the queue is full, and a refused push changes nothing.
-- A removal always succeeds, even from a full queue. The pool always has the chunks that it needs, and `push` and `pop` always end and never panic.
+- A look gives the key that a removal would give at that moment, and gives none exactly when the queue is empty. It keeps every entry, and leaves `size` and `last_key` as they were.
+- A removal always succeeds, even from a full queue. The pool always has the chunks that it needs, and `push`, `pop` and `peek_key` always end and never panic.
 
 **Proved of the search's parts,** for calls that don't panic:
 - Its queue (batch_queue.stet, on the same buckets and pool) loses and duplicates nothing, and gives out the smallest keys first, apart from the low bits that it's told to ignore.
@@ -150,7 +173,7 @@ The map is kept in tiles of 252 by 252 cells. Each tile on the search's front ru
 
 **Proved of counts and contours, given one thing that's only tested.** By the times that `time_to` gives, `count_within` counts each cell in reach once, and `contour` has just the cells in reach that share a side with one that isn't. Both rely on how a search leaves its tiles: they agree on the cells that they share, have no time on their borders, and have none before their recorded earliest. That's a `tested claim` on `search`, which is checked at each search in contour.tests.
 
-**Checked by the compiler:** `push`, `pop` and `count_within` never allocate, and nor does the search's main loop in a tile. Between runs of that loop, a search allocates as it reaches new tiles, passes times between them, and replaces a queue that its front has outgrown.
+**Checked by the compiler:** `push`, `pop`, `peek_key` and `count_within` never allocate, and nor does the search's main loop in a tile. Between runs of that loop, a search allocates as it reaches new tiles, passes times between them, and replaces a queue that its front has outgrown.
 
 **Only tested:**
 - That the search's parts add up to the right travel times. Times, counts and contours equal those of a plain search on a binary heap (test/plain), on generated terrains of up to nine tiles, on 1,000 islands where four tiles meet, and at every cell of the twenty-million-cell range. With cover they do too, on generated terrains and 500 more islands, and so do the times on three small maps of winding paths. So does a whole range that has cover and paths. The two whole ranges are in slow/, and are run by hand.
@@ -158,6 +181,7 @@ The map is kept in tiles of 252 by 252 cells. Each tile on the search's front ru
 - That `set_cover` asks for each land cell once and keeps its answer, and that a path's water cells come once each, in the order first met.
 - That on level ground, a path on the map returns some water exactly when the search can't follow it.
 - That twenty million cells, bare or with quick paths through the slowest ground, fit the default queue and are covered within 20 seconds, and that a thousand paths are laid within one.
+- That a million looks at a million entries take under a second, also with pushes and removals between them. How much looks add to a program's time is only measured, by hand.
 - That long steps make no time longer and reach no new cell, against the plain search with just the short steps.
 - That a search ends, and how much work it repeats. On three zigzag maps of twenty million cells, and four with cover and paths, it may make at most five visits for every four cells.
 - That a contour's cells come row by row, and once each.
@@ -168,4 +192,4 @@ The map is kept in tiles of 252 by 252 cells. Each tile on the search's front ru
 **Checked at run time,** where a bug would panic:
 - The search never pushes into a full queue, or below the keys that it has passed.
 - Merging the tiles' parts of a contour leaves no cell behind. That's checked on every call.
-- The indexes and sums, outside `push` and `pop`, that the compiler couldn't prove safe.
+- The indexes and sums, outside `push`, `pop` and `peek_key`, that the compiler couldn't prove safe.
