@@ -103,12 +103,10 @@ pub inline fn Buckets.spread(edit self, few: Size, close_enough: LowBits, base: 
   claim fills_none_up_to(close_enough, old @pool.entries, @pool.entries)
   claim keeps_chains_above((old self).lowest(), old @pool.entries, @pool.entries)
 
-  spec lowest = @lowest()
   var width = @bring_down_lowest(base)
   while width > close_enough and (width > max_width or not @pool.holds_at_most(0, few)) {
     // Each pass narrows chain 0, and loses nothing.
     invariant is_spread(@pool.entries, width) and has_same_entries(@pool, old @pool)
-    invariant width <= lowest and keeps_chains_above(lowest, old @pool.entries, @pool.entries)
     decreases width
 
     width = @spread_top_bit(width)

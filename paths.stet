@@ -108,15 +108,10 @@ pub fn cells_between(tiles: Tiling, from: Cell, to: Cell) -> List<Cell> {
   }
 
   var cells = List<Cell>()
-  spec var latest = first - 1
   for step in first..last + 1 {
     invariant every cell: Cell {
       cells.has(cell)
         == (tiles.has(cell) and any done in first..step { is_place(cell, from, to, done) })
-    }
-
-    invariant if cells.last() is some(cell) {
-      first <= latest < step and is_place(cell, from, to, latest)
     }
 
     invariant every cell: Cell {
@@ -138,10 +133,7 @@ pub fn cells_between(tiles: Tiling, from: Cell, to: Cell) -> List<Cell> {
 
     column = from.column + part_of(east, step, steps)
     row = from.row + part_of(south, step, steps)
-    if 0 <= column < tiles.columns and 0 <= row < tiles.rows {
-      cells.push(Cell { column, row })
-      spec latest = step
-    }
+    if 0 <= column < tiles.columns and 0 <= row < tiles.rows { cells.push(Cell { column, row }) }
   }
 
   cells

@@ -310,7 +310,6 @@ proof fn run_has_least_key(queue: RadixHeap, key: u32) {
   claim queue.has_least_key(key)
 
   (rest, least) = (run[..run.size - 1], run[run.size - 1])
-  prove run == rest + [least]
   becomes_last_key(
     queue.buckets.pool,
     rest,
@@ -318,7 +317,6 @@ proof fn run_has_least_key(queue: RadixHeap, key: u32) {
     queue.last_key,
     max(queue.sorted_buckets - 1, 0),
   )
-  prove queue.count_of(least) > 0
 }
 
 proof fn lowest_has_least_key(queue: RadixHeap, lowest: ChainId, key: u32) {
@@ -337,7 +335,6 @@ proof fn lowest_has_least_key(queue: RadixHeap, lowest: ChainId, key: u32) {
 
   if chains[lowest].first_where(entry => entry.key == key) is some(least) {
     prove chains[lowest].count_of(least) > 0
-    prove queue.count_of(least) > 0
   }
 }
 
