@@ -181,7 +181,7 @@ The map is kept in tiles of 252 by 252 cells. Each tile on the search's front ru
 - That `set_cover` asks for each land cell once and keeps its answer, and that a path's water cells come once each, in the order first met.
 - That on level ground, a path on the map returns some water exactly when the search can't follow it.
 - That twenty million cells, bare or with quick paths through the slowest ground, fit the default queue and are covered within 20 seconds, and that a thousand paths are laid within one.
-- That a million looks at a million entries take under a second, also with pushes and removals between them. How much looks add to a program's time is only measured, by hand.
+- That a million looks at a million entries take under a second, and under 20 with pushes and removals between them. How much looks add to a program's time is only measured, by hand.
 - That long steps make no time longer and reach no new cell, against the plain search with just the short steps.
 - That a search ends, and how much work it repeats. On three zigzag maps of twenty million cells, and four with cover and paths, it may make at most five visits for every four cells.
 - That a contour's cells come row by row, and once each.

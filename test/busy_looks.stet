@@ -1,10 +1,14 @@
-// Looks at queues of a million entries. Every look has to give the right key, and each job has to
-// take under a second, which it couldn't if a bucket were read again and again.
+// Looks at queues of a million entries. Every look has to give the right key, and a million looks
+// have to take under a second.
 import random
 import ../radix_heap { RadixHeap }
 
 const million = 1_000_000
 const far: u32 = 3_000_000_000
+
+// This is for jobs that also push and remove millions of entries, and may be built unoptimized. If
+// each look read its bucket, they'd take many minutes.
+const time_allowed = 20s
 
 fn far_keys(room: Size) -> RadixHeap {
   var queue = RadixHeap(million + room)
@@ -61,21 +65,22 @@ fn is_right_and_quick<E>(
   name: Str,
   take queue: RadixHeap,
   job: fn(edit RadixHeap) -> Bool fails E,
+  limit: Duration = time_allowed,
 ) -> Bool fails E {
   began = Clock.monotonic()
   is_right = job(edit queue)
   elapsed = Clock.monotonic() - began
   Console.print("{name}: {elapsed}")
   if not is_right { Log.line("a look gave the wrong key") }
-  if elapsed >= 1s { Log.line("that should take under a second") }
-  is_right and elapsed < 1s
+  if elapsed >= limit { Log.line("that should take under {limit}") }
+  is_right and elapsed < limit
 }
 
 fn main() -> u8 {
   var equal_keys = RadixHeap(million)
   for _ in 0..million { equal_keys.push(far, 0) }
 
-  passed = is_right_and_quick("a million looks", far_keys(room: 0), only_looks)
+  passed = is_right_and_quick("a million looks", far_keys(room: 0), only_looks, limit: 1s)
     and is_right_and_quick("pushes and removals below", far_keys(room: 1), passes_below)
     and is_right_and_quick("ever smaller pushes", far_keys(room: million), undercuts)
     and is_right_and_quick("scattered keys", far_keys(room: 0), (edit q) => churns(edit q, 1 << 27))
