@@ -1,6 +1,5 @@
 // Times the queue with and without a look before every push and removal, on keys of many kinds.
 // Keys are made beforehand, so that little but the queue is timed. Each time is the best of five.
-import hint
 import random
 import contour/radix_heap { RadixHeap }
 
@@ -48,7 +47,6 @@ fn compare(name: Str, job: Job) {
 
 // `looks` is 0 or 1, and each gets its own copy of the code.
 fn run<looks>(job: Job) -> Int {
-  hint.no_inline()
   var queue = RadixHeap(job.capacity), digest = 0
   for key in job.first_keys {
     digest +%= look<looks>(edit queue)
