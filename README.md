@@ -139,7 +139,7 @@ These are medians from bench/main.stet, on a shared Intel Xeon with AVX-512, whe
 
 With no cover, covering the range takes 1.5 to 1.8 times as long as it did with eight directions. A search of three hours takes 2.4 times as long, since it also reaches half as many cells again.
 
-**A look takes one or two nanoseconds.** Looking before every push and removal makes a program take 1.0 to 1.3 times as long, even if it does nothing but use the queue. That's over the kinds of keys in bench/looks.stet, with up to a million entries queued. Now and then a look has to read a whole bucket, which takes about a millisecond for a million entries, but it never reads one again until a removal has spread it. A program that never looks is no slower for them.
+**A look takes one or two nanoseconds.** Looking before every push and removal makes a program take 1.0 to 1.4 times as long, even if it does nothing but use the queue. That's over the kinds of keys in bench/looks.stet, with up to a million entries queued. Now and then a look has to read a whole bucket, which takes about a millisecond for a million entries, but it never reads one again until a removal has spread it. A program that never looks is no slower for them.
 
 On std's binary heap, test/plain takes 38 to 75 s to cover the range once, and test/busy_queue.stet takes 0.4 to 2.3 s for each of the last three rows. Without AVX-512, making the range takes twice as long and little else changes. bench/unusual.stet times tiny and odd inputs. Of its larger maps, the slowest for each cell is a path one cell wide, at about 100 ns.
 
