@@ -148,6 +148,8 @@ With no cover, the slowest large maps known have level paths that zigzag across 
 The map is kept in tiles of 252 by 252 cells. Each tile on the search's front runs Dijkstra's algorithm on a core of its own, and tiles correct each other along the two lines of cells that they share (rounds.stet). Where they keep doing that, the search looks less far ahead (pace.stet). In a tile with cover, a waiting cell isn't queued until the search gets to its time. The answers are the same on any number of cores, and `STET_CORES` limits how many are used.
 
 ## What's proved, and what's tested
+The queue is proved. **The search's travel times are only tested,** though some of its parts are proved. Outside the queue, a proof only covers calls that don't panic.
+
 **Proved of the queue,** down to its chunks, vector code and sorting network:
 - Keys come out in order. `pop` returns an entry with the smallest key, and returns none exactly when the queue is empty.
 - No entry is lost or duplicated. A new queue holds nothing, an accepted push adds just its entry, and `pop` removes just the one that it returns.
@@ -155,23 +157,30 @@ The map is kept in tiles of 252 by 252 cells. Each tile on the search's front ru
 - A look gives the key that a removal would give at that moment, and gives none exactly when the queue is empty. It keeps every entry, and leaves `size` and `last_key` as they were.
 - A removal always succeeds, even from a full queue. The pool always has the chunks that it needs, and `push`, `pop` and `peek_key` always end and never panic.
 
-**Proved of the search's parts,** for calls that don't panic:
-- Its queue (batch_queue.stet, on the same buckets and pool) loses and duplicates nothing, and gives out the smallest keys first, apart from the low bits that it's told to ignore.
-- Searching a tile never makes a queue larger than `queue_capacity`. Loading its waiting cells into that queue either fails or queues them all, apart from those that have a better time by then. Under cover, waking a tile's resting cells moves just those before the horizon to the ones that are loaded, and keeps the rest.
-- Each cell has one owner among the tiles, and each step, short or long, lies inside some tile with the cells that it crosses. A step that leaves a tile ends on its border. A tile can tell exactly which of the four beside it share a cell, and every such cell has the border within two cells of it, where the search looks for it.
-- A tile gives back exactly the heights that it was made from, and has a border of water. A terrain has heights for every tile.
-- From a batch of cells, it finds just the short and long steps that beat the times known so far, whether it tries eight side by side or one at a time. That's by the steps' times in its tables, slowed by the tile's cover and rounded as above. The tables' values are only tested, and it's those that keep a step off a cliff and out of water.
-- No step is quicker with cover than with none, or slower where the ground is nowhere slower. No cover lets the walker take a step that the tables or the water beside it forbid.
-- A long step may cross its two cells exactly when short steps could go through each of them. That's given that the tables have a time for every rise up to their steepest, and that water is steeper than that, which are only tested.
-- Each round's horizon is past the soonest time that's waiting. All the rounds together look ahead of that by at most six times the time covered, plus 32 rounds' worth. That's of the horizons which pace.stet gives. That the tiles stop at them is only tested.
-
-**Proved of cover and paths,** for calls that don't panic:
-- Tiles that share a cell have the same slowness for it, which is the one that `slowness_at` gives. Water and cells off the map give none.
+**Proved of cover and paths.** Land and water here are what `height_at` reports. That it reports the map that you gave is only tested.
+- `slowness_at` gives a land cell's slowness, and every tile that has the cell agrees on it. Water and cells off the map give none.
 - A path is refused exactly when a point is too far off the map, and then nothing changes.
-- Otherwise each land cell on it gets the lower of the two slownesses, and no other cell changes. It returns just the water cells on it and those that it passes between, from land to land. A line has the same cells from either end.
+- Otherwise each land cell on it gets the lower of its own slowness and the path's, and no other cell changes.
+- A path returns just the water cells on it, and those that it passes between on a diagonal step from land to land.
+- A line has the same cells from either end.
 - Neither cover nor a path changes a height, or what's water.
 
-**Proved of counts and contours, given one thing that's only tested.** By the times that `time_to` gives, `count_within` counts each cell in reach once, and `contour` has just the cells in reach that share a side with one that isn't. Both rely on how a search leaves its tiles: they agree on the cells that they share, have no time on their borders, and have none before their recorded earliest. That's a `tested claim` on `search`, which is checked at each search in contour.tests.
+**Proved of counts and contours,** if the search left its tiles consistent with each other and with the map's edges. That's only tested, at each search in contour.tests. A cell is in reach if `time_to` says so.
+- `count_within` counts each cell in reach once.
+- `contour` has just the cells in reach that share a side with one that isn't.
+
+**Proved of the walker's steps.** The search looks up each step's time in tables. Their values are only tested, and it's those that set the walker's speed and keep a step off a cliff and out of water.
+- From each cell that it's given, the search finds just those of the sixteen steps that beat the times known so far. Each is slowed by cover and rounded as above.
+- Cover makes no step quicker, and allows none that was forbidden. Lowering a slowness makes no step slower.
+- A long step may cross its two cells exactly when short steps could go through each of them.
+
+**Proved of how the search divides its work,** among the tiles described under Speed:
+- Each cell is counted as part of just one tile. Every step fits inside some tile, and one that leaves a tile never lands on a wrong cell in it.
+- A tile knows exactly which of the four beside it share a cell, and all such cells lie along its edge, where the search looks for them.
+- The tiles cover the map, and each keeps exactly the heights that it was handed, with water all around.
+- The search's own queue (batch_queue.stet) loses and duplicates nothing, and gives out the earliest times first, treating those that are close together as equal. It's never made larger than `queue_capacity`.
+- When work on a tile resumes, each of its waiting cells that's due is queued, unless its time has changed or the search fails. Those that aren't due are kept. That times from other tiles get queued is only tested.
+- Each round is told to search past the soonest time that's waiting. Added over all the rounds, that lead is at most six times the time covered, plus a fixed amount. That the tiles stop where they're told is only tested.
 
 **Checked by the compiler:** `push`, `pop`, `peek_key` and `count_within` never allocate, and nor does the search's main loop in a tile. Between runs of that loop, a search allocates as it reaches new tiles, passes times between them, and replaces a queue that its front has outgrown.
 
@@ -185,8 +194,8 @@ The map is kept in tiles of 252 by 252 cells. Each tile on the search's front ru
 - That long steps make no time longer and reach no new cell, against the plain search with just the short steps.
 - That a search ends, and how much work it repeats. On three zigzag maps of twenty million cells, and four with cover and paths, it may make at most five visits for every four cells.
 - That a contour's cells come row by row, and once each.
-- That a terrain hands each tile the right heights, and that the made-up mountains have those that a plain version gives, one cell at a time.
-- Walking speeds, the table of margins, and the margins along a path.
+- That a terrain keeps the heights and water that you gave it, and that the made-up mountains have the heights that a plain version gives, one cell at a time.
+- Walking speeds, the table of margins, and the margins along a path. The margins are tested with cells of 100 meters, and cells of 1 meter can exceed them (see REVIEWS.md).
 - When a search's queue is too small, and that a larger one never does worse.
 
 **Checked at run time,** where a bug would panic:
