@@ -17,6 +17,8 @@ None.
 11. Neither cover nor a path gets the walker past water or a cliff.
 12. A look gives the key that a removal would give at that moment, and gives none only if the queue is empty.
 13. If water stops the walker from following a path, laying that path returns some water.
+14. Up to the border time, or the limit if there's none, a larger map around the same ground would put exactly the same cells in reach.
+15. If a path meets no water and has no breaks, the walker can follow it between any two of its cells on the map.
 
 ## Other rules
 - The walker has eight short steps and eight long ones, in every search. A long step goes two columns and one row, or one column and two rows, and is timed by its own length, the heights of its two ends, and the slowness of those and of the two cells that it crosses. It's allowed only if the walker could also get there by two short steps through each of the two cells that it crosses, whatever the search's limit.
@@ -26,6 +28,8 @@ None.
 - A path gives each land cell on it the lower of the two slownesses, and returns the water that it meets once each, in the order first met. Cells off the map are skipped, but a point more than a million columns or rows outside it refuses the whole path, which changes nothing.
 - A path meets the water cells on it. Where two successive cells of it are land and touch only at a corner, and the two cells that share a side with both are water, it meets those on the way, the smaller row first. Cells aren't successive if the path leaves the map between them.
 - A point that repeats the one before it adds no cell to a path.
+- A path breaks between two successive cells of land whose short step is steeper than 45 degrees, and between the last cell before it leaves the map and the cell where it comes back, even if those are water or the same cell. Breaks come in order, each time that they're met. Asking for them is refused for the same points as laying, and doesn't depend on cover or on what's been laid.
+- The map's border is its first two and last two columns and rows. A search's border time is the earliest time of any cell there, or none if none is reached within the limit. Asking for it costs less than a contour, and a search that's never asked pays nothing for it.
 - Keys are `u32`, and each carries a `u32` value, so that an entry is eight bytes. In milliseconds, that's a walk of 49 days.
 - A queue is made for a number of entries, and is full exactly when it holds that many. The pool is sized for the worst way that they could lie in the buckets, so a refusal never depends on the keys.
 - The owner accepts two liberties with SPEC.md, for speed, which change no key's order and no time. `RadixHeap` keeps the lowest buckets as one sorted run when they hold at most 128 entries. And the search runs Dijkstra's algorithm in each tile of the map, on a queue with the same buckets that gives out cells under two steps apart in time together, so it steps from a few cells twice.
