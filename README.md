@@ -22,6 +22,10 @@ fn main() {
   if times.time_to(Cell { column: 400, row: 500 }) is some(time) {
     Console.print("the shore is {time.seconds() / 60} minutes away")
   }
+
+  if times.border_time() is some(time) {
+    Console.print("the map is too small after {time.seconds() / 60} minutes")
+  }
 }
 ```
 
@@ -36,6 +40,9 @@ fn main() {
 | `times.time_to(cell)` | Returns the quickest time, or none if the cell can't be reached within the limit. |
 | `times.count_within(time)` | Counts the cells in reach. It panics if `time` is negative or past the search's limit, and so does `contour`. |
 | `times.contour(time)` | Lists the cells at the edge of the area in reach, row by row. |
+| `times.border_time()` | Returns the earliest time of any cell in the map's border, or none if none is reached within the limit. |
+
+**A map can be too small, so ask for its border time.** The *border* is the map's first two and last two columns and rows, since one step from there could leave the map. Up to the border time, or the limit if there's none, a larger map around the same ground would put exactly the same cells in reach. After it, the walker may be off the map, or may have come back onto it sooner than the times say. Asking only reads the border's cells in the tiles that were reached, so it costs less than the contour at the search's limit.
 
 A terrain takes about two bytes a cell, or four where a tile's land spans more than 3,276 meters of height. Cover takes two more, in just the tiles that have some. Times take four bytes a cell, in just the tiles that the search reaches. `queue_capacity` limits the cells that can be waiting on the search's front, and the entries in each tile's queue, where a cell can have several. It's about 33 million by default, but memory is only taken as the entries need it, and each is eight bytes. With no cover the demo's whole range needs about 40,000, but quick paths through slow ground can leave millions of cells waiting.
 
@@ -165,9 +172,10 @@ The queue is proved. **The search's travel times are only tested,** though some 
 - A line has the same cells from either end.
 - Neither cover nor a path changes a height, or what's water.
 
-**Proved of counts and contours,** if the search left its tiles consistent with each other and with the map's edges. That's only tested, at each search in contour.tests. A cell is in reach if `time_to` says so.
+**Proved of counts, contours and the border time,** if the search left its tiles consistent with each other and with the map's edges. That's only tested, at each search in contour.tests. A cell is in reach if `time_to` says so.
 - `count_within` counts each cell in reach once.
 - `contour` has just the cells in reach that share a side with one that isn't.
+- `border_time` is the time of some cell in the border, and no cell there is reached sooner. It's none exactly when no cell there is in reach.
 
 **Proved of the walker's steps.** The search looks up each step's time in tables. Their values are only tested, and it's those that set the walker's speed and keep a step off a cliff and out of water.
 - From each cell that it's given, the search finds just those of the sixteen steps that beat the times known so far. Each is slowed by cover and rounded as above.
@@ -186,6 +194,7 @@ The queue is proved. **The search's travel times are only tested,** though some 
 
 **Only tested:**
 - That the search's parts add up to the right travel times. Times, counts and contours equal those of a plain search on a binary heap (test/plain), on generated terrains of up to nine tiles, on 1,000 islands where four tiles meet, and at every cell of the twenty-million-cell range. With cover they do too, on generated terrains and 500 more islands, and so do the times on three small maps of winding paths. So does a whole range that has cover and paths. The two whole ranges are in slow/, and are run by hand.
+- That up to the border time, a larger map puts the same cells in reach. On maps of twenty million cells, asking for it has to cost less than the contour at three hours.
 - That over a whole search, cover makes no time shorter, a path makes none longer, and neither reaches a cell that can't be reached with no cover.
 - That `set_cover` asks for each land cell once and keeps its answer, and that a path's water cells come once each, in the order first met.
 - That on level ground, a path on the map returns some water exactly when the search can't follow it.

@@ -57,7 +57,8 @@ spec fn TravelTimes.ms_at(self, column: Int, row: Int) -> u32 {
   times.ms_at(min(tiling.max_side, @columns - x * pitch) + 2, column - x * pitch, row - y * pitch)
 }
 
-// Counts and contours rely on this. That a search leaves its times this way is only tested.
+// Counts, contours and the border time rely on this. That a search leaves its times this way is
+// only tested.
 spec fn TravelTimes.is_sound(self) -> Bool {
   @times.size == @tiles.count() and every number, times in @times {
     times.is_sound(@tiles.tile(number), @limit.ms()) and @agrees_with(@tiles.tile(number), times)
@@ -186,6 +187,81 @@ inline fn TravelTimes.count_in_tile(self, x: Size, y: Size, latest: u32) -> Int 
   }
 
   times.count_within(tile, columns, rows, latest)
+}
+
+// The map's border is this many columns and rows on each side, since a long step from any of them
+// could leave the map.
+const border_width = 2
+
+// Returns the earliest time of any cell in the map's border, or none if none is reached within the
+// limit. After that time the walker may have left the map, so its contours can be too small.
+pub fn TravelTimes.border_time(self) -> Duration? {
+  claim if @is_sound() and result is some(time) { time <= @limit and @has_border_at(time.ms()) }
+  claim if @is_sound() {
+    every cell: Cell {
+      ms = @ms_at(cell.column, cell.row)
+      if @is_in_border(cell) and ms <= @limit.ms() { result is some(time) and time.ms() <= ms }
+    }
+  }
+
+  var reached = @tiles_reached(u32(@limit.ms()))
+  reached.retain(tile => @has_border_in(tile))
+
+  // The tile that was reached first usually rules out most of the others.
+  first = try reached.min_by(tile => @times[tile.number].earliest)
+  var soonest = @border_ms_in(first)
+  for at, tile in reached {
+    invariant if @is_sound() and soonest <= @limit.ms() { @has_border_at(soonest) }
+    invariant if @is_sound() {
+      every done in [first] + reached[..at] {
+        every cell: Cell {
+          if @tiles.owns(done, cell) { @is_no_sooner(cell, soonest) }
+        }
+      }
+    }
+
+    if tile != first and @times[tile.number].earliest < soonest {
+      soonest = min(soonest, @border_ms_in(tile))
+    }
+  }
+
+  prove every cell: Cell {
+    if @is_sound() { @is_no_sooner(cell, soonest) }
+  } by {
+    if @tiles.has(cell) { prove @tiles.owns(@tiles.owner_of(cell), cell) }
+  }
+
+  if soonest > @limit.ms() { none } else { Duration.from_ms(soonest) }
+}
+
+spec fn TravelTimes.is_in_border(self, cell: Cell) -> Bool {
+  @tiles.has(cell) and not (2 <= cell.column < @columns - 2 and 2 <= cell.row < @rows - 2)
+}
+
+fn TravelTimes.has_border_in(self, tile: Tile) -> Bool {
+  min(tile.first.column, tile.first.row) < border_width
+    or tile.first.column + tile.columns > @columns - border_width
+    or tile.first.row + tile.rows > @rows - border_width
+}
+
+// The earliest time in a tile's part of the map's border. It's past the limit if there's none.
+fn TravelTimes.border_ms_in(self, tile: Tile) -> u32 {
+  spec applies = @is_sound_in(tile, u32(@limit.ms()))
+  claim if applies and result <= @limit.ms() { @has_border_at(result) }
+  claim every cell: Cell {
+    if applies and tile.has(cell) { @is_no_sooner(cell, result) }
+  }
+
+  times = @times[tile.number]
+
+  // In the tile's own columns and rows, the rest of the map lies between these.
+  (left, right) = (border_width - tile.first.column, @columns - border_width - tile.first.column)
+  (top, bottom) = (border_width - tile.first.row, @rows - border_width - tile.first.row)
+  north = times.soonest_in(tile, 0, tile.columns, 0, top)
+  south = times.soonest_in(tile, 0, tile.columns, bottom, tile.rows)
+  west = times.soonest_in(tile, 0, left, 0, tile.rows)
+  east = times.soonest_in(tile, right, tile.columns, 0, tile.rows)
+  min(min(north, south), min(west, east))
 }
 
 // Returns the edge of the area that can be reached within `time`, row by row. That's each cell in

@@ -21,6 +21,7 @@ fn expect_plain_times(land: Terrain, start: Cell, limit: Duration) {
   times = search(land, start, limit)
   plain_ms = plain_search.travel_ms(land, start)
   expect plain_search.first_difference(land, plain_ms, limit, cell => times.time_to(cell)) is none
+  expect times.border_time() == plain_search.border_time(land, plain_ms, limit)
   for time in [limit, limit / 3] {
     expect times.count_within(time) == plain_search.count_within(plain_ms, time)
     expect times.contour(time) == plain_search.contour(land, plain_ms, time)
@@ -606,4 +607,70 @@ test "a tile that's first reached exactly at a contour's time is inside it" {
   expect times.contour(pitch * 7147ms) == times.contour(pitch * 7147ms - 1ms) + [line]
   expect times.count_within(pitch * 7147ms) == pitch + 1
   expect times.count_within(pitch * 7147ms - 1ms) == pitch
+}
+
+test "the border time is when the walker first gets within a step of leaving the map" {
+  land = Terrain(100, 100, 10, _ => 0)
+  times = search(land, at(50, 50), limit: each(3h, 343_056ms))
+  expect times.border_time() == 343_056ms and times.time_to(at(98, 50)) == 343_056ms
+  expect search(land, at(50, 50), limit: 343_055ms).border_time() is none
+  expect search(land, at(1, 50), limit: each(3h, 0s)).border_time() == 0s
+}
+
+test "an island has no border time, and a map of one cell is all border" {
+  island = Terrain(7, 7, 10, cell => {
+    if 2 <= cell.column <= 4 and 2 <= cell.row <= 4 { 0 } else { none }
+  })
+
+  times = search(island, at(3, 3))
+  expect times.count_within(max_limit) == 9 and times.border_time() is none
+  expect search(drawn(["0"]), at(0, 0)).border_time() == 0s
+}
+
+// The only land is one line. Where the last tile has three lines, it shares one of the border's.
+test "the border is found at the nearer end of a line that crosses tiles" {
+  (length, is_tall) = (2 * pitch + each(2, 3, 4), each(false, true))
+  (columns, rows) = if is_tall { (5, length) } else { (length, 5) }
+  land = Terrain(columns, rows, 10, cell => {
+    if (if is_tall { cell.column } else { cell.row }) == 2 { 0 } else { none }
+  })
+
+  for place in [2, pitch - 1, pitch, pitch + 1, pitch + 2, length - 3] {
+    times = search(land, if is_tall { at(2, place) } else { at(place, 2) })
+    expect times.border_time() == min(place - 1, length - 2 - place) * 7147ms
+  }
+}
+
+// The ground around is level with the small map's middle height, and has no cover. So it's often
+// the quickest way from one part of the small map to another.
+test "up to the border time, a larger map puts the same cells in reach" (
+  sketch: Sketch,
+  growth: Growth,
+  seed: u32,
+  limit_in_steps: u8?,
+) {
+  (bare, start) = sketched(sketch, seed)
+  (small, around) = (overgrown(bare, growth, seed), 3)
+  (columns, rows) = (small.columns + 2 * around, small.rows + 2 * around)
+  ground = Terrain(columns, rows, small.cell_size, cell => {
+    inner = at(cell.column - around, cell.row - around)
+    if small.has(inner) { small.height_at(inner) } else { 0 }
+  })
+
+  large =
+    covered(ground, cell => small.slowness_at(at(cell.column - around, cell.row - around)) else 100)
+  limit = limit_in_steps.map(n => n * sketch.cell_size * 600ms) else max_limit
+  times = search(small, start, limit)
+  wider = search(large, at(start.column + around, start.row + around), limit)
+  until = times.border_time() else limit
+  for row in 0..rows {
+    for column in 0..columns {
+      expect within(wider.time_to(at(column, row)), until)
+        == within(times.time_to(at(column - around, row - around)), until)
+    }
+  }
+}
+
+fn within(time: Duration?, latest: Duration) -> Duration? {
+  if time is some(found) and found <= latest { found } else { none }
 }

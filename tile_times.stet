@@ -75,6 +75,26 @@ inline fn count_reached(times: [u32], latest: u32) -> Int {
   count
 }
 
+// The earliest time of those of the tile's cells that are in `left..right` and `top..bottom`.
+pub fn TileTimes.soonest_in(self, tile: Tile, left: Int, right: Int, top: Int, bottom: Int) -> u32 {
+  claim every x in max(left, 0)..min(right, tile.columns) {
+    every y in max(top, 0)..min(bottom, tile.rows) { result <= @ms_at(tile.stride(), x, y) }
+  }
+
+  claim result == u32.max_value() or any x in max(left, 0)..min(right, tile.columns) {
+    any y in max(top, 0)..min(bottom, tile.rows) { result == @ms_at(tile.stride(), x, y) }
+  }
+
+  var soonest = u32.max_value()
+  for x in max(left, 0)..min(right, tile.columns) {
+    for y in max(top, 0)..min(bottom, tile.rows) {
+      soonest = min(soonest, @at(tile.row_start(y) + x))
+    }
+  }
+
+  soonest
+}
+
 const block = 32
 
 // The cell is reached by `latest`, and shares a side with one that isn't, or with the border.

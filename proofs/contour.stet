@@ -1,4 +1,4 @@
-// Why the tiles' counts and contours add up to the map's.
+// Why the tiles' counts, contours and border times add up to the map's.
 
 part of contour
 
@@ -160,4 +160,14 @@ proof fn sees_map(map: TravelTimes, tile: Tile, x: Int, y: Int, latest: u32) {
   is_inside = 0 <= x < tile.columns and 0 <= y < tile.rows
   claim (map.times[tile.number].ms_at(tile.stride(), x, y) <= latest)
     == (is_inside and map.ms_at(tile.first.column + x, tile.first.row + y) <= latest)
+}
+
+spec fn TravelTimes.has_border_at(self, ms: Int) -> Bool {
+  any cell: Cell { @is_in_border(cell) and @ms_at(cell.column, cell.row) == ms }
+}
+
+// If the cell is in the border and was reached, that wasn't before `ms`.
+spec fn TravelTimes.is_no_sooner(self, cell: Cell, ms: Int) -> Bool {
+  own = @ms_at(cell.column, cell.row)
+  not @is_in_border(cell) or own > @limit.ms() or own >= ms
 }

@@ -1,5 +1,5 @@
 // Searches generated maps of up to nine tiles, bare or with cover and paths, on real threads, and
-// compares every time, count and contour with the plain search's.
+// compares every time, count, contour and border time with the plain search's.
 import random
 import ../contour { Cell, Terrain }
 import ../terrain { Height }
@@ -30,6 +30,7 @@ fn matches_plain_search(seed: Int) -> Bool {
   times = contour.search(land, start, limit)
   plain_ms = plain_search.travel_ms(land, start)
   plain_search.first_difference(land, plain_ms, limit, cell => times.time_to(cell)) is none
+    and times.border_time() == plain_search.border_time(land, plain_ms, limit)
     and [limit, limit / 2, cell_size * 1m].filter(time => time <= limit).all(time => {
       times.count_within(time) == plain_search.count_within(plain_ms, time)
         and times.contour(time) == plain_search.contour(land, plain_ms, time)

@@ -113,6 +113,17 @@ pub fn count_within(plain_ms: [Int?], time: Duration) -> Int {
   plain_ms.count(ms => ms is some(n) and n <= time.ms())
 }
 
+pub fn border_time(land: Terrain, plain_ms: [Int?], limit: Duration) -> Duration? {
+  var times = List<Int>()
+  for index, ms in plain_ms {
+    (column, row) = (index % land.columns, index / land.columns)
+    is_border = column < 2 or row < 2 or column >= land.columns - 2 or row >= land.rows - 2
+    if is_border and ms is some(n) and n <= limit.ms() { times.push(n) }
+  }
+
+  times.min().map(ms => Duration.from_ms(ms))
+}
+
 pub fn contour(land: Terrain, plain_ms: [Int?], time: Duration) -> List<Cell> {
   var edge = List<Cell>()
   for row in 0..land.rows {
