@@ -35,6 +35,7 @@ fn main() {
 | `mountains.generate(columns, rows, cell_size, seed)` | Makes up a range. Import `rescue/contour/mountains` for it. |
 | `land.set_cover(slowness_of)` | Gives each land cell a slowness, and replaces all earlier cover and paths. `slowness_of` gets the cell and its height, once for each, row by row. |
 | `land.lay_path(points, slowness)` | Lays a path, and returns the water that it meets. It fails, and changes nothing, if a point is over a million columns or rows off the map. |
+| `land.breaks_in(points)` | Lists the places where a cliff or the map's edge cuts a path. It fails for the same points as `lay_path`. |
 | `land.slowness_at(cell)` | Returns a cell's slowness, or none for water or off the map. |
 | `search(land, start, limit, queue_capacity)` | Finds the time to every cell within `limit`, which is 49 days by default and at most. It fails if the start is off the map or in water, the limit is out of range, or the queue fills up. |
 | `times.time_to(cell)` | Returns the quickest time, or none if the cell can't be reached within the limit. |
@@ -71,9 +72,14 @@ fn main() {
 
   // Paths come after cover, which would replace them. This one runs off the map.
   start = Cell { column: 1000, row: 1000 }
-  water = land.lay_path([start, Cell { column: 1400, row: 700 }, Cell { column: 2500, row: 900 }], 100)
+  points = [start, Cell { column: 1400, row: 700 }, Cell { column: 2500, row: 900 }]
+  water = land.lay_path(points, 100)
   if water.first() is some(cell) {
     Console.print("a bridge is missing at column {cell.column}, row {cell.row}")
+  }
+
+  for gap in land.breaks_in(points) {
+    Console.print("the path is cut after column {gap.from.column}, row {gap.from.row}")
   }
 
   times = contour.search(land, start, limit: 3h)
@@ -88,7 +94,13 @@ A step takes its time with no cover, times the mean slowness of its cells, over 
 
 A path goes straight from each point to the next. Where those are n columns or n rows apart, whichever is more, it has the n + 1 evenly spaced places between them, each rounded to the nearest cell, with halves going to the larger column or row. A single point gives that cell, and cells off the map are skipped. Each land cell on it gets the lower of its own slowness and the path's, so neither the order of paths nor their direction matters.
 
-A path changes no height, and water stays water. The water that it meets is returned, each cell once, in the order first met. That's the water cells on it, and any two that it passes between on a diagonal step from land to land, as it can at a river that's one cell thick. Of those two, the one with the smaller row comes first. So if water stops the walker from following a path, some is returned. **An empty list still doesn't show that the path can be walked.** It may go up a cliff, or leave the map, and either stops the walker.
+A path changes no height, and water stays water. The water that it meets is returned, each cell once, in the order first met. That's the water cells on it, and any two that it passes between on a diagonal step from land to land, as it can at a river that's one cell thick. Of those two, the one with the smaller row comes first. So if water stops the walker from following a path, some is returned.
+
+**A path that meets no water can still be cut, so ask for its breaks too.** A *break* is a `terrain.Break`, with two of the path's cells, `from` and `to`, in the order that it comes to them. It's one of these:
+- Two successive cells that are both land, where the short step between them is steeper than 45 degrees.
+- The last cell on the map before the path leaves it, and the cell where it comes back, even if those are water or the same cell. Starting or ending off the map isn't a break.
+
+Breaks come in order along the path, each time that they're met. Asking changes nothing, and doesn't depend on cover or on whether the path was laid. If a path meets no water and has no breaks, the walker can follow it between any two of its cells on the map.
 
 ## The queue
 ```stet
@@ -166,7 +178,7 @@ The queue is proved. **The search's travel times are only tested,** though some 
 
 **Proved of cover and paths.** Land and water here are what `height_at` reports. That it reports the map that you gave is only tested.
 - `slowness_at` gives a land cell's slowness, and every tile that has the cell agrees on it. Water and cells off the map give none.
-- A path is refused exactly when a point is too far off the map, and then nothing changes.
+- A path is refused exactly when a point is too far off the map, and then nothing changes. Asking for its breaks is refused for just the same points.
 - Otherwise each land cell on it gets the lower of its own slowness and the path's, and no other cell changes.
 - A path returns just the water cells on it, and those that it passes between on a diagonal step from land to land.
 - A line has the same cells from either end.
@@ -198,6 +210,7 @@ The queue is proved. **The search's travel times are only tested,** though some 
 - That over a whole search, cover makes no time shorter, a path makes none longer, and neither reaches a cell that can't be reached with no cover.
 - That `set_cover` asks for each land cell once and keeps its answer, and that a path's water cells come once each, in the order first met.
 - That on level ground, a path on the map returns some water exactly when the search can't follow it.
+- That a path's breaks are those of a plain version, in the same order, and that it has neither water nor breaks exactly when the search can take each of its steps, both ways.
 - That twenty million cells, bare or with quick paths through the slowest ground, fit the default queue and are covered within 20 seconds, and that a thousand paths are laid within one.
 - That a million looks at a million entries take under a second, and under 20 with pushes and removals between them. How much looks add to a program's time is only measured, by hand.
 - That long steps make no time longer and reach no new cell, against the plain search with just the short steps.

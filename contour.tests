@@ -494,6 +494,38 @@ test "a path returns water just if the walker can't follow it" (
   expect water.is_empty() == is_followed
 }
 
+// Every turn is on the map or just off it.
+test "a path that meets no water and has no breaks can be followed, and no other can" (
+  sketch: Sketch,
+  seed: u32,
+  turns: [(u8, u8); 3],
+) {
+  var land = sketched(sketch, seed).0
+  points = turns.map(((x, y)) => at(Int(x) % (land.columns + 1), Int(y) % (land.rows + 1)))
+  is_whole = land.lay_path(points, 100).is_empty() and land.breaks_in(points).is_empty()
+  path = plain_path.places(points)
+  first = path.find_where(cell => land.has(cell)) else return
+  last = path.find_last_where(cell => land.has(cell)) else return
+  var is_followed = land.height_at(path[first]) is not none
+  for i in first..last {
+    is_followed = is_followed and can_step(land, path[i], path[i + 1])
+    is_followed = is_followed and can_step(land, path[i + 1], path[i])
+  }
+
+  expect is_whole == is_followed
+}
+
+// Searches a copy of the step's cells, where any other land is a crag, so there's no way around.
+fn can_step(land: Terrain, from: Cell, to: Cell) -> Bool {
+  alone = Terrain(3, 3, land.cell_size, near => {
+    cell = at(from.column + near.column - 1, from.row + near.row - 1)
+    land.height_at(cell).map(height => if cell == from or cell == to { height } else { 120_000 })
+  })
+
+  end = at(to.column - from.column + 1, to.row - from.row + 1)
+  search(alone, at(1, 1)).time_to(end) is not none
+}
+
 test "long steps make no time longer, and reach no cell that short steps can't" (
   shape: Shape,
   sketch: Sketch,

@@ -150,11 +150,7 @@ PointTooFar is Shown {
 // come once each, in the order first met.
 pub fn Terrain.lay_path(edit self, points: [Cell], slowness: Slowness) -> List<Cell>
     fails PointTooFar {
-  claim fails == any point in points {
-    max(-point.column, point.column - (@columns - 1)) > 1_000_000
-      or max(-point.row, point.row - (@rows - 1)) > 1_000_000
-  }
-
+  claim fails == any point in points { @is_too_far(point) }
   claim if fails { identical(self, old self) }
   claim identical(@heights, old @heights)
 
@@ -171,9 +167,7 @@ pub fn Terrain.lay_path(edit self, points: [Cell], slowness: Slowness) -> List<C
     every cell: Cell { result.has(cell) == (old self).is_met(cell, points) }
   }
 
-  for point in points {
-    if not paths.is_near(@tiles, point) { fail PointTooFar { point } }
-  }
+  refuse_far_points(@tiles, points)
 
   var wet = Set<Cell>()
   for i, point in points {
@@ -237,6 +231,61 @@ fn Terrain.water_between(self, from: Cell, to: Cell) -> (Cell, Cell)? {
   if @height_at(one) is not none or @height_at(other) is not none { return none }
   if @height_at(from) is none or @height_at(to) is none { return none }
   if one.row < other.row { (one, other) } else { (other, one) }
+}
+
+// Two of a path's cells, in the order that it comes to them, between which it can't be followed.
+pub data Break { from: Cell, to: Cell }
+
+// Returns the breaks in the path through these points, in order, each time that they're met. One is
+// a step from land to land that's steeper than 45 degrees, or goes from the last cell before the
+// path leaves the map to the cell where it comes back. Water is for `lay_path` to report.
+pub fn Terrain.breaks_in(self, points: [Cell]) -> List<Break> fails PointTooFar {
+  claim fails == any point in points { @is_too_far(point) }
+
+  refuse_far_points(@tiles, points)
+
+  var breaks = List<Break>(), last_on_map: Cell? = none
+  for i, point in points {
+    from = points[max(i - 1, 0)]
+    line = paths.cells_between(@tiles, from, point)
+
+    // A straight line that leaves the map stays off it, so only one that starts off it comes back.
+    if not @has(from) and last_on_map is some(left) and line.first() is some(back) {
+      breaks.push(Break { from: left, to: back })
+    }
+
+    for at in 1..line.size {
+      if @is_cliff(line[at - 1], line[at]) {
+        breaks.push(Break { from: line[at - 1], to: line[at] })
+      }
+    }
+
+    last_on_map = line.last() else last_on_map
+  }
+
+  breaks
+}
+
+// Both cells are land, and the short step between them is steeper than 45 degrees.
+fn Terrain.is_cliff(self, from: Cell, to: Cell) -> Bool {
+  start = @height_at(from) else return false
+  end = @height_at(to) else return false
+
+  // Squares keep a diagonal's length exact. Both are in decimeters.
+  (rise, side) = (Int(end - start), 10 * @cell_size)
+  is_diagonal = from.column != to.column and from.row != to.row
+  rise * rise > side * side * if is_diagonal { 2 } else { 1 }
+}
+
+fn refuse_far_points(tiles: Tiling, points: [Cell]) fails PointTooFar {
+  for point in points {
+    if not paths.is_near(tiles, point) { fail PointTooFar { point } }
+  }
+}
+
+spec fn Terrain.is_too_far(self, point: Cell) -> Bool {
+  max(-point.column, point.column - (@columns - 1)) > 1_000_000
+    or max(-point.row, point.row - (@rows - 1)) > 1_000_000
 }
 
 // Land on the path has the lower slowness, and the rest is as it was.

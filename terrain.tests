@@ -1,5 +1,6 @@
 import sim
 import tasks
+import ./step_tables { Steps }
 import ./test/plain/plain_path
 
 type Side = Int where 0 <= it <= 5
@@ -130,7 +131,10 @@ fn Terrain.slownesses(self) -> List<Slowness?> { @grid().map(cell => @slowness_a
 fn expect_plain_path(edit land: Terrain, points: [Cell], slowness: Slowness) {
   before = copy land
   on_map = plain_path.places(points).filter(cell => before.has(cell))
+  breaks = plain_path.breaks(before, points)
+  expect land.breaks_in(points) == breaks
   expect land.lay_path(points, slowness) == plain_path.water_met(before, points)
+  expect land.breaks_in(points) == breaks
   for cell in land.grid() {
     expect land.height_at(cell) == before.height_at(cell)
     expect land.slowness_at(cell) == before.slowness_at(cell)
@@ -192,6 +196,7 @@ test "a point may be a million columns and rows off the map" {
       .filter(cell => land.slowness_at(cell) == 100)
       .map(cell => (cell.column, cell.row))
     == [(1, 0), (2, 1)]
+  expect land.breaks_in(corners) == []
 }
 
 test "a point that's any further refuses the whole path" {
@@ -206,6 +211,72 @@ test "a point that's any further refuses the whole path" {
 
   point = Cell { column, row }
   expect land.lay_path([Cell { column: 0, row: 0 }, point], 100) fails PointTooFar { point }
+  expect land.breaks_in([Cell { column: 0, row: 0 }, point]) fails PointTooFar { point }
   expect land.slownesses() == marsh().slownesses()
   expect "{PointTooFar { point }}".contains("({column}, {row})")
+}
+
+type Place = (Int, Int)
+
+fn Terrain.breaks_at(self, places: [Place]) -> List<(Place, Place)> {
+  @breaks_in(places.map(((column, row)) => Cell { column, row }))
+    .map(gap => ((gap.from.column, gap.from.row), (gap.to.column, gap.to.row)))
+}
+
+test "a path breaks at a cliff, each time that it meets it" {
+  land = Terrain(100, 100, 10, cell => if cell.column < 50 { 0 } else { 300 })
+  up = ((49, 50), (50, 50))
+  down = ((50, 50), (49, 50))
+  expect land.breaks_at([(0, 50), (99, 50)]) == [up]
+  expect land.breaks_at([(0, 50), (99, 50), (0, 50)]) == [up, down]
+  expect land.breaks_at([(0, 50), (50, 50), (50, 50), (49, 50), (99, 50)]) == [up, down, up]
+  expect land.breaks_at([(0, 50), (49, 50)]) == []
+}
+
+test "a step of 45 degrees isn't a break, and a steeper one is" {
+  (rows, height, is_break) = each((1, 100, false), (1, 101, true), (2, 141, false), (2, 142, true))
+  end = (1, rows - 1)
+  land =
+    Terrain(2, rows, 10, cell => if (cell.column, cell.row) == end { Height(height) } else { 0 })
+  expect land.breaks_at([(0, 0), end]) == if is_break { [((0, 0), end)] } else { [] }
+}
+
+test "for every cell size, a path breaks at just the slopes that a search can't step on" {
+  for cell_size in 1..=1000 {
+    steps = Steps(cell_size, is_large_map: false)
+    for (row, table) in [(0, steps.straight), (1, steps.diagonal)] {
+      for rise in [table.max_rise, table.max_rise + 1, -table.max_rise, -table.max_rise - 1] {
+        land = Terrain(2, 2, cell_size, cell => Height(rise * cell.column))
+        expect land.breaks_at([(0, 0), (1, row)]).is_empty() == table.allows(rise)
+      }
+    }
+  }
+}
+
+test "a path breaks where it leaves the map and comes back, but not at water or its ends" {
+  var land = Terrain(10, 10, 10, cell => if cell.column == 5 { none } else { 0 })
+  around = [(3, 2), (3, -2), (7, -2), (7, 2)]
+  expect land.lay_path(around.map(((column, row)) => Cell { column, row }), 100) == []
+  expect land.breaks_at(around) == [((3, 0), (7, 0))]
+  expect land.breaks_at([(3, 2), (3, -2), (3, 2)]) == [((3, 0), (3, 0))]
+  expect land.breaks_at([(5, 0), (5, -1), (5, 20)]) == [((5, 0), (5, 0))]
+
+  across = [Cell { column: -5, row: 2 }, Cell { column: 20, row: 2 }]
+  expect land.lay_path(across, 100) == [Cell { column: 5, row: 2 }] and land.breaks_in(across) == []
+  expect land.breaks_at([(3, 2)]) == [] and land.breaks_at([]) == []
+  expect land.breaks_at([(-1_000_001, 0)]) fails PointTooFar { .. }
+}
+
+// Some of the steps from land to land are cliffs, and some are only just short of that.
+test "every path through three points near the map has the plain version's breaks" {
+  heights: [[Height?; 3]; 2] = [[0, 10, 25], [14, none, 11]]
+  land = Terrain(3, 2, 1, cell => heights[cell.row][cell.column])
+  near = List.filled_by(7 * 6, i => Cell { column: i % 7 - 2, row: i / 7 - 2 })
+  first = near[each(0..near.size)]
+  for second in near {
+    for third in near {
+      points = [first, second, third]
+      expect land.breaks_in(points) == plain_path.breaks(land, points)
+    }
+  }
 }

@@ -1,6 +1,6 @@
-// A path's places, on or off the map, and the water that it meets, worked out the obvious way from
-// README.md's rules.
-import ../../terrain { Cell, Terrain }
+// A path's places, on or off the map, the water that it meets and its breaks, worked out the
+// obvious way from README.md's rules.
+import ../../terrain { Break, Cell, Terrain }
 
 pub fn places(points: [Cell]) -> List<Cell> {
   var found = copy points.first_items(1)
@@ -34,6 +34,27 @@ pub fn water_met(land: Terrain, points: [Cell]) -> List<Cell> {
   }
 
   wet
+}
+
+pub fn breaks(land: Terrain, points: [Cell]) -> List<Break> {
+  path = places(points)
+  var found = List<Break>()
+  for i, from in path {
+    if not land.has(from) { continue }
+    skipped = path[i + 1..].find_where(cell => land.has(cell)) else break
+    to = path[i + 1 + skipped]
+    if skipped > 0 or is_steep(land, from, to) { found.push(Break { from, to }) }
+  }
+
+  found
+}
+
+fn is_steep(land: Terrain, from: Cell, to: Cell) -> Bool {
+  (east, south) = (to.column - from.column, to.row - from.row)
+  run_meters = F64(land.cell_size) * F64(east * east + south * south).sqrt()
+  land.height_at(from) is some(start)
+    and land.height_at(to) is some(end)
+    and F64(end - start).abs() / 10.0 > run_meters
 }
 
 fn is_water(land: Terrain, cell: Cell) -> Bool { land.has(cell) and land.height_at(cell) is none }
