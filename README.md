@@ -181,6 +181,7 @@ The queue is proved. **The search's travel times are only tested,** though some 
 - A path is refused exactly when a point is too far off the map, and then nothing changes. Asking for its breaks is refused for just the same points.
 - Otherwise each land cell on it gets the lower of its own slowness and the path's, and no other cell changes.
 - A path returns just the water cells on it, and those that it passes between on a diagonal step from land to land.
+- Each short step of a path from land to land that's steeper than 45 degrees is among its breaks. The rest of what `breaks_in` returns is only tested.
 - A line has the same cells from either end.
 - Neither cover nor a path changes a height, or what's water.
 

@@ -27,6 +27,15 @@ pub spec fn are_successive(a: Cell, b: Cell, from: Cell, to: Cell) -> Bool {
   }
 }
 
+// `b` is the place after `a` somewhere on the path through these points.
+pub spec fn is_step_of_path(a: Cell, b: Cell, points: [Cell]) -> Bool {
+  any i in 0..points.size { are_successive(a, b, points[max(i - 1, 0)], points[i]) }
+}
+
+pub spec fn touch(a: Cell, b: Cell) -> Bool {
+  max((a.column - b.column).abs(), (a.row - b.row).abs()) == 1
+}
+
 pub spec fn touch_at_a_corner(a: Cell, b: Cell) -> Bool {
   (a.column - b.column).abs() == 1 and (a.row - b.row).abs() == 1
 }
@@ -36,14 +45,14 @@ pub spec fn has_pair(cells: [Cell], a: Cell, b: Cell) -> Bool {
   any i in 1..cells.size { cells[i - 1] == a and cells[i] == b }
 }
 
-// The list has just the line's cells on the map, and just its diagonal steps between them.
+// The list has just the line's cells on the map, and just its steps between them.
 pub spec fn lists_line(cells: [Cell], tiles: Tiling, from: Cell, to: Cell) -> Bool {
   (every cell: Cell {
     cells.has(cell) == (tiles.has(cell) and is_on_line(cell, from, to))
   })
     and every a: Cell {
       every b: Cell {
-        if touch_at_a_corner(a, b) {
+        if touch(a, b) {
           has_pair(cells, a, b)
             == (tiles.has(a) and tiles.has(b) and are_successive(a, b, from, to))
         }
@@ -122,7 +131,7 @@ pub fn cells_between(tiles: Tiling, from: Cell, to: Cell) -> List<Cell> {
 
     invariant every a: Cell {
       every b: Cell {
-        if touch_at_a_corner(a, b) {
+        if touch(a, b) {
           has_pair(cells, a, b)
             == (tiles.has(a) and tiles.has(b) and any done in first + 1..step {
               is_place(a, from, to, done - 1) and is_place(b, from, to, done)

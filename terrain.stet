@@ -4,7 +4,10 @@ pub module
 
 import parallel
 import ./cover { Cover }
-import ./paths { are_successive, has_pair, is_on_line, is_on_path, lists_line, touch_at_a_corner }
+import ./paths {
+  are_successive, has_pair, is_on_line, is_on_path, is_step_of_path, lists_line, touch,
+  touch_at_a_corner,
+}
 import ./tile_heights { TileHeights, water }
 import ./tiling { Tile, Tiling, overlap, pitch }
 
@@ -242,10 +245,15 @@ pub data Break { from: Cell, to: Cell }
 pub fn Terrain.breaks_in(self, points: [Cell]) -> List<Break> fails PointTooFar {
   claim fails == any point in points { @is_too_far(point) }
 
+  // No cliff on the path goes unreported.
+  claim if succeeds { @reports_cliffs(result, points) }
+
   refuse_far_points(@tiles, points)
 
   var breaks = List<Break>(), last_on_map: Cell? = none
   for i, point in points {
+    invariant @reports_cliffs(breaks, points[..i])
+
     from = points[max(i - 1, 0)]
     line = paths.cells_between(@tiles, from, point)
 
@@ -255,6 +263,11 @@ pub fn Terrain.breaks_in(self, points: [Cell]) -> List<Break> fails PointTooFar 
     }
 
     for at in 1..line.size {
+      invariant @reports_cliffs(breaks, points[..i])
+      invariant every k in 1..at {
+        if @is_steep(line[k - 1], line[k]) { breaks.has(Break { from: line[k - 1], to: line[k] }) }
+      }
+
       if @is_cliff(line[at - 1], line[at]) {
         breaks.push(Break { from: line[at - 1], to: line[at] })
       }
@@ -268,6 +281,8 @@ pub fn Terrain.breaks_in(self, points: [Cell]) -> List<Break> fails PointTooFar 
 
 // Both cells are land, and the short step between them is steeper than 45 degrees.
 fn Terrain.is_cliff(self, from: Cell, to: Cell) -> Bool {
+  claim if touch(from, to) { result == @is_steep(from, to) }
+
   start = @height_at(from) else return false
   end = @height_at(to) else return false
 
@@ -286,6 +301,29 @@ fn refuse_far_points(tiles: Tiling, points: [Cell]) fails PointTooFar {
 spec fn Terrain.is_too_far(self, point: Cell) -> Bool {
   max(-point.column, point.column - (@columns - 1)) > 1_000_000
     or max(-point.row, point.row - (@rows - 1)) > 1_000_000
+}
+
+// The cells are land, and a short step between them rises or falls by more than its length.
+spec fn Terrain.is_steep(self, a: Cell, b: Cell) -> Bool {
+  opaque
+
+  claim if result { touch(a, b) and @has(a) and @has(b) }
+
+  (east, south) = (10 * @cell_size * (b.column - a.column), 10 * @cell_size * (b.row - a.row))
+  touch(a, b)
+    and @height_at(a) is some(start)
+    and @height_at(b) is some(end)
+    and (end - start) * (end - start) > east * east + south * south
+}
+
+spec fn Terrain.reports_cliffs(self, breaks: [Break], points: [Cell]) -> Bool {
+  every from: Cell {
+    every to: Cell {
+      if @is_steep(from, to) and is_step_of_path(from, to, points) {
+        breaks.has(Break { from, to })
+      }
+    }
+  }
 }
 
 // Land on the path has the lower slowness, and the rest is as it was.
