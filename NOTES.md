@@ -19,6 +19,7 @@ None.
 13. If water stops the walker from following a path, laying that path returns some water.
 14. Up to the border time, or the limit if there's none, a larger map around the same ground would put exactly the same cells in reach.
 15. If a path meets no water and has no breaks, the walker can follow it between any two of its cells on the map.
+16. On the even slopes that README.md's margins cover, no time is longer than a straight walk's with its margin. They cover every cell size, with heights rounded to any unit up to a tenth of it, and finely measured ground doesn't pay for coarse.
 
 ## Other rules
 - The walker has eight short steps and eight long ones, in every search. A long step goes two columns and one row, or one column and two rows, and is timed by its own length, the heights of its two ends, and the slowness of those and of the two cells that it crosses. It's allowed only if the walker could also get there by two short steps through each of the two cells that it crosses, whatever the search's limit.

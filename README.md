@@ -51,13 +51,39 @@ A terrain takes about two bytes a cell, or four where a tile's land spans more t
 
 A long step crosses two cells: from (0, 0) to (2, 1), those are (1, 0) and (1, 1). It's allowed only if the walker could also take two short steps through each of them, so it never gets past water or a cliff. The crossed cells' heights don't change its time, and they get no time from it. So a cell can be in reach while one that was crossed on the way to it isn't.
 
-**Times can be too long, so add a margin to the time that you plan for.** A real walker can cross a hillside on the level, where one with only sixteen directions may have to zigzag up and down it. On an even slope with the same cover everywhere, a time can be this many times that of a straight walk at the same speeds, however small the cells are:
+## Margins
+**Times can be too long, so multiply the time that you plan for by a margin.** A real walker can cross a hillside on the level, where one with only sixteen directions may have to zigzag up and down it. And rounding the heights turns an even slope into stairs, which take longer to walk.
 
-| Slope | Level | 10% | 30% | 50% | 70% | 100% (45 degrees) |
+A margin is the most that a time can be, as a multiple of a straight walk's at the same speeds. It covers walks in any direction on an even slope with no water, whose ends are at least twenty cells' widths apart, for every cell size. The straight walk may be timed by its ends' true heights or by their rounded ones. To choose a margin:
+- **The column is the hillside's slope,** measured straight up it and not along the walk. For a slope that isn't listed, take the next steeper column. A column covers every gentler slope, and *Level* is only for ground that's exactly level.
+- **The row is the unit that the heights were rounded to, over the cell size.** For one that isn't listed, take the next row down. Heights are kept in decimeters, so count any finer unit as a decimeter. With cells of 10 meters, decimeters are 1/100 and whole meters are 1/10. With cells of 1 meter, the row is always 1/10. No margin is given for a unit of more than a tenth of a cell.
+- **Some units are rounded twice,** since they're neither a whole number of decimeters nor an exact division of one. Feet and inches are, and centimeters aren't. For those, also multiply by 1 + 0.45 / the cell size in meters.
+
+With the same cover everywhere, and no path:
+
+| Unit / cell size | Level | 10% | 30% | 50% | 70% | 100% (45 degrees) |
 |-|-:|-:|-:|-:|-:|-:|
-| In the worst direction | 1.03 | 1.11 | 1.31 | 1.54 | 1.81 | 2.30 |
+| 1/1000 | 1.03 | 1.11 | 1.31 | 1.54 | 1.81 | 2.30 |
+| 1/100 | 1.03 | 1.11 | 1.32 | 1.55 | 1.82 | 2.31 |
+| 1/50 | 1.03 | 1.12 | 1.32 | 1.55 | 1.82 | 2.32 |
+| 1/20 | 1.03 | 1.15 | 1.34 | 1.57 | 1.84 | 2.35 |
+| 1/10 | 1.03 | 1.23 | 1.37 | 1.61 | 1.89 | 2.40 |
 
-**The table leaves out paths, and changes of cover.** A path is a chain of short steps, and in slow ground the walker can't leave it to cut a corner or to zigzag. So along a straight path through much slower ground, a time can be 1.09 times a straight walk's on the level, 1.61 times on a slope of 30%, and 2.76 times on one of 70%. Nor does the table cover the edges of forest or bog, which are only known to the nearest cell, or any error in the slownesses that you give.
+A path is a chain of short steps, and in slow ground the walker can't leave it to cut a corner or to zigzag. So these are for a walk at the path's slowness between two cells of a straight path, however slow the ground beside it is. On a path with bends, they cover each straight stretch of twenty cells or more.
+
+| Unit / cell size | Level | 10% | 30% | 50% | 70% | 100% (45 degrees) |
+|-|-:|-:|-:|-:|-:|-:|
+| 1/1000 | 1.09 | 1.23 | 1.62 | 2.12 | 2.78 | 4.15 |
+| 1/100 | 1.09 | 1.26 | 1.66 | 2.18 | 2.84 | 4.25 |
+| 1/50 | 1.09 | 1.30 | 1.71 | 2.24 | 2.93 | 4.38 |
+| 1/20 | 1.09 | 1.42 | 1.87 | 2.45 | 3.20 | 4.80 |
+| 1/10 | 1.09 | 1.66 | 2.19 | 2.87 | 3.76 | 5.64 |
+
+For example, on a slope of 20%, with cells of 30 meters and heights in whole meters, take the column for 30% and the row for 1/20. For a walker who's been gone three hours, search 1.34 times that, or 1.87 times if they may have followed a path.
+
+**On slopes of over 70%, rounding can turn a step into a cliff.** So the last column only holds along a path if that has no breaks. With no path the walker needs room to go around, so it only holds if the time with its margin isn't past the border time. The other columns hold right up to the map's edge.
+
+The margins don't cover uneven ground, the edges of forest or bog, which are only known to the nearest cell, or any error in the slownesses that you give, or in the heights apart from their rounding.
 
 ## Cover and paths
 ```stet
@@ -218,7 +244,7 @@ The queue is proved. **The search's travel times are only tested,** though some 
 - That a search ends, and how much work it repeats. On three zigzag maps of twenty million cells, and four with cover and paths, it may make at most five visits for every four cells.
 - That a contour's cells come row by row, and once each.
 - That a terrain keeps the heights and water that you gave it, and that the made-up mountains have the heights that a plain version gives, one cell at a time.
-- Walking speeds, the table of margins, and the margins along a path. The margins are tested with cells of 100 meters, and cells of 1 meter can exceed them (see REVIEWS.md).
+- Walking speeds, and the margins. test/margin_bounds.stet works those out numerically, from the worst that rounding could do to a route, and margins.tests compares them with searches on drawn hillsides of any cell size and unit. The first two rows are within 5% of what some walk needs, and the others may have more to spare.
 - When a search's queue is too small, and that a larger one never does worse.
 
 **Checked at run time,** where a bug would panic:

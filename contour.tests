@@ -353,7 +353,7 @@ fn detour_on_path(hillside: Hillside, end: Cell) -> F64 {
 }
 
 // A path's worst direction is about halfway between a straight step and a diagonal one.
-test "README.md's margins for a path cover its steps, whichever way a hillside faces" {
+test "on finely measured ground, a path's steps add at most this much, whichever way a hillside faces" {
   (percent_slope, margin) = each((0, 1.09), (30, 1.61), (70, 2.76))
   worst =
     List.filled_by(360, degrees => detour_on_path(Hillside(percent_slope, degrees), at(12, 5)))

@@ -1,7 +1,7 @@
 // Checks README.md's margins against searches on even slopes whose heights have been rounded.
 import math { tau }
 import random
-import ./contour { Cell, Terrain, TravelTimes }
+import ./contour { Cell, Terrain }
 import ./terrain { CellSize, Height, Slowness }
 import ./test/plain/plain_path
 
@@ -9,21 +9,24 @@ fn at(column: Int, row: Int) -> Cell { Cell { column, row } }
 
 type Way = open_ground | path
 
-// README.md's margin. A slope that isn't listed gets the next steeper one's.
-fn margin(way: Way, percent_slope: F64, _cell_size: CellSize, _unit_mm: Int) -> F64 {
-  listed: List<(F64, F64)> = match way {
-    :open_ground => [
-      (0.0, 1.03),
-      (10.0, 1.11),
-      (30.0, 1.31),
-      (50.0, 1.54),
-      (70.0, 1.81),
-      (100.0, 2.3),
-    ]
-    :path => [(0.0, 1.09), (30.0, 1.61), (70.0, 2.76)]
+const readme: Str = embed "README.md"
+
+// Looks a margin up in README.md's tables, the way that it says to.
+fn margin(way: Way, percent_slope: F64, cell_size: CellSize, unit_mm: Int) -> F64 {
+  tables = readme.split_text("| Unit / cell size |").list()
+  lines = tables[1 + Int(way)].lines()
+  slopes = lines[0].split('|').map(title => title.trim().cut('%').0.to_float() else 0.0)
+  column = slopes.find_where(slope => slope >= percent_slope) else panic("the slope is listed")
+  for line in lines[2..] {
+    cells = line.split('|').map(cell => cell.trim())
+    units = cells[1].strip_prefix("1/")?.to_int() else panic("the unit is listed")
+    if max(unit_mm, 100) * units > 1000 * cell_size { continue }
+    listed = cells[2 + column].to_float() else panic("a margin is a number")
+    is_rounded_twice = unit_mm % 100 != 0 and 100 % unit_mm != 0
+    return if is_rounded_twice { listed * (1.0 + 0.45 / F64(cell_size)) } else { listed }
   }
 
-  listed.first_where(((slope, _)) => slope >= percent_slope)?.1 else F64.infinity()
+  panic("the unit is listed")
 }
 
 // The milliseconds for a straight walk with no cover, which rises by this many decimeters.
@@ -137,68 +140,60 @@ fn Hillside.terrain(self, columns: Size, rows: Size, slowness: Slowness) -> Terr
   land
 }
 
-// A walker who goes straight has to be found within the margin, whether that walk is timed by the
-// true heights of its ends or by the rounded ones.
-fn Hillside.is_in_reach(
-  self,
-  land: Terrain,
-  times: TravelTimes,
-  from: Cell,
-  to: Cell,
-  way: Way,
-) -> Bool {
-  (east, south) = (to.column - from.column, to.row - from.row)
-  if east * east + south * south < 20 * 20 { return true }
+// This takes off the error of a sine and a cosine, so that a listed slope keeps its column.
+fn Hillside.margin(self, way: Way) -> F64 {
+  margin(way, 100.0 * @slope() - 1e-9, @cell_size, @unit_mm)
+}
 
-  bare_ms = min(
-    straight_ms(land, from, to, @rise_to(to) - @rise_to(from)),
-    straight_ms(land, from, to, rounded_rise(land, from, to)),
-  )
-
-  // This takes off the error of a sine and a cosine, so that a listed slope keeps its column.
-  percent_slope = 100.0 * @slope() - 1e-9
+// The least margin that would put a straight walk to each of `ends` in reach, if it's of twenty
+// cells or more, whether it's timed by the true heights of its ends or by the rounded ones.
+fn Hillside.margin_needed(self, land: Terrain, from: Cell, ends: [Cell]) -> F64 {
+  times = contour.search(land, from)
   slowness = F64(land.slowness_at(from) else panic("it's land")) / 100.0
-  planned_ms = bare_ms * slowness * margin(way, percent_slope, @cell_size, @unit_mm)
-  planned_ms > F64(contour.max_limit.ms())
-    or (times.time_to(to) is some(time) and F64(time.ms()) <= planned_ms)
+  var needed = 0.0
+  for to in ends {
+    (east, south) = (to.column - from.column, to.row - from.row)
+    if east * east + south * south < 20 * 20 { continue }
+    bare_ms = min(
+      straight_ms(land, from, to, @rise_to(to) - @rise_to(from)),
+      straight_ms(land, from, to, rounded_rise(land, from, to)),
+    )
+
+    // A cell may only go without a time if the walk with its margin is past the longest limit.
+    time = times.time_to(to) else contour.max_limit
+    needed = max(needed, F64(time.ms()) / (bare_ms * slowness))
+  }
+
+  needed
 }
 
 // The outer cells are left as room to go around any cliffs that rounding has made.
 test "no time is longer than a straight walk's with its margin" (seed: u32, slowness: Slowness?) {
   var rng = random.new(seed)
   hillside = any_hillside(edit rng)
-  (land, middle) =
-    (hillside.terrain(2 * reach + 1, 2 * reach + 1, slowness else 100), at(reach, reach))
-  times = contour.search(land, middle)
-  for row in 4..=2 * reach - 4 {
-    for column in 4..=2 * reach - 4 {
-      expect hillside.is_in_reach(land, times, middle, at(column, row), :open_ground)
-    }
-  }
+  land = hillside.terrain(2 * reach + 1, 2 * reach + 1, slowness else 100)
+  side = land.columns - 8
+  ends = List.filled_by(side * side, i => at(4 + i % side, 4 + i / side))
+  expect hillside.margin_needed(land, at(reach, reach), ends) <= hillside.margin(:open_ground)
 }
 
 // The walk is between two of the path's cells, and the ground beside it is no help. Most paths are
 // about half diagonal steps, which is the worst.
 fn expect_margin_on_path(edit rng: random.Rng, slowness: Slowness) {
   column = 20 + rng.below(reach - 19)
-  end = at(
-    column,
-    if rng.below(4) == 0 { rng.below(column + 1) } else { column / 2 - rng.below(3) },
-  )
+  row = if rng.below(4) == 0 { rng.below(column + 1) } else { column / 2 - rng.below(3) }
+  points = [at(0, 0), at(column, row)]
   var hillside = any_hillside(edit rng)
   if rng.below(4) > 0 {
-    hillside = hillside.turned_for(end, [-1.0, 1.0][rng.below(2)])
+    hillside = hillside.turned_for(points[1], [-1.0, 1.0][rng.below(2)])
   }
 
-  var land = hillside.terrain(end.column + 1, end.row + 1, 10_000)
-  points = [at(0, 0), end]
+  var land = hillside.terrain(column + 1, row + 1, 10_000)
   _ = land.lay_path(points, slowness)
-  if hillside.slope() > 0.71 and not land.breaks_in(points).is_empty() { return }
+  if hillside.slope() > 0.701 and not land.breaks_in(points).is_empty() { return }
 
   path = plain_path.places(points)
-  from = path[rng.below(3)]
-  times = contour.search(land, from)
-  for to in path { expect hillside.is_in_reach(land, times, from, to, :path) }
+  expect hillside.margin_needed(land, path[rng.below(3)], path) <= hillside.margin(:path)
 }
 
 // A path has just one heading, so it takes many to come near a margin.
@@ -208,4 +203,30 @@ test "no time along a path is longer than a straight walk's with its margin" (
 ) {
   var rng = random.new(seed)
   for _ in 0..4 { expect_margin_on_path(edit rng, slowness else 100) }
+}
+
+// The walks have the worst headings, and the map is no larger than they need.
+test "on finely measured ground, each margin is within 5% of what some walk needs" {
+  (way, percent_slope) = (each(Way.all), each(0, 10, 30, 50, 70, 100))
+  unit_mm = 100_000 / each(1000, 100)
+  facing_east = Hillside {
+    cell_size: 100,
+    east: F64(percent_slope) / 100.0,
+    south: 0.0,
+    unit_mm,
+    offset_mm: 0,
+  }
+
+  var needed = 0.0
+  for end in if way == :path { [at(20, 10), at(21, 9)] } else { [at(20, 1), at(21, 5)] } {
+    for side in [-1.0, 1.0] {
+      hillside = facing_east.turned_for(end, side)
+      var land =
+        hillside.terrain(end.column + 1, end.row + 1, if way == :path { 10_000 } else { 100 })
+      if way == :path { _ = land.lay_path([at(0, 0), end], 100) }
+      needed = max(needed, hillside.margin_needed(land, at(0, 0), [end]))
+    }
+  }
+
+  expect needed <= facing_east.margin(way) <= 1.05 * needed
 }
