@@ -83,6 +83,8 @@ For example, on a slope of 20%, with cells of 30 meters and heights in whole met
 
 **On slopes of over 70%, rounding can turn a step into a cliff.** So the last column only holds along a path if that has no breaks. With no path the walker needs room to go around, so it only holds if the time with its margin isn't past the border time. The other columns hold right up to the map's edge.
 
+**No margin holds on a hillside that's steeper than 45 degrees.** A real walker may cross one on the level, where the steps that the model would zigzag by are cliffs. So times there can be far too long, and cells can be left out however long the limit. On a slope of 183%, a cell that's a level walk of 872 seconds away gets no time at all. Neither the border time nor anything else in a search warns of this.
+
 The margins don't cover uneven ground, the edges of forest or bog, which are only known to the nearest cell, or any error in the slownesses that you give, or in the heights apart from their rounding.
 
 ## Cover and paths

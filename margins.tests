@@ -230,3 +230,22 @@ test "on finely measured ground, each margin is within 5% of what some walk need
 
   expect needed <= facing_east.margin(way) <= 1.05 * needed
 }
+
+test "on a hillside that's steeper than 45 degrees, a level walk can get no time at all" {
+  land = Terrain(201, 201, 10, cell => Height(150 * cell.column + 105 * cell.row))
+  (from, to) = (at(50, 150), at(120, 50))
+  expect land.height_at(from) == land.height_at(to)
+  expect nearest(straight_ms(land, from, to, 0.0) / 1000.0) == 872
+  expect contour.search(land, from).time_to(to) is none
+  expect readme.contains("No margin holds on a hillside that's steeper than 45 degrees.")
+  expect readme.contains("cells can be left out however long the limit")
+}
+
+// Rounded to 90 cm, some steps up a slope of 100% rise by 10.8 meters.
+test "at 45 degrees, rounding can make a cliff, and the border time or a break warns of it" {
+  hillside = Hillside { cell_size: 10, east: 1.0, south: 0.0, unit_mm: 900, offset_mm: 0 }
+  (strip, ends) = (hillside.terrain(21, 1, 100), [at(0, 0), at(20, 0)])
+  times = contour.search(strip, ends[0])
+  expect times.time_to(ends[1]) is none and times.border_time() == 0s
+  expect not strip.breaks_in(ends).is_empty()
+}
