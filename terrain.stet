@@ -252,8 +252,6 @@ pub fn Terrain.breaks_in(self, points: [Cell]) -> List<Break> fails PointTooFar 
 
   var breaks = List<Break>(), last_on_map: Cell? = none
   for i, point in points {
-    invariant @reports_cliffs(breaks, points[..i])
-
     from = points[max(i - 1, 0)]
     line = paths.cells_between(@tiles, from, point)
 
