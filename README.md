@@ -106,8 +106,8 @@ fn main() {
     Console.print("a bridge is missing at column {cell.column}, row {cell.row}")
   }
 
-  for gap in land.breaks_in(points) {
-    Console.print("the path is cut after column {gap.from.column}, row {gap.from.row}")
+  if land.breaks_in(points).first() is some(gap) {
+    Console.print("the path is first cut after column {gap.from.column}, row {gap.from.row}")
   }
 
   times = contour.search(land, start, limit: 3h)
@@ -185,6 +185,8 @@ These are medians from bench/main.stet, on a shared Intel Xeon with AVX-512, whe
 | The same, with 1,000,000 queued | 200 ms | 220 ms |
 
 With no cover, covering the range takes 1.5 to 1.8 times as long as it did with eight directions. A search of three hours takes 2.4 times as long, since it also reaches half as many cells again.
+
+On twenty million cells, the border time takes 0.2 ms at most in test/border_cost.stet, where a contour at three hours takes 0.5 to 3 ms. Finding a path's breaks takes about 35 ns a cell, even if every step is one.
 
 **A look takes one or two nanoseconds.** Looking before every push and removal makes a program take 1.0 to 1.4 times as long, even if it does nothing but use the queue. That's over the kinds of keys in bench/looks.stet, with up to a million entries queued. Now and then a look has to read a whole bucket, which takes about a millisecond for a million entries, but it never reads one again until a removal has spread it. A program that never looks is no slower for them.
 
