@@ -1,7 +1,7 @@
 import random
 import sim
 import tasks
-import ./terrain { CellSize, Height, Slowness }
+import ./terrain { Break, CellSize, Height, Slowness }
 import ./test/plain/plain_path
 import ./test/plain/plain_search
 import ./tiling { pitch }
@@ -156,6 +156,17 @@ test "nobody climbs a crag, jumps off one or crosses a diagonal river" {
   expect search(drawn(["0~", "~0"]), at(0, 0)).time_to(at(1, 1)) is none
 }
 
+test "a walker steps over a diagonal gorge that's one cell thick, but not one that's two" {
+  (thickness, count, time) =
+    each((0, 400, some(192_052ms)), (1, 380, some(192_052ms)), (2, 190, none))
+  land = Terrain(20, 20, 10, cell => {
+    if 19 <= cell.column + cell.row < 19 + thickness { -1000 } else { 0 }
+  })
+
+  times = search(land, at(0, 0))
+  expect times.count_within(max_limit) == count and times.time_to(at(19, 19)) == time
+}
+
 // A level has 16 bits, so this crag would look like flat ground if its tile kept levels.
 test "a crag of any height is a cliff" {
   (columns, height) = (each(3, 2 * pitch), each(32_767, 32_768, 65_535, 65_536))
@@ -177,6 +188,24 @@ test "a search that can't be done says why" {
   expect search(land, at(0, 0), each(-1us, max_limit + 1us)) fails :limit_out_of_range
   expect search(land, at(0, 0), queue_capacity: each(0, 2)) fails :queue_full
   expect Set.of(Problem.all.map(problem => "{problem}")).size == 4
+}
+
+test "a search checks its start, then its limit, and then its queue" {
+  land = drawn(["0~"])
+  expect search(land, at(2, 0), -1ms, queue_capacity: 0) fails :start_off_map
+  expect search(land, at(1, 0), -1ms, queue_capacity: 0) fails :start_in_water
+  expect search(land, at(0, 0), -1ms, queue_capacity: 0) fails :limit_out_of_range
+  expect search(land, at(0, 0), 0s, queue_capacity: 0) fails :queue_full
+  expect search(land, at(0, 0), 0s, queue_capacity: 1).count_within(0s) == 1
+}
+
+test "a map can have no cells, and then every start and every path is off it" {
+  (columns, rows) = each((0, 5), (5, 0))
+  var land = Terrain(columns, rows, 10, _ => 0)
+  expect search(land, at(0, 0)) fails :start_off_map
+
+  points = [at(-3, 0), at(3, 4)]
+  expect land.lay_path(points, 100) == [] and land.breaks_in(points) == []
 }
 
 test "a count or contour past the search's limit panics, since it would be too small" {
@@ -292,6 +321,28 @@ test "a path gets nobody up a cliff or over a diagonal river" {
   water = land.lay_path([at(0, 0), at(1, 1)], 100)
   expect if is_river { water == [at(1, 0), at(0, 1)] } else { water == [] }
   expect search(land, at(0, 0)).count_within(max_limit) == 1
+}
+
+test "a step between two cells of water can be a break too, but a step into water never is" {
+  heights: [[Height?; 2]; 2] = [[0, none], [none, 142]]
+  var square = Terrain(2, 2, 10, cell => heights[cell.row][cell.column])
+  expect square.lay_path([at(0, 0), at(1, 1)], 100) == [at(1, 0), at(0, 1)]
+  expect square.breaks_in([at(0, 0), at(1, 1)]) == [Break { from: at(0, 0), to: at(1, 1) }]
+
+  banks: [Height?; 3] = [0, none, 300]
+  var strip = Terrain(3, 1, 10, cell => banks[cell.column])
+  expect strip.lay_path([at(0, 0), at(2, 0)], 100) == [at(1, 0)]
+  expect strip.breaks_in([at(0, 0), at(2, 0)]) == []
+}
+
+test "a path breaks at cliffs on the lines between tiles, and the search stops at the first" {
+  land = Terrain(600, 1, 10, cell => {
+    if cell.column < 250 { 0 } else if cell.column < 252 { 101 } else { 40_000 }
+  })
+
+  expect land.breaks_in([at(0, 0), at(599, 0)])
+    == [Break { from: at(249, 0), to: at(250, 0) }, Break { from: at(251, 0), to: at(252, 0) }]
+  expect search(land, at(0, 0)).count_within(max_limit) == 250
 }
 
 fn diagonal_river() -> Terrain { covered(drawn(["000~", "00~0", "0~00", "~000"]), _ => 500) }
@@ -629,6 +680,12 @@ test "a contour follows the shore and the edge of the map" {
     == ["#######", "#.#...#", "##.#..#", "#.#...#", "#######"]
 }
 
+test "a contour goes around a crag" {
+  times = search(drawn(["00000", "00000", "00^00", "00000", "00000"]), at(0, 0))
+  expect times.count_within(max_limit) == 24 and times.contour(max_limit).size == 20
+  expect picture(times, times.contour(max_limit)) == ["#####", "#.#.#", "##.##", "#.#.#", "#####"]
+}
+
 // The second tile's earliest time is that of the first line that it shares with the first, and
 // owns.
 test "a tile that's first reached exactly at a contour's time is inside it" {
@@ -647,6 +704,14 @@ test "the border time is when the walker first gets within a step of leaving the
   expect times.border_time() == 343_056ms and times.time_to(at(98, 50)) == 343_056ms
   expect search(land, at(50, 50), limit: 343_055ms).border_time() is none
   expect search(land, at(1, 50), limit: each(3h, 0s)).border_time() == 0s
+}
+
+test "a path can bring the border within the limit" {
+  var land = covered(Terrain(21, 21, 10, _ => 0), _ => 500)
+  expect search(land, at(10, 10)).border_time() == 321_615ms
+  expect search(land, at(10, 10), limit: 300s).border_time() is none
+  _ = land.lay_path([at(10, 10), at(20, 10)], 100)
+  expect search(land, at(10, 10), limit: 300s).border_time() == 64_323ms
 }
 
 test "an island has no border time, and a map of one cell is all border" {

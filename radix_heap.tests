@@ -36,6 +36,17 @@ test "a full queue refuses a push until an entry is removed" {
   expect queue.pop_all() == [Entry { key: 6, value: 3 }]
 }
 
+test "a push that's too low and into a full queue is refused as too low" {
+  var queue = RadixHeap(1)
+  queue.push(10, 1)
+  _ = queue.pop()
+  queue.push(12, 2)
+  expect queue.push(9, 3) fails :below_last_key
+  expect queue.push(11, 4) fails :full
+  expect queue.peek_key() == 12
+  expect queue.pop() == Entry { key: 12, value: 2 }
+}
+
 test "a queue with no room refuses everything" {
   var queue = RadixHeap(0)
   expect queue.push(0, 0) fails :full
