@@ -8,7 +8,7 @@
 import ./batch_queue { BatchQueue }
 import ./buckets { LowBits }
 import ./cover { Packed }
-import ./offers { Offers, max_batch, max_offers }
+import ./offers { Offers, TileLand, max_batch, max_offers }
 import ./radix_heap { Entry }
 import ./step_tables { Steps }
 import ./terrain { Terrain }
@@ -106,12 +106,17 @@ pub fn Searcher.advance(edit self, edit front: Front, land: Terrain, rules: Rule
   }
 
   front.times.earliest = min(front.times.earliest, front.soonest)
-  heights = land.heights[front.tile.number]
-  cover = land.cover.by_tile[front.tile.number]
+  tile = TileLand {
+    heights: land.heights[front.tile.number],
+    cover: land.cover.by_tile[front.tile.number],
+    stride: front.tile.stride(),
+    steps: rules.steps,
+  }
+
   soonest_resting = front.wake(horizon)
   @load(edit front, rules)
   loop {
-    pause = @step_out(edit front.times.ms, heights, cover, front.tile.stride(), rules, horizon)
+    pause = @step_out(edit front.times.ms, tile, horizon)
     @share_shores(front, land.tiles)
     match pause {
       :many_shores => {}
@@ -133,29 +138,21 @@ pub fn Searcher.advance(edit self, edit front: Front, land: Terrain, rules: Rule
 
   @unload(edit front)
   front.soonest = min(front.soonest, soonest_resting)
-  if not cover.is_empty() { front.rest() }
+  if not tile.cover.is_empty() { front.rest() }
 }
 
 // Why the main loop stopped. If the queue is outgrown, the last offers have yet to be taken up.
 type Pause = at_horizon | many_shores | queue_outgrown
 
 // This is the search's main loop.
-fn Searcher.step_out(
-  edit self,
-  edit ms: [u32],
-  heights: TileHeights,
-  cover: [Packed],
-  stride: Stride,
-  rules: Rules,
-  horizon: Int,
-) -> Pause {
+fn Searcher.step_out(edit self, edit ms: [u32], tile: TileLand, horizon: Int) -> Pause {
   claim never allocates
 
   while @queue.size > 0 and @queue.floor < horizon {
     if not @offers.has_room_for_shores() { return :many_shores }
     count = @take_batch(ms)
     @visits += count
-    @offers.gather(@cells[..count], heights, cover, ms, stride, rules.steps)
+    @offers.gather(@cells[..count], tile, ms)
     if @queue.size + @offers.count > @queue.capacity { return :queue_outgrown }
     queue_offers(edit @queue, @offers, edit ms)
   }

@@ -31,34 +31,61 @@ pub data Offers {
 
 pub fn Offers.has_room_for_shores(self) -> Bool { @shore_count + max_batch <= max_shores }
 
-spec fn ground_of(
-  heights: TileHeights,
-  cover: [Packed],
-  ms: [u32],
-  stride: Stride,
-  steps: Steps,
-) -> Ground {
-  match heights {
-    :levels(_, levels) => level_ground(levels, cover, ms, stride, steps)
-    :heights(exact) => Ground {
-      heights: exact.map(height => Int(height)),
-      wet: water,
-      cover,
-      ms,
-      stride,
-      steps,
-    }
+// What the steps in one tile depend on, apart from the times that the search has found. `heights`
+// has rows of `stride` cells, and so does `cover` unless the tile has none.
+pub data TileLand { heights: read TileHeights, cover: [Packed], stride: Stride, steps: read Steps }
+
+spec fn TileLand.ground(self, ms: [u32]) -> Ground {
+  (heights, wet) = match @heights {
+    :levels(_, levels) => (levels.map(level => Int(level)), Int(water_level))
+    :heights(exact) => (exact.map(height => Int(height)), Int(water))
   }
+
+  Ground { heights, wet, cover: @cover, ms, stride: @stride, steps: @steps }
 }
 
-spec fn level_ground(
-  levels: [u16],
+// The same with its times, once it's known which type the tile keeps its heights as. `wet` is the
+// height that stands for water. Every function that gets one is inlined, so it costs nothing.
+data Grid<H: StoredHeight> {
+  heights: [H],
+  wet: Int,
   cover: [Packed],
   ms: [u32],
   stride: Stride,
-  steps: Steps,
-) -> Ground {
-  Ground { heights: levels.map(level => Int(level)), wet: water_level, cover, ms, stride, steps }
+  steps: read Steps,
+}
+
+trait StoredHeight: Plain { as_int(self) -> Int uses nothing }
+
+u16 is StoredHeight {
+  fn as_int(self) -> Int { self }
+}
+
+i32 is StoredHeight {
+  fn as_int(self) -> Int { self }
+}
+
+inline fn TileLand.grid<H: StoredHeight>(self, heights: [H], wet: Int, ms: [u32]) -> Grid<H> {
+  Grid { heights, wet, cover: @cover, ms, stride: @stride, steps: @steps }
+}
+
+spec fn Grid.ground(self) -> Ground {
+  heights = @heights.map(height => height.as_int())
+  Ground { heights, wet: @wet, cover: @cover, ms: @ms, stride: @stride, steps: @steps }
+}
+
+inline fn Grid.height(self, index: Int) -> Int { @heights[index].as_int() }
+inline fn Grid.is_wet(self, index: Int) -> Bool { @height(index) == @wet }
+
+inline fn Grid.is_shore(self, here: Int) -> Bool {
+  require is_clear_of_ends(here, @stride, @heights.size)
+
+  @is_wet(here - 2 * @stride) | @is_wet(here - 2) | @is_wet(here + 2) | @is_wet(here + 2 * @stride)
+}
+
+// Every step from this index leads to another, with one to spare at the end.
+inline fn is_clear_of_ends(here: Int, stride: Stride, size: Size) -> Bool {
+  2 * stride < here < size - 2 * stride - 2
 }
 
 // The offers are just those from these cells, and the shores among them have been added.
@@ -67,78 +94,44 @@ spec fn has_gathered(before: Offers, offers: Offers, ground: Ground, cells: [u32
     and lists_shores(before, offers.shores, offers.shore_count, ground, cells)
 }
 
-// Replaces the offers by those from these cells. `heights` and `ms` have rows of `stride` cells,
-// and so does `cover` unless the tile has none.
-pub simd fn Offers.gather(
-  edit self,
-  cells: [u32],
-  heights: TileHeights,
-  cover: [Packed],
-  ms: [u32],
-  stride: Stride,
-  steps: Steps,
-) {
+// Replaces the offers by those from these cells. `ms` has the best time known at each index.
+pub simd fn Offers.gather(edit self, cells: [u32], tile: TileLand, ms: [u32]) {
   require cells.size <= max_batch, @has_room_for_shores()
 
   // Trying eight steps side by side and trying them singly both meet this one claim.
-  claim if heights.is_sound() and ms.size <= 1 << 32 {
-    has_gathered(old self, self, ground_of(heights, cover, ms, stride, steps), cells)
+  claim if tile.heights.is_sound() and ms.size <= 1 << 32 {
+    has_gathered(old self, self, tile.ground(ms), cells)
   }
 
   claim never allocates
 
   // A tile with no cover has its own copy of each loop, which never looks for any.
-  if cover.is_empty() {
-    @gather_under([], cells, heights, ms, stride, steps)
+  if tile.cover.is_empty() {
+    @gather_by_heights(cells, TileLand { ..tile, cover: [] }, ms)
   } else {
-    @gather_under(cover, cells, heights, ms, stride, steps)
+    @gather_by_heights(cells, tile, ms)
   }
 }
 
-inline fn Offers.gather_under(
-  edit self,
-  cover: [Packed],
-  cells: [u32],
-  heights: TileHeights,
-  ms: [u32],
-  stride: Stride,
-  steps: Steps,
-) {
+// Chooses the loop that suits how the tile keeps its heights.
+inline fn Offers.gather_by_heights(edit self, cells: [u32], tile: TileLand, ms: [u32]) {
   require cells.size <= max_batch, @has_room_for_shores()
-  claim if heights.is_sound() and ms.size <= 1 << 32 {
-    has_gathered(old self, self, ground_of(heights, cover, ms, stride, steps), cells)
+  claim if tile.heights.is_sound() and ms.size <= 1 << 32 {
+    has_gathered(old self, self, tile.ground(ms), cells)
   }
 
-  match heights {
-    :levels(_, levels) if steps.by_level.is_empty() => {
-      @gather_singly(cells, levels, cover, ms, stride, steps, water_level, level => Int(level))
+  match tile.heights {
+    :levels(_, levels) => {
+      grid = tile.grid(levels, water_level, ms)
+      if tile.steps.by_level.is_empty() {
+        @gather_singly(cells, grid)
+      } else if tile.stride == tiling.max_stride {
+        // Most tiles have this stride, and their copy of the loop is quicker for knowing it.
+        @gather_side_by_side(cells, Grid { ..grid, stride: tiling.max_stride })
+      } else {
+        @gather_side_by_side(cells, grid)
+      }
     }
-    // Most tiles have this stride, and their copy of the loop is quicker for knowing it.
-    :levels(_, levels) if stride == tiling.max_stride => {
-      @gather_by_rows(cells, levels, cover, ms, tiling.max_stride, steps)
-    }
-    :levels(_, levels) => @gather_by_rows(cells, levels, cover, ms, stride, steps)
-    :heights(exact) =>
-      @gather_singly(cells, exact, cover, ms, stride, steps, water, height => Int(height))
+    :heights(exact) => @gather_singly(cells, tile.grid(exact, water, ms))
   }
-}
-
-// Every step from this index leads to another, with one to spare at the end.
-inline fn is_clear_of_ends(here: Int, stride: Stride, size: Size) -> Bool {
-  2 * stride < here < size - 2 * stride - 2
-}
-
-inline fn is_shore<H: Plain>(
-  here: Int,
-  heights: [H],
-  stride: Stride,
-  wet: Int,
-  to_int: pure fn(H) -> Int,
-) -> Bool {
-  require is_clear_of_ends(here, stride, heights.size)
-
-  (to_int(heights[here - 2 * stride]) == wet)
-    | (to_int(heights[here - 2]) == wet)
-    | (to_int(heights[here + 2]) == wet)
-    | (to_int(heights[here + 2 * stride]) == wet)
 }

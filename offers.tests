@@ -39,11 +39,13 @@ test "trying eight steps at once finds what trying them singly does" (
     .filter(index => heights.at(index) != water)
 
   exact = TileHeights.heights(List.filled_by(tile.size(), index => heights.at(index)))
+  (stride, plain_steps) = (tile.stride(), Steps(cell_size, is_large_map: false))
   var expected = Offers {}
-  expected.gather(cells, exact, cover, ms, tile.stride(), Steps(cell_size, is_large_map: false))
+  expected.gather(cells, TileLand { heights: exact, cover, stride, steps: plain_steps }, ms)
   for is_large_map in [true, false] {
+    steps = Steps(cell_size, is_large_map)
     var actual = Offers {}
-    actual.gather(cells, heights, cover, ms, tile.stride(), Steps(cell_size, is_large_map))
+    actual.gather(cells, TileLand { heights, cover, stride, steps }, ms)
     expect actual.sorted() == expected.sorted()
     expect actual.shores[..actual.shore_count] == expected.shores[..expected.shore_count]
   }

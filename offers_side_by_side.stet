@@ -1,28 +1,31 @@
 // Tries eight of a cell's steps at once, each in one lane of a vector. This is where a large search
 // spends most of its time.
+//
+// These are the lanes of the short steps from the cell X, and of the long ones:
+//
+//     . . . . .        . 0 . 1 .
+//     . 0 1 2 .        2 . . . 3
+//     . 3 X 7 .        . . X . .
+//     . 4 5 6 .        4 . . . 5
+//     . . . . .        . 6 . 7 .
+//
+// A step's time has its bits *inverted* until it's added to the cell's. That makes a cliff 0, and
+// lets one `max` keep the sum from overflowing.
 
 part of offers
 
-// Tries a cell's short steps side by side, and then its long ones. The lanes of the short steps are
-// the three cells to its north, the one to its west, the three to its south and the one to its
-// east. Those of the long steps go row by row.
-inline fn Offers.gather_by_rows(
-  edit self,
-  cells: [u32],
-  levels: [u16],
-  cover: [Packed],
-  ms: [u32],
-  stride: Stride,
-  steps: Steps,
-) {
-  require cells.size <= max_batch, levels.size == ms.size, steps.by_level.size == by_level_size
-  require cover.is_empty() or cover.size == ms.size
-  spec ground = level_ground(levels, cover, ms, stride, steps)
-  spec applies = are_levels(levels) and ms.size <= 1 << 32
+// The grid's heights are levels.
+inline fn Offers.gather_side_by_side(edit self, cells: [u32], grid: Grid<u16>) {
+  require cells.size <= max_batch, grid.heights.size == grid.ms.size
+  require grid.steps.by_level.size == by_level_size
+  require grid.cover.is_empty() or grid.cover.size == grid.ms.size
+  proved require grid.wet == water_level
+  spec ground = grid.ground()
+  spec applies = are_levels(grid.heights) and grid.ms.size <= 1 << 32
   claim if applies { has_gathered(old self, self, ground, cells) }
 
   var count: Size = 0, shore_count: Size = @shore_count
-  (line, by_level) = (u32(stride), steps.by_level[..])
+  (ms, stride, line) = (grid.ms, grid.stride, u32(grid.stride))
   offsets: Row = [0, 1, 2, line, 2 * line, 2 * line + 1, 2 * line + 2, line + 2]
   long_offsets: Row = [0, 2, line - 1, line + 3, 3 * line - 1, 3 * line + 3, 4 * line, 4 * line + 2]
   for cell in cells {
@@ -32,32 +35,30 @@ inline fn Offers.gather_by_rows(
 
     // The front is about to reach these lines, which are seldom in the cache.
     for ahead in [top - 3 * stride, top + 5 * stride] {
-      levels.prefetch(ahead)
+      grid.heights.prefetch(ahead)
       ms.prefetch(ahead)
-      if not cover.is_empty() { cover.prefetch(ahead) }
+      if not grid.cover.is_empty() { grid.cover.prefetch(ahead) }
     }
 
-    if is_shore(here, levels, stride, water_level, level => Int(level)) {
+    if grid.is_shore(here) {
       @shores[shore_count] = cell
       shore_count += 1
     }
 
-    bare = inverted_steps(top, levels, stride, by_level, ms, steps)
-    inverted = slowed_steps(bare, here, cover, stride)
-    (times, mask) = better_times(ms[here], inverted, known_around(top, ms, stride))
+    short = slowed_short_steps(grid, here, bare_short_steps(grid, here))
+    (times, mask) = better_times(ms[here], short, known_around(ms, stride, here))
     prove if applies {
       every way: Entry {
         is_in_lanes(times, offsets, top, mask, way) == ground.offers_short(cell, way)
       }
     } by {
-      lanes_are_steps(ground, top, times, offsets, mask)
+      lanes_are_short_steps(ground, top, times, offsets, mask)
     }
 
     @add_lanes(edit count, times, offsets, top, mask)
 
-    bare_long = inverted_long_steps(here, levels, stride, by_level, ms, steps)
-    inverted_long = slowed_long_steps(bare_long, here, cover, stride)
-    (long_times, long_mask) = better_times(ms[here], inverted_long, long_ends(here, ms, stride))
+    long = slowed_long_steps(grid, here, bare_long_steps(grid, here))
+    (long_times, long_mask) = better_times(ms[here], long, long_ends(ms, stride, here))
     prove if applies {
       every way: Entry {
         is_in_lanes(long_times, long_offsets, top - stride, long_mask, way)
@@ -73,28 +74,21 @@ inline fn Offers.gather_by_rows(
   (@count, @shore_count) = (count, shore_count)
 }
 
-// Returns the times of a cell's short steps with no cover, with their bits inverted. `top` is the
-// cell to its northwest.
-inline fn inverted_steps(
-  top: Int,
-  levels: [u16],
-  stride: Stride,
-  by_level: [u32],
-  _ms: [u32],
-  _steps: Steps,
-) -> Row {
-  require 0 <= top < levels.size - 2 * stride - 3, by_level.size == by_level_size
-  proved require by_level == _steps.by_level
-  spec ground = level_ground(levels, [], _ms, stride, _steps)
-  spec from = top + stride + 1
-  claim if are_levels(levels) {
+// Returns the inverted times of a cell's short steps with no cover.
+inline fn bare_short_steps(grid: Grid<u16>, here: Int) -> Row {
+  require is_clear_of_ends(here, grid.stride, grid.heights.size)
+  require grid.steps.by_level.size == by_level_size
+  proved require grid.wet == water_level
+  claim if are_levels(grid.heights) {
     every k in 0..8 {
-      impassable - result[k] == ground.bare_ms(from, lane_across(k), lane_down(k, stride))
+      impassable - result[k]
+        == grid.ground().bare_ms(here, lane_across(k), lane_down(k, grid.stride))
     }
   }
 
-  (middle, bottom) = (top + stride, top + 2 * stride)
-  straight = by_level[no_rise - Int(levels[middle + 1])..]
+  (levels, top) = (grid.heights, here - grid.stride - 1)
+  (middle, bottom) = (top + grid.stride, top + 2 * grid.stride)
+  straight = grid.steps.by_level[no_rise - Int(levels[here])..]
   diagonal = straight[to_diagonal..]
   (north, west) = (levels[top + 1], levels[middle])
   (south, east) = (levels[bottom + 1], levels[middle + 2])
@@ -120,25 +114,18 @@ inline fn inverted_steps(
   inverted
 }
 
-// Returns the times of a cell's long steps with no cover, with their bits inverted.
-inline fn inverted_long_steps(
-  here: Int,
-  levels: [u16],
-  stride: Stride,
-  by_level: [u32],
-  _ms: [u32],
-  steps: Steps,
-) -> Row {
-  require is_clear_of_ends(here, stride, levels.size), by_level.size == by_level_size
-  proved require by_level == steps.by_level
-  spec ground = level_ground(levels, [], _ms, stride, steps)
+// Returns the inverted times of a cell's long steps with no cover.
+inline fn bare_long_steps(grid: Grid<u16>, here: Int) -> Row {
+  require is_clear_of_ends(here, grid.stride, grid.heights.size)
+  require grid.steps.by_level.size == by_level_size
   claim every k in 0..8 {
     impassable - result[k]
-      == ground.bare_long_ms(here, lane_along(k, stride), lane_aside(k, stride))
+      == grid.ground().bare_long_ms(here, lane_along(k, grid.stride), lane_aside(k, grid.stride))
   }
 
-  (level, ends) = (levels[here], long_ends(here, levels, stride))
-  long = by_level[to_long + no_rise - Int(level)..]
+  (levels, stride, steps) = (grid.heights, grid.stride, grid.steps)
+  (level, ends) = (levels[here], long_ends(levels, stride, here))
+  long = steps.by_level[to_long + no_rise - Int(level)..]
   var inverted: Row = [
     long[ends[0]],
     long[ends[1]],
@@ -150,7 +137,7 @@ inline fn inverted_long_steps(
     long[ends[7]],
   ]
 
-  (ahead, slant) = crossed_cells(here, levels, stride)
+  (ahead, slant) = crossed_cells(levels, stride, here)
   (max_straight, max_diagonal) = (u16(steps.straight.max_rise), u16(steps.diagonal.max_rise))
   for k in 0..8 {
     can_cross = (max(gap(level, ahead[k]), gap(slant[k], ends[k])) <= max_straight)
@@ -163,15 +150,16 @@ inline fn inverted_long_steps(
 
 inline fn gap(a: u16, b: u16) -> u16 { max(a, b) - min(a, b) }
 
-// Slows a cell's short steps by their cover. The times go in and come out with their bits inverted.
-inline fn slowed_steps(bare: Row, here: Int, cover: [Packed], stride: Stride) -> Row {
+// Slows the inverted times of a cell's short steps by their cover.
+inline fn slowed_short_steps(grid: Grid<u16>, here: Int, bare: Row) -> Row {
   claim every k in 0..8 {
     impassable - result[k] == slowed_ms(
       impassable - bare[k],
-      short_sum(cover, here, here + lane_across(k) + lane_down(k, stride)),
+      short_sum(grid.cover, here, here + lane_across(k) + lane_down(k, grid.stride)),
     )
   }
 
+  (cover, stride) = (grid.cover, grid.stride)
   if cover.is_empty() { return bare }
   (north, south) = (here - stride, here + stride)
   ends = [
@@ -192,17 +180,18 @@ inline fn slowed_steps(bare: Row, here: Int, cover: [Packed], stride: Stride) ->
 }
 
 // Does the same for its long steps.
-inline fn slowed_long_steps(bare: Row, here: Int, cover: [Packed], stride: Stride) -> Row {
+inline fn slowed_long_steps(grid: Grid<u16>, here: Int, bare: Row) -> Row {
   claim every k in 0..8 {
     impassable - result[k] == slowed_ms(
       impassable - bare[k],
-      long_sum(cover, here, lane_along(k, stride), lane_aside(k, stride)),
+      long_sum(grid.cover, here, lane_along(k, grid.stride), lane_aside(k, grid.stride)),
     )
   }
 
+  (cover, stride) = (grid.cover, grid.stride)
   if cover.is_empty() { return bare }
-  (own, ends) = (u32(cover[here]), long_ends(here, cover, stride))
-  (ahead, slant) = crossed_cells(here, cover, stride)
+  (own, ends) = (u32(cover[here]), long_ends(cover, stride, here))
+  (ahead, slant) = crossed_cells(cover, stride, here)
   var inverted = [u32(0); 8]
   for k in 0..8 {
     inverted[k] = ~slowed(~bare[k], own + ahead[k] + slant[k] + ends[k])
@@ -212,7 +201,7 @@ inline fn slowed_long_steps(bare: Row, here: Int, cover: [Packed], stride: Strid
 }
 
 // What a tile has in the cells that each long step crosses, straight ahead and on the slant.
-inline fn crossed_cells<T: Plain>(here: Int, items: [T], stride: Stride) -> ([T; 8], [T; 8]) {
+inline fn crossed_cells<T: Plain>(items: [T], stride: Stride, here: Int) -> ([T; 8], [T; 8]) {
   require is_clear_of_ends(here, stride, items.size)
 
   (north, west) = (items[here - stride], items[here - 1])
@@ -226,7 +215,7 @@ inline fn crossed_cells<T: Plain>(here: Int, items: [T], stride: Stride) -> ([T;
 }
 
 // What a tile has at the ends of a cell's long steps, row by row.
-inline fn long_ends<T: Plain>(here: Int, items: [T], stride: Stride) -> [T; 8] {
+inline fn long_ends<T: Plain>(items: [T], stride: Stride, here: Int) -> [T; 8] {
   require is_clear_of_ends(here, stride, items.size)
   claim every k in 0..8 { identical(result[k], items[lane_end(k, here, stride)]) }
 
@@ -242,14 +231,20 @@ inline fn long_ends<T: Plain>(here: Int, items: [T], stride: Stride) -> [T; 8] {
   ]
 }
 
-inline fn known_around(top: Int, ms: [u32], stride: Stride) -> Row {
-  require 0 <= top < ms.size - 2 * stride - 3
+// Returns the times that are known at the ends of a cell's short steps.
+//
+// Reading a row of four is one load, and eight separate cells would be eight. So this reads the
+// three cells to the north and the three to the south with a spare one each, and then puts west and
+// east in the two spare lanes. Each of those has its own loop, so that it becomes one blend.
+inline fn known_around(ms: [u32], stride: Stride, here: Int) -> Row {
+  require is_clear_of_ends(here, stride, ms.size)
   claim every k in 0..8 {
-    result[k] == ms[top + stride + 1 + lane_across(k) + lane_down(k, stride)]
+    result[k] == ms[here + lane_across(k) + lane_down(k, stride)]
   }
 
   var known = [u32(0); 8]
-  (bottom, known_west, known_east) = (top + 2 * stride, ms[top + stride], ms[top + stride + 2])
+  (top, bottom) = (here - stride - 1, here + stride - 1)
+  (known_west, known_east) = (ms[here - 1], ms[here + 1])
   for k in 0..4 { known[k] = ms[top + k] }
   for k in 0..4 { known[4 + k] = ms[bottom + k] }
   for k in 0..8 {
@@ -280,6 +275,7 @@ inline fn better_times(now: u32, inverted: Row, known: Row) -> (Row, u8) {
   (times, u8.wrap(is_better))
 }
 
+// Adds an offer for each of the mask's lanes. Its cell is at that lane's offset from `top`.
 inline fn Offers.add_lanes(
   edit self,
   edit count: Size,

@@ -3,98 +3,78 @@
 
 part of offers
 
-inline fn Offers.gather_singly<H: Plain>(
-  edit self,
-  cells: [u32],
-  heights: [H],
-  cover: [Packed],
-  ms: [u32],
-  stride: Stride,
-  steps: Steps,
-  wet: Int,
-  to_int: pure fn(H) -> Int,
-) {
-  require cells.size <= max_batch, heights.size == ms.size
-  spec ground = Ground { heights: heights.map(to_int), wet, cover, ms, stride, steps }
-  claim has_gathered(old self, self, ground, cells)
+inline fn Offers.gather_singly<H: StoredHeight>(edit self, cells: [u32], grid: Grid<H>) {
+  require cells.size <= max_batch, grid.heights.size == grid.ms.size
+  claim has_gathered(old self, self, grid.ground(), cells)
 
   var count: Size = 0, shore_count: Size = @shore_count
   for cell in cells {
     here = Int(cell)
-    if not is_clear_of_ends(here, stride, ms.size) { panic("a queued cell is inside the border") }
-    @try_short_steps(edit count, here, heights, cover, ms, stride, steps, wet, to_int)
-    @try_long_steps(edit count, here, heights, cover, ms, stride, steps, wet, to_int)
+    if not is_clear_of_ends(here, grid.stride, grid.ms.size) {
+      panic("a queued cell is inside the border")
+    }
+
+    @try_short_steps(edit count, grid, here)
+    @try_long_steps(edit count, grid, here)
     @shores[shore_count] = cell
-    shore_count += Int(is_shore(here, heights, stride, wet, to_int))
+    shore_count += Int(grid.is_shore(here))
   }
 
   (@count, @shore_count) = (count, shore_count)
 }
 
 // Adds the offers of one cell's short steps.
-inline fn Offers.try_short_steps<H: Plain>(
+inline fn Offers.try_short_steps<H: StoredHeight>(
   edit self,
   edit count: Size,
+  grid: Grid<H>,
   here: Int,
-  heights: [H],
-  cover: [Packed],
-  ms: [u32],
-  stride: Stride,
-  steps: Steps,
-  wet: Int,
-  to_int: pure fn(H) -> Int,
 ) {
-  require is_clear_of_ends(here, stride, ms.size), heights.size == ms.size
-  spec ground = Ground { heights: heights.map(to_int), wet, cover, ms, stride, steps }
+  require is_clear_of_ends(here, grid.stride, grid.ms.size), grid.heights.size == grid.ms.size
   claim every way: Entry {
     lists(@times, @cells, count, way)
-      == (lists(old @times, old @cells, old count, way) or ground.offers_short(here, way))
+      == (lists(old @times, old @cells, old count, way) or grid.ground().offers_short(here, way))
   }
 
-  (now, height, north, south) = (Int(ms[here]), to_int(heights[here]), here - stride, here + stride)
-  (wet_north, wet_south) = (to_int(heights[north]) == wet, to_int(heights[south]) == wet)
-  (wet_west, wet_east) = (to_int(heights[here - 1]) == wet, to_int(heights[here + 1]) == wet)
+  (now, height) = (Int(grid.ms[here]), grid.height(here))
+  (north, south) = (here - grid.stride, here + grid.stride)
+  (wet_north, wet_south) = (grid.is_wet(north), grid.is_wet(south))
+  (wet_west, wet_east) = (grid.is_wet(here - 1), grid.is_wet(here + 1))
   for next in [north, here - 1, here + 1, south] {
-    bare = steps.straight.ms(to_int(heights[next]) - height)
-    @add(edit count, next, now + short_step_ms(bare, cover, here, next), ms[next])
+    bare = grid.steps.straight.ms(grid.height(next) - height)
+    @add(edit count, next, now + short_step_ms(bare, grid.cover, here, next), grid.ms[next])
   }
 
   for (beside, is_wet_beside) in [(north, wet_north), (south, wet_south)] {
     for (next, is_wet_across) in [(beside - 1, wet_west), (beside + 1, wet_east)] {
       // Otherwise a walker could slip through a river that runs diagonally.
       if is_wet_beside and is_wet_across { continue }
-      bare = steps.diagonal.ms(to_int(heights[next]) - height)
-      @add(edit count, next, now + short_step_ms(bare, cover, here, next), ms[next])
+      bare = grid.steps.diagonal.ms(grid.height(next) - height)
+      @add(edit count, next, now + short_step_ms(bare, grid.cover, here, next), grid.ms[next])
     }
   }
 }
 
 // Adds the offers of one cell's long steps.
-inline fn Offers.try_long_steps<H: Plain>(
+inline fn Offers.try_long_steps<H: StoredHeight>(
   edit self,
   edit count: Size,
+  grid: Grid<H>,
   here: Int,
-  heights: [H],
-  cover: [Packed],
-  ms: [u32],
-  stride: Stride,
-  steps: Steps,
-  _wet: Int,
-  to_int: pure fn(H) -> Int,
 ) {
-  require is_clear_of_ends(here, stride, ms.size), heights.size == ms.size
-  spec ground = Ground { heights: heights.map(to_int), wet: _wet, cover, ms, stride, steps }
+  require is_clear_of_ends(here, grid.stride, grid.ms.size), grid.heights.size == grid.ms.size
   claim every way: Entry {
     lists(@times, @cells, count, way)
-      == (lists(old @times, old @cells, old count, way) or ground.offers_long(here, way))
+      == (lists(old @times, old @cells, old count, way) or grid.ground().offers_long(here, way))
   }
 
-  (now, height) = (Int(ms[here]), to_int(heights[here]))
+  (stride, steps) = (grid.stride, grid.steps)
+  (now, height) = (Int(grid.ms[here]), grid.height(here))
   for (along, sideways) in [(-stride, 1), (-1, stride), (1, stride), (stride, 1)] {
     for aside in [-sideways, sideways] {
-      (ahead, slant) = (to_int(heights[here + along]), to_int(heights[here + along + aside]))
+      (ahead, slant) = (grid.height(here + along), grid.height(here + along + aside))
       next = here + 2 * along + aside
-      end = to_int(heights[next])
+      end = grid.height(next)
 
       // Each diagonal step here passes the other crossed cell, so it's never between two of water.
       can_cross = steps.straight.allows(ahead - height)
@@ -102,8 +82,8 @@ inline fn Offers.try_long_steps<H: Plain>(
         and steps.diagonal.allows(slant - height)
         and steps.straight.allows(end - slant)
       if can_cross {
-        bare = steps.long.ms(end - height)
-        @add(edit count, next, now + long_step_ms(bare, cover, here, along, aside), ms[next])
+        time = now + long_step_ms(steps.long.ms(end - height), grid.cover, here, along, aside)
+        @add(edit count, next, time, grid.ms[next])
       }
     }
   }

@@ -84,7 +84,7 @@ proof fn lists_lanes(
   }
 }
 
-proof fn lanes_are_steps(ground: Ground, top: Size, times: Row, offsets: Row, mask: u8) {
+proof fn lanes_are_short_steps(ground: Ground, top: Size, times: Row, offsets: Row, mask: u8) {
   (stride, from) = (ground.stride, top + ground.stride + 1)
 
   require every k in 0..8 {
