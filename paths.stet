@@ -1,165 +1,166 @@
-// Which cells lie on a path that's given as a line through some points.
+// Laying a path on a terrain, and finding where it can't be followed. A path is given by its
+// points, and lines.stet finds the cells from each one to the next.
 
-import ./tiling { Cell, Tiling }
+part of terrain
 
-// A point may be this many columns or rows outside the map.
-pub const max_overhang = 1_000_000
+pub data PointTooFar { point: Cell }
 
-pub fn is_near(tiles: Tiling, point: Cell) -> Bool {
-  -max_overhang <= point.column < tiles.columns + max_overhang
-    and -max_overhang <= point.row < tiles.rows + max_overhang
-}
-
-// The cell is one of the n + 1 evenly spaced places between two points.
-pub spec fn is_on_line(cell: Cell, from: Cell, to: Cell) -> Bool {
-  any step in 0..steps_between(from, to) + 1 { is_place(cell, from, to, step) }
-}
-
-// The cell is on the path through these points.
-pub spec fn is_on_path(cell: Cell, points: [Cell]) -> Bool {
-  any i in 0..points.size { is_on_line(cell, points[max(i - 1, 0)], points[i]) }
-}
-
-// `b` is the place after `a` on the line between two points.
-pub spec fn are_successive(a: Cell, b: Cell, from: Cell, to: Cell) -> Bool {
-  any step in 1..steps_between(from, to) + 1 {
-    is_place(a, from, to, step - 1) and is_place(b, from, to, step)
+PointTooFar is Shown {
+  fn text(self) -> Text {
+    "a path's point ({@point.column}, {@point.row}) is over a million columns or rows off the map"
   }
 }
 
-// `b` is the place after `a` somewhere on the path through these points.
-pub spec fn is_step_of_path(a: Cell, b: Cell, points: [Cell]) -> Bool {
-  any i in 0..points.size { are_successive(a, b, points[max(i - 1, 0)], points[i]) }
-}
+// Lays a path along straight lines from each point to the next, which may run off the map. Each
+// land cell on it gets the lower of its own slowness and the path's. Returns the water cells on it,
+// and each pair that it passes between on a diagonal from land to land, the smaller row first. They
+// come once each, in the order first met.
+pub fn Terrain.lay_path(edit self, points: [Cell], slowness: Slowness) -> List<Cell>
+    fails PointTooFar {
+  claim fails == any point in points { @is_too_far(point) }
+  claim if fails { identical(self, old self) }
+  claim identical(@heights, old @heights)
 
-pub spec fn touch(a: Cell, b: Cell) -> Bool {
-  max((a.column - b.column).abs(), (a.row - b.row).abs()) == 1
-}
+  // No path slows any cell.
+  claim every cell: Cell { @cover.of(cell) <= (old @cover).of(cell) }
 
-pub spec fn touch_at_a_corner(a: Cell, b: Cell) -> Bool {
-  (a.column - b.column).abs() == 1 and (a.row - b.row).abs() == 1
-}
-
-// `b` comes just after `a` in the list.
-pub spec fn has_pair(cells: [Cell], a: Cell, b: Cell) -> Bool {
-  any i in 1..cells.size { cells[i - 1] == a and cells[i] == b }
-}
-
-// The list has just the line's cells on the map, and just its steps between them.
-pub spec fn lists_line(cells: [Cell], tiles: Tiling, from: Cell, to: Cell) -> Bool {
-  (every cell: Cell {
-    cells.has(cell) == (tiles.has(cell) and is_on_line(cell, from, to))
-  })
-    and every a: Cell {
-      every b: Cell {
-        if touch(a, b) {
-          has_pair(cells, a, b)
-            == (tiles.has(a) and tiles.has(b) and are_successive(a, b, from, to))
-        }
-      }
+  claim if succeeds {
+    every cell: Cell {
+      @has_laid(cell, is_on_path(cell, points), slowness, old @cover)
     }
-}
-
-pub proof fn a_line_is_the_same_both_ways(cell: Cell, from: Cell, to: Cell) {
-  claim if is_on_line(cell, from, to) { is_on_line(cell, to, from) }
-
-  steps = steps_between(from, to)
-  prove every step in 0..steps + 1 {
-    is_place(cell, from, to, step) == is_place(cell, to, from, steps - step)
-  } by {
-    // Columns and rows are rounded by the same rule.
-    rounds_alike_both_ways(to.column - from.column, step, steps)
-    rounds_alike_both_ways(to.row - from.row, step, steps)
-  }
-}
-
-proof fn rounds_alike_both_ways(distance: Int, step: Int, steps: Int) {
-  claim if steps > 0 {
-    nearest(distance, step, steps) == distance + nearest(-distance, steps - step, steps)
-  }
-}
-
-spec fn steps_between(from: Cell, to: Cell) -> Int {
-  max((to.column - from.column).abs(), (to.row - from.row).abs())
-}
-
-spec fn is_place(cell: Cell, from: Cell, to: Cell, step: Int) -> Bool {
-  steps = steps_between(from, to)
-  cell.column == from.column + nearest(to.column - from.column, step, steps)
-    and cell.row == from.row + nearest(to.row - from.row, step, steps)
-}
-
-// This is `distance * step / steps` plus a half, rounded down.
-spec fn nearest(distance: Int, step: Int, steps: Int) -> Int {
-  opaque
-
-  claim if steps > 0 and distance == steps { result == step }
-  claim if steps > 0 and distance == -steps { result == -step }
-  claim if steps == 0 { result == 0 }
-
-  if steps <= 0 { 0 } else { (2 * distance * step + steps).floor_div(2 * steps) }
-}
-
-// Returns the map's cells that are on the line between two points, in order.
-pub fn cells_between(tiles: Tiling, from: Cell, to: Cell) -> List<Cell> {
-  require is_near(tiles, from), is_near(tiles, to)
-  claim lists_line(result, tiles, from, to)
-
-  (east, south) = (to.column - from.column, to.row - from.row)
-  steps = max(east.abs(), south.abs())
-
-  // Each step moves one line the longer way, so the steps that are off the map that way are skipped
-  // at no cost.
-  (first, last) = if steps == east.abs() {
-    steps_within(from.column, to.column, tiles.columns)
-  } else {
-    steps_within(from.row, to.row, tiles.rows)
   }
 
-  var cells = List<Cell>()
-  for step in first..last + 1 {
+  claim if succeeds {
+    every cell: Cell {
+      result.has(cell) == (old self).is_met(cell, points, points.size)
+    }
+  }
+
+  refuse_far_points(@tiles, points)
+
+  var wet = Set<Cell>()
+  for i, point in points {
     invariant every cell: Cell {
-      cells.has(cell)
-        == (tiles.has(cell) and any done in first..step { is_place(cell, from, to, done) })
+      @has_laid(cell, is_on_path(cell, points[..i]), slowness, old @cover)
     }
 
-    invariant every cell: Cell {
-      if step > first and tiles.has(cell) and is_place(cell, from, to, step - 1) {
-        cells.last() == cell
+    invariant every cell: Cell { wet.has(cell) == (old self).is_met(cell, points, i) }
+
+    from = line_start(points, i)
+    line = lines.cells_between(@tiles, from, point)
+    spec earlier = wet
+    for at, cell in line {
+      invariant every other: Cell {
+        @has_laid(
+          other,
+          is_on_path(other, points[..i]) or line[..at].has(other),
+          slowness,
+          old @cover,
+        )
+      }
+
+      invariant every other: Cell {
+        wet.has(other) == (earlier.has(other) or (old self).is_met_along(other, line, at))
+      }
+
+      if at > 0 and @water_between(line[at - 1], cell) is some((north, south)) {
+        wet.add(north)
+        wet.add(south)
+      }
+
+      match @slowness_at(cell) {
+        none => wet.add(cell)
+        some(own) => @cover.set(cell, min(own, slowness))
       }
     }
 
-    invariant every a: Cell {
-      every b: Cell {
-        if touch(a, b) {
-          has_pair(cells, a, b)
-            == (tiles.has(a) and tiles.has(b) and any done in first + 1..step {
-              is_place(a, from, to, done - 1) and is_place(b, from, to, done)
-            })
-        }
+    prove every cell: Cell {
+      (old self).is_met_along(cell, line, line.size) == (old self).is_met_on_line(cell, from, point)
+    } by {
+      meets_what_its_cells_do(old self, cell, line, from, point)
+    }
+  }
+
+  wet.keys()
+}
+
+// If two cells of land touch only at a corner, and the two that share a side with both are water,
+// returns those, the smaller row first.
+fn Terrain.water_between(self, from: Cell, to: Cell) -> (Cell, Cell)? {
+  claim every cell: Cell {
+    @is_beside(cell, from, to)
+      == (result is some((north, south)) and (cell == north or cell == south))
+  }
+
+  claim if result is some((north, south)) { north.row < south.row }
+
+  if (to.column - from.column).abs() != 1 or (to.row - from.row).abs() != 1 { return none }
+  (one, other) = (Cell { ..from, column: to.column }, Cell { ..from, row: to.row })
+  if @height_at(one) is not none or @height_at(other) is not none { return none }
+  if @height_at(from) is none or @height_at(to) is none { return none }
+  if one.row < other.row { (one, other) } else { (other, one) }
+}
+
+// Two of a path's cells, in the order that it comes to them, between which it can't be followed.
+pub data Break { from: Cell, to: Cell }
+
+// Returns the breaks in the path through these points, in order, each time that they're met. One is
+// a step from land to land that's steeper than 45 degrees, or goes from the last cell before the
+// path leaves the map to the cell where it comes back. Water is for `lay_path` to report.
+pub fn Terrain.breaks_in(self, points: [Cell]) -> List<Break> fails PointTooFar {
+  claim fails == any point in points { @is_too_far(point) }
+
+  // No cliff on the path goes unreported.
+  claim if succeeds { @reports_cliffs(result, points) }
+
+  refuse_far_points(@tiles, points)
+
+  var breaks = List<Break>(), last_on_map: Cell? = none
+  for i, point in points {
+    from = line_start(points, i)
+    line = lines.cells_between(@tiles, from, point)
+
+    // A straight line that leaves the map stays off it, so only one that starts off it comes back.
+    if not @has(from) and last_on_map is some(left) and line.first() is some(back) {
+      breaks.push(Break { from: left, to: back })
+    }
+
+    for at in 1..line.size {
+      invariant @reports_cliffs(breaks, points[..i])
+      invariant every k in 1..at {
+        if @is_steep(line[k - 1], line[k]) { breaks.has(Break { from: line[k - 1], to: line[k] }) }
+      }
+
+      if @is_cliff(line[at - 1], line[at]) {
+        breaks.push(Break { from: line[at - 1], to: line[at] })
       }
     }
 
-    column = from.column + part_of(east, step, steps)
-    row = from.row + part_of(south, step, steps)
-    if 0 <= column < tiles.columns and 0 <= row < tiles.rows { cells.push(Cell { column, row }) }
+    last_on_map = line.last() else last_on_map
   }
 
-  cells
+  breaks
 }
 
-// Going one line at a time, these are the first and last steps that are in `0..line_count`.
-fn steps_within(from: Int, to: Int, line_count: Size) -> (Int, Int) {
-  if from <= to {
-    (max(-from, 0), min(to, line_count - 1) - from)
-  } else {
-    (max(from - (line_count - 1), 0), from - max(to, 0))
+// Both cells are land, and the short step between them is steeper than 45 degrees.
+fn Terrain.is_cliff(self, from: Cell, to: Cell) -> Bool {
+  claim if touch(from, to) { result == @is_steep(from, to) }
+
+  start = @height_at(from) else return false
+  end = @height_at(to) else return false
+
+  // Squares keep a diagonal's length exact. Both are in decimeters.
+  (rise, side) = (Int(end - start), 10 * @cell_size)
+  is_diagonal = from.column != to.column and from.row != to.row
+  rise * rise > side * side * if is_diagonal { 2 } else { 1 }
+}
+
+// Returns where the line that ends at point `i` starts. The first line is from the first point to
+// itself, so that a single point gives its cell.
+inline fn line_start(points: [Cell], i: Size) -> Cell { points[max(i - 1, 0)] }
+
+fn refuse_far_points(tiles: Tiling, points: [Cell]) fails PointTooFar {
+  for point in points {
+    if not lines.is_near(tiles, point) { fail PointTooFar { point } }
   }
-}
-
-// This is `distance * step / steps` to the nearest whole number, and a half goes to the larger.
-fn part_of(distance: Int, step: Int, steps: Size) -> Int {
-  claim result == nearest(distance, step, steps)
-
-  if steps == 0 { 0 } else { (distance * step + steps / 2).floor_div(steps) }
 }
