@@ -102,49 +102,6 @@ test "up is slower than down" {
   expect search(land, at(1, 0)).time_to(at(0, 0)) == 7147ms
 }
 
-// An even slope, which rises by this much for each meter east and south. Its cells are 100 meters.
-data Hillside { east: F64, south: F64 }
-
-fn Hillside.new(percent_slope: Int, facing_degrees: Int) -> Hillside {
-  (slope, facing) = (F64(percent_slope) / 100.0, F64(facing_degrees).to_radians())
-  Hillside { east: slope * facing.cos(), south: slope * facing.sin() }
-}
-
-fn Hillside.terrain(self, columns: Size, rows: Size) -> Terrain {
-  Terrain(columns, rows, 100, cell => {
-    height = 1000.0 * (@east * F64(cell.column) + @south * F64(cell.row))
-    Height(height.round().to_int() else panic("a height is finite"))
-  })
-}
-
-// The time for a straight walk of `x` columns and `y` rows.
-fn Hillside.straight_seconds(self, x: Int, y: Int) -> F64 {
-  (run, rise) = (F64(x * x + y * y).sqrt(), @east * F64(x) + @south * F64(y))
-  60.0 * run * (3.5 * (rise / run + 0.05).abs()).exp()
-}
-
-// Returns the most by which a time on the hillside exceeds a straight walk's, as a ratio.
-fn worst_detour(hillside: Hillside) -> F64 {
-  times = search(hillside.terrain(61, 61), at(30, 30))
-  var worst = 0.0
-  for y in -30..=30 {
-    for x in -30..=30 {
-      if x == 0 and y == 0 { continue }
-      time = times.time_to(at(30 + x, 30 + y)) else panic("the hillside has no cliffs")
-      worst = max(worst, time.float_seconds() / hillside.straight_seconds(x, y))
-    }
-  }
-
-  worst
-}
-
-test "README.md's margins cover what sixteen directions add, whichever way a hillside faces" {
-  (percent_slope, margin) =
-    each((0, 1.03), (10, 1.11), (30, 1.31), (50, 1.54), (70, 1.81), (100, 2.3))
-  worst = List.filled_by(46, degrees => worst_detour(Hillside(percent_slope, degrees)))
-  expect worst.all(ratio => ratio <= margin) and worst.any(ratio => ratio > margin - 0.02)
-}
-
 test "a walker goes around a crag, a lake or a steep hill" {
   times = search(drawn([each("0^0", "0~0", "090"), "000"]), at(0, 0))
   expect times.time_to(at(2, 0)) == 2 * 10_108ms
@@ -393,22 +350,6 @@ test "a path goes on from tile to tile" {
   times = search(land, at(0, 0))
   expect times.time_to(at(599, 599)) == 6_054_692ms and times.time_to(at(599, 0)) == 10_321_451ms
   expect times.count_within(1h) == 23_653
-}
-
-// Returns how much the time along a path through the slowest ground exceeds a straight walk's.
-fn detour_on_path(hillside: Hillside, end: Cell) -> F64 {
-  var land = covered(hillside.terrain(end.column + 1, end.row + 1), _ => 10_000)
-  _ = land.lay_path([at(0, 0), end], 100)
-  time = search(land, at(0, 0)).time_to(end) else panic("the hillside has no cliffs")
-  time.float_seconds() / hillside.straight_seconds(end.column, end.row)
-}
-
-// A path's worst direction is about halfway between a straight step and a diagonal one.
-test "on finely measured ground, a path's steps add at most this much, whichever way a hillside faces" {
-  (percent_slope, margin) = each((0, 1.09), (30, 1.61), (70, 2.76))
-  worst =
-    List.filled_by(360, degrees => detour_on_path(Hillside(percent_slope, degrees), at(12, 5)))
-  expect worst.all(ratio => ratio <= margin) and worst.any(ratio => ratio > 0.98 * margin)
 }
 
 type Side = Int where 1 <= it <= 20

@@ -1,4 +1,5 @@
 // Checks README.md's margins against searches on even slopes whose heights have been rounded.
+// Its tables are the promise, so every margin here is read from them.
 import math { tau }
 import random
 import ./contour { Cell, Terrain }
@@ -205,30 +206,78 @@ test "no time along a path is longer than a straight walk's with its margin" (
   for _ in 0..4 { expect_margin_on_path(edit rng, slowness else 100) }
 }
 
-// The walks have the worst headings, and the map is no larger than they need.
+// Its cells are 100 meters, and its heights are in decimeters, so it's in the tables' first row.
+fn fine_hillside(percent_slope: Int, facing_degrees: Int) -> Hillside {
+  (slope, facing) = (F64(percent_slope) / 100.0, F64(facing_degrees).to_radians())
+  (east, south) = (slope * facing.cos(), slope * facing.sin())
+  Hillside { cell_size: 100, east, south, unit_mm: 100, offset_mm: 0 }
+}
+
+// A map that's just large enough for a walk from (0, 0) to `end`. The ground beside a path is no
+// help.
+fn Hillside.terrain_for(self, way: Way, end: Cell) -> Terrain {
+  var land = @terrain(end.column + 1, end.row + 1, if way == :path { 10_000 } else { 100 })
+  if way == :path { _ = land.lay_path([at(0, 0), end], 100) }
+  land
+}
+
+// The walks have the worst headings.
 test "on finely measured ground, each margin is within 5% of what some walk needs" {
   (way, percent_slope) = (each(Way.all), each(0, 10, 30, 50, 70, 100))
-  unit_mm = 100_000 / each(1000, 100)
-  facing_east = Hillside {
-    cell_size: 100,
-    east: F64(percent_slope) / 100.0,
-    south: 0.0,
-    unit_mm,
-    offset_mm: 0,
-  }
-
+  facing_east = Hillside { ..fine_hillside(percent_slope, 0), unit_mm: 100_000 / each(1000, 100) }
   var needed = 0.0
   for end in if way == :path { [at(20, 10), at(21, 9)] } else { [at(20, 1), at(21, 5)] } {
     for side in [-1.0, 1.0] {
       hillside = facing_east.turned_for(end, side)
-      var land =
-        hillside.terrain(end.column + 1, end.row + 1, if way == :path { 10_000 } else { 100 })
-      if way == :path { _ = land.lay_path([at(0, 0), end], 100) }
-      needed = max(needed, hillside.margin_needed(land, at(0, 0), [end]))
+      needed = max(needed, hillside.margin_needed(hillside.terrain_for(way, end), at(0, 0), [end]))
     }
   }
 
   expect needed <= facing_east.margin(way) <= 1.05 * needed
+}
+
+// The most by which a time to one of `ends` exceeds a straight walk's on the true heights, as a
+// ratio. Unlike `margin_needed`, it counts walks of under twenty cells too, which README.md
+// promises nothing for.
+fn Hillside.worst_detour(self, land: Terrain, from: Cell, ends: [Cell]) -> F64 {
+  times = contour.search(land, from)
+  var worst = 0.0
+  for to in ends {
+    if to == from { continue }
+    time = times.time_to(to) else panic("the hillside has no cliffs")
+    worst = max(worst, F64(time.ms()) / straight_ms(land, from, to, @rise_to(to) - @rise_to(from)))
+  }
+
+  worst
+}
+
+// By symmetry, the facings from east to southeast stand for all.
+test "the first row's margins cover short walks too, whichever way a hillside faces, with under 0.02 to spare" {
+  percent_slope = each(0, 10, 30, 50, 70, 100)
+  side = 2 * reach + 1
+  ends = List.filled_by(side * side, i => at(i % side, i / side))
+  worst = List.filled_by(46, degrees => {
+    hillside = fine_hillside(percent_slope, degrees)
+    hillside.worst_detour(hillside.terrain(side, side, 100), at(reach, reach), ends)
+  })
+
+  listed = fine_hillside(percent_slope, 0).margin(:open_ground)
+  expect worst.all(ratio => ratio <= listed) and worst.any(ratio => ratio > listed - 0.02)
+}
+
+// `measured` isn't a margin. It's what this one short path needs, whose heading is near the worst,
+// about halfway between a straight step and a diagonal one. README.md's margins cover every
+// heading, so they can be larger.
+test "one short path needs no more than was measured, whichever way a hillside faces" {
+  (percent_slope, measured) = each((0, 1.09), (30, 1.61), (70, 2.76))
+  end = at(12, 5)
+  worst = List.filled_by(360, degrees => {
+    hillside = fine_hillside(percent_slope, degrees)
+    hillside.worst_detour(hillside.terrain_for(:path, end), at(0, 0), [end])
+  })
+
+  expect worst.all(ratio => ratio <= measured) and worst.any(ratio => ratio > 0.98 * measured)
+  expect measured <= fine_hillside(percent_slope, 0).margin(:path)
 }
 
 test "on a hillside that's steeper than 45 degrees, a level walk can get no time at all" {

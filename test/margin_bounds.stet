@@ -180,7 +180,12 @@ fn margin_around_cliffs(hillside: Hillside) -> F64 {
     most = max(most, least / time_for(walk.length(), hillside.rise(walk)))
   }
 
-  most * (0.35 * (1.0 + 1.0 / 20.0)).exp() * for_rounded_times
+  // That was for the true heights, and a time grows by at most exp(3.5 * d) if its slope is out by
+  // d. Rounding puts a rise out by up to a unit, which is at most a tenth of a cell. That's spread
+  // over one cell or more in each of the route's steps, and over twenty or more in the straight
+  // walk, which may be timed by its rounded ends.
+  (step_error, walk_error) = (0.1 / 1.0, 0.1 / 20.0)
+  most * (3.5 * (step_error + walk_error)).exp() * for_rounded_times
 }
 
 fn table_row(way: Way, units: Int) -> Text {
