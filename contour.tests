@@ -2,6 +2,7 @@ import random
 import sim
 import tasks
 import ./terrain { Break, CellSize, Height, Slowness }
+import ./test/plain/comparison { Expected }
 import ./test/plain/plain_path
 import ./test/plain/plain_search
 import ./tiling { pitch }
@@ -18,14 +19,7 @@ fn drawn(rows: [Str]) -> Terrain {
 }
 
 fn expect_plain_times(land: Terrain, start: Cell, limit: Duration) {
-  times = search(land, start, limit)
-  plain_ms = plain_search.travel_ms(land, start)
-  expect plain_search.first_difference(land, plain_ms, limit, cell => times.time_to(cell)) is none
-  expect times.border_time() == plain_search.border_time(land, plain_ms, limit)
-  for time in [limit, limit / 3] {
-    expect times.count_within(time) == plain_search.count_within(plain_ms, time)
-    expect times.contour(time) == plain_search.contour(land, plain_ms, time)
-  }
+  expect Expected(land, start, limit).difference(search(land, start, limit), [limit / 3]) is none
 }
 
 test "on the level, a walker makes about 5 km/h" {
@@ -581,7 +575,7 @@ test "a narrow strip needs only a small queue, however many tiles it crosses" {
 
 test "a queue that's too small fails the search, and never leaves a place off the map" {
   land = drawn(["01234", "1~^45", "20~16", "31027"])
-  plain_ms = plain_search.travel_ms(land, at(1, 2))
+  expected = Expected(land, at(1, 2))
   var outcomes = List<Bool>()
   for capacity in 0..20 {
     times = search(land, at(1, 2), queue_capacity: capacity) catch :queue_full {
@@ -590,8 +584,7 @@ test "a queue that's too small fails the search, and never leaves a place off th
     }
 
     outcomes.push(true)
-    expect plain_search.first_difference(land, plain_ms, max_limit, cell => times.time_to(cell))
-      is none
+    expect expected.difference(times) is none
   }
 
   expect outcomes.is_sorted() and outcomes.has(false) and outcomes.has(true)

@@ -5,7 +5,7 @@
 import random
 import ../contour { Cell }
 import ../mountains
-import ../test/plain/plain_search
+import ../test/plain/comparison { Expected }
 
 const side = 4500
 
@@ -21,19 +21,10 @@ fn main() -> u8 {
   }
 
   start = Cell { column: side / 2, row: side / 2 }
-  (times, plain_ms) = (contour.search(land, start), plain_search.travel_ms(land, start))
-  if plain_search.first_difference(land, plain_ms, times.limit, cell => times.time_to(cell))
-      is some(cell) {
-    Log.line("the times differ at column {cell.column}, row {cell.row}")
+  times = contour.search(land, start)
+  if Expected(land, start).difference(times, [3h, 10h]) is some(difference) {
+    Log.line("{difference}")
     return 1
-  }
-
-  for time in [3h, 10h, contour.max_limit] {
-    if times.count_within(time) != plain_search.count_within(plain_ms, time)
-        or times.contour(time) != plain_search.contour(land, plain_ms, time) {
-      Log.line("the counts or contours differ at {time}")
-      return 1
-    }
   }
 
   Console.print("all {times.count_within(contour.max_limit)} times match")

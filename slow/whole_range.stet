@@ -5,7 +5,7 @@
 import ../contour { Cell }
 import ../mountains
 import ../test/plain/plain_mountains
-import ../test/plain/plain_search
+import ../test/plain/comparison { Expected }
 
 const side = 4500
 
@@ -33,22 +33,12 @@ fn main() -> u8 {
   Console.print("radix heap: {reached} of {side * side} cells in {elapsed}")
 
   plain_began = Clock.monotonic()
-  plain_ms = plain_search.travel_ms(land, start)
+  expected = Expected(land, start)
   Console.print("plain search on a binary heap: {Clock.monotonic() - plain_began}")
 
-  difference =
-    plain_search.first_difference(land, plain_ms, contour.max_limit, cell => times.time_to(cell))
-  if difference is some(cell) {
-    Log.line("the times differ at column {cell.column}, row {cell.row}")
+  if expected.difference(times, [1h, 3h, 10h]) is some(difference) {
+    Log.line("{difference}")
     return 1
-  }
-
-  for time in [1h, 3h, 10h, contour.max_limit] {
-    if times.count_within(time) != plain_search.count_within(plain_ms, time)
-        or times.contour(time) != plain_search.contour(land, plain_ms, time) {
-      Log.line("the counts or contours differ at {time}")
-      return 1
-    }
   }
 
   if reached < 19_000_000 or elapsed > time_allowed {

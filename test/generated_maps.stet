@@ -4,7 +4,7 @@ import random
 import ../contour { Cell, Terrain }
 import ../terrain { Height }
 import ../tiling { pitch }
-import ./plain/plain_search
+import ./plain/comparison { Expected }
 
 const bare_count = 60
 const covered_count = 40
@@ -12,7 +12,7 @@ const covered_count = 40
 fn one_of(choices: [Int], edit rng: random.Rng) -> Int { choices[rng.below(choices.size)] }
 
 // With the largest cells, a tilted map has tiles that are too tall for levels.
-fn matches_plain_search(seed: Int) -> Bool {
+fn difference_on_map(seed: Int) -> Text? {
   var rng = random.new(seed)
   (columns, rows) = (any_length(edit rng), any_length(edit rng))
   cell_size = one_of([1, 10, 30, 1000], edit rng)
@@ -27,14 +27,8 @@ fn matches_plain_search(seed: Int) -> Bool {
 
   if seed >= bare_count { overgrow(edit land, start, edit rng) }
   limit = if rng.below(2) == 0 { contour.max_limit } else { rng.below(900) * cell_size * 1s }
-  times = contour.search(land, start, limit)
-  plain_ms = plain_search.travel_ms(land, start)
-  plain_search.first_difference(land, plain_ms, limit, cell => times.time_to(cell)) is none
-    and times.border_time() == plain_search.border_time(land, plain_ms, limit)
-    and [limit, limit / 2, cell_size * 1m].filter(time => time <= limit).all(time => {
-      times.count_within(time) == plain_search.count_within(plain_ms, time)
-        and times.contour(time) == plain_search.contour(land, plain_ms, time)
-    })
+  earlier = [limit / 2, cell_size * 1m].filter(time => time <= limit)
+  Expected(land, start, limit).difference(contour.search(land, start, limit), earlier)
 }
 
 // The cover may stop short of the map's east and south, so that some tiles have none.
@@ -66,8 +60,8 @@ fn any_length(edit rng: random.Rng) -> Size {
 
 fn main() -> u8 {
   for seed in 0..bare_count + covered_count {
-    if not matches_plain_search(seed) {
-      Log.line("map {seed} differs from the plain search's")
+    if difference_on_map(seed) is some(difference) {
+      Log.line("on map {seed}, {difference}")
       return 1
     }
   }

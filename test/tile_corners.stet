@@ -5,7 +5,7 @@ import random
 import ../contour { Cell, Terrain, TravelTimes }
 import ../terrain { Height }
 import ../tiling { pitch }
-import ./plain/plain_search
+import ./plain/comparison { Expected }
 
 const bare_count = 1000
 const covered_count = 500
@@ -29,7 +29,7 @@ fn search_with_least_queue(land: Terrain, start: Cell) -> TravelTimes {
   panic("a queue with room for every step is large enough")
 }
 
-fn matches_plain_search(seed: Int) -> Bool {
+fn difference_on_island(seed: Int) -> Text? {
   var rng = random.new(seed)
   (relief, percent_wet) = (1 + rng.below(25), rng.below(40))
   start = Cell { column: rng.below(side), row: rng.below(side) }
@@ -47,22 +47,14 @@ fn matches_plain_search(seed: Int) -> Bool {
   }
 
   times = search_with_least_queue(land, moved(start, offset))
-  plain_ms = plain_search.travel_ms(island, start)
-  difference = plain_search.first_difference(island, plain_ms, times.limit, cell => {
-    times.time_to(moved(cell, offset))
-  })
-
-  difference is none and plain_ms.filter_map(ms => ms.map(n => n * 1ms)).all(time => {
-    times.count_within(time) == plain_search.count_within(plain_ms, time)
-      and times.contour(time).map(cell => moved(cell, -offset))
-        == plain_search.contour(island, plain_ms, time)
-  })
+  expected = Expected(island, start, offset: offset)
+  expected.difference(times, expected.ms.filter_map(ms => ms.map(n => n * 1ms)))
 }
 
 fn main() -> u8 {
   for seed in 0..bare_count + covered_count {
-    if not matches_plain_search(seed) {
-      Log.line("island {seed} differs from the plain search's")
+    if difference_on_island(seed) is some(difference) {
+      Log.line("on island {seed}, {difference}")
       return 1
     }
   }

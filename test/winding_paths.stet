@@ -5,7 +5,8 @@ import ../contour { Cell, Terrain }
 import ../mountains
 import ../terrain { Height }
 import ../tiling { pitch }
-import ./plain/plain_search
+import ./patterns { from_line, is_on_zigzag, steep_height }
+import ./plain/comparison { Expected }
 
 const side = 4500
 
@@ -21,24 +22,15 @@ fn Layout.has(self, cell: Cell) -> Bool {
   match self {
     :comb => cell.column == 0 or cell.row % 5 == 0
     :serpent => cell.row % 6 == 0 or cell.column % 300 == 299 * (cell.row / 6 % 2)
-    :ribbed_zigzags => {
-      (x, y) = (from_line(cell.column), from_line(cell.row))
-      x == wave(cell.row) or y == wave(cell.column) or (cell.row % 6 == 0 and not -12 < x < -3)
-    }
+    :ribbed_zigzags =>
+      is_on_zigzag(cell, swing: 2) or (cell.row % 6 == 0 and not -12 < from_line(cell.column) < -3)
   }
 }
-
-fn from_line(position: Int) -> Int { (position + pitch / 2) % pitch - pitch / 2 }
-fn wave(position: Int) -> Int { (position % 10 - 5).abs() - 2 }
 
 // The paths are level, and every step beside them is at 45 degrees, or is a cliff.
 fn laid_out(layout: Layout, length: Size) -> Terrain {
   var land = Terrain(length, length, cell_size: 1, height_of: cell => {
-    if layout.has(cell) {
-      0
-    } else {
-      Height([0, 10, -10, 20][cell.column % 2 + 2 * (cell.row % 2)])
-    }
+    if layout.has(cell) { 0 } else { steep_height(cell) }
   })
 
   land.set_cover((cell, _) => if layout.has(cell) { 100 } else { 10_000 })
@@ -99,10 +91,8 @@ fn main() -> u8 {
     }
 
     small = laid_out(layout, 3 * pitch)
-    (found, plain_ms) = (contour.search(small, start), plain_search.travel_ms(small, start))
-    if plain_search.first_difference(small, plain_ms, found.limit, cell => found.time_to(cell))
-        is some(cell) {
-      Log.line("the times differ at column {cell.column}, row {cell.row}")
+    if Expected(small, start).difference(contour.search(small, start)) is some(difference) {
+      Log.line("{difference}")
       return 1
     }
   }

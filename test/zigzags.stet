@@ -5,32 +5,22 @@ import random
 import ../contour { Cell, Terrain }
 import ../terrain { Height }
 import ../tiling { pitch }
-import ./plain/plain_search
+import ./patterns { from_line, is_on_zigzag, steep_height }
+import ./plain/comparison { Expected }
 
 type Ground = steep | rough | gentle
 
-// A path swings `swing` cells to each side of the two lines that tiles share.
 fn zigzags(side: Size, ground: Ground, swing: Int) -> Terrain {
   var rng = random.new(1)
   Terrain(side, side, cell_size: 1, height_of: cell => {
-    (x, y) = (from_line(cell.column), from_line(cell.row))
-    if x == wave(cell.row, swing) or y == wave(cell.column, swing) { return 0 }
-
-    // Every step on this pattern is at 45 degrees, or is a cliff.
-    steep = [0, 10, -10, 20][cell.column % 2 + 2 * (cell.row % 2)]
+    if is_on_zigzag(cell, swing) { return 0 }
+    (x, y, steep) = (from_line(cell.column), from_line(cell.row), Int(steep_height(cell)))
     Height(match ground {
       :steep => steep
       :rough => rng.below(20) - 10
       :gentle => if [x, y].any(n => -swing - 3 < n < swing + 4) { steep } else { steep / 10 }
     })
   })
-}
-
-fn from_line(position: Int) -> Int { (position + pitch / 2) % pitch - pitch / 2 }
-
-fn wave(position: Int, swing: Int) -> Int {
-  width = 2 * swing + 1
-  (position % (2 * width) - width).abs() - swing
 }
 
 fn main() -> u8 {
@@ -49,10 +39,8 @@ fn main() -> u8 {
     }
 
     small = zigzags(3 * pitch, ground, swing)
-    (found, plain_ms) = (contour.search(small, start), plain_search.travel_ms(small, start))
-    if plain_search.first_difference(small, plain_ms, found.limit, cell => found.time_to(cell))
-        is some(cell) {
-      Log.line("the times differ at column {cell.column}, row {cell.row}")
+    if Expected(small, start).difference(contour.search(small, start)) is some(difference) {
+      Log.line("{difference}")
       return 1
     }
   }

@@ -92,32 +92,17 @@ fn run_meters(land: Terrain, from: Cell, to: Cell) -> F64 {
   F64(land.cell_size) * F64(east * east + south * south).sqrt()
 }
 
-// Returns the first cell whose time differs from the plain search's, cut off at the limit.
-pub fn first_difference(
-  land: Terrain,
-  plain_ms: [Int?],
-  limit: Duration,
-  time_to: fn(Cell) -> Duration?,
-) -> Cell? {
-  for index, ms in plain_ms {
-    cell = Cell { column: index % land.columns, row: index / land.columns }
-    time = ms.map(n => Duration.from_ms(n))
-    expected = if time is some(t) and t <= limit { time } else { none }
-    if time_to(cell) != expected { return cell }
-  }
-
-  none
-}
-
 pub fn count_within(plain_ms: [Int?], time: Duration) -> Int {
   plain_ms.count(ms => ms is some(n) and n <= time.ms())
 }
 
-pub fn border_time(land: Terrain, plain_ms: [Int?], limit: Duration) -> Duration? {
+// The map has `offset` more columns and rows of water to the west and north of `land`.
+pub fn border_time(land: Terrain, plain_ms: [Int?], limit: Duration, offset: Size) -> Duration? {
   var times = List<Int>()
   for index, ms in plain_ms {
     (column, row) = (index % land.columns, index / land.columns)
-    is_border = column < 2 or row < 2 or column >= land.columns - 2 or row >= land.rows - 2
+    is_border =
+      offset + column < 2 or offset + row < 2 or column >= land.columns - 2 or row >= land.rows - 2
     if is_border and ms is some(n) and n <= limit.ms() { times.push(n) }
   }
 
