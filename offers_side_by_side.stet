@@ -30,7 +30,7 @@ inline fn Offers.gather_side_by_side(edit self, cells: [u32], grid: Grid<u16>) {
   long_offsets: Row = [0, 2, line - 1, line + 3, 3 * line - 1, 3 * line + 3, 4 * line, 4 * line + 2]
   for cell in cells {
     here = Int(cell)
-    if not is_clear_of_ends(here, stride, ms.size) { panic("a queued cell is inside the border") }
+    if not is_clear_of_ends(here, stride, ms.size) { panic("no queued cell is in the padding") }
     top = here - stride - 1
 
     // The front is about to reach these lines, which are seldom in the cache.

@@ -11,7 +11,7 @@ inline fn Offers.gather_singly<H: StoredHeight>(edit self, cells: [u32], grid: G
   for cell in cells {
     here = Int(cell)
     if not is_clear_of_ends(here, grid.stride, grid.ms.size) {
-      panic("a queued cell is inside the border")
+      panic("no queued cell is in the padding")
     }
 
     @try_short_steps(edit count, grid, here)

@@ -1,4 +1,4 @@
-// The heights of one tile's cells, in decimeters, with a border of water.
+// The heights of one tile's cells, in decimeters, with water as its padding.
 
 import ./tiling { Tile }
 
@@ -46,7 +46,7 @@ spec fn grid_at(grid: [i32], grid_stride: Int, x: Int, y: Int) -> i32 {
 
 // `grid` starts at the tile's first cell, and has rows of `grid_stride` cells.
 pub simd fn TileHeights.new(tile: Tile, grid: [i32], grid_stride: Size) -> TileHeights {
-  // Each cell gives back exactly its height, and the border is water.
+  // Each cell gives back exactly its height, and the padding is water.
   claim every index in 0..tile.size() { result.at(index) == given(tile, grid, grid_stride, index) }
   claim result.is_sound() and result.size() == tile.size()
 

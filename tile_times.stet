@@ -6,10 +6,10 @@ import ./tiling { Side, Stride, Tile }
 part proofs/tile_times
 
 // `ms` is empty until the search reaches the tile. After that, a cell that hasn't been reached has
-// a time past the search's limit, and so does the border.
+// a time past the search's limit, and so does the padding.
 pub data TileTimes { ms: List<u32> = [], earliest: u32 = u32.max_value() }
 
-// No time within the limit is on the border, or before `earliest`.
+// No time within the limit is in the padding, or before `earliest`.
 pub spec fn TileTimes.is_sound(self, tile: Tile, limit: Int) -> Bool {
   (@ms.size == 0 or @ms.size == tile.size())
     and every index, ms in @ms { ms > limit or (ms >= @earliest and tile.is_inside(index)) }
@@ -47,7 +47,7 @@ pub simd fn TileTimes.count_within(
     result == @count_in(tile.stride(), columns, rows, latest)
   }
 
-  // Whole rows are one run, which is quicker. The border in it never counts.
+  // Whole rows are one run, which is quicker. The padding in it never counts.
   var count = count_reached(@ms[..tile.row_start(rows)], latest)
   for y in 0..rows {
     invariant count
@@ -97,7 +97,7 @@ pub fn TileTimes.soonest_in(self, tile: Tile, left: Int, right: Int, top: Int, b
 
 const block = 32
 
-// The cell is reached by `latest`, and shares a side with one that isn't, or with the border.
+// The cell is reached by `latest`, and shares a side with one that isn't, or with the padding.
 pub spec fn is_edge(ms: [u32], stride: Stride, index: Int, latest: u32) -> Bool {
   stride <= index < ms.size - stride
     and ms[index] <= latest

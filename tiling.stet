@@ -4,8 +4,8 @@
 // Columns count from the west and rows from the north, both from 0.
 pub data Cell { column: Int, row: Int }
 
-// With its border, a tile's times then just fit in 256 KB. Larger tiles leave cores idle in a short
-// search, and smaller ones have too few cells in a tick.
+// With its padding, a tile's times then just fit in 256 KB. Larger tiles leave cores idle in a
+// short search, and smaller ones have too few cells in a tick.
 pub const max_side = 252
 
 // Neighbors share this many lines, which is as far as a long step goes.
@@ -19,7 +19,7 @@ pub type Side = Int where 1 <= it <= max_side
 pub const max_stride = max_side + 2
 pub type Stride = Int where 3 <= it <= max_stride
 
-// A terrain is refused if it has more than this many cells, counting a border around it.
+// A terrain is refused if it has more than this many cells, counting one more line on each side.
 pub const max_cells = 1 << 32
 
 // Tiles are numbered row by row, and there are `across` in each row.
@@ -48,9 +48,10 @@ pub spec fn Tiling.has(self, cell: Cell) -> Bool {
   0 <= cell.column < @columns and 0 <= cell.row < @rows
 }
 
-// What's kept for a tile goes row by row, and has a border, so that a search never has to look for
-// the edge. A position in that is a cell's *index*. The border has two rows above and below. One
-// column on each side is enough, since the end of one row lies next to the start of another.
+// What's kept for a tile goes row by row, and has *padding* around it, so that a search never has
+// to look for the edge. A position in that is a cell's *index*. The padding has two rows above and
+// below. One column on each side is enough, since the end of one row lies next to the start of
+// another.
 pub data Tile { number: Size, first: Cell, columns: Side, rows: Side }
 
 pub spec fn Tile.has(self, cell: Cell) -> Bool {
@@ -132,7 +133,7 @@ pub inline fn Tile.index_of(self, cell: Cell) -> Int {
 // The index of the first cell in one of the tile's rows.
 pub fn Tile.row_start(self, y: Int) -> Int { (y + 2) * @stride() + 1 }
 
-// The index is a cell's, and not the border's.
+// The index is a cell's, and not the padding's.
 pub spec fn Tile.is_inside(self, index: Int) -> Bool {
   1 <= index % @stride() <= @columns and 2 <= index / @stride() <= @rows + 1
 }
@@ -141,8 +142,8 @@ pub inline fn Tile.cell_at(self, index: Int) -> Cell {
   Cell { column: @first.column + index % @stride() - 1, row: @first.row + index / @stride() - 2 }
 }
 
-// A step that leaves a tile ends on its border, and never wraps around to one of its other cells.
-pub proof fn steps_end_on_their_cell_or_the_border(tile: Tile, from: Cell, east: Int, south: Int) {
+// A step that leaves a tile ends in its padding, and never wraps around to one of its other cells.
+pub proof fn steps_end_on_their_cell_or_the_padding(tile: Tile, from: Cell, east: Int, south: Int) {
   require tile.has(from), max(from.column, from.row) < max_cells
   require -2 <= east <= 2, -2 <= south <= 2, east.abs() + south.abs() <= 3
 
@@ -191,8 +192,8 @@ pub proof fn neighbors_hear_of_shared_cells(
   }
 }
 
-// A search finds the cells to send by looking for the border two cells away.
-pub proof fn shared_cells_are_near_the_border(
+// A search finds the cells to send by looking for the padding two cells away.
+pub proof fn shared_cells_are_near_the_padding(
   tiles: Tiling,
   x: Size,
   y: Size,

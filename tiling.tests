@@ -22,7 +22,7 @@ test "each cell has one owner, and is shared with the tiles on the other side of
   }
 }
 
-test "a step of up to two cells that leaves a tile ends on its border" {
+test "a step of up to two cells that leaves a tile ends in its padding" {
   tile = Tiling(each(1, 2, 5), each(1, 2, 5)).tile(0)
   cells = List.filled_by(tile.columns * tile.rows, i => {
     Cell { column: i % tile.columns, row: i / tile.columns }

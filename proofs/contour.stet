@@ -153,7 +153,7 @@ proof fn edge_matches_contour(map: TravelTimes, tile: Tile, cell: Cell, latest: 
   }
 }
 
-// A tile shows a cell as reached if the map does, unless the cell is on its border.
+// A tile shows a cell as reached if the map does, unless the cell is in its padding.
 proof fn sees_map(map: TravelTimes, tile: Tile, x: Int, y: Int, latest: u32) {
   require map.is_sound_in(tile, latest), -1 <= x <= tile.columns, -1 <= y <= tile.rows
 

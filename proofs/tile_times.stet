@@ -1,4 +1,4 @@
-// Why a tile's times can be read as one run, border and all.
+// Why a tile's times can be read as one run, padding and all.
 
 part of tile_times
 
