@@ -6,6 +6,7 @@ pub module
 
 import parallel
 import ./dijkstra { QueueFull, Rules }
+import ./layout { index_at, stride_for, x_at, y_at }
 import ./rounds
 import ./terrain
 import ./tile_times { TileTimes, is_edge }
@@ -54,7 +55,8 @@ spec fn TravelTimes.ms_at(self, column: Int, row: Int) -> u32 {
   if not (0 <= column < @columns and 0 <= row < @rows) { return u32.max_value() }
   (x, y) = (min(column / pitch, @tiles.across - 1), min(row / pitch, @tiles.down - 1))
   times = @times.get(y * @tiles.across + x) else return u32.max_value()
-  times.ms_at(min(tiling.max_side, @columns - x * pitch) + 2, column - x * pitch, row - y * pitch)
+  stride = stride_for(min(tiling.max_side, @columns - x * pitch))
+  times.ms_at(stride, column - x * pitch, row - y * pitch)
 }
 
 // Counts, contours and the border time rely on this. That a search leaves its times this way is

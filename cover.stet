@@ -1,5 +1,6 @@
 // How much the ground slows a walker in each cell of a map.
 
+import ./layout { index_at }
 import ./tiling { Cell, Tile, Tiling, overlap, pitch }
 
 // A percentage of the time that a walk takes with no cover.
@@ -30,7 +31,7 @@ spec fn fits(by_tile: [List<Packed>], tiles: Tiling) -> Bool {
 }
 
 spec fn in_tile(packed: [Packed], tile: Tile, cell: Cell) -> Int {
-  index = (cell.row - tile.first.row + 2) * tile.stride() + cell.column - tile.first.column + 1
+  index = index_at(tile.stride(), cell.column - tile.first.column, cell.row - tile.first.row)
   if 0 <= index < packed.size { packed[index] } else { no_cover }
 }
 

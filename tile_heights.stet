@@ -1,5 +1,6 @@
 // The heights of one tile's cells, in decimeters, with water as its padding.
 
+import ./layout { x_at, y_at }
 import ./tiling { Tile }
 
 // This is so far below any land that a step into water is a step off a cliff.
@@ -31,7 +32,7 @@ pub spec fn TileHeights.size(self) -> Int {
 
 // The height in a grid that belongs at one of a tile's indexes.
 spec fn given(tile: Tile, grid: [i32], grid_stride: Int, index: Int) -> i32 {
-  (x, y) = (index % tile.stride() - 1, index / tile.stride() - 2)
+  (x, y) = (x_at(tile.stride(), index), y_at(tile.stride(), index))
   if 0 <= x < tile.columns and 0 <= y < tile.rows {
     grid_at(grid, grid_stride, x, y)
   } else {
@@ -111,7 +112,7 @@ inline fn laid_out<T: Plain>(
       identical(
         cell,
         convert(
-          if index / tile.stride() <= y + 1 { given(tile, grid, grid_stride, index) } else { water }
+          if y_at(tile.stride(), index) < y { given(tile, grid, grid_stride, index) } else { water }
         ),
       )
     }

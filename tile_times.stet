@@ -1,5 +1,6 @@
 // The travel times of one tile's cells.
 
+import ./layout { index_at }
 import ./radix_heap { Entry }
 import ./tiling { Side, Stride, Tile }
 
@@ -17,7 +18,7 @@ pub spec fn TileTimes.is_sound(self, tile: Tile, limit: Int) -> Bool {
 
 // The time in one of the tile's columns and rows.
 pub spec fn TileTimes.ms_at(self, stride: Int, x: Int, y: Int) -> u32 {
-  @ms.get((y + 2) * stride + 1 + x) else u32.max_value()
+  @ms.get(index_at(stride, x, y)) else u32.max_value()
 }
 
 pub spec fn TileTimes.count_in_row(self, stride: Int, columns: Int, y: Int, latest: Int) -> Int {
@@ -115,7 +116,7 @@ pub simd fn TileTimes.edge(self, tile: Tile, latest: u32) -> List<u32> {
   (stride, end) = (tile.stride(), tile.row_start(tile.rows - 1) + tile.columns)
   while at < end {
     // The list is complete up to this block.
-    invariant at > 2 * stride and lists_edge(edge, @ms, stride, min(at, end), latest)
+    invariant at >= index_at(stride, 0, 0) and lists_edge(edge, @ms, stride, min(at, end), latest)
 
     found = if at + block <= end {
       edge_bits(@ms, stride, at, block, latest)
@@ -134,7 +135,8 @@ pub simd fn TileTimes.edge(self, tile: Tile, latest: u32) -> List<u32> {
 // The list has only cells on the edge, and all of those from the tile's first cell up to `end`.
 pub spec fn lists_edge(edge: [u32], ms: [u32], stride: Stride, end: Int, latest: u32) -> Bool {
   every index: u32 {
-    edge.has(index) == (2 * stride < index < end and is_edge(ms, stride, index, latest))
+    edge.has(index)
+      == (index_at(stride, 0, 0) <= index < end and is_edge(ms, stride, index, latest))
   }
 }
 

@@ -1,6 +1,8 @@
 // Divides a map into square tiles, each small enough to stay in one core's cache. Neighbors share
 // the two lines of cells between them, so that every step lies wholly inside some tile.
 
+import ./layout { x_at, y_at }
+
 // Columns count from the west and rows from the north, both from 0.
 pub data Cell { column: Int, row: Int }
 
@@ -51,7 +53,7 @@ pub spec fn Tiling.has(self, cell: Cell) -> Bool {
 // What's kept for a tile goes row by row, and has *padding* around it, so that a search never has
 // to look for the edge. A position in that is a cell's *index*. The padding has two rows above and
 // below. One column on each side is enough, since the end of one row lies next to the start of
-// another.
+// another. layout.stet has a picture.
 pub data Tile { number: Size, first: Cell, columns: Side, rows: Side }
 
 pub spec fn Tile.has(self, cell: Cell) -> Bool {
@@ -135,7 +137,7 @@ pub fn Tile.row_start(self, y: Int) -> Int { (y + 2) * @stride() + 1 }
 
 // The index is a cell's, and not the padding's.
 pub spec fn Tile.is_inside(self, index: Int) -> Bool {
-  1 <= index % @stride() <= @columns and 2 <= index / @stride() <= @rows + 1
+  0 <= x_at(@stride(), index) < @columns and 0 <= y_at(@stride(), index) < @rows
 }
 
 pub inline fn Tile.cell_at(self, index: Int) -> Cell {

@@ -67,7 +67,7 @@ proof fn counts_in_owner(map: TravelTimes, x: Size, y: Size, rows: Size, latest:
   require top + rows <= map.row_at(y + 1)
 
   (times, stride) =
-    (map.times[y * map.tiles.across + x], min(tiling.max_side, map.columns - left) + 2)
+    (map.times[y * map.tiles.across + x], stride_for(min(tiling.max_side, map.columns - left)))
 
   decreases rows
 
@@ -119,12 +119,12 @@ spec fn has_taken(edge: [Cell], pieces: [List<Cell>], taken: [Int]) -> Bool {
 
 spec fn index_in(tile: Tile, cell: Cell) -> u32 {
   claim if tile.has(cell) {
-    result % tile.stride() == cell.column - tile.first.column + 1
-      and result / tile.stride() == cell.row - tile.first.row + 2
+    x_at(tile.stride(), result) == cell.column - tile.first.column
+      and y_at(tile.stride(), result) == cell.row - tile.first.row
   }
 
   if not tile.has(cell) { return 0 }
-  u32((cell.row - tile.first.row + 2) * tile.stride() + 1 + cell.column - tile.first.column)
+  u32(index_at(tile.stride(), cell.column - tile.first.column, cell.row - tile.first.row))
 }
 
 proof fn edge_matches_contour(map: TravelTimes, tile: Tile, cell: Cell, latest: u32) {
@@ -136,7 +136,7 @@ proof fn edge_matches_contour(map: TravelTimes, tile: Tile, cell: Cell, latest: 
   )
   applies = map.is_sound_in(tile, latest) and map.tiles.owns(tile, cell)
   claim if applies {
-    2 * stride < index < (tile.rows + 1) * stride + 1 + tile.columns
+    index_at(stride, 0, 0) <= index < index_at(stride, tile.columns, tile.rows - 1)
       and is_edge(map.times[tile.number].ms, stride, index, latest)
         == if x > 0 and y > 0 {
           map.is_on_contour(cell, latest)

@@ -9,13 +9,13 @@ spec fn reached_in(times: [u32], from: Int, to: Int, latest: u32) -> Int {
 // Counts the cells that are reached in the first `rows`, from this column on.
 spec fn past_column(ms: [u32], tile: Tile, column: Int, rows: Int, latest: u32) -> Int {
   if rows <= 0 { return 0 }
-  start = (rows + 1) * tile.stride() + 1
+  start = index_at(tile.stride(), 0, rows - 1)
   past_column(ms, tile, column, rows - 1, latest)
     + reached_in(ms, start + column, start + tile.columns, latest)
 }
 
 proof fn counts_row(times: TileTimes, stride: Size, columns: Size, y: Size, latest: u32) {
-  start = (y + 2) * stride + 1
+  start = index_at(stride, 0, y)
 
   require start + columns <= times.ms.size
   decreases columns
@@ -28,7 +28,7 @@ proof fn counts_row(times: TileTimes, stride: Size, columns: Size, y: Size, late
 
 proof fn counts_rows(times: TileTimes, tile: Tile, columns: Side, rows: Size, latest: u32) {
   (ms, stride) = (times.ms, tile.stride())
-  end = (rows + 2) * stride + 1
+  end = index_at(stride, 0, rows)
   applies =
     times.is_sound(tile, latest) and ms.size > 0 and columns <= tile.columns and rows <= tile.rows
 
