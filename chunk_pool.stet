@@ -157,35 +157,7 @@ pub simd fn ChunkPool.varying_bits(self, id: ChainId) -> u32 {
   proved require all.size > 0
   claim every entry in all { entry.key ^ all[all.size - 1].key <= result }
 
-  var source = @chains[id], varying: u32 = 0
-  sample = @newest_key(id)
-  spec var chunks = @links.chunks[id]
-  while not source.is_empty() {
-    spec rest = stored(@slots, chunks, source.end)
-
-    invariant chunks.is_prefix_of(@links.chunks[id]) and is_chain(chunks, source.end)
-    invariant rest.is_prefix_of(all)
-    invariant every i in rest.size..all.size { all[i].key ^ sample <= varying }
-    decreases chunks.size
-
-    varying = with_differences(varying, @slots[source.start()..source.end], sample)
-    spec start = newest_start(chunks)
-    prove every i in start..source.end { @slots[i] ^ sample <= varying }
-    spec older = (chunks.size - 1) * chunk_size
-    prove every i in older..rest.size { all[i].key == @slots[start + i - older] }
-    source = @links.rest_of(source)
-    spec chunks = chunks[..chunks.size - 1]
-  }
-
-  varying
-}
-
-inline fn with_differences(bits: u32, keys: [u32], sample: u32) -> u32 {
-  claim result >= bits and every key in keys { key ^ sample <= result }
-
-  var varying = bits
-  for key in keys { varying |= key ^ sample }
-  varying
+  @survey(id).varying
 }
 
 // Returns the smallest of a chain's keys.
@@ -194,7 +166,20 @@ pub simd fn ChunkPool.least_key(self, id: ChainId) -> u32 {
   proved require all.size > 0
   claim is_least(result, all)
 
-  var source = @chains[id], least = @newest_key(id)
+  @survey(id).least
+}
+
+data Survey { least: u32, varying: u32 }
+
+// Reads all of a chain's keys. It's inlined, so a caller only pays for the answer that it uses.
+inline fn ChunkPool.survey(self, id: ChainId) -> Survey {
+  spec all = @entries[id]
+  proved require all.size > 0
+  claim is_least(result.least, all)
+  claim every entry in all { entry.key ^ all[all.size - 1].key <= result.varying }
+
+  newest = @newest_key(id)
+  var source = @chains[id], least = newest, varying: u32 = 0
   spec var chunks = @links.chunks[id]
   while not source.is_empty() {
     spec rest = stored(@slots, chunks, source.end)
@@ -203,19 +188,31 @@ pub simd fn ChunkPool.least_key(self, id: ChainId) -> u32 {
     invariant rest.is_prefix_of(all)
     invariant any entry in all { entry.key == least }
     invariant every i in rest.size..all.size { least <= all[i].key }
+    invariant every i in rest.size..all.size { all[i].key ^ newest <= varying }
     decreases chunks.size
 
-    least = least_of(least, @slots[source.start()..source.end])
+    keys = @slots[source.start()..source.end]
+    least = least_of(least, keys)
+    varying = with_differences(varying, keys, newest)
     spec start = newest_start(chunks)
     spec older = (chunks.size - 1) * chunk_size
     prove every i in start..source.end { least <= @slots[i] }
+    prove every i in start..source.end { @slots[i] ^ newest <= varying }
     prove every i in older..rest.size { all[i].key == @slots[start + i - older] }
     prove every i in start..source.end { @slots[i] == all[older + i - start].key }
     source = @links.rest_of(source)
     spec chunks = chunks[..chunks.size - 1]
   }
 
-  least
+  Survey { least, varying }
+}
+
+inline fn with_differences(bits: u32, keys: [u32], sample: u32) -> u32 {
+  claim result >= bits and every key in keys { key ^ sample <= result }
+
+  var varying = bits
+  for key in keys { varying |= key ^ sample }
+  varying
 }
 
 inline fn least_of(first: u32, keys: [u32]) -> u32 {
