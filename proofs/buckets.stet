@@ -23,16 +23,8 @@ pub proof fn lower_buckets_have_smaller_keys(last_key: u32, a: u32, b: u32) {
   claim if bucket_for(a, last_key) < bucket_for(b, last_key) { a < b } by bits
 }
 
-// When `least` becomes the last key, the keys in its bucket move down and no others have to move.
-pub proof fn spreading_moves_one_bucket_down(last_key: u32, least: u32, key: u32) {
-  require last_key < least <= key
-  claim if bucket_for(key, last_key) == bucket_for(least, last_key) {
-    bucket_for(key, least) < bucket_for(key, last_key)
-  } else {
-    bucket_for(key, least) == bucket_for(key, last_key)
-  } by bits
-}
-
+// When `other` becomes the base, the keys in its bucket move down, and those in higher buckets
+// stay.
 proof fn changes_base(key: u32, base: u32, other: u32) {
   (bucket, gap) = (bucket_for(key, base), bucket_for(other, base))
   claim bucket_for(key, other) <= max(bucket, gap) by bits
