@@ -33,22 +33,20 @@ pub fn Rules.new(land: Terrain, limit: Duration, queue_capacity: Size) -> Rules 
 pub data Crossing { tile: u32, way: Entry }
 
 // A tile's part of a search in progress.
-//
-// In slow ground, a cell can wait for hundreds of rounds, and it would cost too much to queue it
-// again in each. So a tile with cover keeps its cells `resting` until a horizon passes them.
 pub data Front {
   tile: Tile,
   times: TileTimes,
   waiting: List<Entry> = [],       // Cells that have yet to be stepped from.
-  resting: List<Entry> = [],       // More of those, though some entries may have gone stale.
+  resting: List<Entry> = [],       // More of those, until a horizon passes them. Some may be stale.
   arrivals: List<Entry> = [],      // Times that have yet to be compared with `times`.
   soonest: u32 = u32.max_value(),  // The earliest time in those three lists.
 }
 
-pub fn Front.cell_count(self) -> Int { @waiting.size + @resting.size + @arrivals.size }
+// Counts the entries in all three lists, where a cell may have several.
+pub fn Front.entry_count(self) -> Int { @waiting.size + @resting.size + @arrivals.size }
 
-// Counts the cells that have yet to be stepped from.
-pub fn Front.count_waiting(self) -> Int {
+// Counts the cells that have yet to be stepped from, whether they're waiting or resting.
+pub fn Front.count_pending_cells(self) -> Int {
   @waiting.size + @resting.count(way => @times.ms[way.value] == way.key)
 }
 
@@ -79,7 +77,11 @@ fn Front.wake(edit self, horizon: Int) -> u32 {
   soonest
 }
 
-fn Front.rest(edit self) {
+// The next round queues every cell that's waiting. In slow ground, a cell may not be due for
+// hundreds of rounds, and it would cost too much to queue it in each. So in a tile with cover, they
+// all rest.
+fn Front.rest_if_covered(edit self, tile: TileLand) {
+  if tile.cover.is_empty() { return }
   @resting.extend(@waiting)
   @waiting.clear()
 }
@@ -138,7 +140,7 @@ pub fn Searcher.advance(edit self, edit front: Front, land: Terrain, rules: Rule
 
   @unload(edit front)
   front.soonest = min(front.soonest, soonest_resting)
-  if not tile.cover.is_empty() { front.rest() }
+  front.rest_if_covered(tile)
 }
 
 // Why the main loop stopped. If the queue is outgrown, the last offers have yet to be taken up.

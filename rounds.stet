@@ -16,8 +16,8 @@ import ./tile_times { TileTimes }
 // Tiles are dealt out to this many searchers at most, however many cores there are.
 const max_searchers = 32
 
-// With fewer cells than this on the front, a round isn't worth sharing among cores.
-const min_parallel_cells = 64
+// With fewer entries than this on the front, a round isn't worth sharing among cores.
+const min_parallel_entries = 64
 
 // A tile that's `active` keeps its times there, and `places` says where.
 type Search { times: List<TileTimes>, places: List<u32?>, active: List<Front> = [] }
@@ -49,11 +49,11 @@ pub fn search(land: Terrain, start: Cell, rules: Rules) -> (List<TileTimes>, Int
   (take state.times, searchers.sum(searcher => searcher.visits))
 }
 
-// More than `capacity` cells are waiting. The first count is quick, and is never less than the
-// second.
+// More than `capacity` cells have yet to be stepped from. The first count is quick, and is never
+// less than the second.
 fn is_overfull(active: [Front], capacity: Size) -> Bool {
-  active.sum(front => front.cell_count()) > capacity
-    and active.sum(front => front.count_waiting()) > capacity
+  active.sum(front => front.entry_count()) > capacity
+    and active.sum(front => front.count_pending_cells()) > capacity
 }
 
 fn run_round(
@@ -63,7 +63,7 @@ fn run_round(
   rules: Rules,
   horizon: Int,
 ) fails QueueFull {
-  is_small = active.sum(front => front.cell_count()) < min_parallel_cells
+  is_small = active.sum(front => front.entry_count()) < min_parallel_entries
   share = if is_small { active.size } else { active.size.ceil_div(max_searchers) }
   count = active.size.ceil_div(share)
   while searchers.size < count { searchers.push(Searcher(rules)) }
@@ -96,8 +96,8 @@ inline fn Search.deliver(edit self, land: Terrain, crossing: Crossing) {
 // Puts the busiest tiles first, so that no core starts on one as the round is ending, and retires
 // those with nothing to do.
 fn Search.line_up(edit self) {
-  @active.sort_by(front => -front.cell_count())
-  while @active.last()?.cell_count() == 0 and @active.pop() is some(idle) {
+  @active.sort_by(front => -front.entry_count())
+  while @active.last()?.entry_count() == 0 and @active.pop() is some(idle) {
     number = idle.tile.number
     @places[number] = none
     @times[number] = take idle.times
