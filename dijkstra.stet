@@ -180,6 +180,8 @@ simd fn Searcher.share_shores(edit self, front: Front, tiles: Tiling) {
 // Queues the cells that are waiting, and the arrivals that are improvements. A queue never grows,
 // so one that's too small for them is replaced.
 fn Searcher.load(edit self, edit front: Front, rules: Rules) fails QueueFull {
+  claim @queue.capacity <= max(old @queue.capacity, rules.queue_capacity)
+
   // However tight the queue is, no cell is dropped unless it has a better time.
   claim if succeeds {
     every way in old front.waiting {
